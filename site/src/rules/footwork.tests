@@ -1,0 +1,38 @@
+import ./chase { Legs }
+import ./court { Spot }
+
+type Time = Int where 0 <= it <= 4000
+
+// Places are rounded to the millimeter.
+const rounding = 0.002
+
+fn is_within_speed(run: Run, legs: Legs) -> Bool {
+  distance(run.from, run.to) <= meters(legs.speed * (run.end - run.start)) / 1000.0 + rounding
+}
+
+test "nobody outruns her legs, and whoever can reach a ball ends up beside it" (
+  runner: Runner,
+  spot: Spot,
+  time: Time,
+) {
+  ball = Sample { time, spot }
+  run = run_to_ball(runner, ball)
+  expect is_within_speed(run, runner.legs) and run.end == time
+  if runner.can_reach(ball) {
+    expect distance(run.to, spot.place()) <= meters(chase.arm) + rounding
+  }
+}
+
+test "a recovery is over by the next shot" (striker: Runner, opponent: Place, time: Time) {
+  run = recover(striker, opponent, time)
+  expect is_within_speed(run, striker.legs) and run.end <= time
+}
+
+test "a quick reply catches the striker short of the T" {
+  legs = Legs { speed: 5000, reaction: 200 }
+  striker = Runner { place: Place { across: 3200, depth: 1000 }, legs }
+  corner = Place { across: 500, depth: 9000 }
+  expect recover(striker, corner, 1220).to == Place { across: 3200, depth: 3900 }
+  expect recover(striker, corner, 3000).to == tee
+  expect distance(recover(striker, tee, 3000).to, tee) > 1.0
+}
