@@ -1,0 +1,26 @@
+// Positions and shots that several files' tests share.
+import ./chase { Legs, Runner }
+import ./court { Place, Spot }
+import ./heat { Heat }
+import ./shot { Aim, Shot }
+import ./stroke { Player, Turn }
+
+pub fn player_at(across: Int, depth: Int) -> Player {
+  legs = Legs { speed: 4200, reaction: 260 }
+  Player { runner: Runner { place: Place { across, depth }, legs }, wildness: 100 }
+}
+
+// You have an easy ball in the front half, on the left, and your rival is on the T.
+pub fn easy_ball(heat: Heat) -> Turn {
+  Turn {
+    side: :you,
+    striker: player_at(2000, 4300),
+    receiver: player_at(3200, 5800),
+    ball: Spot { across: 1300, depth: 4000, height: 800 },
+    heat,
+  }
+}
+
+pub fn at_front(along: Int, height: Int, strength: Int) -> Shot {
+  Shot { aim: Aim { wall: :front, along, height }, strength }
+}

@@ -1,0 +1,133 @@
+// One stroke of a rally, from the frozen moment in which it's chosen to whatever comes of it.
+import ./chase { Runner, Strain }
+import ./court { Half, Sample, Spot }
+import ./flight { fly }
+import ./footwork { Run }
+import ./heat { Heat }
+import ./referee { Fault, Ruling, has_bounced_twice, is_good_return, reaches_front_wall }
+import ./shot { Luck, Shot, Wildness }
+import ./vector { Vector }
+
+pub type Side = you | rival
+
+pub fn Side.other(self) -> Side {
+  if self == :you { :rival } else { :you }
+}
+
+pub data Player { runner: Runner, wildness: Wildness }
+
+// The moment at which a player has reached the ball, and has a shot to choose.
+pub data Turn {
+  side: Side,
+  striker: Player,
+  receiver: Player,
+  ball: Spot,
+  heat: Heat,
+  strain: Strain = 0,
+  service_box: Half? = none,
+}
+
+pub type Outcome = returned | winner | fault(Fault)
+
+// `at` is the position in the flight where the outcome is settled.
+pub type Stroke {
+  pub readonly turn: Turn,
+  pub readonly shot: Shot,
+  pub readonly flight: List<Sample>,
+  pub readonly outcome: Outcome,
+  pub readonly at: Int,
+}
+  claim 0 <= @at < @flight.size
+
+  // Play goes on, or the striker wins, only if the return was good. Only a serve can be a fault
+  // even so.
+  claim if @outcome is not :fault(_) { is_good_return(@flight) }
+  claim if @outcome is :fault(_) and @turn.service_box is none { not is_good_return(@flight) }
+
+  // A ball is returned only if it can be reached after the front wall and before its second bounce.
+  claim if @outcome == :returned { is_playable(@flight, @at, @turn.receiver.runner) }
+
+  // Nor does anyone let a ball go that she could have reached.
+  claim if @outcome == :winner {
+    every at in 0..@flight.size { not is_playable(@flight, at, @turn.receiver.runner) }
+  }
+
+spec fn is_playable(flight: [Sample], at: Int, receiver: Runner) -> Bool {
+  0 <= at < flight.size
+    and (any front in 0..at { reaches_front_wall(flight, front) })
+    and not has_bounced_twice(flight, at)
+    and receiver.can_reach(flight[at])
+}
+
+pub fn Turn.spread(self, shot: Shot) -> F64 { shot.spread(@ball, @strain, @striker.wildness) }
+
+pub fn Turn.flight(self, chosen: Shot, luck: Luck, touches_only: Bool = false) -> List<Sample> {
+  from = Vector.at(@ball)
+  velocity = shot.launch(from, chosen.target(@spread(chosen), luck), chosen.speed())
+  fly(from, velocity, @heat, touches_only: touches_only)
+}
+
+pub fn Turn.judge(self, flight: [Sample]) -> Ruling {
+  box = @service_box else return referee.judge_return(flight)
+  referee.judge_serve(flight, box)
+}
+
+pub fn Turn.play(self, shot: Shot, luck: Luck) -> Stroke {
+  claim result.turn == self and result.shot == shot
+
+  flight = @flight(shot, luck)
+  (outcome, at) = match @judge(flight) {
+    :fault(fault, at) => (Outcome.fault(fault), at)
+    :good(front, dead) => match @receiver.runner.meet(flight, front, dead) {
+      some(at) => (Outcome.returned, at)
+      none => (Outcome.winner, dead)
+    }
+  }
+
+  if not (0 <= at < flight.size) { panic("every flight goes on past its second bounce") }
+  Stroke { turn: self, shot, flight, outcome, at }
+}
+
+// The ball where it's returned, dies or is called a fault.
+pub fn Stroke.end(self) -> Sample { @flight[@at] }
+
+// The receiver runs for any good ball, even a winner, and leaves a fault alone.
+pub fn Stroke.receiver_run(self) -> Run {
+  runner = @turn.receiver.runner
+  if @outcome is :fault(_) {
+    return Run { from: runner.place, to: runner.place, start: 0, end: 0 }
+  }
+
+  footwork.run_to_ball(runner, @end())
+}
+
+pub fn Stroke.striker_run(self) -> Run {
+  footwork.recover(@turn.striker.runner, @receiver_run().to, @end().time)
+}
+
+fn Player.after(self, run: Run) -> Player {
+  Player { ..self, runner: Runner { ..@runner, place: run.to } }
+}
+
+// The receiver's turn, if she gets to the ball.
+pub fn Stroke.reply(self) -> Turn? {
+  claim (result is not none) == (@outcome == :returned)
+  claim if result is some(next) {
+    next.side != @turn.side
+      and next.ball == @flight[@at].spot
+      and next.service_box is none
+      and next.heat == heat.after_shot(@turn.heat, @shot.strength)
+      and next.striker.runner.legs == @turn.receiver.runner.legs
+      and next.receiver.runner.legs == @turn.striker.runner.legs
+  }
+
+  if @outcome != :returned { return none }
+  Turn {
+    side: @turn.side.other(),
+    striker: @turn.receiver.after(@receiver_run()),
+    receiver: @turn.striker.after(@striker_run()),
+    ball: @end().spot,
+    heat: heat.after_shot(@turn.heat, @shot.strength),
+    strain: @turn.receiver.runner.strain(@end()),
+  }
+}

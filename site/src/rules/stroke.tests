@@ -1,0 +1,41 @@
+import ./flight { bounce_height }
+import ./samples { at_front, easy_ball }
+import ./shot { Aim }
+import ./vector { distance }
+
+test "the drop that dies in the corner when the ball is cold sits up when it's hot" {
+  drop = at_front(500, 700, 8)
+  early = easy_ball(heat.cold).play(drop, 0)
+  late = easy_ball(heat.hottest).play(drop, 0)
+  expect early.outcome == :winner and late.outcome == :returned
+  expect bounce_height(late.flight) > 2 * bounce_height(early.flight)
+}
+
+test "a shot into the tin or over the line is a fault, and has no reply" {
+  expect easy_ball(heat.cold).play(at_front(3000, 300, 60), 0).outcome == :fault(:tin)
+  expect easy_ball(heat.cold).play(at_front(3000, 4800, 20), 0).outcome == :fault(:out)
+  expect easy_ball(heat.cold).play(at_front(3000, 300, 60), 0).reply() is none
+}
+
+test "a side wall or the back wall will do, if the ball carries to the front" {
+  turn = Turn { ..easy_ball(300), ball: Spot { across: 1300, depth: 8500, height: 500 } }
+  boast = Aim { wall: :left, along: 6500, height: 1000 }
+  expect turn.play(Shot { aim: boast, strength: 80 }, 0).outcome is not :fault(_)
+  expect turn.play(Shot { aim: boast, strength: 5 }, 0).outcome == :fault(:down)
+
+  off_the_back = Aim { wall: :back, along: 1400, height: 750 }
+  expect turn.play(Shot { aim: off_the_back, strength: 90 }, 0).outcome is not :fault(_)
+}
+
+test "any shot from anywhere is settled, and a reply is played from beside the ball" (
+  turn: Turn,
+  shot: Shot,
+  luck: Luck,
+) {
+  stroke = turn.play(shot, luck)
+  if stroke.outcome == :winner { expect stroke.end().is_bounce() }
+  if stroke.reply() is some(next) {
+    expect stroke.flight[..stroke.at + 1].count(sample => sample.is_bounce()) <= 1
+    expect distance(next.striker.runner.place, next.ball.place()) <= 1.302
+  }
+}
