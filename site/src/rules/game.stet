@@ -1,0 +1,133 @@
+// A game, as a series of frozen moments. The page can only move it on by `hit`, `land` and
+// `next_rally`, and each of those does nothing when it isn't the time for it.
+import ./chase { Legs, Runner }
+import ./court { Half, Place, Spot }
+import ./heat { Heat }
+import ./score { GameLength, Point }
+import ./shot { Luck, Shot, Wildness }
+import ./stroke { Player, Side, Stroke, Turn }
+
+pub data Athlete { legs: Legs, wildness: Wildness }
+
+pub type Phase = choosing(Turn) | flying(Stroke) | settled(Stroke)
+
+pub type Game {
+  pub readonly length: GameLength,
+  pub readonly phase: Phase,
+  pub readonly points: List<Point>,
+  pub readonly rallies_begun: Int,
+
+  // The strokes of the latest rally, with the one that's in the air.
+  pub readonly rally: List<Stroke>,
+  you: Athlete,
+  rival: Athlete,
+}
+  // Every rally that has ended has awarded exactly one point.
+  claim @points.size == @rallies_begun - (if @phase is :settled(_) { 0 } else { 1 })
+
+  // Nobody plays on once the game is won.
+  claim @phase is :settled(_) or score.game_winner(@points, @length) is none
+
+pub fn Game.new(length: GameLength, you: Athlete, rival: Athlete) -> Game {
+  phase = Phase.choosing(service([], you, rival, heat.cold))
+  Game { length, phase, points: [], rallies_begun: 1, rally: [], you, rival }
+}
+
+pub fn Game.score(self, side: Side) -> Int { score.score_of(@points, side) }
+
+pub fn Game.winner(self) -> Side? { score.game_winner(@points, @length) }
+
+pub fn Game.heat(self) -> Heat {
+  match @phase {
+    :choosing(turn) => turn.heat
+    :flying(stroke) | :settled(stroke) => heat.after_shot(stroke.turn.heat, stroke.shot.strength)
+  }
+}
+
+pub fn Game.hit(edit self, shot: Shot, luck: Luck) {
+  claim @points == old @points
+  claim if old @phase is :choosing(turn) {
+    @phase is :flying(stroke) and stroke.turn == turn and stroke.shot == shot
+  } else {
+    identical(self, old self)
+  }
+
+  :choosing(turn) = @phase else return
+  stroke = turn.play(shot, luck)
+  @rally.push(stroke)
+  @phase = :flying(stroke)
+}
+
+// The ball that's in the air is either reached, or ends the rally.
+pub fn Game.land(edit self) {
+  claim if old @phase is not :flying(_) { identical(self, old self) }
+  claim if old @phase is :flying(stroke) and stroke.outcome == :returned {
+    @points == old @points and @phase is :choosing(next) and stroke.reply() == next
+  }
+
+  claim if old @phase is :flying(stroke) and stroke.outcome != :returned {
+    @phase is :settled(_)
+      and @points.last() is some(point)
+      and @points == old @points + [point]
+      and is_fair(point, stroke)
+  }
+
+  :flying(stroke) = @phase else return
+  side = stroke.turn.side
+  (winner, reason) = match stroke.outcome {
+    :fault(fault) => (side.other(), score.Reason.fault(fault))
+    else => (side, score.Reason.bounced_twice)
+  }
+
+  if stroke.reply() is some(next) {
+    @phase = :choosing(next)
+  } else {
+    @points.push(Point { winner, reason, spot: stroke.end().spot, shots: @rally.size })
+    @phase = :settled(stroke)
+  }
+}
+
+// The striker never gains by a fault or loses by a winner, and the reason is the one that was
+// called.
+spec fn is_fair(point: Point, stroke: Stroke) -> Bool {
+  if stroke.outcome is :fault(fault) {
+    point.winner != stroke.turn.side and point.reason == :fault(fault)
+  } else {
+    point.winner == stroke.turn.side and point.reason == :bounced_twice
+  }
+}
+
+pub fn Game.next_rally(edit self) {
+  claim @points == old @points
+  claim if old @phase is :settled(_) and old @winner() is none {
+    @phase is :choosing(_) and @rallies_begun == old @rallies_begun + 1
+  } else {
+    identical(self, old self)
+  }
+
+  if @phase is not :settled(_) or @winner() is not none { return }
+  @phase = :choosing(service(@points, @you, @rival, heat.after_rest(@heat())))
+  @rally = []
+  @rallies_begun += 1
+}
+
+fn service(points: [Point], you: Athlete, rival: Athlete, ball_heat: Heat) -> Turn {
+  (side, box) = score.next_service(points)
+  (server, receiver) = if side == :you { (you, rival) } else { (rival, you) }
+  Turn {
+    side,
+    striker: server.at(Place { across: from_wall(box, 1200), depth: 6200 }),
+    receiver: receiver.at(Place { across: from_wall(box.other(), 1700), depth: 7400 }),
+    ball: Spot { across: from_wall(box, 1850), depth: 5800, height: 1200 },
+    heat: ball_heat,
+    service_box: box,
+  }
+}
+
+fn from_wall(half: Half, gap: court.Across) -> court.Across {
+  if half == :left { gap } else { court.width - gap }
+}
+
+fn Athlete.at(self, place: Place) -> Player {
+  Player { runner: Runner { place, legs: @legs }, wildness: @wildness }
+}

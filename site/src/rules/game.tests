@@ -1,0 +1,54 @@
+import ./samples { at_front }
+
+const athlete = Athlete { legs: Legs { speed: 4200, reaction: 260 }, wildness: 100 }
+
+fn new_game() -> Game { Game(:short, athlete, athlete) }
+
+fn serve_into_tin(edit game: Game) {
+  game.hit(at_front(3000, 200, 100), 0)
+  game.land()
+}
+
+test "a fault gives the other side one point, however often the ball is said to land" {
+  var game = new_game()
+  serve_into_tin(edit game)
+  game.land()
+  serve_into_tin(edit game)
+  expect game.points.map(it => (it.winner, it.reason, it.shots)) == [(:rival, :fault(:tin), 1)]
+}
+
+test "the next rally is served by the winner, with a ball that has half cooled" {
+  var game = new_game()
+  serve_into_tin(edit game)
+  expect game.heat() == 225
+  game.next_rally()
+  expect game.phase is :choosing(turn) and turn.side == :rival and turn.heat == 212
+}
+
+test "a good serve is returned, with the ball warmer" {
+  var game = new_game()
+  game.hit(at_front(3000, 2300, 80), 0)
+  game.land()
+  expect game.phase is :choosing(turn) and turn.side == :rival and turn.heat == 216
+  expect game.points.is_empty()
+}
+
+type Step = hit(Shot, Luck) | land | next_rally
+
+test "whatever is done in whatever order, the two scores add up to the rallies played" (
+  steps: List<Step>,
+) {
+  var game = new_game(), ended = 0
+  for step in steps {
+    match step {
+      :hit(shot, luck) => game.hit(shot, luck)
+      :land => {
+        if game.phase is :flying(stroke) and stroke.outcome != :returned { ended += 1 }
+        game.land()
+      }
+      :next_rally => game.next_rally()
+    }
+
+    expect game.score(:you) + game.score(:rival) == ended
+  }
+}
