@@ -1,0 +1,26 @@
+// What may come of a shot. It's found by playing the shot in each of the ways that it can go.
+import ./shot { Luck, Shot }
+import ./stroke { Stroke, Turn }
+
+// The first stroke is the one that hits the spot exactly.
+pub type Forecast { pub readonly strokes: List<Stroke> }
+  claim @strokes.size == shot.ways
+
+pub fn Forecast.new(turn: Turn, chosen: Shot) -> Forecast {
+  claim every luck: Luck { identical(result.strokes[luck], turn.play(chosen, luck)) }
+
+  Forecast { strokes: List.filled_by(shot.ways, luck => turn.play(chosen, luck)) }
+}
+
+pub fn Forecast.true_hit(self) -> read Stroke { @strokes[0] }
+
+// These are percentages.
+pub data Odds { winner: Int, returned: Int, fault: Int }
+
+pub fn Forecast.odds(self) -> Odds {
+  winners = @strokes.count(stroke => stroke.outcome == :winner)
+  returns = @strokes.count(stroke => stroke.outcome == :returned)
+  faults = @strokes.count(stroke => stroke.outcome is :fault(_))
+  each_way = 100 / shot.ways
+  Odds { winner: winners * each_way, returned: returns * each_way, fault: faults * each_way }
+}

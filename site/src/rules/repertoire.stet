@@ -1,0 +1,99 @@
+// The shots that have names. Each is found by trying spots and strengths until the ball dies near
+// the corner that the shot is meant for. None of them looks at where the opponent is.
+import ./court { Half, Place, Wall }
+import ./heat { Strength }
+import ./shot { Aim, Luck, Shot }
+import ./stroke { Turn }
+import ./vector { distance }
+
+pub table Kind | label: Str {
+  drive        | "Drive"
+  cross        | "Cross"
+  lob          | "Lob"
+  drop         | "Drop"
+  boast        | "Boast"
+  kill         | "Kill"
+  hard_serve   | "Hard serve"
+  lob_serve    | "Lob serve"
+}
+
+pub fn kinds_for(turn: Turn) -> List<Kind> {
+  if turn.service_box is not none { return [:hard_serve, :lob_serve] }
+  [:drive, :cross, :lob, :drop, :boast, :kill]
+}
+
+// `goal` is the depth at which the ball should die, and the heights are those of the spots to try.
+data Recipe { goal: court.Depth, strengths: List<Strength>, low: court.Height, high: court.Height }
+
+table recipe(kind: Kind) -> Recipe {
+  :drive or :cross => Recipe { goal: 9600, strengths: [65, 80], low: 700, high: 2700 }
+  :lob             => Recipe { goal: 9600, strengths: [18, 26, 34, 42], low: 2600, high: 4300 }
+  :drop            => Recipe { goal: 200, strengths: [3, 10], low: 560, high: 1500 }
+  :boast           => Recipe { goal: 200, strengths: [25, 40, 60], low: 500, high: 2100 }
+  :kill            => Recipe { goal: 2000, strengths: [95], low: 560, high: 1500 }
+  :hard_serve      => Recipe { goal: 9600, strengths: [70, 85], low: 1900, high: 2900 }
+  :lob_serve       => Recipe { goal: 9600, strengths: [20, 26, 32], low: 2800, high: 4300 }
+}
+
+// The half of the court in which a shot is meant to end.
+fn goal_half(kind: Kind, from: Half) -> Half {
+  if kind is :drive | :drop | :kill { from } else { from.other() }
+}
+
+const steps = 8
+
+fn step(low: Int, high: Int, index: Int) -> Int { low + (high - low) * index / steps }
+
+// The wall to aim at, and the stretch of it that's worth trying.
+fn stretch_of_wall(kind: Kind, turn: Turn) -> (Wall, Int, Int) {
+  half = turn.ball.place().half()
+  if kind == :boast {
+    wall = if half == :left { Wall.left } else { Wall.right }
+    return (wall, turn.ball.depth / 4, turn.ball.depth * 19 / 20)
+  }
+
+  corner = if goal_half(kind, half) == :left { 150 } else { court.width - 150 }
+  (:front, turn.ball.across.clamp(150, court.width - 150), corner)
+}
+
+fn candidates(kind: Kind, turn: Turn) -> List<Shot> {
+  (wall, from, to) = stretch_of_wall(kind, turn)
+  Recipe { strengths, low, high, .. } = recipe(kind)
+  var shots = List<Shot>()
+  for strength in strengths {
+    for column in 0..=steps {
+      for row in 0..=steps {
+        aim = Aim { wall, along: step(from, to, column), height: step(low, high, row) }
+        shots.push(Shot { aim, strength })
+      }
+    }
+  }
+
+  shots
+}
+
+// The true hit, and the ways that stray nearly the furthest up, down and to each side.
+const trials: List<Luck> = [0, 15, 17, 18, 19]
+
+// A fault counts as missing the corner by this many meters, which is more than the court allows.
+const fault_miss = 20.0
+
+fn total_miss(turn: Turn, candidate: Shot, corner: Place) -> F64 {
+  var total = 0.0
+  for luck in trials {
+    flight = turn.flight(candidate, luck, touches_only: true)
+    total += match turn.judge(flight) {
+      :good(_, dead) => distance(flight[dead].spot.place(), corner)
+      :fault(_, _) => if luck == 0 { 10.0 * fault_miss } else { fault_miss }
+    }
+  }
+
+  total
+}
+
+pub fn find(kind: Kind, turn: Turn) -> Shot {
+  half = goal_half(kind, turn.ball.place().half())
+  corner = Place { across: if half == :left { 0 } else { court.width }, depth: recipe(kind).goal }
+  candidates(kind, turn).min_by(candidate => total_miss(turn, candidate, corner))
+    else panic("every recipe has a strength")
+}

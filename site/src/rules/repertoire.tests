@@ -1,0 +1,27 @@
+import ./heat { Heat }
+import ./referee
+import ./samples { easy_ball }
+
+fn dies_at(kind: Kind, turn: Turn) -> Place {
+  stroke = turn.play(find(kind, turn), 0)
+  expect stroke.outcome is not :fault(_)
+  stroke.flight[referee.second_bounce(stroke.flight)].spot.place()
+}
+
+test "from the left, each shot dies where its name says" {
+  turn = easy_ball(260)
+  (drive, cross, lob) = (dies_at(:drive, turn), dies_at(:cross, turn), dies_at(:lob, turn))
+  expect drive.across < 1000 and drive.depth > 8000
+  expect cross.across > 5400 and cross.depth > 8000
+  expect lob.across > 5400 and lob.depth > 8000
+
+  (drop, boast, kill) = (dies_at(:drop, turn), dies_at(:boast, turn), dies_at(:kill, turn))
+  expect drop.across < 1000 and drop.depth < 2500
+  expect boast.across > 3200 and boast.depth < 3000
+  expect kill.across < 1500 and kill.depth < 8000
+  expect find(:boast, turn).aim.wall == :left
+}
+
+test "every named shot can be found from anywhere" (turn: Turn, kind: Kind) {
+  expect recipe(kind).strengths.has(find(kind, turn).strength)
+}
