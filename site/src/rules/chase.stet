@@ -6,8 +6,10 @@ import ./vector { Vector, distance, meters }
 pub const arm = 1300
 pub const overhead = 2500
 
+pub const slowest = 1000
+
 // Speed is in millimeters a second, and a player stands still for her reaction time.
-pub type Speed = Int where 1000 <= it <= 9000
+pub type Speed = Int where slowest <= it <= 9000
 pub type Reaction = Int where 0 <= it <= 1000
 pub data Legs { speed: Speed, reaction: Reaction }
 

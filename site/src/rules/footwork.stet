@@ -7,7 +7,7 @@ import ./vector { Vector, distance, meters }
 pub const tee = Place { across: 3200, depth: 5800 }
 
 const follow_through = 220
-const recovery_percent = 58
+const recovery_percent = 66
 
 // These are in meters.
 const swing_room = 0.8
@@ -48,12 +48,18 @@ pub fn run_to_ball(runner: Runner, ball: Sample) -> Run {
   Run { from: runner.place, to, start: min(runner.legs.reaction, ball.time), end: ball.time }
 }
 
-// The striker jogs back toward the T until the next shot, and stays clear of whoever plays it.
-pub fn recover(striker: Runner, opponent: Place, until: Int) -> Run {
+// A player waits on the T, creeps up behind an opponent who's at the front, and keeps out of her
+// way.
+fn waiting_place(opponent: Place) -> Place {
+  post = Place { ..tee, depth: tee.depth - max(tee.depth - opponent.depth, 0) * 2 / 5 }
+  if distance(opponent, post) >= elbow_room { return post }
   aside = if opponent.half() == :left { elbow_room } else { -elbow_room }
-  beside = Vector { x: meters(opponent.across) + aside, y: meters(tee.depth) }
-  goal = if distance(opponent, tee) < elbow_room { beside.spot().place() } else { tee }
+  Vector { x: meters(opponent.across) + aside, y: meters(post.depth) }.spot().place()
+}
 
+// The striker jogs back to the middle until the next shot is played.
+pub fn recover(striker: Runner, opponent: Place, until: Int) -> Run {
+  goal = waiting_place(opponent)
   speed = striker.legs.speed * recovery_percent / 100
   needed = (distance(striker.place, goal) * 1e6 / F64(speed)).ceil().to_int_clamped()
   duration = min(needed, max(until - follow_through, 0))

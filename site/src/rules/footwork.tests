@@ -32,7 +32,7 @@ test "a quick reply catches the striker short of the T" {
   legs = Legs { speed: 5000, reaction: 200 }
   striker = Runner { place: Place { across: 3200, depth: 1000 }, legs }
   corner = Place { across: 500, depth: 9000 }
-  expect recover(striker, corner, 1220).to == Place { across: 3200, depth: 3900 }
+  expect recover(striker, corner, 1220).to == Place { across: 3200, depth: 4300 }
   expect recover(striker, corner, 3000).to == tee
   expect distance(recover(striker, tee, 3000).to, tee) > 1.0
 }

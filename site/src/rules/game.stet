@@ -1,13 +1,11 @@
 // A game, as a series of frozen moments. The page can only move it on by `hit`, `land` and
 // `next_rally`, and each of those does nothing when it isn't the time for it.
-import ./chase { Legs, Runner }
 import ./court { Half, Place, Spot }
 import ./heat { Heat }
+import ./player { Athlete, Player }
 import ./score { GameLength, Point }
-import ./shot { Luck, Shot, Wildness }
-import ./stroke { Player, Side, Stroke, Turn }
-
-pub data Athlete { legs: Legs, wildness: Wildness }
+import ./shot { Luck, Shot }
+import ./stroke { Side, Stroke, Turn }
 
 pub type Phase = choosing(Turn) | flying(Stroke) | settled(Stroke)
 
@@ -116,8 +114,11 @@ fn service(points: [Point], you: Athlete, rival: Athlete, ball_heat: Heat) -> Tu
   (server, receiver) = if side == :you { (you, rival) } else { (rival, you) }
   Turn {
     side,
-    striker: server.at(Place { across: from_wall(box, 1200), depth: 6200 }),
-    receiver: receiver.at(Place { across: from_wall(box.other(), 1700), depth: 7400 }),
+    striker: Player { athlete: server, place: Place { across: from_wall(box, 1200), depth: 6200 } },
+    receiver: Player {
+      athlete: receiver,
+      place: Place { across: from_wall(box.other(), 1700), depth: 7400 },
+    },
     ball: Spot { across: from_wall(box, 1850), depth: 5800, height: 1200 },
     heat: ball_heat,
     service_box: box,
@@ -126,8 +127,4 @@ fn service(points: [Point], you: Athlete, rival: Athlete, ball_heat: Heat) -> Tu
 
 fn from_wall(half: Half, gap: court.Across) -> court.Across {
   if half == :left { gap } else { court.width - gap }
-}
-
-fn Athlete.at(self, place: Place) -> Player {
-  Player { runner: Runner { place, legs: @legs }, wildness: @wildness }
 }

@@ -1,3 +1,4 @@
+import ./chase { Legs }
 import ./samples { at_front }
 
 const athlete = Athlete { legs: Legs { speed: 4200, reaction: 260 }, wildness: 100 }
@@ -17,19 +18,19 @@ test "a fault gives the other side one point, however often the ball is said to 
   expect game.points.map(it => (it.winner, it.reason, it.shots)) == [(:rival, :fault(:tin), 1)]
 }
 
-test "the next rally is served by the winner, with a ball that has half cooled" {
+test "the next rally is served by the winner, with a ball that has cooled" {
   var game = new_game()
   serve_into_tin(edit game)
-  expect game.heat() == 225
+  expect game.heat() == 228
   game.next_rally()
-  expect game.phase is :choosing(turn) and turn.side == :rival and turn.heat == 212
+  expect game.phase is :choosing(turn) and turn.side == :rival and turn.heat == 209
 }
 
 test "a good serve is returned, with the ball warmer" {
   var game = new_game()
   game.hit(at_front(3000, 2300, 80), 0)
   game.land()
-  expect game.phase is :choosing(turn) and turn.side == :rival and turn.heat == 216
+  expect game.phase is :choosing(turn) and turn.side == :rival and turn.heat == 219
   expect game.points.is_empty()
 }
 

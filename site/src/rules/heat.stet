@@ -9,16 +9,16 @@ pub type Strength = Int where 1 <= it <= 100
 
 pub fn after_shot(heat: Heat, strength: Strength) -> Heat {
   claim result >= heat
-  claim if strength >= 50 and heat < hottest { result > heat }
+  claim if heat < hottest { result > heat }
 
-  min(heat + strength * strength / 400, hottest)
+  min(heat + 3 + strength * strength / 400, hottest)
 }
 
-// Between rallies, the ball loses half of the warmth that it has gained.
+// Between rallies, the ball loses two thirds of the warmth that it has gained.
 pub fn after_rest(heat: Heat) -> Heat {
   claim result <= heat
 
-  cold + (heat - cold) / 2
+  cold + (heat - cold) / 3
 }
 
 // How many thousandths of its speed the ball keeps when it meets the floor square on.
@@ -44,7 +44,7 @@ pub proof fn a_warmer_ball_is_bouncier(cooler: Heat, warmer: Heat) {
   claim if cooler < warmer { wall_bounce(cooler) <= wall_bounce(warmer) }
 }
 
-expect after_shot(cold, 100) == 225
-expect after_shot(cold, 10) == cold
+expect after_shot(cold, 100) == 228
+expect after_shot(cold, 10) == 203
 expect after_shot(440, 100) == hottest
-expect after_rest(400) == 300
+expect after_rest(410) == 270

@@ -23,16 +23,17 @@ pub fn kinds_for(turn: Turn) -> List<Kind> {
 }
 
 // `goal` is the depth at which the ball should die, and the heights are those of the spots to try.
+// The first strength is the usual one, and the others are for when that won't do.
 data Recipe { goal: court.Depth, strengths: List<Strength>, low: court.Height, high: court.Height }
 
 table recipe(kind: Kind) -> Recipe {
-  :drive or :cross => Recipe { goal: 9600, strengths: [65, 80], low: 700, high: 2700 }
-  :lob             => Recipe { goal: 9600, strengths: [18, 26, 34, 42], low: 2600, high: 4300 }
+  :drive or :cross => Recipe { goal: 9600, strengths: [75, 55, 30], low: 700, high: 2700 }
+  :lob             => Recipe { goal: 9600, strengths: [22, 10, 16, 34], low: 2200, high: 4300 }
   :drop            => Recipe { goal: 200, strengths: [3, 10], low: 560, high: 1500 }
-  :boast           => Recipe { goal: 200, strengths: [25, 40, 60], low: 500, high: 2100 }
-  :kill            => Recipe { goal: 2000, strengths: [95], low: 560, high: 1500 }
-  :hard_serve      => Recipe { goal: 9600, strengths: [70, 85], low: 1900, high: 2900 }
-  :lob_serve       => Recipe { goal: 9600, strengths: [20, 26, 32], low: 2800, high: 4300 }
+  :boast           => Recipe { goal: 200, strengths: [35, 20, 60], low: 500, high: 2100 }
+  :kill            => Recipe { goal: 2000, strengths: [95, 60, 25], low: 560, high: 1500 }
+  :hard_serve      => Recipe { goal: 9600, strengths: [75, 55], low: 1900, high: 2900 }
+  :lob_serve       => Recipe { goal: 9600, strengths: [22, 15, 30], low: 2400, high: 4300 }
 }
 
 // The half of the court in which a shot is meant to end.
@@ -94,6 +95,8 @@ fn total_miss(turn: Turn, candidate: Shot, corner: Place) -> F64 {
 pub fn find(kind: Kind, turn: Turn) -> Shot {
   half = goal_half(kind, turn.ball.place().half())
   corner = Place { across: if half == :left { 0 } else { court.width }, depth: recipe(kind).goal }
-  candidates(kind, turn).min_by(candidate => total_miss(turn, candidate, corner))
+  usual = recipe(kind).strengths[0]
+  candidates(kind, turn)
+      .min_by(it => total_miss(turn, it, corner) + 0.3 * F64((it.strength - usual).abs()))
     else panic("every recipe has a strength")
 }

@@ -1,13 +1,14 @@
 // Positions and shots that several files' tests share.
-import ./chase { Legs, Runner }
+import ./chase { Legs }
 import ./court { Place, Spot }
 import ./heat { Heat }
+import ./player { Athlete, Player }
 import ./shot { Aim, Shot }
-import ./stroke { Player, Turn }
+import ./stroke { Turn }
 
 pub fn player_at(across: Int, depth: Int) -> Player {
   legs = Legs { speed: 4200, reaction: 260 }
-  Player { runner: Runner { place: Place { across, depth }, legs }, wildness: 100 }
+  Player { athlete: Athlete { legs, wildness: 100 }, place: Place { across, depth } }
 }
 
 // You have an easy ball in the front half, on the left, and your rival is on the T.

@@ -42,14 +42,14 @@ pub fn Aim.spot(self) -> Spot {
 }
 
 // In meters a second, along the straight line to the spot.
-pub fn Shot.speed(self) -> F64 { 6.0 + 0.32 * F64(@strength) }
+pub fn Shot.speed(self) -> F64 { 5.0 + 0.33 * F64(@strength) }
 
 // How many meters from its spot a shot may land. That grows with distance, strength and strain.
 pub fn Shot.spread(self, from: Spot, strain: Strain, wildness: Wildness) -> F64 {
   range = (Vector.at(@aim.spot()) - Vector.at(from)).length()
   force = 1.0 + 0.7 * (F64(@strength) / 100.0).powi(2)
   unease = 1.0 + 2.2 * (F64(strain) / 100.0).powi(2)
-  (0.05 + 0.03 * range) * force * unease * F64(wildness) / 100.0
+  (0.09 + 0.028 * range) * force * unease * F64(wildness) / 100.0
 }
 
 // Where a shot really goes. The ways fill a disc evenly, like the seeds of a sunflower. One may be

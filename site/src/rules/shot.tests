@@ -23,8 +23,8 @@ test "no way strays further than the spread" (shot: Shot, luck: Luck) {
 test "distance, strength and strain each widen the spread" {
   aim = Aim { wall: :front, along: 3200, height: 900 }
   (firm, hard) = (Shot { aim, strength: 50 }, Shot { aim, strength: 100 })
-  expect firm.spread(middle, 0, 100).is_near(0.235, 0.001)
-  expect hard.spread(middle, 0, 100).is_near(0.34, 0.001)
-  expect firm.spread(middle, 100, 100).is_near(0.752, 0.001)
-  expect firm.spread(Spot { ..middle, depth: 1000 }, 0, 100).is_near(0.094, 0.001)
+  expect firm.spread(middle, 0, 100).is_near(0.270, 0.001)
+  expect hard.spread(middle, 0, 100).is_near(0.391, 0.001)
+  expect firm.spread(middle, 100, 100).is_near(0.865, 0.001)
+  expect firm.spread(Spot { ..middle, depth: 1000 }, 0, 100).is_near(0.139, 0.001)
 }

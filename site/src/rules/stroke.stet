@@ -4,8 +4,9 @@ import ./court { Half, Sample, Spot }
 import ./flight { fly }
 import ./footwork { Run }
 import ./heat { Heat }
+import ./player { Player }
 import ./referee { Fault, Ruling, has_bounced_twice, is_good_return, reaches_front_wall }
-import ./shot { Luck, Shot, Wildness }
+import ./shot { Luck, Shot }
 import ./vector { Vector }
 
 pub type Side = you | rival
@@ -13,8 +14,6 @@ pub type Side = you | rival
 pub fn Side.other(self) -> Side {
   if self == :you { :rival } else { :you }
 }
-
-pub data Player { runner: Runner, wildness: Wildness }
 
 // The moment at which a player has reached the ball, and has a shot to choose.
 pub data Turn {
@@ -45,11 +44,11 @@ pub type Stroke {
   claim if @outcome is :fault(_) and @turn.service_box is none { not is_good_return(@flight) }
 
   // A ball is returned only if it can be reached after the front wall and before its second bounce.
-  claim if @outcome == :returned { is_playable(@flight, @at, @turn.receiver.runner) }
+  claim if @outcome == :returned { is_playable(@flight, @at, @turn.receiver.runner()) }
 
   // Nor does anyone let a ball go that she could have reached.
   claim if @outcome == :winner {
-    every at in 0..@flight.size { not is_playable(@flight, at, @turn.receiver.runner) }
+    every at in 0..@flight.size { not is_playable(@flight, at, @turn.receiver.runner()) }
   }
 
 spec fn is_playable(flight: [Sample], at: Int, receiver: Runner) -> Bool {
@@ -59,7 +58,9 @@ spec fn is_playable(flight: [Sample], at: Int, receiver: Runner) -> Bool {
     and receiver.can_reach(flight[at])
 }
 
-pub fn Turn.spread(self, shot: Shot) -> F64 { shot.spread(@ball, @strain, @striker.wildness) }
+pub fn Turn.spread(self, shot: Shot) -> F64 {
+  shot.spread(@ball, @strain, @striker.athlete.wildness)
+}
 
 pub fn Turn.flight(self, chosen: Shot, luck: Luck, touches_only: Bool = false) -> List<Sample> {
   from = Vector.at(@ball)
@@ -78,7 +79,7 @@ pub fn Turn.play(self, shot: Shot, luck: Luck) -> Stroke {
   flight = @flight(shot, luck)
   (outcome, at) = match @judge(flight) {
     :fault(fault, at) => (Outcome.fault(fault), at)
-    :good(front, dead) => match @receiver.runner.meet(flight, front, dead) {
+    :good(front, dead) => match @receiver.runner().meet(flight, front, dead) {
       some(at) => (Outcome.returned, at)
       none => (Outcome.winner, dead)
     }
@@ -93,7 +94,7 @@ pub fn Stroke.end(self) -> Sample { @flight[@at] }
 
 // The receiver runs for any good ball, even a winner, and leaves a fault alone.
 pub fn Stroke.receiver_run(self) -> Run {
-  runner = @turn.receiver.runner
+  runner = @turn.receiver.runner()
   if @outcome is :fault(_) {
     return Run { from: runner.place, to: runner.place, start: 0, end: 0 }
   }
@@ -102,11 +103,7 @@ pub fn Stroke.receiver_run(self) -> Run {
 }
 
 pub fn Stroke.striker_run(self) -> Run {
-  footwork.recover(@turn.striker.runner, @receiver_run().to, @end().time)
-}
-
-fn Player.after(self, run: Run) -> Player {
-  Player { ..self, runner: Runner { ..@runner, place: run.to } }
+  footwork.recover(@turn.striker.runner(), @receiver_run().to, @end().time)
 }
 
 // The receiver's turn, if she gets to the ball.
@@ -117,8 +114,8 @@ pub fn Stroke.reply(self) -> Turn? {
       and next.ball == @flight[@at].spot
       and next.service_box is none
       and next.heat == heat.after_shot(@turn.heat, @shot.strength)
-      and next.striker.runner.legs == @turn.receiver.runner.legs
-      and next.receiver.runner.legs == @turn.striker.runner.legs
+      and next.striker.athlete == @turn.receiver.athlete
+      and next.receiver.athlete == @turn.striker.athlete
   }
 
   if @outcome != :returned { return none }
@@ -128,6 +125,6 @@ pub fn Stroke.reply(self) -> Turn? {
     receiver: @turn.striker.after(@striker_run()),
     ball: @end().spot,
     heat: heat.after_shot(@turn.heat, @shot.strength),
-    strain: @turn.receiver.runner.strain(@end()),
+    strain: @turn.receiver.runner().strain(@end()),
   }
 }

@@ -36,6 +36,6 @@ test "any shot from anywhere is settled, and a reply is played from beside the b
   if stroke.outcome == :winner { expect stroke.end().is_bounce() }
   if stroke.reply() is some(next) {
     expect stroke.flight[..stroke.at + 1].count(sample => sample.is_bounce()) <= 1
-    expect distance(next.striker.runner.place, next.ball.place()) <= 1.302
+    expect distance(next.striker.place, next.ball.place()) <= 1.302
   }
 }
