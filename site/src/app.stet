@@ -1,12 +1,13 @@
 import browser
-import ./picture/arena
-import ./picture/brush { Brush }
-import ./picture/camera
+import ./picture/gallery
+import ./picture/scene { Scene }
+import ./rules/game { Game }
+import ./rules/rivals
+
+var game = Game(:short, rivals.you, rivals.athlete(:mabel))
 
 fn paint(canvas: HTMLCanvasElement) {
-  brush = Brush.on(canvas, camera.width, camera.height) else return
-  arena.draw(brush)
-  arena.draw_glass(brush)
+  if @game.phase is :choosing(turn) { gallery.draw(canvas, Scene.before(turn)) }
 }
 
 view Page() {

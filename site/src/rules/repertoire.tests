@@ -1,4 +1,3 @@
-import ./heat { Heat }
 import ./referee
 import ./samples { easy_ball }
 
