@@ -1,5 +1,153 @@
 @import "stet/look";
 
+/* The yellow of the two dots on a squash ball. */
 @palette { color: #ffd23f; gray: cool }
 
-#court { width: 900px; aspect-ratio: 5 / 4 }
+:root {
+  --night: #12141b;
+  --raised: #1d212c;
+  --edge: #313746;
+  --yellow: #ffd23f;
+  --panel-width: 21.5rem;
+}
+
+html, body { background: var(--night) }
+
+.you { --side: #4db5f5 }
+.rival { --side: #c58bf5 }
+
+/* The court is as large as the window allows, with the panel beside it. */
+.game {
+  display: grid;
+  grid-template-columns: min(100vw - var(--panel-width) - 2.5rem, 125dvh) var(--panel-width);
+  justify-content: center;
+  align-items: center;
+  gap: 0.75rem;
+  min-height: 100dvh;
+  background: var(--night);
+}
+
+button.primary { background: var(--yellow); color: var(--night); font-weight: 700 }
+button.primary:disabled { background: var(--edge); color: var(--muted-foreground) }
+
+.eyebrow {
+  color: var(--side, var(--yellow));
+  font-size: 0.75rem;
+  font-weight: 700;
+  letter-spacing: 0.12em;
+  text-transform: uppercase;
+}
+
+/* The court, and what's laid over it. */
+.stage { position: relative; container-type: inline-size }
+#court { display: block; width: 100%; aspect-ratio: 5 / 4 }
+
+.scoreboard {
+  position: absolute;
+  inset: 3.4cqw 0 auto;
+  display: grid;
+  grid-template-columns: 1fr 8.5em 1fr;
+  align-items: center;
+  font-size: clamp(0.7rem, 1.7cqw, 1.2rem);
+  pointer-events: none;
+}
+.stakes { margin: 0; color: var(--muted-foreground); text-align: center }
+.tally { display: flex; align-items: center; justify-content: end; gap: 1em; text-align: right }
+.tally.rival { flex-direction: row-reverse; justify-content: start; text-align: left }
+.tally .name { font-size: 1.1em; font-weight: 700 }
+.tally strong { color: var(--side); font-size: 3.2em; line-height: 1; font-variant-numeric: tabular-nums }
+.tally meter { display: block; width: 6em; height: 0.3em; margin-top: 0.3em; background: var(--edge) }
+.tally meter::-webkit-meter-bar { height: 0.3em; border: 0; background: var(--edge) }
+.tally meter::-webkit-meter-optimum-value { background: var(--side) }
+.tally meter::-moz-meter-bar { background: var(--side) }
+
+.call { position: absolute; inset: 16.5cqw 0 auto; display: grid; justify-items: center }
+.verdict {
+  display: grid;
+  gap: 0.35rem;
+  width: min(26rem, 100%);
+  padding: 1.1rem 1.4rem 1.25rem;
+  border-top: 4px solid var(--side);
+  border-radius: 0.75rem;
+  background: #12141bf0;
+  box-shadow: 0 1rem 2.5rem #0005;
+  text-align: center;
+  animation: appear 300ms 250ms both;
+}
+.verdict h2 { font-size: 1.75rem; line-height: 1.15 }
+.verdict .row { justify-content: center; margin-top: 0.5rem }
+
+@keyframes appear { from { opacity: 0; translate: 0 0.5rem } }
+
+/* The panel. */
+.panel {
+  display: flex;
+  flex-direction: column;
+  gap: 0.75rem;
+  height: min(100dvh, 54rem);
+  padding: 0.9rem 0.5rem 1.1rem;
+}
+.panel > header { display: flex; align-items: center; gap: 0.1rem }
+.panel h1 { margin-right: auto; font-size: 1.15rem; letter-spacing: -0.01em }
+
+.thermometer {
+  display: grid;
+  grid-template-columns: 5.2rem 1fr 4rem;
+  align-items: center;
+  gap: 0.6rem;
+  font-weight: 600;
+}
+.thermometer .degrees { text-align: right; font-variant-numeric: tabular-nums }
+.thermometer .scale {
+  position: relative;
+  height: 0.5rem;
+  border-radius: 1rem;
+  background: linear-gradient(90deg, #3caaff, #ff7b6c 62%, #ff5f14);
+}
+.thermometer i {
+  position: absolute;
+  top: 50%;
+  width: 1.1rem;
+  aspect-ratio: 1;
+  border: 2px solid white;
+  border-radius: 50%;
+  background: radial-gradient(circle at 38% 36%, var(--yellow) 14%, #1b1d24 20%);
+  translate: -50% -50%;
+  transition: left 400ms;
+}
+
+.controls { display: grid; gap: 0.6rem; min-width: 0; margin: 0; padding: 0; border: 0 }
+.controls h2 { margin: 0; font-size: 1.05rem }
+.controls:disabled h2 { color: var(--muted-foreground) }
+.kinds { display: flex; gap: 0.25rem }
+.kinds button { flex: 1; padding-inline: 0 }
+.kinds button[aria-pressed="true"] { border-color: var(--yellow); color: var(--yellow) }
+.strength { display: flex; align-items: center; gap: 0.6rem }
+.strength input { flex: 1; min-width: 0; accent-color: var(--yellow) }
+.strength .number { width: 1.7rem; text-align: right }
+.hit { min-height: 2.9rem; font-size: 1.1rem }
+
+.points { flex: 1 1 0; min-height: 8rem; margin: 0; padding: 0; overflow-y: auto; list-style: none }
+.points li {
+  display: grid;
+  grid-template-columns: 2.7rem 1fr auto;
+  align-items: baseline;
+  gap: 0.5rem;
+  padding: 0.5rem 0;
+  border-top: 1px solid var(--edge);
+  font-size: 0.85rem;
+}
+.points strong { color: var(--side); font-variant-numeric: tabular-nums }
+.points small { color: var(--muted-foreground) }
+
+/* On a phone or an upright tablet, the panel goes under the court. */
+@media (max-width: 40rem), (max-aspect-ratio: 1) {
+  .game { grid-template-columns: min(100%, 65dvh); align-content: start; gap: 0 }
+  .panel { height: auto; padding: 0.25rem 0.9rem 1rem }
+  .points { flex: none }
+}
+
+@container (max-width: 36rem) {
+  .call { position: static }
+  .verdict { width: auto; margin: 0.25rem 0.9rem 0.5rem; justify-self: stretch; background: var(--raised) }
+}

@@ -1,17 +1,18 @@
-import browser
-import ./picture/gallery
-import ./picture/scene { Scene }
-import ./rules/game { Game }
-import ./rules/rivals
+// Squash, one frozen moment at a time. The rules are in rules/, the drawing is in picture/, and
+// session.stet has the game that's being played.
+import ./session
+import ./views/controls { Controls, PointList, Thermometer }
+import ./views/stage { Stage }
 
-var game = Game(:short, rivals.you, rivals.athlete(:mabel))
-
-fn paint(canvas: HTMLCanvasElement) {
-  if @game.phase is :choosing(turn) { gallery.draw(canvas, Scene.before(turn)) }
-}
+task begin { session.start(:mabel, :short) }
 
 view Page() {
-  <main>
-    <canvas id="court" role="img" aria-label="The court" on.mount={paint(element)}></canvas>
+  <main class="game dark">
+    <Stage/>
+    <aside class="panel">
+      <header><h1>"Die in the Corner"</h1></header>
+      <Thermometer/>
+      if session.last_point is none { <Controls/> } else { <PointList/> }
+    </aside>
   </main>
 }

@@ -2,7 +2,7 @@
 // `next_rally`, and each of those does nothing when it isn't the time for it.
 import ./court { Half, Place, Spot }
 import ./heat { Heat }
-import ./player { Athlete, Player }
+import ./player { Athlete, Breath, Player }
 import ./score { GameLength, Point }
 import ./shot { Luck, Shot }
 import ./stroke { Side, Stroke, Turn }
@@ -40,6 +40,15 @@ pub fn Game.heat(self) -> Heat {
     :choosing(turn) => turn.heat
     :flying(stroke) | :settled(stroke) => heat.after_shot(stroke.turn.heat, stroke.shot.strength)
   }
+}
+
+pub fn Game.breath(self, side: Side) -> Breath {
+  turn = match @phase {
+    :choosing(turn) => turn
+    :flying(stroke) | :settled(stroke) => stroke.turn
+  }
+
+  if turn.side == side { turn.striker.breath } else { turn.receiver.breath }
 }
 
 pub fn Game.hit(edit self, shot: Shot, luck: Luck) {

@@ -17,9 +17,10 @@ pub table Kind | label: Str {
   lob_serve    | "Lob serve"
 }
 
+pub const rally_kinds: List<Kind> = [:drive, :cross, :lob, :drop, :boast, :kill]
+
 pub fn kinds_for(turn: Turn) -> List<Kind> {
-  if turn.service_box is not none { return [:hard_serve, :lob_serve] }
-  [:drive, :cross, :lob, :drop, :boast, :kill]
+  if turn.service_box is none { rally_kinds } else { [:hard_serve, :lob_serve] }
 }
 
 // `goal` is the depth at which the ball should die, and the heights are those of the spots to try.

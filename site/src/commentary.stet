@@ -1,0 +1,78 @@
+// What the page says about shots and points.
+import ./rules/chase { Strain }
+import ./rules/court { Place }
+import ./rules/game { Game }
+import ./rules/heat { Heat }
+import ./rules/referee { Fault }
+import ./rules/score { Point, has_game_ball }
+import ./rules/stroke { Side, Turn }
+
+pub fn degrees(ball_heat: Heat) -> Text { "{ball_heat / 10}.{ball_heat % 10} °C" }
+
+pub table warmth(ball_heat: Heat) -> Str {
+  200..=249 => "Cold ball"
+  250..=319 => "Warm ball"
+  320..=399 => "Lively ball"
+  else      => "Hot ball"
+}
+
+pub table difficulty(strain: Strain) -> Str {
+  0..=24  => "an easy ball"
+  25..=59 => "an awkward ball"
+  else    => "a desperate ball"
+}
+
+pub fn situation(turn: Turn) -> Text {
+  if turn.service_box is not none { "Your serve" } else { "You have {difficulty(turn.strain)}" }
+}
+
+table what_went_wrong(fault: Fault) -> Str {
+  :down                => "touched the floor before the front wall"
+  :tin                 => "hit the tin"
+  :out                 => "went out"
+  :serve_off_side_wall => "didn't hit the front wall first"
+  :serve_too_low       => "didn't clear the service line"
+  :serve_misplaced     => "missed the far back quarter"
+}
+
+// A corner is anywhere within 2 m of a side wall and 2.5 m of the front or back wall.
+fn corner_name(place: Place) -> Text? {
+  if 2000 < place.across < court.width - 2000 { return none }
+  if place.depth <= 2500 { return "front {place.half().name}" }
+  if place.depth >= court.length - 2500 { return "back {place.half().name}" }
+  none
+}
+
+// The call is a word or two, as a referee would give it.
+pub fn call(point: Point) -> Str {
+  match point.reason {
+    :bounced_twice if corner_name(point.spot.place()) is not none => "Died in the corner"
+    :bounced_twice => "Two bounces"
+    :fault(:down) => "Down"
+    :fault(:tin) => "Tin"
+    :fault(:out) => "Out"
+    :fault(_) => "Service fault"
+  }
+}
+
+pub fn reason(point: Point, rival: Str) -> Text {
+  loser = point.winner.other()
+  if point.reason is :fault(fault) {
+    whose = if loser == :you { "Your" } else { "{rival}'s" }
+    return "{whose} {if point.shots == 1 { "serve" } else { "shot" }} {what_went_wrong(fault)}."
+  }
+
+  place = corner_name(point.spot.place()).map(name => " in the {name} corner") else ""
+  "It bounced twice{place} before {if loser == :you { "you" } else { rival }} could reach it."
+}
+
+pub fn point_to(side: Side, rival: Str) -> Text {
+  if side == :you { "Your point" } else { "{rival}'s point" }
+}
+
+pub fn stakes(game: Game) -> Text {
+  if game.winner() is not none { return "Game over" }
+  if Side.all.any(side => has_game_ball(game.points, game.length, side)) { return "Game ball" }
+  if game.score(:you) >= game.length.target - 1 { return "Win by two" }
+  game.length.label
+}

@@ -1,0 +1,131 @@
+// The game that's being played, and the clock that plays it out between your turns.
+import random
+import ./picture/scene { Scene }
+import ./rules/game { Game }
+import ./rules/heat { Strength }
+import ./rules/repertoire { Kind }
+import ./rules/rivals { Rival }
+import ./rules/score { GameLength, Point }
+import ./rules/shot { Aim, Shot }
+import ./rules/stroke { Stroke, Turn }
+
+// Play runs slower than life, so that the eye can follow it.
+const pace = 0.62
+const pause_before_serve = 700.0
+
+pub var rival = Rival.mabel
+pub var game = Game(:short, rivals.you, rivals.athlete(:mabel))
+
+// The shot that you're lining up, and its name until you change it.
+pub var draft = Shot { aim: Aim { wall: :front, along: 3200, height: 2300 }, strength: 75 }
+pub var draft_kind: Kind? = none
+
+// The milliseconds of play since the ball was struck, or since the server stepped up.
+var clock = 0.0
+
+pub live your_turn = if @game.phase is :choosing(turn) and turn.side == :you {
+  some(turn)
+} else {
+  none
+}
+
+pub live last_point: Point? = if @game.phase is :settled(_) { @game.points.last() } else { none }
+
+pub live scene = match @game.phase {
+  :flying(stroke) | :settled(stroke) => Scene.during(stroke, @clock)
+  :choosing(turn) =>
+    @game.rally.last().map(last => Scene.during(last, @clock)) else Scene.before(turn)
+}
+
+live is_moving = match @game.phase {
+  :choosing(turn) => turn.side == :rival
+  :flying(_) => true
+  :settled(stroke) => stroke.flight.any(sample => F64(sample.time) > @clock)
+}
+
+pub fn start(opponent: Rival, length: GameLength) {
+  @rival = opponent
+  @game = Game(length, rivals.you, rivals.athlete(opponent))
+  @clock = 0.0
+  suggest_shot()
+}
+
+pub fn choose(kind: Kind) {
+  turn = @your_turn else return
+  @draft = repertoire.find(kind, turn)
+  @draft_kind = kind
+}
+
+fn suggest_shot() {
+  if @your_turn is some(turn) { choose(repertoire.kinds_for(turn)[0]) }
+}
+
+fn adjust(changed: Shot) {
+  if @your_turn is none or changed == @draft { return }
+  @draft = changed
+  @draft_kind = none
+}
+
+pub fn set_strength(strength: Strength) { adjust(Shot { ..@draft, strength }) }
+
+pub fn hit() {
+  if @your_turn is not none { strike(@draft) }
+}
+
+fn strike(chosen: Shot) {
+  @game.hit(chosen, Random.below(shot.ways))
+  @clock = 0.0
+}
+
+fn strike_for_rival(turn: Turn) {
+  var rng = random.new(Random.below(1_000_000_000))
+  strike(@rival.choose(turn, edit rng))
+}
+
+pub fn next_rally() {
+  if @last_point is none or @game.winner() is not none { return }
+  @game.next_rally()
+  @clock = 0.0
+  suggest_shot()
+}
+
+task play_out {
+  run while @is_moving
+
+  var last_frame = await Window.next_frame()
+  loop {
+    now = await Window.next_frame()
+
+    // A hidden tab gets no frames, so a long gap counts as a short one.
+    advance(min(now - last_frame, 250.0))
+    last_frame = now
+  }
+}
+
+fn advance(elapsed: F64) {
+  match copy @game.phase {
+    :choosing(turn) => {
+      if turn.side == :you { return }
+      @clock += elapsed
+      if @clock >= pause_before_serve { strike_for_rival(turn) }
+    }
+    :flying(stroke) => {
+      end = F64(stroke.end().time)
+      @clock = min(@clock + elapsed * pace * easing(stroke, end - @clock), end)
+      if @clock == end { land() }
+    }
+    :settled(_) => @clock += elapsed * pace
+  }
+}
+
+// Time slows as you come to the ball, so that the freeze isn't a jolt.
+fn easing(stroke: Stroke, remaining: F64) -> F64 {
+  if stroke.turn.side == :you or stroke.outcome != :returned { return 1.0 }
+  (0.25 + remaining / 200.0).clamp(0.25, 1.0)
+}
+
+fn land() {
+  @game.land()
+  :choosing(turn) = copy @game.phase else return
+  if turn.side == :rival { strike_for_rival(turn) } else { suggest_shot() }
+}

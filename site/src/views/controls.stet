@@ -1,0 +1,64 @@
+// The panel beside the court, where a shot is chosen.
+import ../commentary
+import ../rules/heat
+import ../rules/repertoire { Kind }
+import ../rules/score
+import ../session
+
+pub view Thermometer() {
+  live ball_heat = session.game.heat()
+
+  <div class="thermometer">
+    <span>{commentary.warmth(@ball_heat)}</span>
+    <div class="scale">
+      <i style.left="{(@ball_heat - heat.cold) * 100 / (heat.hottest - heat.cold)}%"></i>
+    </div>
+    <span class="degrees">{commentary.degrees(@ball_heat)}</span>
+  </div>
+}
+
+pub view Controls() {
+  live kinds = session.your_turn.map(repertoire.kinds_for) else repertoire.rally_kinds
+
+  <fieldset class="controls" disabled={session.your_turn is none}>
+    <h2>{session.your_turn.map(commentary.situation) else "The ball is in play"}</h2>
+    <div class="kinds">
+      for kind in @kinds { <KindButton kind={kind}/> }
+    </div>
+    <label class="strength">
+      <span>"Strength"</span>
+      <input
+        type="range"
+        aria-label="Strength"
+        min="1"
+        max="100"
+        value={session.draft.strength}
+        on.input={session.set_strength(value)}
+      />
+      <span class="number">"{session.draft.strength}"</span>
+    </label>
+    <button class="primary hit" on.click={session.hit()}>"Hit"</button>
+  </fieldset>
+}
+
+view KindButton(kind: Kind) {
+  <button aria-pressed={session.draft_kind == kind} on.click={session.choose(kind)}>
+    {kind.label}
+  </button>
+}
+
+// The newest point comes first.
+pub view PointList() {
+  live points = session.game.points
+
+  <ol class="points" aria-label="Points" tabindex="0">
+    for i, point in reverse @points key i {
+      so_far = @points[..i + 1]
+      <li class={point.winner.name}>
+        <strong>"{score.score_of(so_far, :you)}–{score.score_of(so_far, :rival)}"</strong>
+        <span>{commentary.reason(point, session.rival.first_name)}</span>
+        <small>{point.shots.with_noun("shot", "shots")}</small>
+      </li>
+    }
+  </ol>
+}

@@ -1,0 +1,65 @@
+// The court, with the score above it and the referee's call on top of it.
+import browser
+import ../commentary
+import ../picture/gallery
+import ../rules/score { Point }
+import ../rules/stroke { Side }
+import ../session
+
+pub view Stage() {
+  task paint {
+    restart on session.scene
+
+    await next_draw()
+    loop {
+      gallery.draw(document.element("canvas#court"), session.scene)
+      await Window.wait_for(["resize"])
+    }
+  }
+
+  <section class="stage" aria-label="Court">
+    <canvas id="court" role="img" aria-label="A squash court, seen from behind"></canvas>
+    <Scoreboard/>
+    <div class="call" role="status">
+      if session.last_point is some(point) { <Call point={point}/> }
+    </div>
+  </section>
+}
+
+view Scoreboard() {
+  <div class="scoreboard">
+    <Tally side={:you} name="You"/>
+    <p class="stakes">{commentary.stakes(session.game)}</p>
+    <Tally side={:rival} name={session.rival.first_name}/>
+  </div>
+}
+
+view Tally(side: Side, name: Str) {
+  <div class="tally {side.name}">
+    <div>
+      <span class="name">{name}</span>
+      <meter
+        aria-label="Breath: {name}"
+        min="0"
+        max="100"
+        value={session.game.breath(side)}
+      ></meter>
+    </div>
+    <strong>"{session.game.score(side)}"</strong>
+  </div>
+}
+
+view Call(point: Point) {
+  live rival = session.rival.first_name
+
+  <div class="verdict {point.winner.name}">
+    <p class="eyebrow">{commentary.point_to(point.winner, @rival)}</p>
+    <h2>{commentary.call(point)}</h2>
+    <p class="reason">{commentary.reason(point, @rival)}</p>
+    <div class="row">
+      if session.game.winner() is none {
+        <button class="primary" autofocus on.click={session.next_rally()}>"Next rally"</button>
+      }
+    </div>
+  </div>
+}
