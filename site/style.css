@@ -41,6 +41,7 @@ button.primary:disabled { background: var(--edge); color: var(--muted-foreground
 /* The court, and what's laid over it. */
 .stage { position: relative; container-type: inline-size }
 #court { display: block; width: 100%; aspect-ratio: 5 / 4 }
+canvas.aiming { cursor: crosshair; touch-action: none }
 
 .scoreboard {
   position: absolute;
@@ -125,6 +126,20 @@ button.primary:disabled { background: var(--edge); color: var(--muted-foreground
 .strength { display: flex; align-items: center; gap: 0.6rem }
 .strength input { flex: 1; min-width: 0; accent-color: var(--yellow) }
 .strength .number { width: 1.7rem; text-align: right }
+.controls p { margin: 0 }
+.aim, .liveliness { color: var(--muted-foreground); font-size: 0.82rem }
+.controls .aim { margin-top: -0.5rem }
+
+/* The forecast keeps its room while the ball is in play, so that Hit doesn't move. */
+.forecast { display: grid; align-content: start; gap: 0.2rem; min-height: 5.1rem }
+.winner { --tone: #34d08c }
+.returned { --tone: #c58bf5 }
+.fault { --tone: #ff6f61 }
+.odds-bar { display: flex; height: 0.6rem; overflow: hidden; border-radius: 1rem }
+.odds-bar i { background: var(--tone); transition: width 120ms }
+.odds { display: flex; justify-content: space-between; margin: 0; padding: 0; list-style: none }
+.odds li { margin: 0; color: var(--tone); font-weight: 700; font-variant-numeric: tabular-nums }
+
 .hit { min-height: 2.9rem; font-size: 1.1rem }
 
 .points { flex: 1 1 0; min-height: 8rem; margin: 0; padding: 0; overflow-y: auto; list-style: none }

@@ -19,7 +19,7 @@ fn wait_for_pause(tab: BrowserTab) {
 test "the page draws a court, with a pale front wall" {
   tab = new_game()
   box = tab.bounding_box(css("#court"))
-  expect tab.color_at(css("#court"), box.width * 0.5, box.height * 0.22).r > 240
+  expect tab.color_at(css("#court"), box.width * 0.5, box.height * 0.22).b > 240
 }
 
 test "the game waits for your serve, plays on, and freezes when you reach the ball" {
@@ -55,4 +55,65 @@ test "a feeble serve loses one point, with its reason, and then the rival serves
   expect tab.is_disabled("Hit")
   wait_for_pause(tab)
   expect is_your_turn(tab) and tab.is_visible("Drop") and score(tab) == ["0", "1"]
+}
+
+// Points at a pixel of the main picture, which is laid out 1,000 wide. There, the front wall runs
+// from x = 271 to 729 and up from y = 476, at 71.5 pixels to the meter.
+fn point_at_court(tab: BrowserTab, x: F64, y: F64) {
+  scale = tab.bounding_box(css("#court")).width / 1000.0
+  tab.point_at(css("#court"), x * scale, y * scale)
+}
+
+fn click_court(tab: BrowserTab, x: F64, y: F64) {
+  point_at_court(tab, x, y)
+  tab.pointer_down()
+  tab.pointer_up()
+}
+
+fn aim(tab: BrowserTab) -> Text { tab.texts(css(".aim")).join("") }
+
+test "a click on the tin aims there, and the forecast comes true" {
+  tab = new_game()
+  click_court(tab, 500.0, 469.0)
+  expect aim(tab) == "Aim: front wall, 0.1 m up, 3.2 m from the left"
+  expect tab.texts(css(".odds li")) == ["Winner 0%", "Returned 0%", "Fault 100%"]
+  expect tab.is_visible("Even a true hit finds the tin.")
+  expect tab.attribute("Hard serve", "aria-pressed") == "false"
+  tab.click("Hit")
+  wait_for_pause(tab)
+  expect score(tab) == ["0", "1"]
+}
+
+test "the aim follows a drag from wall to wall, and not a hover or a click on the floor" {
+  tab = new_game()
+  point_at_court(tab, 343.0, 333.0)
+  tab.pointer_down()
+  expect aim(tab) == "Aim: front wall, 2.0 m up, 1.0 m from the left"
+
+  // This is 400 pixels from the middle, where a meter is 125 pixels and the wall is 10.72 m away.
+  point_at_court(tab, 900.0, 565.0)
+  tab.pointer_up()
+  dragged_to = "Aim: right wall, 1.0 m up, 8.0 m from the front"
+  expect aim(tab) == dragged_to
+
+  point_at_court(tab, 400.0, 300.0)
+  click_court(tab, 500.0, 700.0)
+  expect aim(tab) == dragged_to
+}
+
+test "the aim can't be moved once the ball is struck" {
+  tab = new_game()
+  before = aim(tab)
+  tab.click("Hit")
+  click_court(tab, 500.0, 469.0)
+  expect aim(tab) == before
+}
+
+test "a touch that's canceled stops aiming" {
+  tab = new_game()
+  tab.finger_down(css("#court"), 400.0, 300.0)
+  touched = aim(tab)
+  tab.cancel_touch()
+  point_at_court(tab, 600.0, 200.0)
+  expect aim(tab) == touched
 }

@@ -1,11 +1,14 @@
 // What the page says about shots and points.
 import ./rules/chase { Strain }
 import ./rules/court { Place }
+import ./rules/flight { bounce_height }
 import ./rules/game { Game }
 import ./rules/heat { Heat }
 import ./rules/referee { Fault }
 import ./rules/score { Point, has_game_ball }
-import ./rules/stroke { Side, Turn }
+import ./rules/shot { Aim }
+import ./rules/stroke { Side, Stroke, Turn }
+import ./rules/vector
 
 pub fn degrees(ball_heat: Heat) -> Text { "{ball_heat / 10}.{ball_heat % 10} °C" }
 
@@ -33,6 +36,41 @@ table what_went_wrong(fault: Fault) -> Str {
   :serve_off_side_wall => "didn't hit the front wall first"
   :serve_too_low       => "didn't clear the service line"
   :serve_misplaced     => "missed the far back quarter"
+}
+
+pub fn aim_words(aim: Aim) -> Text {
+  from = if aim.wall is :front | :back { "left" } else { "front" }
+  "{aim.wall.name} wall, {in_meters(aim.height)} up, {in_meters(aim.along)} from the {from}"
+}
+
+fn in_meters(millimeters: Int) -> Text { "{vector.meters(millimeters).to_fixed(1)} m" }
+
+// What comes of a shot that hits its spot exactly.
+pub fn prospect(stroke: Stroke, rival: Str) -> Text {
+  if stroke.reply() is some(reply) {
+    return "A true hit gives {rival} {difficulty(reply.strain)}."
+  }
+
+  :fault(fault) = stroke.outcome else return "A true hit dies before {rival} can reach it."
+  "Even a true hit {what_goes_wrong(fault)}."
+}
+
+table what_goes_wrong(fault: Fault) -> Str {
+  :down                => "falls short of the front wall"
+  :tin                 => "finds the tin"
+  :out                 => "goes out"
+  :serve_off_side_wall => "misses the front wall"
+  :serve_too_low       => "is under the service line"
+  :serve_misplaced     => "misses the far back quarter"
+}
+
+// How high a good shot bounces, and how high it would have with a cold ball.
+pub fn liveliness(stroke: Stroke) -> Text {
+  if stroke.outcome is :fault(_) { return "" }
+  now = bounce_height(stroke.flight) / 10
+  if stroke.turn.heat == heat.cold { return "It bounces {now} cm high." }
+  cold_turn = Turn { ..stroke.turn, heat: heat.cold }
+  "It bounces {now} cm high, or {bounce_height(cold_turn.flight(stroke.shot, 0)) / 10} cm when cold."
 }
 
 // A corner is anywhere within 2 m of a side wall and 2.5 m of the front or back wall.

@@ -1,4 +1,5 @@
 import ./rules/court { Spot }
+import ./rules/samples
 import ./rules/score { Reason }
 
 fn point(winner: Side, why: Reason, across: Int = 3200, depth: Int = 0, shots: Int = 4) -> Point {
@@ -26,3 +27,16 @@ test "a fault is blamed on whoever lost the point" {
 }
 
 expect degrees(205) == "20.5 °C"
+
+test "the forecast tells a cold drop from a hot one" {
+  drop = samples.at_front(500, 700, 8)
+  early = samples.easy_ball(heat.cold).play(drop, 0)
+  late = samples.easy_ball(heat.hottest).play(drop, 0)
+  expect prospect(early, "Noor") == "A true hit dies before Noor can reach it."
+  expect prospect(late, "Noor") == "A true hit gives Noor a desperate ball."
+
+  // It leaves the wall 0.7 m up and falling at 2.2 m/s, so it lands as if dropped from 0.95 m. Had
+  // it missed the side wall, it would bounce to 0.38² of that when cold, and 0.63² when hot.
+  expect liveliness(early) == "It bounces 13 cm high."
+  expect liveliness(late) == "It bounces 37 cm high, or 13 cm when cold."
+}

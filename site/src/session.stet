@@ -1,6 +1,7 @@
 // The game that's being played, and the clock that plays it out between your turns.
 import random
 import ./picture/scene { Scene }
+import ./rules/forecast { Forecast }
 import ./rules/game { Game }
 import ./rules/heat { Strength }
 import ./rules/repertoire { Kind }
@@ -30,6 +31,8 @@ pub live your_turn = if @game.phase is :choosing(turn) and turn.side == :you {
 }
 
 pub live last_point: Point? = if @game.phase is :settled(_) { @game.points.last() } else { none }
+
+pub live forecast = @your_turn.map(turn => Forecast(turn, @draft))
 
 pub live scene = match @game.phase {
   :flying(stroke) | :settled(stroke) => Scene.during(stroke, @clock)
@@ -65,6 +68,8 @@ fn adjust(changed: Shot) {
   @draft = changed
   @draft_kind = none
 }
+
+pub fn set_aim(aim: Aim) { adjust(Shot { ..@draft, aim }) }
 
 pub fn set_strength(strength: Strength) { adjust(Shot { ..@draft, strength }) }
 

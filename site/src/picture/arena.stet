@@ -6,11 +6,13 @@ import ./markings { below, floor_patch, length, level, out_line, width }
 import ../rules/court { Wall }
 import ../rules/vector { Vector }
 
-pub fn draw(brush: Brush) {
+pub fn draw(brush: Brush, is_frozen: Bool) {
   brush.pen.fill_style = night
   brush.pen.fill_rect(0, 0, camera.width, camera.height)
   draw_floor(brush)
   for wall in [Wall.left, Wall.right, Wall.front] { draw_wall(brush, wall) }
+  if is_frozen { draw_frost(brush) }
+  for line in markings.floor_lines() { brush.line(line.map(project), paint, 4.0) }
   draw_tin(brush)
   brush.line(level(:front, court.service_line).map(project), paint, 3.0)
   for wall in [Wall.left, Wall.right, Wall.front] {
@@ -29,7 +31,6 @@ fn draw_floor(brush: Brush) {
   // The varnish reflects the front wall.
   near = project(Vector { y: 5.0 })
   brush.shade(floor, (floor[0], "#fff8ea66"), (Pixel { ..floor[0], y: near.y }, "#fff8ea00"))
-  for line in markings.floor_lines() { brush.line(line.map(project), paint, 4.0) }
 }
 
 // The joints and the shades of the boards only have to look irregular, so they come from
@@ -61,6 +62,14 @@ fn draw_wall(brush: Brush, wall: Wall) {
   }
 
   brush.line(level(wall, 0).map(project), "#5b432a66", 1.5)
+}
+
+// The court turns pale and cool while time is frozen.
+fn draw_frost(brush: Brush) {
+  brush.fill(floor_patch(0.0, 0.0, width, length).map(project), "#f2f9ff30")
+  for wall in [Wall.left, Wall.right, Wall.front] {
+    brush.fill(below(wall, out_line(wall)).map(project), "#d3ebff70")
+  }
 }
 
 fn draw_tin(brush: Brush) {

@@ -14,6 +14,12 @@ const eye = Vector { x: 3.2, y: 18.75, z: 4.0 }
 const focal_length = 1340.0
 const horizon = 190.0
 
+// Where a pointer is in a picture that's laid out at the given width.
+pub fn Pixel.under(event: PointerEvent, picture_width: F64) -> Pixel {
+  scale = picture_width / max(event.width, 1.0)
+  Pixel { x: event.x * scale, y: event.y * scale }
+}
+
 // How many pixels a meter takes up at a point.
 pub fn scale_at(point: Vector) -> F64 { focal_length / (eye.y - point.y) }
 

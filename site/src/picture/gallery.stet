@@ -3,16 +3,33 @@ import browser
 import ./arena
 import ./ball
 import ./brush { Brush }
-import ./camera
+import ./camera { project }
 import ./figure
+import ./preview
 import ./scene { Scene }
+import ../rules/forecast { Forecast }
 
-pub fn draw(canvas: HTMLCanvasElement, scene: Scene) {
+const path_weight = 3.4
+
+// There's a forecast while time is frozen for you to choose a shot.
+pub fn draw(canvas: HTMLCanvasElement, scene: Scene, forecast: Forecast?) {
   brush = Brush.on(canvas, camera.width, camera.height) else return
-  arena.draw(brush)
+  arena.draw(brush, forecast is not none)
+  if forecast is some(frozen) {
+    preview.draw_service_target(brush, frozen.true_hit().turn, project)
+    preview.draw_chase(brush, frozen, path_weight, project)
+  }
+
   for pose in scene.poses { figure.draw_shadow(brush, pose) }
   ball.draw_traces(brush, scene)
   for pose in scene.poses.sorted_by(pose => pose.place.y) { figure.draw(brush, pose) }
+
+  // The preview goes over the players, who would otherwise hide the spot that's aimed at.
+  if forecast is some(frozen) {
+    preview.draw_spread(brush, frozen, path_weight, project)
+    preview.draw_path(brush, frozen, path_weight, project)
+  }
+
   ball.draw(brush, scene)
   arena.draw_glass(brush)
 }

@@ -1,6 +1,6 @@
 // The court's surfaces and painted lines as shapes in space, for any view to draw.
 import math { tau }
-import ../rules/court { Surface, Wall }
+import ../rules/court { Half, Surface, Wall }
 import ../rules/shot { Aim, wall_length }
 import ../rules/vector { Vector, meters }
 
@@ -9,6 +9,11 @@ pub const length = meters(court.length)
 
 pub fn floor_patch(left: F64, front: F64, right: F64, back: F64) -> List<Vector> {
   [(left, front), (right, front), (right, back), (left, back)].map(((x, y)) => Vector { x, y })
+}
+
+pub fn back_quarter(half: Half) -> List<Vector> {
+  left = if half == :left { 0.0 } else { width / 2.0 }
+  floor_patch(left, meters(court.short_line), left + width / 2.0, length)
 }
 
 // The short line, the half-court line and the two service boxes.

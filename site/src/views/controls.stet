@@ -1,5 +1,6 @@
 // The panel beside the court, where a shot is chosen.
 import ../commentary
+import ../rules/forecast { Forecast }
 import ../rules/heat
 import ../rules/repertoire { Kind }
 import ../rules/score
@@ -22,6 +23,7 @@ pub view Controls() {
 
   <fieldset class="controls" disabled={session.your_turn is none}>
     <h2>{session.your_turn.map(commentary.situation) else "The ball is in play"}</h2>
+    <p class="aim">"Aim: {commentary.aim_words(session.draft.aim)}"</p>
     <div class="kinds">
       for kind in @kinds { <KindButton kind={kind}/> }
     </div>
@@ -37,6 +39,9 @@ pub view Controls() {
       />
       <span class="number">"{session.draft.strength}"</span>
     </label>
+    <div class="forecast">
+      if session.forecast is some(forecast) { <Prospects forecast={forecast}/> }
+    </div>
     <button class="primary hit" on.click={session.hit()}>"Hit"</button>
   </fieldset>
 }
@@ -45,6 +50,25 @@ view KindButton(kind: Kind) {
   <button aria-pressed={session.draft_kind == kind} on.click={session.choose(kind)}>
     {kind.label}
   </button>
+}
+
+view Prospects(forecast: Forecast) {
+  live odds = forecast.odds()
+
+  <div class="odds-bar">
+    <i class="winner" style.width="{@odds.winner}%"></i>
+    <i class="returned" style.width="{@odds.returned}%"></i>
+    <i class="fault" style.width="{@odds.fault}%"></i>
+  </div>
+  <ul class="odds" aria-label="Odds">
+    <li class="winner">"Winner {@odds.winner}%"</li>
+    <li class="returned">"Returned {@odds.returned}%"</li>
+    <li class="fault">"Fault {@odds.fault}%"</li>
+  </ul>
+  <p class="prospect" role="status">
+    {commentary.prospect(forecast.true_hit(), session.rival.first_name)}
+  </p>
+  <p class="liveliness">{commentary.liveliness(forecast.true_hit())}</p>
 }
 
 // The newest point comes first.
