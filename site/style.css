@@ -117,6 +117,22 @@ canvas.aiming { cursor: crosshair; touch-action: none }
   transition: left 400ms;
 }
 
+.plan { display: flex; flex: 1; flex-direction: column; gap: 0.3rem; min-height: 12rem; margin: 0 }
+.plan > div { display: grid; flex: 1; place-items: center; container-type: size }
+#plan { width: min(100cqw, 100cqh); aspect-ratio: 1 }
+.plan figcaption { display: flex; justify-content: space-between; margin: 0; font-size: 0.78rem }
+.plan figcaption span { display: flex; align-items: center; gap: 0.35rem }
+.plan figcaption span::before { content: ""; width: 1rem; height: 3px; background: var(--tone) }
+.plan figcaption .bounces::before {
+  content: "2";
+  height: 1rem;
+  border: 1px solid white;
+  border-radius: 50%;
+  color: white;
+  font: 700 0.65rem / 1.4 system-ui, sans-serif;
+  text-align: center;
+}
+
 .controls { display: grid; gap: 0.6rem; min-width: 0; margin: 0; padding: 0; border: 0 }
 .controls h2 { margin: 0; font-size: 1.05rem }
 .controls:disabled h2 { color: var(--muted-foreground) }
@@ -160,6 +176,7 @@ canvas.aiming { cursor: crosshair; touch-action: none }
   .game { grid-template-columns: min(100%, 65dvh); align-content: start; gap: 0 }
   .panel { height: auto; padding: 0.25rem 0.9rem 1rem }
   .points { flex: none }
+  .plan { flex: none; order: 1; height: 22rem }
 }
 
 @container (max-width: 36rem) {

@@ -1,7 +1,7 @@
 // Squash, one frozen moment at a time. The rules are in rules/, the drawing is in picture/, and
 // session.stet has the game that's being played.
 import ./session
-import ./views/controls { Controls, PointList, Thermometer }
+import ./views/controls { Controls, Plan, PointList, Thermometer }
 import ./views/stage { Stage }
 
 task begin { session.start(:mabel, :short) }
@@ -12,7 +12,12 @@ view Page() {
     <aside class="panel">
       <header><h1>"Die in the Corner"</h1></header>
       <Thermometer/>
-      if session.last_point is none { <Controls/> } else { <PointList/> }
+      if session.last_point is none {
+        <Plan/>
+        <Controls/>
+      } else {
+        <PointList/>
+      }
     </aside>
   </main>
 }

@@ -117,3 +117,18 @@ test "a touch that's canceled stops aiming" {
   point_at_court(tab, 600.0, 200.0)
   expect aim(tab) == touched
 }
+
+test "the back wall is aimed at on the plan, which marks the spot" {
+  tab = new_game()
+
+  // The plan is laid out 400 wide. Its back wall starts at (120, 325.75), and a meter there is 25
+  // pixels across and 30 up.
+  scale = tab.bounding_box(css("#plan")).width / 400.0
+  (x, y) = (145.0 * scale, 355.75 * scale)
+  expect tab.color_at(css("#plan"), x, y).b > 220
+  tab.point_at(css("#plan"), x, y)
+  tab.pointer_down()
+  tab.pointer_up()
+  expect aim(tab) == "Aim: back wall, 1.0 m up, 1.0 m from the left"
+  expect tab.color_at(css("#plan"), x, y).b < 160
+}

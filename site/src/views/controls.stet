@@ -1,4 +1,5 @@
 // The panel beside the court, where a shot is chosen.
+import ./picture { Picture }
 import ../commentary
 import ../rules/forecast { Forecast }
 import ../rules/heat
@@ -16,6 +17,17 @@ pub view Thermometer() {
     </div>
     <span class="degrees">{commentary.degrees(@ball_heat)}</span>
   </div>
+}
+
+pub view Plan() {
+  <figure class="plan">
+    <div><Picture viewpoint={:plan}/></div>
+    <figcaption>
+      <span class="winner">"Out of her reach"</span>
+      <span class="returned">"In her reach"</span>
+      <span class="bounces">"Second bounce"</span>
+    </figcaption>
+  </figure>
 }
 
 pub view Controls() {

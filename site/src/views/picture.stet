@@ -1,0 +1,65 @@
+// A canvas that shows the game, and on which a shot can be aimed.
+import browser
+import ../picture/camera { Pixel }
+import ../picture/gallery
+import ../picture/plan
+import ../picture/unfold
+import ../rules/shot { Aim }
+import ../session
+
+pub table Viewpoint | width: F64   | description: Str {
+  court             | camera.width | "The court, seen from behind"
+  plan              | unfold.size  | "The court from above, with its walls folded out"
+}
+
+fn Viewpoint.is_on_wall(self, pixel: Pixel) -> Bool {
+  if self == :court { camera.is_on_wall(pixel) } else { unfold.is_on_wall(pixel) }
+}
+
+fn Viewpoint.aim_near(self, pixel: Pixel) -> Aim {
+  if self == :court { camera.aim_near(pixel) } else { unfold.aim_near(pixel) }
+}
+
+fn Viewpoint.paint(self) {
+  match self {
+    :court => gallery.draw(document.element("canvas#court"), session.scene, session.forecast)
+    :plan => plan.draw(document.element("canvas#plan"), session.scene, session.forecast)
+  }
+}
+
+pub view Picture(viewpoint: Viewpoint) {
+  // A drag only counts if it began on a wall.
+  var is_dragging = false
+
+  task paint {
+    restart on session.scene, session.forecast
+
+    await next_draw()
+    loop {
+      viewpoint.paint()
+      await Window.wait_for(["resize"])
+    }
+  }
+
+  fn drag(event: PointerEvent) {
+    if @is_dragging {
+      session.set_aim(viewpoint.aim_near(Pixel.under(event, viewpoint.width)))
+    }
+  }
+
+  fn begin_drag(event: PointerEvent) {
+    @is_dragging = event.button == 0 and viewpoint.is_on_wall(Pixel.under(event, viewpoint.width))
+    drag(event)
+  }
+
+  <canvas
+    id={viewpoint.name}
+    role="img"
+    aria-label={viewpoint.description}
+    class.aiming={session.your_turn is not none}
+    on.pointerdown={begin_drag(event)}
+    on.pointermove={drag(event)}
+    on.pointerup={@is_dragging = false}
+    on.pointercancel={@is_dragging = false}
+  ></canvas>
+}
