@@ -29,7 +29,7 @@ data Recipe { goal: court.Depth, strengths: List<Strength>, low: court.Height, h
 
 table recipe(kind: Kind) -> Recipe {
   :drive or :cross => Recipe { goal: 9600, strengths: [75, 55, 30], low: 700, high: 2700 }
-  :lob             => Recipe { goal: 9600, strengths: [22, 10, 16, 34], low: 2200, high: 4300 }
+  :lob             => Recipe { goal: 9600, strengths: [22, 10, 16, 34, 48], low: 2200, high: 4300 }
   :drop            => Recipe { goal: 200, strengths: [3, 10], low: 560, high: 1500 }
   :boast           => Recipe { goal: 200, strengths: [35, 20, 60], low: 500, high: 2100 }
   :kill            => Recipe { goal: 2000, strengths: [95, 60, 25], low: 560, high: 1500 }
@@ -55,14 +55,23 @@ fn stretch_of_wall(kind: Kind, turn: Turn) -> (Wall, Int, Int) {
   }
 
   corner = if goal_half(kind, half) == :left { 150 } else { court.width - 150 }
-  (:front, turn.ball.across.clamp(150, court.width - 150), corner)
+  straight = turn.ball.across.clamp(150, court.width - 150)
+  widest = turn.ball.depth * 3 / 2
+  (:front, straight, corner.clamp(straight - widest, straight + widest))
+}
+
+// From close to the front wall, a high spot would send the ball straight up.
+fn heights(kind: Kind, turn: Turn) -> (Int, Int) {
+  Recipe { low, high, .. } = recipe(kind)
+  highest = min(high, max(turn.ball.height + turn.ball.depth * 3 / 2, 900))
+  if highest == high { (low, high) } else { (min(low, max(highest / 2, 560)), highest) }
 }
 
 fn candidates(kind: Kind, turn: Turn) -> List<Shot> {
   (wall, from, to) = stretch_of_wall(kind, turn)
-  Recipe { strengths, low, high, .. } = recipe(kind)
+  (low, high) = heights(kind, turn)
   var shots = List<Shot>()
-  for strength in strengths {
+  for strength in recipe(kind).strengths {
     for column in 0..=steps {
       for row in 0..=steps {
         aim = Aim { wall, along: step(from, to, column), height: step(low, high, row) }

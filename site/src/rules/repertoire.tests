@@ -24,3 +24,8 @@ test "from the left, each shot dies where its name says" {
 test "every named shot can be found from anywhere" (turn: Turn, kind: Kind) {
   expect recipe(kind).strengths.has(find(kind, turn).strength)
 }
+
+test "a lob from a front corner still reaches the back of the court" {
+  turn = Turn { ..easy_ball(260), ball: court.Spot { across: 300, depth: 900, height: 200 } }
+  expect dies_at(:lob, turn).depth > 7000
+}
