@@ -78,6 +78,16 @@ canvas.aiming { cursor: crosshair; touch-action: none }
 .verdict h2 { font-size: 1.75rem; line-height: 1.15 }
 .verdict .row { justify-content: center; margin-top: 0.5rem }
 
+.verdict :is(h2, p) { margin: 0 }
+.verdict p.final {
+  margin-top: 0.5rem;
+  padding-top: 0.7rem;
+  border-top: 1px solid var(--edge);
+  color: var(--side);
+  font-size: 1.4rem;
+  font-weight: 700;
+}
+
 @keyframes appear { from { opacity: 0; translate: 0 0.5rem } }
 
 /* The panel. */
@@ -170,6 +180,28 @@ canvas.aiming { cursor: crosshair; touch-action: none }
 }
 .points strong { color: var(--side); font-variant-numeric: tabular-nums }
 .points small { color: var(--muted-foreground) }
+
+.lobby { display: grid; gap: 0.7rem; margin-block: auto }
+.lobby :is(h1, p) { margin: 0 }
+.lobby h1 { font-size: 2.4rem; line-height: 1; letter-spacing: -0.035em }
+.lobby .eyebrow { letter-spacing: 0.06em }
+.rivals { display: grid; gap: 0.4rem; margin: 0.4rem 0 0; padding: 0; border: 0 }
+.rivals legend { margin-bottom: 0.4rem }
+.choice {
+  display: grid;
+  grid-template-columns: auto 1fr;
+  gap: 0.1rem 0.7rem;
+  width: 100%;
+  padding: 0.6rem 0.8rem;
+  border: 1px solid var(--edge);
+  border-radius: 0.6rem;
+  background: var(--raised);
+  cursor: pointer;
+}
+.choice:has(:checked) { border-color: var(--yellow) }
+.choice input { accent-color: var(--yellow) }
+.choice small { grid-column: 2 }
+.choice .results { color: var(--yellow) }
 
 /* On a phone or an upright tablet, the panel goes under the court. */
 @media (max-width: 40rem), (max-aspect-ratio: 1) {

@@ -5,6 +5,7 @@ with test_tabs
 fn new_game() -> BrowserTab {
   tab = open_tab("/")
   tab.set_frame_rate(5)
+  tab.click("Play Mabel")
   tab
 }
 
@@ -131,4 +132,70 @@ test "the back wall is aimed at on the plan, which marks the spot" {
   tab.pointer_up()
   expect aim(tab) == "Aim: back wall, 1.0 m up, 1.0 m from the left"
   expect tab.color_at(css("#plan"), x, y).b < 160
+}
+
+// Hits every ball as hard as can be at the foot of the tin.
+fn throw_rally(tab: BrowserTab) {
+  wait_for_pause(tab)
+  while is_your_turn(tab) {
+    click_court(tab, 500.0, 475.0)
+    tab.type("Strength", "100")
+    tab.click("Hit")
+    wait_for_pause(tab)
+  }
+}
+
+test "a game ends at five points, and goes on the record just once" {
+  set_time_limit(120s)
+  tab = new_game()
+  for lost in 1..=5 {
+    throw_rally(tab)
+    expect score(tab) == ["0", "{lost}"] and tab.count(css(".points li")) == lost
+    expect tab.is_visible("Game ball") == (lost == 4)
+    if lost < 5 { tab.click("Next rally") }
+  }
+
+  expect tab.is_visible("Mabel wins the game, 5–0") and not tab.is_visible("Next rally")
+  expect tab.texts(css(".points strong")) == ["0–5", "0–4", "0–3", "0–2", "0–1"]
+  wait(5s)
+  tab.click("Play again")
+  expect score(tab) == ["0", "0"] and tab.texts(css(".degrees")) == ["20.0 °C"]
+
+  tab.reload()
+  expect tab.texts(css(".results")) == ["You've won 0 and lost 1."]
+}
+
+test "the rival and the length that are chosen are the ones played" {
+  tab = open_tab("/")
+  tab.set_frame_rate(5)
+  wait(8s)
+  tab.click("Ines")
+  tab.click("First to 11")
+  tab.click("Play Ines")
+  expect tab.texts(css(".tally .name")) == ["You", "Ines"]
+    and tab.texts(css(".stakes")) == ["First to 11"]
+
+  // The rally on the first screen has left nothing behind.
+  expect tab.is_visible("Your serve") and tab.texts(css(".degrees")) == ["20.0 °C"]
+}
+
+test "leaving in the middle of a rally asks first, and records nothing" {
+  tab = new_game()
+  tab.click("Hit")
+  tab.click("Leave the game")
+  tab.click("Keep playing")
+  wait_for_pause(tab)
+  tab.click("Hit")
+  tab.click("Leave the game")
+  tab.click("Leave")
+  expect tab.is_visible("Play Mabel") and tab.count(css(".results")) == 0
+}
+
+test "a saved record that can't be read counts as none" {
+  tab = open_tab("/")
+  tab.store(:local, "record", `{"results":{"noor":{"won":3,"lost":1}}}`)
+  expect tab.texts(css(".results")) == ["You've won 3 and lost 1."]
+  tab.store(:local, "record", "rubbish")
+  tab.reload()
+  expect tab.count(css(".results")) == 0 and tab.is_visible("Play Mabel")
 }

@@ -108,6 +108,12 @@ pub fn point_to(side: Side, rival: Str) -> Text {
   if side == :you { "Your point" } else { "{rival}'s point" }
 }
 
+pub fn final_score(game: Game, rival: Str) -> Text? {
+  winner = try game.winner()
+  who = if winner == :you { "You win" } else { "{rival} wins" }
+  "{who} the game, {game.score(winner)}–{game.score(winner.other())}"
+}
+
 pub fn stakes(game: Game) -> Text {
   if game.winner() is not none { return "Game over" }
   if Side.all.any(side => has_game_ball(game.points, game.length, side)) { return "Game ball" }

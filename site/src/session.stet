@@ -9,13 +9,16 @@ import ./rules/rivals { Rival }
 import ./rules/score { GameLength, Point }
 import ./rules/shot { Aim, Shot }
 import ./rules/stroke { Stroke, Turn }
+import ./saved
 
 // Play runs slower than life, so that the eye can follow it.
 const pace = 0.62
 const pause_before_serve = 700.0
 
-pub var rival = Rival.mabel
-pub var game = Game(:short, rivals.you, rivals.athlete(:mabel))
+// Until you start a game, the computer plays both sides of one rally after another.
+pub var is_demo = true
+pub var rival = Rival.noor
+pub var game = Game(:short, rivals.you, rivals.athlete(:noor))
 
 // The shot that you're lining up, and its name until you change it.
 pub var draft = Shot { aim: Aim { wall: :front, along: 3200, height: 2300 }, strength: 75 }
@@ -24,13 +27,16 @@ pub var draft_kind: Kind? = none
 // The milliseconds of play since the ball was struck, or since the server stepped up.
 var clock = 0.0
 
-pub live your_turn = if @game.phase is :choosing(turn) and turn.side == :you {
+pub live your_turn = if @game.phase is :choosing(turn) and is_yours(turn) {
   some(turn)
 } else {
   none
 }
 
 pub live last_point: Point? = if @game.phase is :settled(_) { @game.points.last() } else { none }
+
+pub live is_under_way =
+  @game.winner() is none and not (@game.points.is_empty() and @game.rally.is_empty())
 
 pub live forecast = @your_turn.map(turn => Forecast(turn, @draft))
 
@@ -41,12 +47,26 @@ pub live scene = match @game.phase {
 }
 
 live is_moving = match @game.phase {
-  :choosing(turn) => turn.side == :rival
+  :choosing(turn) => not is_yours(turn)
   :flying(_) => true
-  :settled(stroke) => stroke.flight.any(sample => F64(sample.time) > @clock)
+  :settled(stroke) => @is_demo or not has_stopped(stroke)
 }
 
+fn is_yours(turn: Turn) -> Bool { turn.side == :you and not @is_demo }
+
+fn has_stopped(stroke: Stroke) -> Bool { stroke.flight.all(sample => F64(sample.time) <= @clock) }
+
 pub fn start(opponent: Rival, length: GameLength) {
+  @is_demo = false
+  reset(opponent, length)
+}
+
+pub fn leave() {
+  @is_demo = true
+  reset(:noor, :short)
+}
+
+fn reset(opponent: Rival, length: GameLength) {
   @rival = opponent
   @game = Game(length, rivals.you, rivals.athlete(opponent))
   @clock = 0.0
@@ -82,7 +102,7 @@ fn strike(chosen: Shot) {
   @clock = 0.0
 }
 
-fn strike_for_rival(turn: Turn) {
+fn strike_for_computer(turn: Turn) {
   var rng = random.new(Random.below(1_000_000_000))
   strike(@rival.choose(turn, edit rng))
 }
@@ -96,7 +116,9 @@ pub fn next_rally() {
 
 task play_out {
   run while @is_moving
+  restart on @is_demo
 
+  if @is_demo and Window.matches_media("(prefers-reduced-motion: reduce)") { return }
   var last_frame = await Window.next_frame()
   loop {
     now = await Window.next_frame()
@@ -110,27 +132,31 @@ task play_out {
 fn advance(elapsed: F64) {
   match copy @game.phase {
     :choosing(turn) => {
-      if turn.side == :you { return }
+      if is_yours(turn) { return }
       @clock += elapsed
-      if @clock >= pause_before_serve { strike_for_rival(turn) }
+      if @clock >= pause_before_serve { strike_for_computer(turn) }
     }
     :flying(stroke) => {
       end = F64(stroke.end().time)
       @clock = min(@clock + elapsed * pace * easing(stroke, end - @clock), end)
       if @clock == end { land() }
     }
-    :settled(_) => @clock += elapsed * pace
+    :settled(stroke) => {
+      @clock += elapsed * pace
+      if @is_demo and has_stopped(stroke) { reset(:noor, :short) }
+    }
   }
 }
 
 // Time slows as you come to the ball, so that the freeze isn't a jolt.
 fn easing(stroke: Stroke, remaining: F64) -> F64 {
-  if stroke.turn.side == :you or stroke.outcome != :returned { return 1.0 }
+  if @is_demo or stroke.turn.side == :you or stroke.outcome != :returned { return 1.0 }
   (0.25 + remaining / 200.0).clamp(0.25, 1.0)
 }
 
 fn land() {
   @game.land()
+  if @game.winner() is some(winner) { saved.add_result(@rival, winner) }
   :choosing(turn) = copy @game.phase else return
-  if turn.side == :rival { strike_for_rival(turn) } else { suggest_shot() }
+  if is_yours(turn) { suggest_shot() } else { strike_for_computer(turn) }
 }

@@ -8,10 +8,12 @@ import ../session
 pub view Stage() {
   <section class="stage" aria-label="Court">
     <Picture viewpoint={:court}/>
-    <Scoreboard/>
-    <div class="call" role="status">
-      if session.last_point is some(point) { <Call point={point}/> }
-    </div>
+    if not session.is_demo {
+      <Scoreboard/>
+      <div class="call" role="status">
+        if session.last_point is some(point) { <Call point={point}/> }
+      </div>
+    }
   </section>
 }
 
@@ -45,9 +47,15 @@ view Call(point: Point) {
     <p class="eyebrow">{commentary.point_to(point.winner, @rival)}</p>
     <h2>{commentary.call(point)}</h2>
     <p class="reason">{commentary.reason(point, @rival)}</p>
+    if commentary.final_score(session.game, @rival) is some(words) { <p class="final">{words}</p> }
     <div class="row">
       if session.game.winner() is none {
         <button class="primary" autofocus on.click={session.next_rally()}>"Next rally"</button>
+      } else {
+        <button class="primary" on.click={session.start(session.rival, session.game.length)}>
+          "Play again"
+        </button>
+        <button on.click={session.leave()}>"Choose a rival"</button>
       }
     </div>
   </div>
