@@ -203,6 +203,15 @@ canvas.aiming { cursor: crosshair; touch-action: none }
 .choice small { grid-column: 2 }
 .choice .results { color: var(--yellow) }
 
+dialog { background: var(--raised) }
+.help { width: min(38rem, 100vw - 1.5rem); max-width: none }
+.help h2 { outline: none }
+.help ul { display: grid; gap: 0.55rem; padding: 0; list-style: none }
+.help strong { color: var(--yellow) }
+.help dl { display: grid; grid-template-columns: auto 1fr; align-items: center; gap: 0.3rem 1rem }
+.help dt { display: flex; align-items: center; gap: 0.25rem }
+.help :is(li, dt, dd) { margin: 0 }
+
 /* On a phone or an upright tablet, the panel goes under the court. */
 @media (max-width: 40rem), (max-aspect-ratio: 1) {
   .game { grid-template-columns: min(100%, 65dvh); align-content: start; gap: 0 }

@@ -2,10 +2,14 @@
 // session.stet has the game that's being played.
 import icons { Icon }
 import widgets/dialog
+import ./keys
 import ./session
 import ./views/controls { Controls, Plan, PointList, Thermometer }
+import ./views/help { Help }
 import ./views/lobby { Lobby }
 import ./views/stage { Stage }
+
+var shows_help = false
 
 action ask_to_leave() {
   skip if running
@@ -24,11 +28,12 @@ action ask_to_leave() {
 }
 
 view Page() {
-  <main class="game dark">
+  <main class="game dark" on.keydown={keys.press(event)}>
     <Stage/>
     <aside class="panel">
-      if session.is_demo { <Lobby/> } else { <GamePanel/> }
+      if session.is_demo { <Lobby on.help={@shows_help = true}/> } else { <GamePanel/> }
     </aside>
+    if @shows_help { <Help on.close={@shows_help = false}/> }
     <dialog.ConfirmDialog/>
   </main>
 }
@@ -36,14 +41,10 @@ view Page() {
 view GamePanel() {
   <header>
     <h1>"Die in the Corner"</h1>
-    <button
-      class="ghost icon"
-      aria-label="Leave the game"
-      title="Leave the game"
-      on.click={ask_to_leave()}
-    >
-      <Icon name={icons.log_out}/>
-    </button>
+    <Tool label="How to play" on.press={@shows_help = true}>
+      <Icon name={icons.circle_question_mark}/>
+    </Tool>
+    <Tool label="Leave the game" on.press={ask_to_leave()}><Icon name={icons.log_out}/></Tool>
   </header>
   <Thermometer/>
   if session.last_point is none {
@@ -52,4 +53,19 @@ view GamePanel() {
   } else {
     <PointList/>
   }
+}
+
+// Space presses a tool that was reached by the keyboard. After a click, it goes on hitting the
+// ball.
+view Tool(label: Str, on.press, children: view()) {
+  <button
+    class="ghost icon"
+    aria-label={label}
+    title={label}
+    on.click={on.press()}
+    on.mousedown={event.prevent_default()}
+    on.keydown.space={event.stop_propagation()}
+  >
+    children()
+  </button>
 }

@@ -93,6 +93,8 @@ pub fn set_aim(aim: Aim) { adjust(Shot { ..@draft, aim }) }
 
 pub fn set_strength(strength: Strength) { adjust(Shot { ..@draft, strength }) }
 
+pub fn strengthen(amount: Int) { set_strength((@draft.strength + amount).clamp(1, 100)) }
+
 pub fn hit() {
   if @your_turn is not none { strike(@draft) }
 }

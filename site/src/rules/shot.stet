@@ -71,3 +71,25 @@ pub fn launch(from: Vector, target: Vector, speed: F64) -> Vector {
   time = max((target - from).length() / speed, 0.001)
   (target - from) / time + Vector { z: flight.gravity * time / 2.0 }
 }
+
+// Moves an aim clockwise round the court and up. At a corner, it carries on along the next wall.
+pub fn Aim.nudged(self, clockwise: Int, up: Int) -> Aim {
+  (width, length) = (court.width, court.length)
+  round_from_front_left = match @wall {
+    :front => @along
+    :right => width + @along
+    :back => 2 * width + length - @along
+    :left => 2 * (width + length) - @along
+  }
+
+  moved = (round_from_front_left + clockwise).floor_mod(2 * (width + length))
+  height = (@height + up).clamp(0, highest_aim)
+  if clockwise == 0 { return Aim { ..self, height } }
+  if moved <= width { return Aim { wall: :front, along: moved, height } }
+  if moved <= width + length { return Aim { wall: :right, along: moved - width, height } }
+  if moved <= 2 * width + length {
+    return Aim { wall: :back, along: 2 * width + length - moved, height }
+  }
+
+  Aim { wall: :left, along: 2 * (width + length) - moved, height }
+}

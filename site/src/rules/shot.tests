@@ -28,3 +28,14 @@ test "distance, strength and strain each widen the spread" {
   expect firm.spread(middle, 100, 100).is_near(0.865, 0.001)
   expect firm.spread(Spot { ..middle, depth: 1000 }, 0, 100).is_near(0.139, 0.001)
 }
+
+test "an aim is nudged round all four walls, and stops at the floor" {
+  aim = Aim { wall: :front, along: 6300, height: 100 }
+  expect aim.nudged(300, 50) == Aim { wall: :right, along: 200, height: 150 }
+  expect aim.nudged(10_000, 0) == Aim { wall: :back, along: 6250, height: 100 }
+  expect aim.nudged(-6400, -500) == Aim { wall: :left, along: 100, height: 0 }
+}
+
+test "a nudge that's undone leaves the spot where it was" (aim: Aim, step: i16) {
+  expect aim.nudged(step, 0).nudged(-Int(step), 0).spot().place() == aim.spot().place()
+}

@@ -48,13 +48,17 @@ pub view Controls() {
         max="100"
         value={session.draft.strength}
         on.input={session.set_strength(value)}
+        on.keydown={if event.key.starts_with("Arrow") { event.stop_propagation() }}
       />
       <span class="number">"{session.draft.strength}"</span>
     </label>
     <div class="forecast">
       if session.forecast is some(forecast) { <Prospects forecast={forecast}/> }
     </div>
-    <button class="primary hit" on.click={session.hit()}>"Hit"</button>
+    // The second half of a double click on Play can land here.
+    <button class="primary hit" on.click={if event.click_count < 2 { session.hit() }}>
+      "Hit"
+    </button>
   </fieldset>
 }
 

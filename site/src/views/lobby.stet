@@ -8,7 +8,7 @@ import ../session
 var opponent = Rival.mabel
 var length = GameLength.short
 
-pub view Lobby() {
+pub view Lobby(on.help) {
   <div class="lobby">
     <p class="eyebrow">"Squash, one frozen moment at a time"</p>
     <h1>"Die in the Corner"</h1>
@@ -31,6 +31,7 @@ pub view Lobby() {
     <button class="primary hit" on.click={session.start(@opponent, @length)}>
       "Play {@opponent.first_name}"
     </button>
+    <button class="ghost" on.click={on.help()}>"How to play"</button>
   </div>
 }
 

@@ -7,6 +7,8 @@ import ../picture/unfold
 import ../rules/shot { Aim }
 import ../session
 
+const wheel_pixels_per_step = 25.0
+
 pub table Viewpoint | width: F64   | description: Str {
   court             | camera.width | "The court, seen from behind"
   plan              | unfold.size  | "The court from above, with its walls folded out"
@@ -31,6 +33,9 @@ pub view Picture(viewpoint: Viewpoint) {
   // A drag only counts if it began on a wall.
   var is_dragging = false
 
+  // A trackpad sends many small turns, so they're saved up until they make a step of strength.
+  var turned = 0.0
+
   task paint {
     restart on session.scene, session.forecast
 
@@ -52,6 +57,14 @@ pub view Picture(viewpoint: Viewpoint) {
     drag(event)
   }
 
+  fn turn_wheel(event: PointerEvent) {
+    if session.your_turn is none or event.ctrl { return }
+    event.prevent_default()
+    @turned -= event.dy / wheel_pixels_per_step
+    session.strengthen(@turned.trunc().to_int_clamped(-100, 100))
+    @turned -= @turned.trunc()
+  }
+
   <canvas
     id={viewpoint.name}
     role="img"
@@ -59,6 +72,7 @@ pub view Picture(viewpoint: Viewpoint) {
     class.aiming={session.your_turn is not none}
     on.pointerdown={begin_drag(event)}
     on.pointermove={drag(event)}
+    on.wheel={turn_wheel(event)}
     on.pointerup={@is_dragging = false}
     on.pointercancel={@is_dragging = false}
   ></canvas>

@@ -48,7 +48,8 @@ view Call(point: Point) {
     <h2>{commentary.call(point)}</h2>
     <p class="reason">{commentary.reason(point, @rival)}</p>
     if commentary.final_score(session.game, @rival) is some(words) { <p class="final">{words}</p> }
-    <div class="row">
+    // Space presses whichever of these has the focus.
+    <div class="row" on.keydown.space={event.stop_propagation()}>
       if session.game.winner() is none {
         <button class="primary" autofocus on.click={session.next_rally()}>"Next rally"</button>
       } else {

@@ -1,0 +1,48 @@
+// The whole game can be played from the keyboard.
+import widgets/shortcuts { Command, Keys }
+import ./rules/repertoire { Kind }
+import ./session
+
+type Order = hit | choose(Kind) | nudge(clockwise: Int, up: Int) | strengthen(Int)
+
+var listener = shortcuts.Listener()
+
+// The steps are in millimeters, and are finer up and down, where a few centimeters decide a drop.
+const arrows: List<(Text, Int, Int)> = [
+  ("left", -100, 0),
+  ("right", 100, 0),
+  ("up", 0, 30),
+  ("down", 0, -30),
+]
+
+fn command(keys: Keys, id: Order, label: Str) -> Command<Order> { Command { id, label, keys } }
+
+fn aiming_commands(kinds: [Kind]) -> List<Command<Order>> {
+  var commands: List<Command<Order>> = [
+    command("w", :strengthen(3), "Harder"),
+    command("s", :strengthen(-3), "Softer"),
+  ]
+  for i, kind in kinds { commands.push(command("{i + 1}", :choose(kind), kind.label)) }
+  for (key, clockwise, up) in arrows {
+    commands.push(command(key, :nudge(clockwise, up), "Aim {key}"))
+    commands.push(command("shift+{key}", :nudge(5 * clockwise, 5 * up), "Aim further {key}"))
+  }
+
+  commands
+}
+
+pub fn press(event: KeyEvent) {
+  if session.is_demo { return }
+  var commands: List<Command<Order>> = [command("space", :hit, "Hit, or start the next rally")]
+  if session.your_turn is some(turn) { commands += aiming_commands(repertoire.kinds_for(turn)) }
+
+  order = @listener.press(event, commands) else return
+  match order {
+    // A key that's held down mustn't play the next ball before it has been seen.
+    :hit if event.repeat => return
+    :hit => if session.last_point is none { session.hit() } else { session.next_rally() }
+    :choose(kind) => session.choose(kind)
+    :nudge(clockwise, up) => session.set_aim(session.draft.aim.nudged(clockwise, up))
+    :strengthen(amount) => session.strengthen(amount)
+  }
+}
