@@ -88,6 +88,8 @@ canvas.aiming { cursor: crosshair; touch-action: none }
   font-weight: 700;
 }
 
+.skip { margin-top: 0.5rem; background: #12141bdd }
+
 @keyframes appear { from { opacity: 0; translate: 0 0.5rem } }
 
 /* The panel. */

@@ -253,3 +253,32 @@ test "keys don't reach the game while the help is open" {
   tab.press("escape")
   expect tab.is_visible("Your serve") and tab.attribute("Hard serve", "aria-pressed") == "true"
 }
+
+test "a replay comes back to the same call, and awards nothing" {
+  tab = new_game()
+  tab.click("Hit")
+  throw_rally(tab)
+  called = tab.screen()
+  expect tab.texts(css(".points small")) == ["3 shots"]
+
+  tab.click("Replay")
+  wait(1s)
+  expect tab.is_visible("Skip the replay") and not tab.is_visible("Next rally")
+  wait_for_pause(tab)
+  expect tab.screen() == called
+
+  tab.click("Replay")
+  tab.press("space")
+  expect tab.screen() == called
+}
+
+test "a game that's left during a replay doesn't haunt the next" {
+  tab = new_game()
+  throw_rally(tab)
+  tab.click("Replay")
+  tab.click("Leave the game")
+  tab.click("Leave")
+  tab.click("Play Mabel")
+  wait(2s)
+  expect is_your_turn(tab) and score(tab) == ["0", "0"] and not tab.is_visible("Skip the replay")
+}

@@ -27,6 +27,10 @@ pub var draft_kind: Kind? = none
 // The milliseconds of play since the ball was struck, or since the server stepped up.
 var clock = 0.0
 
+// While a finished rally is watched again, this is the stroke that it has got to.
+var replayed: Int? = none
+pub live is_replaying = @replayed is not none
+
 pub live your_turn = if @game.phase is :choosing(turn) and is_yours(turn) {
   some(turn)
 } else {
@@ -40,16 +44,19 @@ pub live is_under_way =
 
 pub live forecast = @your_turn.map(turn => Forecast(turn, @draft))
 
-pub live scene = match @game.phase {
-  :flying(stroke) | :settled(stroke) => Scene.during(stroke, @clock)
-  :choosing(turn) =>
-    @game.rally.last().map(last => Scene.during(last, @clock)) else Scene.before(turn)
+// The stroke on the screen. It stays there, frozen, until the next one is struck.
+live shown: Stroke? = @game.rally.get(@replayed else @game.rally.size - 1)
+
+pub live scene = if @game.phase is :choosing(turn) and @game.rally.is_empty() {
+  Scene.before(turn)
+} else {
+  Scene.during(@shown else panic("a rally that's under way has a stroke"), @clock)
 }
 
 live is_moving = match @game.phase {
   :choosing(turn) => not is_yours(turn)
   :flying(_) => true
-  :settled(stroke) => @is_demo or not has_stopped(stroke)
+  :settled(stroke) => @is_demo or @is_replaying or not has_stopped(stroke)
 }
 
 fn is_yours(turn: Turn) -> Bool { turn.side == :you and not @is_demo }
@@ -69,7 +76,12 @@ pub fn leave() {
 fn reset(opponent: Rival, length: GameLength) {
   @rival = opponent
   @game = Game(length, rivals.you, rivals.athlete(opponent))
+  begin_rally()
+}
+
+fn begin_rally() {
   @clock = 0.0
+  @replayed = none
   suggest_shot()
 }
 
@@ -112,8 +124,7 @@ fn strike_for_computer(turn: Turn) {
 pub fn next_rally() {
   if @last_point is none or @game.winner() is not none { return }
   @game.next_rally()
-  @clock = 0.0
-  suggest_shot()
+  begin_rally()
 }
 
 task play_out {
@@ -132,6 +143,7 @@ task play_out {
 }
 
 fn advance(elapsed: F64) {
+  if @replayed is some(index) { return advance_replay(index, elapsed) }
   match copy @game.phase {
     :choosing(turn) => {
       if is_yours(turn) { return }
@@ -139,15 +151,41 @@ fn advance(elapsed: F64) {
       if @clock >= pause_before_serve { strike_for_computer(turn) }
     }
     :flying(stroke) => {
-      end = F64(stroke.end().time)
-      @clock = min(@clock + elapsed * pace * easing(stroke, end - @clock), end)
-      if @clock == end { land() }
+      if follow(stroke, elapsed * pace * easing(stroke, F64(stroke.end().time) - @clock)) { land() }
     }
     :settled(stroke) => {
       @clock += elapsed * pace
       if @is_demo and has_stopped(stroke) { reset(:noor, :short) }
     }
   }
+}
+
+// Moves the clock on, and returns true if that brings the stroke to its end.
+fn follow(stroke: Stroke, time: F64) -> Bool {
+  end = F64(stroke.end().time)
+  @clock = min(@clock + time, end)
+  @clock == end
+}
+
+// A replay runs at the speed of life, with no pauses.
+fn advance_replay(index: Int, elapsed: F64) {
+  if not follow(copy @game.rally[index], elapsed) { return }
+  if index + 1 < @game.rally.size { replay_from(index + 1) } else { end_replay() }
+}
+
+fn replay_from(index: Int) {
+  @replayed = index
+  @clock = 0.0
+}
+
+pub fn replay() {
+  if @last_point is not none { replay_from(0) }
+}
+
+pub fn end_replay() {
+  :settled(stroke) = @game.phase else return
+  @clock = F64(stroke.end().time)
+  @replayed = none
 }
 
 // Time slows as you come to the ball, so that the freeze isn't a jolt.

@@ -11,7 +11,11 @@ pub view Stage() {
     if not session.is_demo {
       <Scoreboard/>
       <div class="call" role="status">
-        if session.last_point is some(point) { <Call point={point}/> }
+        if session.is_replaying {
+          <button class="skip" autofocus on.click={session.end_replay()}>"Skip the replay"</button>
+        } else if session.last_point is some(point) {
+          <Call point={point}/>
+        }
       </div>
     }
   </section>
@@ -58,6 +62,7 @@ view Call(point: Point) {
         </button>
         <button on.click={session.leave()}>"Choose a rival"</button>
       }
+      <button on.click={session.replay()}>"Replay"</button>
     </div>
   </div>
 }
