@@ -4,6 +4,7 @@ import icons { Icon }
 import widgets/dialog
 import ./keys
 import ./session
+import ./sound
 import ./views/controls { Controls, Plan, PointList, Thermometer }
 import ./views/help { Help }
 import ./views/lobby { Lobby }
@@ -41,6 +42,12 @@ view Page() {
 view GamePanel() {
   <header>
     <h1>"Die in the Corner"</h1>
+    <Tool
+      label={if sound.is_muted { "Turn sound on" } else { "Turn sound off" }}
+      on.press={sound.toggle()}
+    >
+      <Icon name={if sound.is_muted { icons.volume_x } else { icons.volume_2 }}/>
+    </Tool>
     <Tool label="How to play" on.press={@shows_help = true}>
       <Icon name={icons.circle_question_mark}/>
     </Tool>

@@ -282,3 +282,13 @@ test "a game that's left during a replay doesn't haunt the next" {
   wait(2s)
   expect is_your_turn(tab) and score(tab) == ["0", "0"] and not tab.is_visible("Skip the replay")
 }
+
+test "turning the sound off is remembered, and doesn't take Space from the game" {
+  tab = new_game()
+  tab.click("Turn sound off")
+  tab.press("space")
+  expect tab.is_visible("The ball is in play")
+  tab.reload()
+  tab.click("Play Mabel")
+  expect tab.is_visible("Turn sound on")
+}

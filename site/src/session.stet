@@ -10,6 +10,7 @@ import ./rules/score { GameLength, Point }
 import ./rules/shot { Aim, Shot }
 import ./rules/stroke { Stroke, Turn }
 import ./saved
+import ./sound
 
 // Play runs slower than life, so that the eye can follow it.
 const pace = 0.62
@@ -64,6 +65,7 @@ fn is_yours(turn: Turn) -> Bool { turn.side == :you and not @is_demo }
 fn has_stopped(stroke: Stroke) -> Bool { stroke.flight.all(sample => F64(sample.time) <= @clock) }
 
 pub fn start(opponent: Rival, length: GameLength) {
+  sound.wake()
   @is_demo = false
   reset(opponent, length)
 }
@@ -163,8 +165,18 @@ fn advance(elapsed: F64) {
 // Moves the clock on, and returns true if that brings the stroke to its end.
 fn follow(stroke: Stroke, time: F64) -> Bool {
   end = F64(stroke.end().time)
-  @clock = min(@clock + time, end)
+  later = min(@clock + time, end)
+  if not @is_demo { make_sounds(stroke, @clock, later) }
+  @clock = later
   @clock == end
+}
+
+fn make_sounds(stroke: Stroke, from: F64, to: F64) {
+  force = F64(stroke.shot.strength) / 100.0
+  if from == 0.0 { sound.racket(force) }
+  for sample in stroke.flight {
+    if sample.touch is not none and from < F64(sample.time) <= to { sound.touch(sample, force) }
+  }
 }
 
 // A replay runs at the speed of life, with no pauses.
@@ -196,6 +208,7 @@ fn easing(stroke: Stroke, remaining: F64) -> F64 {
 
 fn land() {
   @game.land()
+  if @last_point is some(point) and not @is_demo { sound.point(point.winner == :you) }
   if @game.winner() is some(winner) { saved.add_result(@rival, winner) }
   :choosing(turn) = copy @game.phase else return
   if is_yours(turn) { suggest_shot() } else { strike_for_computer(turn) }

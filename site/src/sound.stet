@@ -1,0 +1,50 @@
+// The knock of the ball, made of short falling tones.
+import browser
+import storage
+import ./rules/court { Sample }
+
+live muting = storage.slot("is_muted", false)
+pub live is_muted = @muting.value
+
+// A browser allows sound only after a click or a key press, so this is made when a game starts.
+var audio: AudioContext? = none
+
+pub fn toggle() { @muting.set(not @is_muted) }
+
+pub fn wake() {
+  if @audio is none and window.supports("AudioContext") { @audio = AudioContext() }
+}
+
+fn tone(from: F64, to: F64, loudness: F64, seconds: F64, delay: F64 = 0.0) {
+  context = @audio else return
+  if @is_muted { return }
+  start = context.current_time + delay
+  voice = OscillatorNode(context, frequency: from, type: :triangle)
+  voice.frequency.set_value_at_time(from, start)
+  voice.frequency.exponential_ramp_to_value_at_time(to, start + seconds)
+  volume = GainNode(context)
+  volume.gain.set_value_at_time(loudness, start)
+  volume.gain.exponential_ramp_to_value_at_time(0.001, start + seconds)
+  voice.connect(volume)
+  volume.connect(context.destination)
+  voice.start(start)
+  voice.stop(start + seconds)
+}
+
+// `force` goes from 0 to 1.
+pub fn racket(force: F64) {
+  tone(500.0 + 500.0 * force, 160.0, 0.12 + 0.25 * force, 0.07)
+}
+
+pub fn touch(sample: Sample, force: F64) {
+  if sample.is_bounce() { return tone(190.0, 90.0, 0.14, 0.08) }
+  tone(300.0 + 160.0 * force, 80.0, 0.12 + 0.3 * force, 0.13)
+  if sample.is_on_front_wall() and sample.spot.height <= court.tin {
+    for pitch in [620.0, 913.0, 1370.0] { tone(pitch, pitch * 0.97, 0.08, 0.5) }
+  }
+}
+
+pub fn point(is_yours: Bool) {
+  notes = if is_yours { [523.3, 784.0] } else { [329.6, 261.6] }
+  for i, pitch in notes { tone(pitch, pitch, 0.1, 0.35, delay: 0.25 + 0.13 * F64(i)) }
+}
