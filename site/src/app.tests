@@ -292,3 +292,23 @@ test "turning the sound off is remembered, and doesn't take Space from the game"
   tab.click("Play Mabel")
   expect tab.is_visible("Turn sound on")
 }
+
+test "a fault is marked in red, on the wall where it was called" {
+  tab = new_game()
+  scale = tab.bounding_box(css("#court")).width / 1000.0
+
+  // These pixels are the stretch of the tin that the shot's spread covers.
+  tin = List.filled_by(
+    45,
+    i => ((476.0 + 6.0 * F64(i % 9)) * scale, (452.0 + 6.0 * F64(i / 9)) * scale),
+  )
+  expect not tin.any(((x, y)) => is_red(tab.color_at(css("#court"), x, y)))
+  click_court(tab, 500.0, 465.0)
+  tab.click("Hit")
+  wait_for_pause(tab)
+  wait(3s)
+  expect tab.texts(css(".verdict h2")) == ["Tin"]
+  expect tin.any(((x, y)) => is_red(tab.color_at(css("#court"), x, y)))
+}
+
+fn is_red(color: test_tabs.TestColor) -> Bool { color.r > 200 and color.g < 80 }

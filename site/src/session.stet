@@ -1,6 +1,8 @@
 // The game that's being played, and the clock that plays it out between your turns.
 import random
+import ./picture/frame { Frame }
 import ./picture/scene { Scene }
+import ./rules/court { Sample }
 import ./rules/forecast { Forecast }
 import ./rules/game { Game }
 import ./rules/heat { Strength }
@@ -28,6 +30,9 @@ pub var draft_kind: Kind? = none
 // The milliseconds of play since the ball was struck, or since the server stepped up.
 var clock = 0.0
 
+// The ball leaves a smudge wherever it touches a wall, until the next game.
+var smudges: List<Sample> = []
+
 // While a finished rally is watched again, this is the stroke that it has got to.
 var replayed: Int? = none
 pub live is_replaying = @replayed is not none
@@ -48,7 +53,15 @@ pub live forecast = @your_turn.map(turn => Forecast(turn, @draft))
 // The stroke on the screen. It stays there, frozen, until the next one is struck.
 live shown: Stroke? = @game.rally.get(@replayed else @game.rally.size - 1)
 
-pub live scene = if @game.phase is :choosing(turn) and @game.rally.is_empty() {
+pub live frame = Frame {
+  scene: @scene,
+  rival: @rival,
+  smudges: @smudges,
+  forecast: @forecast,
+  ending: if @last_point is none or @is_replaying { none } else { @shown },
+}
+
+live scene = if @game.phase is :choosing(turn) and @game.rally.is_empty() {
   Scene.before(turn)
 } else {
   Scene.during(@shown else panic("a rally that's under way has a stroke"), @clock)
@@ -77,6 +90,7 @@ pub fn leave() {
 
 fn reset(opponent: Rival, length: GameLength) {
   @rival = opponent
+  @smudges = []
   @game = Game(length, rivals.you, rivals.athlete(opponent))
   begin_rally()
 }
@@ -153,7 +167,9 @@ fn advance(elapsed: F64) {
       if @clock >= pause_before_serve { strike_for_computer(turn) }
     }
     :flying(stroke) => {
-      if follow(stroke, elapsed * pace * easing(stroke, F64(stroke.end().time) - @clock)) { land() }
+      if follow(stroke, elapsed * pace * easing(stroke, F64(stroke.end().time) - @clock)) {
+        land(stroke)
+      }
     }
     :settled(stroke) => {
       @clock += elapsed * pace
@@ -206,7 +222,8 @@ fn easing(stroke: Stroke, remaining: F64) -> F64 {
   (0.25 + remaining / 200.0).clamp(0.25, 1.0)
 }
 
-fn land() {
+fn land(stroke: Stroke) {
+  @smudges += stroke.flight[..=stroke.at].filter(sample => sample.touch is some(:wall(_)))
   @game.land()
   if @last_point is some(point) and not @is_demo { sound.point(point.winner == :you) }
   if @game.winner() is some(winner) { saved.add_result(@rival, winner) }

@@ -3,7 +3,7 @@ import browser
 import ./brush { Brush, maple, night, paint, plaster }
 import ./camera { Pixel, project }
 import ./markings { below, floor_patch, length, level, out_line, width }
-import ../rules/court { Wall }
+import ../rules/court { Sample, Wall }
 import ../rules/vector { Vector }
 
 pub fn draw(brush: Brush, is_frozen: Bool) {
@@ -79,6 +79,14 @@ fn draw_tin(brush: Brush) {
   brush.label("DIE IN THE CORNER", project(Vector { x: width / 2.0, z: 0.21 }), 13.0, "#807d78")
   brush.pen.letter_spacing = "0px"
   brush.line(top.map(project), paint, 4.0)
+}
+
+pub fn draw_smudges(brush: Brush, smudges: [Sample]) {
+  for smudge in smudges {
+    if smudge.touch is some(surface) and surface != :wall(:back) {
+      brush.fill(markings.ring(Vector.at(smudge.spot), surface, 0.04).map(project), "#1b1d2433")
+    }
+  }
 }
 
 // The back wall is glass, and stands between the camera and the play.

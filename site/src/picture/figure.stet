@@ -4,14 +4,23 @@ import ./camera { Pixel, project, scale_at }
 import ./markings { ring }
 import ./scene { Pose }
 import ./skeleton { Limb, Skeleton }
+import ../rules/rivals { Rival }
 import ../rules/stroke { Side }
 import ../rules/vector { Vector }
 
-data Looks { skin: Str, hair: Str, shorts: Str }
+data Looks { skin: Str, hair: Str, shirt: Str, shorts: Str }
 
-table looks(side: Side) -> Looks {
-  :you   => Looks { skin: "#d9a17b", hair: "#4a2e1c", shorts: "#16324a" }
-  :rival => Looks { skin: "#a96f4a", hair: "#1f1720", shorts: "#3b1a58" }
+fn looks_of(side: Side, rival: Rival) -> Looks {
+  shirt = color_of(side)
+  if side == :you {
+    return Looks { skin: "#d9a17b", hair: "#4a2e1c", shirt, shorts: "#16324a" }
+  }
+
+  match rival {
+    :mabel => Looks { skin: "#e3b092", hair: "#8f939c", shirt, shorts: "#5b2a86" }
+    :noor => Looks { skin: "#a96f4a", hair: "#1f1720", shirt, shorts: "#3b1a58" }
+    :ines => Looks { skin: "#cf9468", hair: "#8c3414", shirt, shorts: ink }
+  }
 }
 
 // Draws a rounded bar between joints. Its thickness is in meters.
@@ -25,50 +34,46 @@ pub fn draw_shadow(brush: Brush, pose: Pose) {
   }
 }
 
-pub fn draw(brush: Brush, pose: Pose) {
+pub fn draw(brush: Brush, pose: Pose, rival: Rival) {
+  looks = looks_of(pose.side, rival)
   body = Skeleton.of_pose(pose)
-  for leg in body.legs.sorted_by(leg => leg.tip.y) { draw_leg(brush, leg, pose.side) }
-  draw_racket(brush, body, pose.side)
-  draw_arm(brush, body.racket_arm, pose.side)
-  draw_arm(brush, body.free_arm, pose.side)
-  draw_torso(brush, body, pose.side)
-  draw_head(brush, body, pose)
+  for leg in body.legs.sorted_by(leg => leg.tip.y) { draw_leg(brush, leg, looks) }
+  draw_racket(brush, body, looks)
+  draw_arm(brush, body.racket_arm, looks)
+  draw_arm(brush, body.free_arm, looks)
+  draw_torso(brush, body, looks)
+  draw_head(brush, body, pose, looks)
 }
 
-fn draw_leg(brush: Brush, leg: Limb, side: Side) {
+fn draw_leg(brush: Brush, leg: Limb, looks: Looks) {
   ankle = leg.tip + Vector { z: 0.08 }
-  bar(brush, [leg.root, leg.joint], looks(side).skin, 0.14)
-  bar(brush, [leg.joint, ankle], looks(side).skin, 0.105)
-  bar(brush, [leg.root, leg.root.blend(leg.joint, 0.5)], looks(side).shorts, 0.18)
+  bar(brush, [leg.root, leg.joint], looks.skin, 0.14)
+  bar(brush, [leg.joint, ankle], looks.skin, 0.105)
+  bar(brush, [leg.root, leg.root.blend(leg.joint, 0.5)], looks.shorts, 0.18)
   bar(brush, [ankle.blend(leg.joint, 0.25), ankle], "#ffffff", 0.1)
 
   shoe = [leg.tip + Vector { z: 0.04 }, leg.tip + Vector { y: -0.2, z: 0.04 }]
-  bar(brush, shoe, looks(side).shorts, 0.12)
+  bar(brush, shoe, looks.shorts, 0.12)
 }
 
-fn draw_arm(brush: Brush, arm: Limb, side: Side) {
-  bar(brush, [arm.root, arm.joint, arm.tip], looks(side).skin, 0.085)
-  bar(brush, [arm.root, arm.root.blend(arm.joint, 0.35)], color_of(side), 0.125)
+fn draw_arm(brush: Brush, arm: Limb, looks: Looks) {
+  bar(brush, [arm.root, arm.joint, arm.tip], looks.skin, 0.085)
+  bar(brush, [arm.root, arm.root.blend(arm.joint, 0.35)], looks.shirt, 0.125)
 }
 
-fn draw_torso(brush: Brush, body: Skeleton, side: Side) {
+fn draw_torso(brush: Brush, body: Skeleton, looks: Looks) {
   (left, right) = (body.free_arm.root, body.racket_arm.root)
   waist = body.legs.map(leg => leg.root.blend(body.neck, 0.16))
   outline = [left.blend(right, 0.15), right.blend(left, 0.15), waist[0], waist[1]]
-  bar(brush, [body.neck, body.head], looks(side).skin, 0.09)
-  bar(brush, body.legs.map(leg => leg.root), looks(side).shorts, 0.19)
-  brush.fill(outline.map(project), color_of(side))
-  bar(brush, outline + [outline[0]], color_of(side), 0.14)
-  bar(
-    brush,
-    [body.hips.blend(body.neck, 0.3), body.hips.blend(body.neck, 0.75)],
-    color_of(side),
-    0.24,
-  )
+  bar(brush, [body.neck, body.head], looks.skin, 0.09)
+  bar(brush, body.legs.map(leg => leg.root), looks.shorts, 0.19)
+  brush.fill(outline.map(project), looks.shirt)
+  bar(brush, outline + [outline[0]], looks.shirt, 0.14)
+  bar(brush, [body.hips.blend(body.neck, 0.3), body.hips.blend(body.neck, 0.75)], looks.shirt, 0.24)
 }
 
-fn draw_head(brush: Brush, body: Skeleton, pose: Pose) {
-  Looks { skin, hair, .. } = looks(pose.side)
+fn draw_head(brush: Brush, body: Skeleton, pose: Pose, looks: Looks) {
+  Looks { skin, hair, .. } = looks
   scale = scale_at(body.head)
   brush.disc(project(body.head), 0.105 * scale, skin)
   brush.disc(project(body.head + Vector { z: 0.028 }), 0.108 * scale, hair)
@@ -81,7 +86,7 @@ fn draw_head(brush: Brush, body: Skeleton, pose: Pose) {
   }
 }
 
-fn draw_racket(brush: Brush, body: Skeleton, side: Side) {
+fn draw_racket(brush: Brush, body: Skeleton, looks: Looks) {
   (grip, center) = (project(body.racket_arm.tip), project(body.racket))
   scale = scale_at(body.racket)
   angle = (center.y - grip.y).atan2(center.x - grip.x)
@@ -93,7 +98,7 @@ fn draw_racket(brush: Brush, body: Skeleton, side: Side) {
   head = oval(center, 0.17 * scale, 0.11 * scale, angle)
   brush.line([grip, throat], ink, 0.03 * scale)
   brush.fill(head, "#ffffff77")
-  brush.line(head, color_of(side), 0.025 * scale)
+  brush.line(head, looks.shirt, 0.025 * scale)
 }
 
 fn oval(center: Pixel, long: F64, short: F64, angle: F64) -> List<Pixel> {

@@ -2,18 +2,18 @@
 import browser
 import ./ball
 import ./brush { Brush, color_of, ink, maple, paint, plaster }
+import ./frame { Frame }
 import ./markings { below, level, out_line }
 import ./preview
-import ./scene { Scene }
 import ./unfold { from_above, on_wall }
 import ../rules/court { Wall }
-import ../rules/forecast { Forecast }
 import ../rules/shot { Aim, wall_length }
 import ../rules/vector { Vector }
 
 const path_weight = 2.4
 
-pub fn draw(canvas: HTMLCanvasElement, scene: Scene, forecast: Forecast?) {
+pub fn draw(canvas: HTMLCanvasElement, frame: Frame) {
+  Frame { scene, forecast, .. } = frame
   brush = Brush.on(canvas, unfold.size, unfold.size) else return
   brush.fill(markings.floor_patch(0.0, 0.0, markings.width, markings.length).map(from_above), maple)
   for line in markings.floor_lines() { brush.line(line.map(from_above), paint, 1.5) }
@@ -29,7 +29,7 @@ pub fn draw(canvas: HTMLCanvasElement, scene: Scene, forecast: Forecast?) {
     preview.draw_service_target(brush, frozen.true_hit().turn, from_above)
     preview.draw_chase(brush, frozen, path_weight, from_above)
     preview.draw_spread(brush, frozen, path_weight * 0.6, point => on_wall(wall, point))
-    preview.draw_path(brush, frozen, path_weight, from_above)
+    preview.draw_path(brush, frozen.true_hit(), path_weight, from_above)
   } else {
     brush.line(scene.trail.map(from_above), ball.glow(scene.heat, 0.6), 3.0)
   }

@@ -1,10 +1,11 @@
 // What you see of a shot before you play it: where it may strike, and the path of a true hit.
+// The path of a rally's last shot is drawn in the same way, to show why the point was given.
 import ./brush { Brush, color_of, ink }
 import ./camera { Pixel }
 import ./markings { ring }
 import ./route { Route }
 import ../rules/forecast { Forecast }
-import ../rules/stroke { Outcome, Turn }
+import ../rules/stroke { Outcome, Stroke, Turn }
 import ../rules/vector { Vector }
 
 const safe_green = "#0c9b5e"
@@ -23,8 +24,7 @@ pub fn draw_service_target(brush: Brush, turn: Turn, project: fn(Vector) -> Pixe
 }
 
 // `weight` is the thickness of the path in pixels.
-pub fn draw_path(brush: Brush, forecast: Forecast, weight: F64, project: fn(Vector) -> Pixel) {
-  stroke = forecast.true_hit()
+pub fn draw_path(brush: Brush, stroke: Stroke, weight: F64, project: fn(Vector) -> Pixel) {
   route = Route.of_stroke(stroke)
   for stretch in route.stretches {
     shadow = stretch.points.map(point => project(Vector { ..point, z: 0.0 }))

@@ -24,8 +24,8 @@ fn Viewpoint.aim_near(self, pixel: Pixel) -> Aim {
 
 fn Viewpoint.paint(self) {
   match self {
-    :court => gallery.draw(document.element("canvas#court"), session.scene, session.forecast)
-    :plan => plan.draw(document.element("canvas#plan"), session.scene, session.forecast)
+    :court => gallery.draw(document.element("canvas#court"), session.frame)
+    :plan => plan.draw(document.element("canvas#plan"), session.frame)
   }
 }
 
@@ -37,7 +37,7 @@ pub view Picture(viewpoint: Viewpoint) {
   var turned = 0.0
 
   task paint {
-    restart on session.scene, session.forecast
+    restart on session.frame
 
     await next_draw()
     loop {
