@@ -62,33 +62,17 @@ canvas.aiming { cursor: crosshair; touch-action: none }
 .tally meter::-webkit-meter-optimum-value { background: var(--side) }
 .tally meter::-moz-meter-bar { background: var(--side) }
 
-.call { position: absolute; inset: 16.5cqw 0 auto; display: grid; justify-items: center }
-.verdict {
-  display: grid;
-  gap: 0.35rem;
-  width: min(26rem, 100%);
-  padding: 1.1rem 1.4rem 1.25rem;
-  border-top: 4px solid var(--side);
-  border-radius: 0.75rem;
-  background: #12141bf0;
-  box-shadow: 0 1rem 2.5rem #0005;
-  text-align: center;
-  animation: appear 300ms 250ms both;
-}
-.verdict h2 { font-size: 1.75rem; line-height: 1.15 }
-.verdict .row { justify-content: center; margin-top: 0.5rem }
-
-.verdict :is(h2, p) { margin: 0 }
-.verdict p.final {
-  margin-top: 0.5rem;
-  padding-top: 0.7rem;
-  border-top: 1px solid var(--edge);
-  color: var(--side);
-  font-size: 1.4rem;
+.caption { position: absolute; inset: 16.5cqw 0 auto; display: grid; justify-items: center; pointer-events: none }
+.caption p {
+  margin: 0;
+  padding: 0.35em 1.1em;
+  border-radius: 2em;
+  background: #12141be0;
+  color: var(--side, white);
+  font-size: clamp(0.7rem, 1.9cqw, 1.3rem);
   font-weight: 700;
+  animation: appear 300ms both;
 }
-
-.skip { margin-top: 0.5rem; background: #12141bdd }
 
 @keyframes appear { from { opacity: 0; translate: 0 0.5rem } }
 
@@ -101,7 +85,7 @@ canvas.aiming { cursor: crosshair; touch-action: none }
   padding: 0.9rem 0.5rem 1.1rem;
 }
 .panel > header { display: flex; align-items: center; gap: 0.1rem }
-.panel h1 { margin-right: auto; font-size: 1.15rem; letter-spacing: -0.01em }
+.panel h1 { margin: 0 auto 0 0; font-size: 1.15rem; letter-spacing: -0.01em }
 
 .thermometer {
   display: grid;
@@ -170,6 +154,28 @@ canvas.aiming { cursor: crosshair; touch-action: none }
 
 .hit { min-height: 2.9rem; font-size: 1.1rem }
 
+.verdict {
+  display: grid;
+  gap: 0.4rem;
+  padding: 1.1rem 1.2rem 1.2rem;
+  border-radius: 0.75rem;
+  background: color-mix(in srgb, var(--side) 14%, var(--night));
+  animation: appear 300ms both;
+}
+.verdict :is(h2, p) { margin: 0 }
+.verdict h2 { font-size: 1.75rem; line-height: 1.15 }
+.verdict p.final {
+  margin-top: 0.5rem;
+  padding-top: 0.8rem;
+  border-top: 1px solid #ffffff22;
+  color: var(--side);
+  font-size: 1.4rem;
+  font-weight: 700;
+}
+.next { display: flex; gap: 0.4rem }
+.next button { min-height: 2.9rem }
+.next .primary { flex: 1 }
+
 .points { flex: 1 1 0; min-height: 8rem; margin: 0; padding: 0; overflow-y: auto; list-style: none }
 .points li {
   display: grid;
@@ -214,15 +220,21 @@ dialog { background: var(--raised) }
 .help dt { display: flex; align-items: center; gap: 0.25rem }
 .help :is(li, dt, dd) { margin: 0 }
 
-/* On a phone or an upright tablet, the panel goes under the court. */
+/* On a phone or an upright tablet, the panel goes under the court, which stays in sight. */
 @media (max-width: 40rem), (max-aspect-ratio: 1) {
-  .game { grid-template-columns: min(100%, 65dvh); align-content: start; gap: 0 }
-  .panel { height: auto; padding: 0.25rem 0.9rem 1rem }
-  .points { flex: none }
-  .plan { flex: none; order: 1; height: 22rem }
+  .game { display: block; max-width: 65dvh; margin-inline: auto }
+  .stage { position: sticky; top: 0; z-index: 1 }
+  .panel { height: auto; padding: 0.5rem 0.9rem 1rem }
+  .panel > header { order: 1 }
+  .points { flex: none; order: 2 }
+  .plan { flex: none; order: 2; height: 22rem }
+  #plan { touch-action: pan-y }
 }
 
-@container (max-width: 36rem) {
-  .call { position: static }
-  .verdict { width: auto; margin: 0.25rem 0.9rem 0.5rem; justify-self: stretch; background: var(--raised) }
+/* On a phone that's on its side, the panel scrolls, and the plan goes below Hit. */
+@media (max-height: 36rem) and (min-width: 40.01rem) {
+  .panel { gap: 0.5rem; overflow-y: auto; padding-block: 0.4rem }
+  .plan { flex: none; order: 2; height: 18rem }
+  .points { flex: none; order: 2 }
+  #plan { touch-action: pan-y }
 }

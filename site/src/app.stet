@@ -2,13 +2,15 @@
 // session.stet has the game that's being played.
 import icons { Icon }
 import widgets/dialog
+import widgets/tooltips
 import ./keys
 import ./session
 import ./sound
-import ./views/controls { Controls, Plan, PointList, Thermometer }
+import ./views/controls { Controls, Plan, Thermometer }
 import ./views/help { Help }
 import ./views/lobby { Lobby }
 import ./views/stage { Stage }
+import ./views/verdict { Verdict }
 
 var shows_help = false
 
@@ -29,17 +31,21 @@ action ask_to_leave() {
 }
 
 view Page() {
-  <main class="game dark" on.keydown={keys.press(event)}>
+  <main id="game" class="game dark" on.keydown={keys.press(event)}>
     <Stage/>
     <aside class="panel">
       if session.is_demo { <Lobby on.help={@shows_help = true}/> } else { <GamePanel/> }
     </aside>
     if @shows_help { <Help on.close={@shows_help = false}/> }
     <dialog.ConfirmDialog/>
+    <tooltips.Tooltips/>
   </main>
 }
 
 view GamePanel() {
+  // On a phone, Play is some way down the page.
+  task show_court { Window.scroll_to("game") }
+
   <header>
     <h1>"Die in the Corner"</h1>
     <Tool
@@ -54,11 +60,11 @@ view GamePanel() {
     <Tool label="Leave the game" on.press={ask_to_leave()}><Icon name={icons.log_out}/></Tool>
   </header>
   <Thermometer/>
-  if session.last_point is none {
+  if session.last_point is some(point) {
+    <Verdict point={point}/>
+  } else {
     <Plan/>
     <Controls/>
-  } else {
-    <PointList/>
   }
 }
 
@@ -68,7 +74,7 @@ view Tool(label: Str, on.press, children: view()) {
   <button
     class="ghost icon"
     aria-label={label}
-    title={label}
+    data-tip={label}
     on.click={on.press()}
     on.mousedown={event.prevent_default()}
     on.keydown.space={event.stop_propagation()}

@@ -263,13 +263,22 @@ test "a replay comes back to the same call, and awards nothing" {
 
   tab.click("Replay")
   wait(1s)
-  expect tab.is_visible("Skip the replay") and not tab.is_visible("Next rally")
-  wait_for_pause(tab)
+  expect tab.texts(css(".caption")) == ["Replay"]
+  wait(8s)
   expect tab.screen() == called
 
   tab.click("Replay")
-  tab.press("space")
+  tab.click("Stop")
   expect tab.screen() == called
+}
+
+test "the next rally can be started in the middle of a replay" {
+  tab = new_game()
+  throw_rally(tab)
+  tab.click("Replay")
+  tab.click("Next rally")
+  wait_for_pause(tab)
+  expect is_your_turn(tab) and score(tab) == ["0", "1"] and tab.count(css(".caption p")) == 0
 }
 
 test "a game that's left during a replay doesn't haunt the next" {
@@ -280,7 +289,7 @@ test "a game that's left during a replay doesn't haunt the next" {
   tab.click("Leave")
   tab.click("Play Mabel")
   wait(2s)
-  expect is_your_turn(tab) and score(tab) == ["0", "0"] and not tab.is_visible("Skip the replay")
+  expect is_your_turn(tab) and score(tab) == ["0", "0"] and tab.count(css(".caption p")) == 0
 }
 
 test "turning the sound off is remembered, and doesn't take Space from the game" {
@@ -312,3 +321,29 @@ test "a fault is marked in red, on the wall where it was called" {
 }
 
 fn is_red(color: test_tabs.TestColor) -> Bool { color.r > 200 and color.g < 80 }
+
+test "a double click on Play doesn't go on to hit the ball" {
+  tab = open_tab("/")
+  tab.resize(1280, 560)
+  tab.double_click("Play Mabel")
+  expect tab.is_visible("Your serve")
+}
+
+test "on a phone, the court and Hit fit on one screen, and a finger aims" {
+  tab = test_tabs.open_blank_tab()
+  tab.add_touch_screen()
+  tab.resize(390, 664)
+  tab.visit("/")
+  expect not tab.overflows_horizontally(css("html"))
+  tab.tap("Play Mabel")
+  wait(1s)
+  hit = tab.bounding_box("Hit")
+  expect tab.bounding_box(css("#court")).y == 0.0 and hit.y + hit.height <= 664.0
+  expect tab.bounding_box(css(".thermometer")).y >= 312.0
+  expect tab.is_visible("Click or drag on a wall to aim")
+  tab.finger_down(css("#court"), 195.0, 130.0)
+  tab.finger_up()
+  expect aim(tab) == "Aim: front wall, 2.0 m up, 3.2 m from the left"
+  expect not tab.is_visible("Click or drag on a wall to aim")
+  expect not tab.overflows_horizontally(css("html"))
+}

@@ -40,7 +40,6 @@ pub fn press(event: KeyEvent) {
   match order {
     // A key that's held down mustn't play the next ball before it has been seen.
     :hit if event.repeat => return
-    :hit if session.is_replaying => session.end_replay()
     :hit => if session.last_point is none { session.hit() } else { session.next_rally() }
     :choose(kind) => session.choose(kind)
     :nudge(clockwise, up) => session.set_aim(session.draft.aim.nudged(clockwise, up))

@@ -26,6 +26,7 @@ pub var game = Game(:short, rivals.you, rivals.athlete(:noor))
 // The shot that you're lining up, and its name until you change it.
 pub var draft = Shot { aim: Aim { wall: :front, along: 3200, height: 2300 }, strength: 75 }
 pub var draft_kind: Kind? = none
+pub var has_aimed = false
 
 // The milliseconds of play since the ball was struck, or since the server stepped up.
 var clock = 0.0
@@ -117,7 +118,10 @@ fn adjust(changed: Shot) {
   @draft_kind = none
 }
 
-pub fn set_aim(aim: Aim) { adjust(Shot { ..@draft, aim }) }
+pub fn set_aim(aim: Aim) {
+  if @your_turn is not none { @has_aimed = true }
+  adjust(Shot { ..@draft, aim })
+}
 
 pub fn set_strength(strength: Strength) { adjust(Shot { ..@draft, strength }) }
 
@@ -206,11 +210,12 @@ fn replay_from(index: Int) {
   @clock = 0.0
 }
 
-pub fn replay() {
-  if @last_point is not none { replay_from(0) }
+pub fn toggle_replay() {
+  if @last_point is none { return }
+  if @is_replaying { end_replay() } else { replay_from(0) }
 }
 
-pub fn end_replay() {
+fn end_replay() {
   :settled(stroke) = @game.phase else return
   @clock = F64(stroke.end().time)
   @replayed = none

@@ -34,7 +34,10 @@ const splash_time = 450.0
 const trail_time = 200.0
 
 const trail_points = 40
+
+// These are in meters.
 const step_length = 1.1
+const beaten_reach = 0.8
 
 pub fn Scene.before(turn: Turn) -> Scene {
   ball = Vector.at(turn.ball)
@@ -70,17 +73,22 @@ fn striker_pose(stroke: Stroke, time: F64) -> Pose {
   }
 }
 
-// Someone who's beaten by a winner still lunges for it.
 fn receiver_pose(stroke: Stroke, time: F64) -> Pose {
   run = stroke.receiver_run()
   swing = ((time - F64(run.end)) / swing_time).clamp(-1.0, 0.0)
   Pose {
     side: stroke.turn.side.other(),
     place: run.position_at(time),
-    target: Vector.at(stroke.end().spot),
+    target: lunge_target(stroke, run),
     swing: if stroke.outcome is :fault(_) { -1.0 } else { swing },
     stride: stride(run, time),
   }
+}
+
+// Someone who's beaten by a winner still lunges for it, and is seen to fall short.
+fn lunge_target(stroke: Stroke, run: Run) -> Vector {
+  (stance, ball) = (Vector.on_floor(run.to), Vector.at(stroke.end().spot))
+  if stroke.outcome == :winner { stance + (ball - stance).limited_to(beaten_reach) } else { ball }
 }
 
 // A run takes a whole number of steps, so that the feet are together at both ends of it.

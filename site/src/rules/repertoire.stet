@@ -6,15 +6,15 @@ import ./shot { Aim, Luck, Shot }
 import ./stroke { Turn }
 import ./vector { distance }
 
-pub table Kind | label: Str {
-  drive        | "Drive"
-  cross        | "Cross"
-  lob          | "Lob"
-  drop         | "Drop"
-  boast        | "Boast"
-  kill         | "Kill"
-  hard_serve   | "Hard serve"
-  lob_serve    | "Lob serve"
+pub table Kind | label: Str   | meaning: Str {
+  drive        | "Drive"      | "Along the wall, to the back corner"
+  cross        | "Cross"      | "Across the court, to the far back corner"
+  lob          | "Lob"        | "High and soft, over her head"
+  drop         | "Drop"       | "Softly, into the near front corner"
+  boast        | "Boast"      | "Off the side wall, to the far front corner"
+  kill         | "Kill"       | "Hard, and just above the tin"
+  hard_serve   | "Hard serve" | "Flat, and quick to warm the ball"
+  lob_serve    | "Lob serve"  | "High, and gentle on the ball"
 }
 
 pub const rally_kinds: List<Kind> = [:drive, :cross, :lob, :drop, :boast, :kill]

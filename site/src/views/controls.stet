@@ -4,7 +4,6 @@ import ../commentary
 import ../rules/forecast { Forecast }
 import ../rules/heat
 import ../rules/repertoire { Kind }
-import ../rules/score
 import ../session
 
 pub view Thermometer() {
@@ -55,7 +54,7 @@ pub view Controls() {
     <div class="forecast">
       if session.forecast is some(forecast) { <Prospects forecast={forecast}/> }
     </div>
-    // The second half of a double click on Play can land here.
+    // The second half of a double click on Play or Next rally can land here.
     <button class="primary hit" on.click={if event.click_count < 2 { session.hit() }}>
       "Hit"
     </button>
@@ -63,7 +62,11 @@ pub view Controls() {
 }
 
 view KindButton(kind: Kind) {
-  <button aria-pressed={session.draft_kind == kind} on.click={session.choose(kind)}>
+  <button
+    data-tip={kind.meaning}
+    aria-pressed={session.draft_kind == kind}
+    on.click={session.choose(kind)}
+  >
     {kind.label}
   </button>
 }
@@ -85,20 +88,4 @@ view Prospects(forecast: Forecast) {
     {commentary.prospect(forecast.true_hit(), session.rival.first_name)}
   </p>
   <p class="liveliness">{commentary.liveliness(forecast.true_hit())}</p>
-}
-
-// The newest point comes first.
-pub view PointList() {
-  live points = session.game.points
-
-  <ol class="points" aria-label="Points" tabindex="0">
-    for i, point in reverse @points key i {
-      so_far = @points[..i + 1]
-      <li class={point.winner.name}>
-        <strong>"{score.score_of(so_far, :you)}–{score.score_of(so_far, :rival)}"</strong>
-        <span>{commentary.reason(point, session.rival.first_name)}</span>
-        <small>{point.shots.with_noun("shot", "shots")}</small>
-      </li>
-    }
-  </ol>
 }

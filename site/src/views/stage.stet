@@ -1,7 +1,6 @@
-// The court, with the score above it and the referee's call on top of it.
+// The court, with the score above it and a caption on top of it.
 import ./picture { Picture }
 import ../commentary
-import ../rules/score { Point }
 import ../rules/stroke { Side }
 import ../session
 
@@ -10,13 +9,7 @@ pub view Stage() {
     <Picture viewpoint={:court}/>
     if not session.is_demo {
       <Scoreboard/>
-      <div class="call" role="status">
-        if session.is_replaying {
-          <button class="skip" autofocus on.click={session.end_replay()}>"Skip the replay"</button>
-        } else if session.last_point is some(point) {
-          <Call point={point}/>
-        }
-      </div>
+      <Caption/>
     }
   </section>
 }
@@ -44,25 +37,15 @@ view Tally(side: Side, name: Str) {
   </div>
 }
 
-view Call(point: Point) {
-  live rival = session.rival.first_name
-
-  <div class="verdict {point.winner.name}">
-    <p class="eyebrow">{commentary.point_to(point.winner, @rival)}</p>
-    <h2>{commentary.call(point)}</h2>
-    <p class="reason">{commentary.reason(point, @rival)}</p>
-    if commentary.final_score(session.game, @rival) is some(words) { <p class="final">{words}</p> }
-    // Space presses whichever of these has the focus.
-    <div class="row" on.keydown.space={event.stop_propagation()}>
-      if session.game.winner() is none {
-        <button class="primary" autofocus on.click={session.next_rally()}>"Next rally"</button>
-      } else {
-        <button class="primary" on.click={session.start(session.rival, session.game.length)}>
-          "Play again"
-        </button>
-        <button on.click={session.leave()}>"Choose a rival"</button>
-      }
-      <button on.click={session.replay()}>"Replay"</button>
-    </div>
+view Caption() {
+  <div class="caption" role="status">
+    if session.is_replaying {
+      <p>"Replay"</p>
+    } else if session.last_point is some(point) {
+      winner = commentary.point_to(point.winner, session.rival.first_name)
+      <p class={point.winner.name}>"{commentary.call(point)} · {winner}"</p>
+    } else if session.your_turn is not none and not session.has_aimed {
+      <p>"Click or drag on a wall to aim"</p>
+    }
   </div>
 }

@@ -1,0 +1,50 @@
+// The panel between rallies: the point that was just given, and all those before it.
+import ../commentary
+import ../rules/score { Point, score_of }
+import ../session
+
+pub view Verdict(point: Point) {
+  live rival = session.rival.first_name
+
+  <div class="verdict {point.winner.name}">
+    <p class="eyebrow">{commentary.point_to(point.winner, @rival)}</p>
+    <h2>{commentary.call(point)}</h2>
+    <p>{commentary.reason(point, @rival)}</p>
+    if commentary.final_score(session.game, @rival) is some(words) { <p class="final">{words}</p> }
+  </div>
+  <PointList/>
+  <WhatNext/>
+}
+
+// The newest point comes first.
+view PointList() {
+  live points = session.game.points
+
+  <ol class="points" aria-label="Points" tabindex="0">
+    for i, point in reverse @points key i {
+      so_far = @points[..=i]
+      <li class={point.winner.name}>
+        <strong>"{score_of(so_far, :you)}–{score_of(so_far, :rival)}"</strong>
+        <span>{commentary.reason(point, session.rival.first_name)}</span>
+        <small>{point.shots.with_noun("shot", "shots")}</small>
+      </li>
+    }
+  </ol>
+}
+
+view WhatNext() {
+  // Space presses whichever of these has the focus.
+  <div class="next" on.keydown.space={event.stop_propagation()}>
+    <button on.click={session.toggle_replay()}>
+      if session.is_replaying { "Stop" } else { "Replay" }
+    </button>
+    if session.game.winner() is none {
+      <button class="primary hit" autofocus on.click={session.next_rally()}>"Next rally"</button>
+    } else {
+      <button on.click={session.leave()}>"Choose a rival"</button>
+      <button class="primary hit" on.click={session.start(session.rival, session.game.length)}>
+        "Play again"
+      </button>
+    }
+  </div>
+}
