@@ -32,6 +32,20 @@ pub fn Runner.can_reach(self, ball: Sample) -> Bool {
   ball.spot.height <= overhead and x * x + y * y <= radius * radius
 }
 
+// A player would feel cheated by a rival who got somewhere faster than she can run, and by missing
+// a ball that came straight to her own racket.
+pub proof fn reach_is_fair(runner: Runner, ball: Sample) {
+  require ball.time >= 0
+
+  spec across = (ball.spot.across - runner.place.across).abs()
+  spec along = (ball.spot.depth - runner.place.depth).abs()
+  claim if runner.can_reach(ball) {
+    max(across, along) <= 1300 + runner.legs.speed * ball.time / 1000
+  }
+
+  claim if across <= 900 and along <= 900 and ball.spot.height <= 2000 { runner.can_reach(ball) }
+}
+
 // How many meters further the runner could have reached. It's below zero for a ball that's too far.
 pub fn Runner.spare(self, ball: Sample) -> F64 {
   meters(arm + @legs.range(ball.time)) - distance(@place, ball.spot.place())

@@ -18,6 +18,8 @@ pub fn Forecast.true_hit(self) -> read Stroke { @strokes[0] }
 pub data Odds { winner: Int, returned: Int, fault: Int }
 
 pub fn Forecast.odds(self) -> Odds {
+  claim result.winner + result.returned + result.fault == 100
+
   winners = @strokes.count(stroke => stroke.outcome == :winner)
   returns = @strokes.count(stroke => stroke.outcome == :returned)
   faults = @strokes.count(stroke => stroke.outcome is :fault(_))

@@ -23,6 +23,8 @@ pub type Game {
   // Every rally that has ended has awarded exactly one point.
   claim @points.size == @rallies_begun - (if @phase is :settled(_) { 0 } else { 1 })
 
+  claim score.score_of(@points, :you) + score.score_of(@points, :rival) == @points.size
+
   // Nobody plays on once the game is won.
   claim @phase is :settled(_) or score.game_winner(@points, @length) is none
 

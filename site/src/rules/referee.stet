@@ -33,6 +33,10 @@ pub spec fn is_good_return(flight: [Sample]) -> Bool {
 
 // In squash, a ball that touches the line is out.
 pub fn is_out(sample: Sample) -> Bool {
+  spec line = if sample.is_on_front_wall() { 4570 } else { 4570 - 2440 * sample.spot.depth / 9750 }
+  spec is_high_on_wall = sample.touch is some(:wall(_)) and sample.spot.height >= line
+  claim result == (is_high_on_wall or sample.touch is some(:ceiling))
+
   match sample.touch {
     some(:ceiling) => true
     some(:wall(:front)) => sample.spot.height >= court.front_out_line
@@ -66,6 +70,7 @@ pub fn judge_return(flight: [Sample]) -> Ruling {
     flight[at].is_on_front_wall() and flight[at].spot.height <= 480
   }
 
+  claim if result is :fault(:down, at) { at == flight.size or flight[at].is_bounce() }
   claim if result is :fault(:down, at) {
     every i in 0..at { not flight[i].is_on_front_wall() }
   }

@@ -43,10 +43,13 @@ pub type Stroke {
   claim if @outcome is not :fault(_) { is_good_return(@flight) }
   claim if @outcome is :fault(_) and @turn.service_box is none { not is_good_return(@flight) }
 
+  claim if @outcome is :fault(fault) { @turn.judge(@flight) == :fault(fault, @at) }
+
   // A ball is returned only if it can be reached after the front wall and before its second bounce.
   claim if @outcome == :returned { is_playable(@flight, @at, @turn.receiver.runner()) }
 
   // Nor does anyone let a ball go that she could have reached.
+  claim if @outcome == :winner { @flight[@at].is_bounce() and has_bounced_twice(@flight, @at) }
   claim if @outcome == :winner {
     every at in 0..@flight.size { not is_playable(@flight, at, @turn.receiver.runner()) }
   }
@@ -74,7 +77,7 @@ pub fn Turn.judge(self, flight: [Sample]) -> Ruling {
 }
 
 pub fn Turn.play(self, shot: Shot, luck: Luck) -> Stroke {
-  claim result.turn == self and result.shot == shot
+  claim result.turn == self and result.shot == shot and result.flight == @flight(shot, luck)
 
   flight = @flight(shot, luck)
   (outcome, at) = match @judge(flight) {
