@@ -9,14 +9,14 @@ import ./stroke { Stroke, Turn }
 
 pub table Rival | first_name: Str | title: Str         | style: Str {
   mabel         | "Mabel"         | "Club veteran"     | "Slow on her feet. She lobs and drops, and keeps the ball cold."
-  noor          | "Noor"          | "County champion"  | "She hits everything hard, so play your drops early."
+  noor          | "Noor"          | "County champion"  | "She hits hard, so play your drops early."
   ines          | "Ines"          | "World number one" | "Quick, exact, and she sees where you aren't."
 }
 
 pub const you = Athlete { legs: Legs { speed: 5000, reaction: 160 }, wildness: 100 }
 
 pub table athlete(rival: Rival) -> Athlete {
-  :mabel => Athlete { legs: Legs { speed: 4400, reaction: 200 }, wildness: 135 }
+  :mabel => Athlete { legs: Legs { speed: 4100, reaction: 240 }, wildness: 135 }
   :noor  => Athlete { legs: Legs { speed: 5050, reaction: 160 }, wildness: 115 }
   :ines  => Athlete { legs: Legs { speed: 5200, reaction: 140 }, wildness: 80 }
 }
