@@ -1,0 +1,43 @@
+// Steps that the page's tests share.
+import test_tabs { BrowserTab, becomes_true, css, open_tab }
+
+pub fn new_game() -> BrowserTab {
+  tab = open_tab("/")
+  tab.set_frame_rate(5)
+  tab.click("Play Mabel")
+  tab
+}
+
+pub fn score(tab: BrowserTab) -> List<Text> { tab.texts(css(".tally strong")) }
+
+pub fn is_your_turn(tab: BrowserTab) -> Bool { tab.is_visible("Hit") and tab.is_enabled("Hit") }
+
+pub fn wait_for_pause(tab: BrowserTab) {
+  expect becomes_true(15s, () => is_your_turn(tab) or tab.is_visible(css(".verdict")))
+}
+
+// Points at a pixel of the main picture, which is laid out 1,000 wide. There, the front wall runs
+// from x = 271 to 729 and up from y = 476, at 71.5 pixels to the meter.
+pub fn point_at_court(tab: BrowserTab, x: F64, y: F64) {
+  scale = tab.bounding_box(css("#court")).width / 1000.0
+  tab.point_at(css("#court"), x * scale, y * scale)
+}
+
+pub fn click_court(tab: BrowserTab, x: F64, y: F64) {
+  point_at_court(tab, x, y)
+  tab.pointer_down()
+  tab.pointer_up()
+}
+
+pub fn aim(tab: BrowserTab) -> Text { tab.texts(css(".aim")).join("") }
+
+// Hits every ball as hard as can be at the foot of the tin.
+pub fn throw_rally(tab: BrowserTab) {
+  wait_for_pause(tab)
+  while is_your_turn(tab) {
+    click_court(tab, 500.0, 475.0)
+    tab.type("Strength", "100")
+    tab.click("Hit")
+    wait_for_pause(tab)
+  }
+}

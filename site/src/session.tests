@@ -1,0 +1,151 @@
+import test_tabs { BrowserTab, css, wait }
+import ./playing { is_your_turn, new_game, score, throw_rally, wait_for_pause }
+
+with test_tabs
+
+test "the game waits for your serve, plays on, and freezes when you reach the ball" {
+  tab = new_game()
+  wait(10s)
+  expect tab.is_visible("Your serve") and tab.texts(css(".degrees")) == ["20.0 °C"]
+
+  // A shot at strength 55 adds 0.3 degrees, and 55² / 4000 more.
+  expect tab.value("Strength") == "55"
+  tab.click("Hit")
+  expect tab.is_disabled("Hit") and tab.texts(css(".degrees")) == ["21.0 °C"]
+  wait_for_pause(tab)
+  expect is_your_turn(tab) and score(tab) == ["0", "0"]
+
+  frozen = tab.screen()
+  wait(10s)
+  expect tab.screen() == frozen
+}
+
+test "a feeble serve loses one point, with its reason, and then the rival serves" {
+  tab = new_game()
+  tab.type("Strength", "1")
+  tab.click("Hit")
+  wait_for_pause(tab)
+  wait(10s)
+  expect score(tab) == ["0", "1"]
+  expect tab.texts(css(".verdict p"))
+    == ["Mabel's point", "Your serve missed the far back quarter."]
+  expect tab.texts(css(".points li > *"))
+    == ["0–1", "Your serve missed the far back quarter.", "1 shot"]
+
+  tab.click("Next rally")
+  expect tab.is_disabled("Hit")
+  wait_for_pause(tab)
+  expect is_your_turn(tab) and tab.is_visible("Drop") and score(tab) == ["0", "1"]
+}
+
+test "a game ends at five points, and goes on the record just once" {
+  set_time_limit(120s)
+  tab = new_game()
+  for lost in 1..=5 {
+    throw_rally(tab)
+    expect score(tab) == ["0", "{lost}"] and tab.count(css(".points li")) == lost
+    expect tab.is_visible("Game ball") == (lost == 4)
+    if lost < 5 { tab.click("Next rally") }
+  }
+
+  expect tab.is_visible("Mabel wins the game, 5–0") and not tab.is_visible("Next rally")
+  expect tab.texts(css(".points strong")) == ["0–5", "0–4", "0–3", "0–2", "0–1"]
+  wait(5s)
+  tab.click("Play again")
+  expect score(tab) == ["0", "0"] and tab.texts(css(".degrees")) == ["20.0 °C"]
+
+  tab.reload()
+  expect tab.texts(css(".results")) == ["You've won 0 and lost 1."]
+}
+
+test "a replay comes back to the same call, and awards nothing" {
+  tab = new_game()
+  tab.click("Hit")
+  throw_rally(tab)
+  called = tab.screen()
+  expect tab.texts(css(".points small")) == ["3 shots"]
+
+  tab.click("Replay")
+  wait(1s)
+  expect tab.texts(css(".caption")) == ["Replay"]
+  wait(8s)
+  expect tab.screen() == called
+
+  tab.click("Replay")
+  tab.click("Stop")
+  expect tab.screen() == called
+}
+
+test "the next rally can be started in the middle of a replay" {
+  tab = new_game()
+  throw_rally(tab)
+  tab.click("Replay")
+  tab.click("Next rally")
+  wait_for_pause(tab)
+  expect is_your_turn(tab) and score(tab) == ["0", "1"] and tab.count(css(".caption p")) == 0
+}
+
+test "a game that's left during a replay doesn't haunt the next" {
+  tab = new_game()
+  throw_rally(tab)
+  tab.click("Replay")
+  tab.click("Leave the game")
+  tab.click("Leave")
+  tab.click("Play Mabel")
+  wait(2s)
+  expect is_your_turn(tab) and score(tab) == ["0", "0"] and tab.count(css(".caption p")) == 0
+}
+
+fn winner_percent(tab: BrowserTab) -> Int {
+  words = tab.texts(css(".odds .winner")).join("")
+  words.replace("Winner ", "").replace("%", "").to_int() else panic("the odds are shown")
+}
+
+// Drops when that may win, and otherwise plays across the court. Returns the chance of a winner.
+fn play_well(tab: BrowserTab) -> Int {
+  tab.press("4")
+  if winner_percent(tab) < 20 { tab.press("2") }
+  chance = winner_percent(tab)
+  tab.press("space")
+  wait_for_pause(tab)
+  chance
+}
+
+fn breath(tab: BrowserTab, name: Str) -> Int {
+  tab.attribute(css("meter[aria-label='Breath: {name}']"), "value")?.to_int() else panic("no meter")
+}
+
+test "a game can be won by following the odds, and a sure winner never comes back" {
+  set_time_limit(5m)
+  tab = new_game()
+  tab.resize(800, 600)
+  var rallies = 0
+  loop {
+    wait_for_pause(tab)
+    while is_your_turn(tab) {
+      if play_well(tab) == 100 { expect tab.is_visible("Your point") }
+    }
+
+    rallies += 1
+    expect score(tab).sum(points => points.to_int() else panic("a score is a number")) == rallies
+    expect tab.count(css(".points li")) == rallies
+    if not tab.is_visible("Next rally") { break }
+    tab.click("Next rally")
+  }
+
+  expect tab.texts(css(".final")) == ["You win the game, {score(tab).join("–")}"]
+  tab.click("Choose a rival")
+  expect tab.texts(css(".results")) == ["You've won 1 and lost 0."]
+}
+
+test "each player's own running costs her breath, and a new rally restores it" {
+  tab = new_game()
+  tab.click("Hit")
+  wait_for_pause(tab)
+
+  // Mabel has only stepped in and back, while you've been to the T and then run for her reply.
+  expect breath(tab, "You") < breath(tab, "Mabel") < 100
+  throw_rally(tab)
+  tab.click("Next rally")
+  expect breath(tab, "You") == 100 and breath(tab, "Mabel") == 100
+}

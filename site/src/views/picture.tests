@@ -1,0 +1,91 @@
+import test_tabs { TestColor, css, wait }
+import ../playing { aim, click_court, new_game, point_at_court, score, wait_for_pause }
+
+with test_tabs
+
+test "the page draws a court, with a pale front wall" {
+  tab = new_game()
+  box = tab.bounding_box(css("#court"))
+  expect tab.color_at(css("#court"), box.width * 0.5, box.height * 0.22).b > 240
+}
+
+test "a click on the tin aims there, and the forecast comes true" {
+  tab = new_game()
+  click_court(tab, 500.0, 469.0)
+  expect aim(tab) == "Aim: front wall, 0.1 m up, 3.2 m from the left"
+  expect tab.texts(css(".odds li")) == ["Winner 0%", "Returned 0%", "Fault 100%"]
+  expect tab.is_visible("Even a true hit finds the tin.")
+  expect tab.attribute("Hard serve", "aria-pressed") == "false"
+  tab.click("Hit")
+  wait_for_pause(tab)
+  expect score(tab) == ["0", "1"]
+}
+
+test "the aim follows a drag from wall to wall, and not a hover or a click on the floor" {
+  tab = new_game()
+  point_at_court(tab, 343.0, 333.0)
+  tab.pointer_down()
+  expect aim(tab) == "Aim: front wall, 2.0 m up, 1.0 m from the left"
+
+  // This is 400 pixels from the middle, where a meter is 125 pixels and the wall is 10.72 m away.
+  point_at_court(tab, 900.0, 565.0)
+  tab.pointer_up()
+  dragged_to = "Aim: right wall, 1.0 m up, 8.0 m from the front"
+  expect aim(tab) == dragged_to
+
+  point_at_court(tab, 400.0, 300.0)
+  click_court(tab, 500.0, 700.0)
+  expect aim(tab) == dragged_to
+}
+
+test "the aim can't be moved once the ball is struck" {
+  tab = new_game()
+  before = aim(tab)
+  tab.click("Hit")
+  click_court(tab, 500.0, 469.0)
+  expect aim(tab) == before
+}
+
+test "a touch that's canceled stops aiming" {
+  tab = new_game()
+  tab.finger_down(css("#court"), 400.0, 300.0)
+  touched = aim(tab)
+  tab.cancel_touch()
+  point_at_court(tab, 600.0, 200.0)
+  expect aim(tab) == touched
+}
+
+test "the back wall is aimed at on the plan, which marks the spot" {
+  tab = new_game()
+
+  // The plan is laid out 400 wide. Its back wall starts at (120, 325.75), and a meter there is 25
+  // pixels across and 30 up.
+  scale = tab.bounding_box(css("#plan")).width / 400.0
+  (x, y) = (145.0 * scale, 355.75 * scale)
+  expect tab.color_at(css("#plan"), x, y).b > 220
+  tab.point_at(css("#plan"), x, y)
+  tab.pointer_down()
+  tab.pointer_up()
+  expect aim(tab) == "Aim: back wall, 1.0 m up, 1.0 m from the left"
+  expect tab.color_at(css("#plan"), x, y).b < 160
+}
+
+test "a fault is marked in red, on the wall where it was called" {
+  tab = new_game()
+  scale = tab.bounding_box(css("#court")).width / 1000.0
+
+  // These pixels are the stretch of the tin that the shot's spread covers.
+  tin = List.filled_by(
+    45,
+    i => ((476.0 + 6.0 * F64(i % 9)) * scale, (452.0 + 6.0 * F64(i / 9)) * scale),
+  )
+  expect not tin.any(((x, y)) => is_red(tab.color_at(css("#court"), x, y)))
+  click_court(tab, 500.0, 465.0)
+  tab.click("Hit")
+  wait_for_pause(tab)
+  wait(3s)
+  expect tab.texts(css(".verdict h2")) == ["Tin"]
+  expect tin.any(((x, y)) => is_red(tab.color_at(css("#court"), x, y)))
+}
+
+fn is_red(color: TestColor) -> Bool { color.r > 200 and color.g < 80 }
