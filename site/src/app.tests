@@ -48,13 +48,6 @@ test "turning the sound off is remembered, and doesn't take Space from the game"
   expect tab.is_visible("Turn sound on")
 }
 
-test "a double click on Play doesn't go on to hit the ball" {
-  tab = open_tab("/")
-  tab.resize(1280, 560)
-  tab.double_click("Play Mabel")
-  expect tab.is_visible("Your serve")
-}
-
 test "on a phone, the court and Hit fit on one screen, and a finger aims" {
   tab = open_blank_tab()
   tab.add_touch_screen()
@@ -77,4 +70,11 @@ test "on a phone, the court and Hit fit on one screen, and a finger aims" {
 test "nothing that's pressed at random breaks the page" {
   set_time_limit(2m)
   new_game().run_random_steps(60)
+}
+
+test "resting the pointer on a named shot says what it is" {
+  tab = new_game()
+  tab.hover("Lob serve")
+  wait(1s)
+  expect tab.is_visible("High, and gentle on the ball")
 }

@@ -49,6 +49,7 @@ pub live last_point: Point? = if @game.phase is :settled(_) { @game.points.last(
 pub live is_under_way =
   @game.winner() is none and not (@game.points.is_empty() and @game.rally.is_empty())
 
+pub live is_rival_serving = @game.phase is :choosing(turn) and turn.side == :rival
 pub live forecast = @your_turn.map(turn => Forecast(turn, @draft))
 
 // The stroke on the screen. It stays there, frozen, until the next one is struck.

@@ -118,7 +118,7 @@ fn breath(tab: BrowserTab, name: Str) -> Int {
 test "a game can be won by following the odds, and a sure winner never comes back" {
   set_time_limit(5m)
   tab = new_game()
-  tab.resize(800, 600)
+  tab.resize(900, 640)
   var rallies = 0
   loop {
     wait_for_pause(tab)
@@ -130,12 +130,16 @@ test "a game can be won by following the odds, and a sure winner never comes bac
     expect score(tab).sum(points => points.to_int() else panic("a score is a number")) == rallies
     expect tab.count(css(".points li")) == rallies
     if not tab.is_visible("Next rally") { break }
-    tab.click("Next rally")
+
+    // Hit takes the place of Next rally, and mustn't take the second click.
+    is_yours = tab.is_visible("Your point")
+    tab.double_click("Next rally")
+    expect tab.is_visible(if is_yours { "Your serve" } else { "Mabel's serve" })
   }
 
   expect tab.texts(css(".final")) == ["You win the game, {score(tab).join("–")}"]
   tab.click("Choose a rival")
-  expect tab.texts(css(".results")) == ["You've won 1 and lost 0."]
+  expect tab.texts(css(".choice:has(:checked) .results")) == ["You've won 1 and lost 0."]
 }
 
 test "each player's own running costs her breath, and a new rally restores it" {

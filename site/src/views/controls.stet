@@ -33,7 +33,13 @@ pub view Controls() {
   live kinds = session.your_turn.map(repertoire.kinds_for) else repertoire.rally_kinds
 
   <fieldset class="controls" disabled={session.your_turn is none}>
-    <h2>{session.your_turn.map(commentary.situation) else "The ball is in play"}</h2>
+    <h2>
+      if session.is_rival_serving {
+        "{session.rival.first_name}'s serve"
+      } else {
+        {session.your_turn.map(commentary.situation) else "The ball is in play"}
+      }
+    </h2>
     <p class="aim">"Aim: {commentary.aim_words(session.draft.aim)}"</p>
     <div class="kinds">
       for kind in @kinds { <KindButton kind={kind}/> }
@@ -54,10 +60,7 @@ pub view Controls() {
     <div class="forecast">
       if session.forecast is some(forecast) { <Prospects forecast={forecast}/> }
     </div>
-    // The second half of a double click on Play or Next rally can land here.
-    <button class="primary hit" on.click={if event.click_count < 2 { session.hit() }}>
-      "Hit"
-    </button>
+    <button class="primary hit" on.click={session.hit()}>"Hit"</button>
   </fieldset>
 }
 

@@ -1,4 +1,4 @@
-import test_tabs { TestColor, css, wait }
+import test_tabs { BrowserTab, TestColor, css, wait }
 import ../playing { aim, click_court, new_game, point_at_court, score, wait_for_pause }
 
 with test_tabs
@@ -89,3 +89,30 @@ test "a fault is marked in red, on the wall where it was called" {
 }
 
 fn is_red(color: TestColor) -> Bool { color.r > 200 and color.g < 80 }
+
+fn is_green(color: TestColor) -> Bool { color.r < 60 and color.g > 130 and color.b < 130 }
+
+fn is_purple(color: TestColor) -> Bool { color.r > 120 and color.g < 100 and color.b > 180 }
+
+// The colors down a column of the main picture, in its own pixels.
+fn column(tab: BrowserTab, x: F64, top: F64) -> List<TestColor> {
+  scale = tab.bounding_box(css("#court")).width / 1000.0
+  List.filled_by(30, i => tab.color_at(css("#court"), x * scale, (top + 2.0 * F64(i)) * scale))
+}
+
+test "a serve's path is green as it leaves the front wall, and purple once it's near her" {
+  tab = new_game()
+  expect tab.texts(css(".odds li")) == ["Winner 0%", "Returned 100%", "Fault 0%"]
+  (leaving, arriving) = (column(tab, 450.0, 290.0), column(tab, 200.0, 570.0))
+  expect leaving.any(is_green) and not leaving.any(is_purple)
+  expect arriving.any(is_purple) and not arriving.any(is_green)
+}
+
+test "the plan shows you in blue in the right box, and her in purple on the left" {
+  tab = new_game()
+
+  // You stand 5.2 m across and 6.2 m back, and she stands 1.7 m across and 7.4 m back.
+  scale = tab.bounding_box(css("#plan")).width / 400.0
+  expect tab.color_at(css("#plan"), 250.0 * scale, 237.0 * scale).r < 30
+  expect is_purple(tab.color_at(css("#plan"), 162.5 * scale, 267.0 * scale))
+}
