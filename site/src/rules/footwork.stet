@@ -50,20 +50,27 @@ pub fn run_to_ball(runner: Runner, ball: Sample) -> Run {
 
 // A player waits on the T, creeps up behind an opponent who's at the front, and keeps out of her
 // way.
-fn waiting_place(opponent: Place) -> Place {
+fn waiting_place(from: Place, opponent: Place) -> Place {
   post = Place { ..tee, depth: tee.depth - max(tee.depth - opponent.depth, 0) * 2 / 5 }
   if distance(opponent, post) >= elbow_room { return post }
-  aside = if opponent.half() == :left { elbow_room } else { -elbow_room }
+  aside = if from.across > opponent.across { elbow_room } else { -elbow_room }
   Vector { x: meters(opponent.across) + aside, y: meters(post.depth) }.spot().place()
 }
 
 // The striker jogs back to the middle until the next shot is played.
 pub fn recover(striker: Runner, opponent: Place, until: Int) -> Run {
-  goal = waiting_place(opponent)
+  goal = waiting_place(striker.place, opponent)
   speed = striker.legs.speed * recovery_percent / 100
   needed = (distance(striker.place, goal) * 1e6 / F64(speed)).ceil().to_int_clamped()
-  duration = min(needed, max(until - follow_through, 0))
-  to = toward(striker.place, goal, speed * duration / 1000)
+  var duration = min(needed, max(until - follow_through, 0))
+  var to = toward(striker.place, goal, speed * duration / 1000)
+
+  // She stops short if she'd otherwise end up on top of her opponent.
+  while duration > 0 and distance(to, opponent) < swing_room {
+    duration = max(duration - 50, 0)
+    to = toward(striker.place, goal, speed * duration / 1000)
+  }
+
   start = min(follow_through, until)
   Run { from: striker.place, to, start, end: start + duration }
 }

@@ -23,9 +23,14 @@ test "nobody outruns her legs, and whoever can reach a ball ends up beside it" (
   }
 }
 
-test "a recovery is over by the next shot" (striker: Runner, opponent: Place, time: Time) {
+test "a recovery is over by the next shot, and doesn't end on top of the opponent" (
+  striker: Runner,
+  opponent: Place,
+  time: Time,
+) {
   run = recover(striker, opponent, time)
   expect is_within_speed(run, striker.legs) and run.end <= time
+  expect run.to == run.from or distance(run.to, opponent) >= 0.8
 }
 
 test "a quick reply catches the striker short of the T" {

@@ -31,7 +31,7 @@ table recipe(kind: Kind) -> Recipe {
   :drive or :cross => Recipe { goal: 9600, strengths: [75, 55, 30], low: 700, high: 2700 }
   :lob             => Recipe { goal: 9600, strengths: [22, 10, 16, 34, 48], low: 2200, high: 4300 }
   :drop            => Recipe { goal: 200, strengths: [3, 10], low: 560, high: 1500 }
-  :boast           => Recipe { goal: 200, strengths: [35, 20, 60], low: 500, high: 2100 }
+  :boast           => Recipe { goal: 200, strengths: [40, 20, 65], low: 500, high: 2100 }
   :kill            => Recipe { goal: 2000, strengths: [95, 60, 25], low: 560, high: 1500 }
   :hard_serve      => Recipe { goal: 9600, strengths: [75, 55], low: 1900, high: 2900 }
   :lob_serve       => Recipe { goal: 9600, strengths: [22, 15, 30], low: 2400, high: 4300 }
@@ -51,7 +51,8 @@ fn stretch_of_wall(kind: Kind, turn: Turn) -> (Wall, Int, Int) {
   half = turn.ball.place().half()
   if kind == :boast {
     wall = if half == :left { Wall.left } else { Wall.right }
-    return (wall, turn.ball.depth / 4, turn.ball.depth * 19 / 20)
+    gap = max(min(turn.ball.across, court.width - turn.ball.across), 100)
+    return (wall, max(turn.ball.depth - 3 * gap, 0), max(turn.ball.depth - gap / 2, 0))
   }
 
   corner = if goal_half(kind, half) == :left { 150 } else { court.width - 150 }

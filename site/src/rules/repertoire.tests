@@ -29,3 +29,8 @@ test "a lob from a front corner still reaches the back of the court" {
   turn = Turn { ..easy_ball(260), ball: court.Spot { across: 300, depth: 900, height: 200 } }
   expect dies_at(:lob, turn).depth > 7000
 }
+
+test "a boast from a back corner crosses the court" {
+  turn = Turn { ..easy_ball(340), ball: court.Spot { across: 5700, depth: 9000, height: 250 } }
+  expect dies_at(:boast, turn).across < 2500
+}

@@ -44,7 +44,9 @@ view Caption() {
     } else if session.last_point is some(point) {
       winner = commentary.point_to(point.winner, session.rival.first_name)
       <p class={point.winner.name}>"{commentary.call(point)} · {winner}"</p>
-    } else if session.your_turn is not none and not session.has_aimed {
+    } else if session.your_turn is not none
+        and session.game.points.is_empty()
+        and not session.has_aimed {
       <p>"Click or drag on a wall to aim"</p>
     }
   </div>
