@@ -56,7 +56,9 @@ pub fn Game.breath(self, side: Side) -> Breath {
 pub fn Game.hit(edit self, shot: Shot, luck: Luck) {
   claim @points == old @points
   claim if old @phase is :choosing(turn) {
-    @phase is :flying(stroke) and stroke.turn == turn and stroke.shot == shot
+    @phase is :flying(stroke)
+      and identical(stroke, turn.play(shot, luck))
+      and @heat() == heat.after_shot(turn.heat, shot.strength)
   } else {
     identical(self, old self)
   }
