@@ -1,5 +1,5 @@
 // The referee looks at the whole of a flight, and says whether the shot was good.
-import ./court { Half, Sample }
+import ./court { Half, Sample, Spot }
 
 pub type Fault = down | tin | out | serve_off_side_wall | serve_too_low | serve_misplaced
 
@@ -29,6 +29,31 @@ pub spec fn stays_in(flight: [Sample]) -> Bool {
 
 pub spec fn is_good_return(flight: [Sample]) -> Bool {
   stays_in(flight) and (any at in 0..flight.size { reaches_front_wall(flight, at) })
+}
+
+pub spec fn is_first_bounce(flight: [Sample], at: Int) -> Bool {
+  0 <= at < flight.size
+    and flight[at].touch is some(:floor)
+    and (every i in 0..at { flight[i].touch is not some(:floor) })
+}
+
+// The spot is behind the short line and across the half-court line from the box, and on neither.
+pub spec fn is_in_far_quarter(spot: Spot, box: Half) -> Bool {
+  spot.depth > 5440 and (if box == :left { spot.across > 3200 } else { spot.across < 3200 })
+}
+
+// A serve has to be a good return, and more. It goes straight to the front wall, above the service
+// line, and first bounces in the back quarter across from the server's box.
+pub spec fn is_good_serve(flight: [Sample], box: Half) -> Bool {
+  is_good_return(flight)
+    and (every front in 0..flight.size {
+      if reaches_front_wall(flight, front) {
+        flight[front].spot.height > 1780 and (every i in 0..front { flight[i].touch is none })
+      }
+    })
+    and (every at in 0..flight.size {
+      if is_first_bounce(flight, at) { is_in_far_quarter(flight[at].spot, box) }
+    })
 }
 
 // In squash, a ball that touches the line is out.
@@ -65,14 +90,20 @@ pub fn judge_return(flight: [Sample]) -> Ruling {
   }
 
   // The reason that's given for a fault is true of the ball at that point.
+  claim if result is :fault(fault, _) { fault is :down | :tin | :out }
   claim if result is :fault(:out, at) { is_out(flight[at]) and not has_bounced_twice(flight, at) }
   claim if result is :fault(:tin, at) {
     flight[at].is_on_front_wall() and flight[at].spot.height <= 480
   }
 
   claim if result is :fault(:down, at) { at == flight.size or flight[at].is_bounce() }
-  claim if result is :fault(:down, at) {
-    every i in 0..at { not flight[i].is_on_front_wall() }
+  claim if result is :fault(:down | :tin, at) {
+    every i in 0..at { flight[i].touch is not some(:floor | :wall(:front)) }
+  }
+
+  // Nor had the ball gone out before that.
+  claim if result is :fault(_, at) {
+    every i in 0..at { not is_out(flight[i]) }
   }
 
   dead = second_bounce(flight)
@@ -86,11 +117,27 @@ pub fn judge_return(flight: [Sample]) -> Ruling {
   :good(arrival, dead)
 }
 
-// A serve has to be a good return, and more. It goes straight to the front wall, above the service
-// line, and first bounces in the back quarter across from the server's box.
 pub fn judge_serve(flight: [Sample], box: Half) -> Ruling {
+  claim (result is :good(_, _)) == is_good_serve(flight, box)
   claim if result is :good(_, _) { result == judge_return(flight) }
   claim if result is :good(front, _) { flight[front].spot.height > 1780 }
+
+  // A serve that isn't even a good return is called as any other shot would be.
+  claim if not is_good_return(flight) { result == judge_return(flight) }
+  claim if result is :fault(:down | :tin | :out, _) { result == judge_return(flight) }
+
+  // The reason that's given for a service fault is true of the ball at that point.
+  claim if result is :fault(:serve_off_side_wall, at) {
+    flight[at].touch is some(:wall(_)) and (every i in 0..=at { not flight[i].is_on_front_wall() })
+  }
+
+  claim if result is :fault(:serve_too_low, at) {
+    reaches_front_wall(flight, at) and flight[at].spot.height <= 1780
+  }
+
+  claim if result is :fault(:serve_misplaced, at) {
+    is_first_bounce(flight, at) and not is_in_far_quarter(flight[at].spot, box)
+  }
 
   ruling = judge_return(flight)
   :good(front, _) = ruling else return ruling
@@ -101,7 +148,8 @@ pub fn judge_serve(flight: [Sample], box: Half) -> Ruling {
   if flight[front].spot.height <= court.service_line { return :fault(:serve_too_low, front) }
   bounce = flight.find_where(sample => sample.is_bounce()) else return ruling
   landing = flight[bounce].spot.place()
-  if landing.depth <= court.short_line or landing.half() == box {
+  is_on_half_court_line = landing.across == court.width / 2
+  if landing.depth <= court.short_line or landing.half() == box or is_on_half_court_line {
     return :fault(:serve_misplaced, bounce)
   }
 

@@ -46,3 +46,13 @@ test "a serve goes above the service line, to the far back quarter" {
   boasted = [side(2000, 2000), front(3000), bounce(), bounce()]
   expect judge_serve(boasted, :right) == :fault(:serve_off_side_wall, 0)
 }
+
+test "a serve that bounces on a line of the quarter is a fault, from either box" {
+  expect judge_serve([front(3000), bounce(across: 3199), bounce()], :right) == :good(0, 2)
+  expect judge_serve([front(3000), bounce(across: 3201), bounce()], :left) == :good(0, 2)
+  expect judge_serve([front(3000), bounce(depth: 5441), bounce()], :right) == :good(0, 2)
+
+  on_the_line = [front(3000), bounce(across: 3200), bounce()]
+  expect judge_serve(on_the_line, :right) == :fault(:serve_misplaced, 1)
+  expect judge_serve(on_the_line, :left) == :fault(:serve_misplaced, 1)
+}

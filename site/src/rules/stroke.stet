@@ -42,6 +42,9 @@ pub type Stroke {
   // even so.
   claim if @outcome is not :fault(_) { is_good_return(@flight) }
   claim if @outcome is :fault(_) and @turn.service_box is none { not is_good_return(@flight) }
+  claim if @turn.service_box is some(box) {
+    (@outcome is not :fault(_)) == referee.is_good_serve(@flight, box)
+  }
 
   claim if @outcome is :fault(fault) { @turn.judge(@flight) == :fault(fault, @at) }
 
@@ -72,6 +75,12 @@ pub fn Turn.flight(self, chosen: Shot, luck: Luck, touches_only: Bool = false) -
 }
 
 pub fn Turn.judge(self, flight: [Sample]) -> Ruling {
+  claim if @service_box is some(box) {
+    result == referee.judge_serve(flight, box)
+  } else {
+    result == referee.judge_return(flight)
+  }
+
   box = @service_box else return referee.judge_return(flight)
   referee.judge_serve(flight, box)
 }
