@@ -75,6 +75,16 @@ pub fn liveliness(stroke: Stroke) -> Text {
 
 // A corner is anywhere within 2 m of a side wall and 2.5 m of the front or back wall.
 fn corner_name(place: Place) -> Text? {
+  spec is_left = place.across <= 2000
+  spec is_right = place.across >= 4400
+  spec is_front = place.depth <= 2500
+  spec is_back = place.depth >= 7250
+  claim (result is not none) == ((is_left or is_right) and (is_front or is_back))
+  claim if is_front and is_left { result == "front left" }
+  claim if is_front and is_right { result == "front right" }
+  claim if is_back and is_left { result == "back left" }
+  claim if is_back and is_right { result == "back right" }
+
   if 2000 < place.across < court.width - 2000 { return none }
   if place.depth <= 2500 { return "front {place.half().name}" }
   if place.depth >= court.length - 2500 { return "back {place.half().name}" }
@@ -83,6 +93,9 @@ fn corner_name(place: Place) -> Text? {
 
 // The call is a word or two, as a referee would give it.
 pub fn call(point: Point) -> Str {
+  claim (result == "Died in the corner")
+    == (point.reason == :bounced_twice and corner_name(point.spot.place()) is not none)
+
   match point.reason {
     :bounced_twice if corner_name(point.spot.place()) is not none => "Died in the corner"
     :bounced_twice => "Two bounces"
@@ -94,6 +107,15 @@ pub fn call(point: Point) -> Str {
 }
 
 pub fn reason(point: Point, rival: Str) -> Text {
+  spec beaten = if point.winner == :you { rival } else { "you" }
+  claim if point.reason == :bounced_twice {
+    if corner_name(point.spot.place()) is some(name) {
+      result == "It bounced twice in the {name} corner before {beaten} could reach it."
+    } else {
+      result == "It bounced twice before {beaten} could reach it."
+    }
+  }
+
   loser = point.winner.other()
   if point.reason is :fault(fault) {
     whose = if loser == :you { "Your" } else { "{rival}'s" }

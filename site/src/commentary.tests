@@ -40,3 +40,15 @@ test "the forecast tells a cold drop from a hot one" {
   expect liveliness(early) == "It bounces 13 cm high."
   expect liveliness(late) == "It bounces 37 cm high, or 13 cm when cold."
 }
+
+test "each fault has its own call and its own reason" {
+  faults = Fault.all.map(fault => point(:rival, :fault(fault)))
+  expect faults.map(it => "{call(it)}: {reason(it, "Ines")}") == [
+    "Down: Your shot touched the floor before the front wall.",
+    "Tin: Your shot hit the tin.",
+    "Out: Your shot went out.",
+    "Service fault: Your shot didn't hit the front wall first.",
+    "Service fault: Your shot didn't clear the service line.",
+    "Service fault: Your shot missed the far back quarter.",
+  ]
+}

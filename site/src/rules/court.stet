@@ -30,7 +30,11 @@ pub type Half = left | right
 // Where the ball is at some time after it was struck, and what it touches there.
 pub data Sample { time: Int, spot: Spot, touch: Surface? = none }
 
-pub fn Spot.place(self) -> Place { Place { across: @across, depth: @depth } }
+pub fn Spot.place(self) -> Place {
+  claim result.across == @across and result.depth == @depth
+
+  Place { across: @across, depth: @depth }
+}
 
 pub fn Place.half(self) -> Half {
   if @across < width / 2 { :left } else { :right }

@@ -80,11 +80,16 @@ pub fn fly(
   ball_heat: Heat,
   touches_only: Bool = false,
 ) -> List<Sample> {
+  // A flight is never cut short while the ball is alive.
+  claim result.count(sample => sample.is_bounce()) >= 2
+
   var flight: List<Sample> = [Sample { time: 0, spot: from.spot() }]
   var ball = Ball { position: from, velocity }
   var clock = 0.0, next_sample = sample_interval, bounces = 0
 
   while bounces < bounces_followed {
+    invariant flight.count(sample => sample.is_bounce()) == bounces
+
     (surface, duration) = ball.next_touch()
     while not touches_only and seconds(next_sample) < clock + duration {
       spot = ball.after(seconds(next_sample) - clock).position.spot()

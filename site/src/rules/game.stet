@@ -81,6 +81,8 @@ pub fn Game.land(edit self) {
       and @points.last() is some(point)
       and @points == old @points + [point]
       and is_fair(point, stroke)
+      and point.shots == @rally.size
+      and @score(point.winner) == old @score(point.winner) + 1
   }
 
   :flying(stroke) = @phase else return
@@ -99,13 +101,15 @@ pub fn Game.land(edit self) {
 }
 
 // The striker never gains by a fault or loses by a winner, and the reason is the one that was
-// called.
+// called. The spot is that of the fault or the second bounce, wherever the ball rolls afterward.
 spec fn is_fair(point: Point, stroke: Stroke) -> Bool {
-  if stroke.outcome is :fault(fault) {
+  is_called_fairly = if stroke.outcome is :fault(fault) {
     point.winner != stroke.turn.side and point.reason == :fault(fault)
   } else {
     point.winner == stroke.turn.side and point.reason == :bounced_twice
   }
+
+  is_called_fairly and point.spot == stroke.flight[stroke.at].spot
 }
 
 pub fn Game.next_rally(edit self) {

@@ -18,6 +18,12 @@ test "a fault gives the other side one point, however often the ball is said to 
   expect game.points.map(it => (it.winner, it.reason, it.shots)) == [(:rival, :fault(:tin), 1)]
 }
 
+test "a point is marked where the rally ended, and not where the ball stopped" {
+  var game = new_game()
+  serve_into_tin(edit game)
+  expect game.points[0].spot == Spot { across: 3000, depth: 0, height: 200 }
+}
+
 test "the next rally is served by the winner, with a ball that has cooled" {
   var game = new_game()
   serve_into_tin(edit game)

@@ -37,6 +37,7 @@ pub type Stroke {
   pub readonly at: Int,
 }
   claim 0 <= @at < @flight.size
+  claim @flight.count(sample => sample.is_bounce()) >= 2
 
   // Play goes on, or the striker wins, only if the return was good. Only a serve can be a fault
   // even so.
@@ -52,10 +53,13 @@ pub type Stroke {
   claim if @outcome == :returned { is_playable(@flight, @at, @turn.receiver.runner()) }
 
   // Nor does anyone let a ball go that she could have reached.
-  claim if @outcome == :winner { @flight[@at].is_bounce() and has_bounced_twice(@flight, @at) }
   claim if @outcome == :winner {
     every at in 0..@flight.size { not is_playable(@flight, at, @turn.receiver.runner()) }
   }
+
+  // A winner ends at its second bounce, and not at a later one.
+  claim if @outcome == :winner { @flight[@at].is_bounce() and has_bounced_twice(@flight, @at) }
+  claim if @outcome == :winner { not has_bounced_twice(@flight, @at - 1) }
 
 spec fn is_playable(flight: [Sample], at: Int, receiver: Runner) -> Bool {
   0 <= at < flight.size
