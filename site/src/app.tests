@@ -1,5 +1,5 @@
 import test_tabs { css, open_blank_tab, open_tab, wait }
-import ./playing { aim, new_game, wait_for_pause }
+import ./playing { aim, new_game, throw_rally, wait_for_pause }
 
 with test_tabs
 
@@ -15,6 +15,23 @@ test "the rival and the length that are chosen are the ones played" {
 
   // The rally on the first screen has left nothing behind.
   expect tab.is_visible("Your serve") and tab.texts(css(".degrees")) == ["20.0 °C"]
+}
+
+test "a game against Ines is called, recorded and played again in her name" {
+  set_time_limit(120s)
+  tab = new_game(rival: "Ines")
+  for lost in 1..=5 {
+    throw_rally(tab)
+    expect tab.is_visible("Ines's point")
+    if lost < 5 { tab.click("Next rally") }
+  }
+
+  expect tab.is_visible("Ines wins the game, 5–0")
+  tab.click("Play again")
+  expect tab.texts(css(".tally .name")) == ["You", "Ines"]
+  tab.click("Leave the game")
+  expect tab.texts(css(".results")) == ["You've won 0 and lost 1."]
+  expect tab.texts(css(".choice:has(.results) strong")) == ["Ines"]
 }
 
 test "leaving in the middle of a rally asks first, and records nothing" {

@@ -1,10 +1,11 @@
 // Steps that the page's tests share.
 import test_tabs { BrowserTab, becomes_true, css, open_tab }
 
-pub fn new_game() -> BrowserTab {
+pub fn new_game(rival: Str = "Mabel") -> BrowserTab {
   tab = open_tab("/")
   tab.set_frame_rate(5)
-  tab.click("Play Mabel")
+  if rival != "Mabel" { tab.click(rival) }
+  tab.click("Play {rival}")
   tab
 }
 

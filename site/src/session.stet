@@ -20,8 +20,8 @@ const pause_before_serve = 700.0
 
 // Until you start a game, the computer plays both sides of one rally after another.
 pub var is_demo = true
-pub var rival = Rival.noor
-pub var game = Game(:short, rivals.you, rivals.athlete(:noor))
+pub var game = Game(:short, :noor)
+pub live rival = @game.rival
 
 // The shot that you're lining up, and its name until you change it.
 pub var draft = Shot { aim: Aim { wall: :front, along: 3200, height: 2300 }, strength: 75 }
@@ -80,6 +80,8 @@ fn is_yours(turn: Turn) -> Bool { turn.side == :you and not @is_demo }
 fn has_stopped(stroke: Stroke) -> Bool { stroke.flight.all(sample => F64(sample.time) <= @clock) }
 
 pub fn start(opponent: Rival, length: GameLength) {
+  claim @game.rival == opponent and @game.length == length and @game.points.is_empty()
+
   sound.wake()
   @is_demo = false
   reset(opponent, length)
@@ -91,9 +93,8 @@ pub fn leave() {
 }
 
 fn reset(opponent: Rival, length: GameLength) {
-  @rival = opponent
   @smudges = []
-  @game = Game(length, rivals.you, rivals.athlete(opponent))
+  @game = Game(length, opponent)
   begin_rally()
 }
 
@@ -138,6 +139,8 @@ fn strike(chosen: Shot) {
 }
 
 fn strike_for_computer(turn: Turn) {
+  claim before Rival.choose(chooser, _, _) { chooser == old @game.rival }
+
   var rng = random.new(Random.below(1_000_000_000))
   strike(@rival.choose(turn, edit rng))
 }

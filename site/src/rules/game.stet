@@ -2,23 +2,31 @@
 // `next_rally`, and each of those does nothing when it isn't the time for it.
 import ./court { Half, Place, Spot }
 import ./heat { Heat }
-import ./player { Athlete, Breath, Player }
+import ./player { Breath, Player }
+import ./rivals { Rival }
 import ./score { GameLength, Point }
 import ./shot { Luck, Shot }
 import ./stroke { Side, Stroke, Turn }
 
 pub type Phase = choosing(Turn) | flying(Stroke) | settled(Stroke)
 
+// The turn that's being chosen, or that the latest stroke was played from.
+fn Phase.turn(self) -> Turn {
+  match self {
+    :choosing(turn) => turn
+    :flying(stroke) | :settled(stroke) => stroke.turn
+  }
+}
+
 pub type Game {
   pub readonly length: GameLength,
+  pub readonly rival: Rival,
   pub readonly phase: Phase,
   pub readonly points: List<Point>,
   pub readonly rallies_begun: Int,
 
   // The strokes of the latest rally, with the one that's in the air.
   pub readonly rally: List<Stroke>,
-  you: Athlete,
-  rival: Athlete,
 }
   // Every rally that has ended has awarded exactly one point.
   claim @points.size == @rallies_begun - (if @phase is :settled(_) { 0 } else { 1 })
@@ -28,9 +36,24 @@ pub type Game {
   // Nobody plays on once the game is won.
   claim @phase is :settled(_) or score.game_winner(@points, @length) is none
 
-pub fn Game.new(length: GameLength, you: Athlete, rival: Athlete) -> Game {
-  phase = Phase.choosing(service([], you, rival, heat.cold))
-  Game { length, phase, points: [], rallies_begun: 1, rally: [], you, rival }
+  // From the serve on, you have your own legs and aim, and the rival who's named has hers.
+  claim has_own_athletes(@phase.turn(), @rival)
+
+  claim every method { @rival == old @rival and @length == old @length }
+
+spec fn has_own_athletes(turn: Turn, rival: Rival) -> Bool {
+  if turn.side == :you {
+    turn.striker.athlete == rivals.you and turn.receiver.athlete == rivals.athlete(rival)
+  } else {
+    turn.striker.athlete == rivals.athlete(rival) and turn.receiver.athlete == rivals.you
+  }
+}
+
+pub fn Game.new(length: GameLength, rival: Rival) -> Game {
+  claim result.length == length and result.rival == rival and result.points.is_empty()
+
+  phase = Phase.choosing(service([], rival, heat.cold))
+  Game { length, rival, phase, points: [], rallies_begun: 1, rally: [] }
 }
 
 pub fn Game.score(self, side: Side) -> Int { score.score_of(@points, side) }
@@ -45,11 +68,7 @@ pub fn Game.heat(self) -> Heat {
 }
 
 pub fn Game.breath(self, side: Side) -> Breath {
-  turn = match @phase {
-    :choosing(turn) => turn
-    :flying(stroke) | :settled(stroke) => stroke.turn
-  }
-
+  turn = @phase.turn()
   if turn.side == side { turn.striker.breath } else { turn.receiver.breath }
 }
 
@@ -121,14 +140,15 @@ pub fn Game.next_rally(edit self) {
   }
 
   if @phase is not :settled(_) or @winner() is not none { return }
-  @phase = :choosing(service(@points, @you, @rival, heat.after_rest(@heat())))
+  @phase = :choosing(service(@points, @rival, heat.after_rest(@heat())))
   @rally = []
   @rallies_begun += 1
 }
 
-fn service(points: [Point], you: Athlete, rival: Athlete, ball_heat: Heat) -> Turn {
+fn service(points: [Point], rival: Rival, ball_heat: Heat) -> Turn {
   (side, box) = score.next_service(points)
-  (server, receiver) = if side == :you { (you, rival) } else { (rival, you) }
+  (yours, hers) = (rivals.you, rivals.athlete(rival))
+  (server, receiver) = if side == :you { (yours, hers) } else { (hers, yours) }
   Turn {
     side,
     striker: Player { athlete: server, place: Place { across: from_wall(box, 1200), depth: 6200 } },

@@ -1,9 +1,6 @@
-import ./chase { Legs }
 import ./samples { at_front }
 
-const athlete = Athlete { legs: Legs { speed: 4200, reaction: 260 }, wildness: 100 }
-
-fn new_game() -> Game { Game(:short, athlete, athlete) }
+fn new_game() -> Game { Game(:short, :mabel) }
 
 fn serve_into_tin(edit game: Game) {
   game.hit(at_front(3000, 200, 100), 0)

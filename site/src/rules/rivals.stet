@@ -21,6 +21,17 @@ pub table athlete(rival: Rival) -> Athlete {
   :ines  => Athlete { legs: Legs { speed: 5200, reaction: 140 }, wildness: 80 }
 }
 
+// The first screen promises that Mabel is slow, and that Ines is quick and exact.
+claim every rival: Rival {
+  rival == :mabel or athlete(:mabel).legs.speed < min(athlete(rival).legs.speed, you.legs.speed)
+}
+
+claim every rival: Rival {
+  rival == :ines
+    or (athlete(:ines).legs.speed > athlete(rival).legs.speed
+      and athlete(:ines).wildness < athlete(rival).wildness)
+}
+
 // How much a player's whim adds to a shot's worth, at most. A sure winner is worth 1.
 table whim(rival: Rival) -> F64 {
   :mabel => 1.2

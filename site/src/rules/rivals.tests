@@ -5,7 +5,7 @@ import ./samples { easy_ball }
 // Plays a short game, in which your shots are the ones that `coach` would choose.
 fn play(rival: Rival, coach: Rival) -> Game {
   var rng = random.new(1)
-  var game = Game(:short, you, athlete(rival))
+  var game = Game(:short, rival)
   while game.winner() is none {
     if game.phase is :choosing(turn) {
       chooser = if turn.side == :you { coach } else { rival }

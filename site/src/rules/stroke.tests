@@ -1,4 +1,5 @@
 import ./flight { bounce_height }
+import ./player { Athlete }
 import ./samples { at_front, easy_ball }
 import ./shot { Aim }
 import ./vector { distance }
@@ -38,4 +39,22 @@ test "any shot from anywhere is settled, and a reply is played from beside the b
     expect stroke.flight[..stroke.at + 1].count(sample => sample.is_bounce()) <= 1
     expect distance(next.striker.place, next.ball.place()) <= 1.302
   }
+}
+
+test "a shot strays by the striker's own aim and strain" {
+  (turn, drive) = (easy_ball(300), at_front(3000, 2000, 60))
+  wild = Player { ..turn.striker, athlete: Athlete { ..turn.striker.athlete, wildness: 200 } }
+
+  // The spot is 4.51 m away, so the spread is (0.09 + 0.028 × 4.51) × (1 + 0.7 × 0.6²) meters.
+  usual = miss_by(turn, drive)
+  expect usual.is_near(0.271, 0.002)
+  expect miss_by(Turn { ..turn, striker: wild }, drive).is_near(2.0 * usual, 0.004)
+  expect miss_by(Turn { ..turn, strain: 100 }, drive).is_near(3.2 * usual, 0.004)
+  expect miss_by(Turn { ..turn, receiver: wild }, drive) == usual
+}
+
+// How many meters from its spot the widest of a shot's ways meets the wall.
+fn miss_by(turn: Turn, chosen: Shot) -> F64 {
+  touch = turn.flight(chosen, shot.ways - 1, touches_only: true)[1]
+  (Vector.at(touch.spot) - Vector.at(chosen.aim.spot())).length()
 }
