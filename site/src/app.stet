@@ -4,6 +4,7 @@ import icons { Icon }
 import widgets/dialog
 import widgets/tooltips
 import ./keys
+import ./rules/game { Game }
 import ./session
 import ./sound
 import ./views/controls { Controls, Plan, Thermometer }
@@ -11,6 +12,9 @@ import ./views/help { Help }
 import ./views/lobby { Lobby }
 import ./views/stage { Stage }
 import ./views/verdict { Verdict }
+
+// No handler plays a ball without drawing its luck, whichever is added later.
+claim never uses Game.hit except [session.strike]
 
 var shows_help = false
 

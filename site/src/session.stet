@@ -9,7 +9,7 @@ import ./rules/heat { Strength }
 import ./rules/repertoire { Kind }
 import ./rules/rivals { Rival }
 import ./rules/score { GameLength, Point }
-import ./rules/shot { Aim, Shot }
+import ./rules/shot { Aim, Luck, Shot }
 import ./rules/stroke { Stroke, Turn }
 import ./saved
 import ./sound
@@ -129,11 +129,30 @@ pub fn set_strength(strength: Strength) { adjust(Shot { ..@draft, strength }) }
 
 pub fn strengthen(amount: Int) { set_strength((@draft.strength + amount).clamp(1, 100)) }
 
+// The odds are honest, since Hit plays the shot that was forecast, from the same turn.
 pub fn hit() {
+  claim strike.calls.size == (if old @your_turn is none { 0 } else { 1 })
+  claim before strike(chosen) { chosen == old @draft }
+  claim before strike(chosen) {
+    if old @forecast is some(offered) {
+      old @game.phase is :choosing(turn)
+        and (every luck: Luck { identical(offered.strokes[luck], turn.play(chosen, luck)) })
+    }
+  }
+
   if @your_turn is not none { strike(@draft) }
 }
 
+// One even draw picks among all 20 ways. The rival's luck is drawn here too, and is no better.
 fn strike(chosen: Shot) {
+  claim Random.below.calls.size == 1 and Game.hit.calls.size == 1
+  claim before Game.hit(_, played, luck) {
+    played == chosen
+      and last Random.below(choices) returned drawn
+      and choices == 20
+      and luck == drawn
+  }
+
   @game.hit(chosen, Random.below(shot.ways))
   @clock = 0.0
 }

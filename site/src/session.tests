@@ -38,6 +38,27 @@ test "a feeble serve loses one point, with its reason, and then the rival serves
   expect is_your_turn(tab) and tab.is_visible("Drop") and score(tab) == ["0", "1"]
 }
 
+test "a serve that's just above the line is sometimes good, and sometimes a fault" {
+  set_time_limit(2m)
+  tab = new_game()
+  var good = 0, faults = 0
+  while good == 0 or faults == 0 {
+    // Fair draws would all go one way this many times just once in 400,000.
+    expect good + faults < 30
+    for key in ["shift+down", "shift+down"] { tab.press(key) }
+    expect tab.texts(css(".odds li")) == ["Winner 0%", "Returned 65%", "Fault 35%"]
+    tab.click("Hit")
+    wait_for_pause(tab)
+    if tab.is_visible("Your serve didn't clear the service line.") {
+      faults += 1
+    } else {
+      good += 1
+    }
+
+    for button in ["Leave the game", "Leave", "Play Mabel"] { tab.click(button) }
+  }
+}
+
 test "a game ends at five points, and goes on the record just once" {
   set_time_limit(120s)
   tab = new_game()

@@ -19,6 +19,17 @@ pub data Odds { winner: Int, returned: Int, fault: Int }
 
 pub fn Forecast.odds(self) -> Odds {
   claim result.winner + result.returned + result.fault == 100
+  claim result.winner == 5 * @strokes.count(stroke => stroke.outcome == :winner)
+  claim result.returned == 5 * @strokes.count(stroke => stroke.outcome == :returned)
+
+  // A player would feel cheated if a sure winner came back, or a safe shot were called a fault.
+  claim if result.winner == 100 {
+    every stroke in @strokes { stroke.outcome == :winner }
+  }
+
+  claim if result.fault == 0 {
+    every stroke in @strokes { stroke.outcome is not :fault(_) }
+  }
 
   winners = @strokes.count(stroke => stroke.outcome == :winner)
   returns = @strokes.count(stroke => stroke.outcome == :returned)
