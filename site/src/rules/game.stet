@@ -1,12 +1,13 @@
 // A game, as a series of frozen moments. The page can only move it on by `hit`, `land` and
 // `next_rally`, and each of those does nothing when it isn't the time for it.
 import ./court { Half, Place, Spot }
+import ./ground { is_within }
 import ./heat { Heat }
 import ./player { Breath, Player }
 import ./rivals { Rival }
 import ./score { GameLength, Point }
 import ./shot { Luck, Shot }
-import ./stroke { Side, Stroke, Turn }
+import ./stroke { Side, Stroke, Turn, leads_to }
 
 pub type Phase = choosing(Turn) | flying(Stroke) | settled(Stroke)
 
@@ -39,7 +40,18 @@ pub type Game {
   // From the serve on, you have your own legs and aim, and the rival who's named has hers.
   claim has_own_athletes(@phase.turn(), @rival)
 
+  // A rally begins with a serve, and each turn after that is what the stroke before it led to.
+  claim is_service(@rally.first()?.turn else @phase.turn())
+  claim every i in 1..@rally.size { leads_to(@rally[i - 1], @rally[i].turn) }
+  claim match @phase {
+    :choosing(turn) => if @rally.last() is some(latest) { leads_to(latest, turn) }
+    :flying(stroke) | :settled(stroke) => @rally.last() == stroke
+  }
+
   claim every method { @rival == old @rival and @length == old @length }
+  claim every method {
+    @points.size >= old @points.size and @points[..old @points.size] == old @points
+  }
 
 spec fn has_own_athletes(turn: Turn, rival: Rival) -> Bool {
   if turn.side == :you {
@@ -47,6 +59,20 @@ spec fn has_own_athletes(turn: Turn, rival: Rival) -> Bool {
   } else {
     turn.striker.athlete == rivals.athlete(rival) and turn.receiver.athlete == rivals.you
   }
+}
+
+// The server stands in her box with the ball in reach, and the receiver in the quarter that it has
+// to land in. Both have all their breath.
+spec fn is_service(turn: Turn) -> Bool {
+  box = turn.service_box else return false
+  (server, receiver) = (turn.striker.place, turn.receiver.place)
+  (if box == :left { server.across <= 1600 } else { server.across >= 4800 })
+    and 5440 <= server.depth <= 7040
+    and is_within(server, turn.ball.place(), 1300)
+    and (if box == :left { receiver.across > 3200 } else { receiver.across < 3200 })
+    and receiver.depth > 5440
+    and turn.striker.breath == 100
+    and turn.receiver.breath == 100
 }
 
 pub fn Game.new(length: GameLength, rival: Rival) -> Game {

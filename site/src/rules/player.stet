@@ -17,7 +17,8 @@ const breath_per_meter = 1.5
 // A player who's out of breath runs at three fifths of her speed.
 pub fn Player.runner(self) -> Runner {
   claim result.place == @place and result.legs.reaction == @athlete.legs.reaction
-  claim result.legs.speed <= @athlete.legs.speed
+  claim @athlete.legs.speed * 3 / 5 <= result.legs.speed <= @athlete.legs.speed
+  claim if @breath == 100 { result.legs == @athlete.legs }
 
   speed = max(@athlete.legs.speed * (150 + @breath) / 250, chase.slowest)
   Runner { place: @place, legs: Legs { ..@athlete.legs, speed } }

@@ -3,6 +3,7 @@ import ./chase { Runner, Strain }
 import ./court { Half, Sample, Spot }
 import ./flight { fly }
 import ./footwork { Run }
+import ./ground { is_within }
 import ./heat { Heat }
 import ./player { Player }
 import ./referee { Fault, Ruling, has_bounced_twice, is_good_return, reaches_front_wall }
@@ -125,14 +126,7 @@ pub fn Stroke.striker_run(self) -> Run {
 // The receiver's turn, if she gets to the ball.
 pub fn Stroke.reply(self) -> Turn? {
   claim (result is not none) == (@outcome == :returned)
-  claim if result is some(next) {
-    next.side != @turn.side
-      and next.ball == @flight[@at].spot
-      and next.service_box is none
-      and next.heat == heat.after_shot(@turn.heat, @shot.strength)
-      and next.striker.athlete == @turn.receiver.athlete
-      and next.receiver.athlete == @turn.striker.athlete
-  }
+  claim if result is some(next) { leads_to(self, next) }
 
   if @outcome != :returned { return none }
   Turn {
@@ -143,4 +137,50 @@ pub fn Stroke.reply(self) -> Turn? {
     heat: heat.after_shot(@turn.heat, @shot.strength),
     strain: @turn.receiver.runner().strain(@end()),
   }
+}
+
+// The other side plays the ball from where she reached it, and it's warmer. Both players got to
+// their places in the time that it was in the air, and the receiver only set off once she'd
+// reacted.
+pub spec fn leads_to(stroke: Stroke, next: Turn) -> Bool {
+  Turn { striker, receiver, .. } = stroke.turn
+  ball = stroke.flight[stroke.at]
+  stroke.outcome == :returned
+    and next.side != stroke.turn.side
+    and next.ball == ball.spot
+    and next.service_box is none
+    and next.heat == heat.after_shot(stroke.turn.heat, stroke.shot.strength)
+    and has_run(striker, next.receiver, ball.time)
+    and has_run(receiver, next.striker, ball.time - receiver.athlete.legs.reaction)
+    and is_within(next.striker.place, ball.spot.place(), 1302)
+}
+
+spec fn has_run(was: Player, now: Player, time: Int) -> Bool {
+  now.athlete == was.athlete
+    and now.breath <= was.breath
+    and is_within(was.place, now.place, was.runner().legs.speed * max(time, 0) / 1000)
+}
+
+// A player would feel cheated by a rival who hit from one corner, and turned up in another sooner
+// than she could have at her freshest.
+pub proof fn nobody_outruns_her_legs(hers: Stroke, reply: Stroke) {
+  require leads_to(hers, reply.turn) and reply.outcome == :returned
+
+  spec player = hers.turn.striker
+  spec time = max(hers.end().time, 0) + max(reply.end().time - player.athlete.legs.reaction, 0)
+  claim is_within(
+    player.place,
+    reply.end().spot.place(),
+    1300 + player.athlete.legs.speed * time / 1000,
+  )
+
+  spec recovered = player.runner().legs.speed * max(hers.end().time, 0) / 1000
+  spec reach = 1300 + reply.turn.receiver.runner().legs.range(reply.end().time)
+  ground.runs_add_up(
+    player.place,
+    reply.turn.receiver.place,
+    reply.end().spot.place(),
+    recovered,
+    reach,
+  )
 }

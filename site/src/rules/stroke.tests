@@ -58,3 +58,9 @@ fn miss_by(turn: Turn, chosen: Shot) -> F64 {
   touch = turn.flight(chosen, shot.ways - 1, touches_only: true)[1]
   (Vector.at(touch.spot) - Vector.at(chosen.aim.spot())).length()
 }
+
+test "the striker jogs back for as long as the ball is in the air" {
+  turn = Turn { ..easy_ball(300), striker: samples.player_at(1300, 4500) }
+  lob = turn.play(at_front(3000, 4000, 22), 0)
+  expect lob.reply()?.receiver.place == footwork.tee
+}
