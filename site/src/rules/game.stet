@@ -42,6 +42,11 @@ pub type Game {
 
   // A rally begins with a serve, and each turn after that is what the stroke before it led to.
   claim is_service(@rally.first()?.turn else @phase.turn())
+  claim if @phase is :choosing(turn) and @rally.is_empty() {
+    (side, box) = score.next_service(@points)
+    turn.side == side and turn.service_box == box
+  }
+
   claim every i in 1..@rally.size { leads_to(@rally[i - 1], @rally[i].turn) }
   claim match @phase {
     :choosing(turn) => if @rally.last() is some(latest) { leads_to(latest, turn) }
@@ -77,6 +82,7 @@ spec fn is_service(turn: Turn) -> Bool {
 
 pub fn Game.new(length: GameLength, rival: Rival) -> Game {
   claim result.length == length and result.rival == rival and result.points.is_empty()
+  claim result.phase is :choosing(turn) and turn.heat == 200
 
   phase = Phase.choosing(service([], rival, heat.cold))
   Game { length, rival, phase, points: [], rallies_begun: 1, rally: [] }
@@ -87,6 +93,11 @@ pub fn Game.score(self, side: Side) -> Int { score.score_of(@points, side) }
 pub fn Game.winner(self) -> Side? { score.game_winner(@points, @length) }
 
 pub fn Game.heat(self) -> Heat {
+  claim if @phase is :choosing(turn) { result == turn.heat }
+  claim if @phase is :flying(stroke) | :settled(stroke) {
+    result == heat.after_shot(stroke.turn.heat, stroke.shot.strength)
+  }
+
   match @phase {
     :choosing(turn) => turn.heat
     :flying(stroke) | :settled(stroke) => heat.after_shot(stroke.turn.heat, stroke.shot.strength)
@@ -160,7 +171,10 @@ spec fn is_fair(point: Point, stroke: Stroke) -> Bool {
 pub fn Game.next_rally(edit self) {
   claim @points == old @points
   claim if old @phase is :settled(_) and old @winner() is none {
-    @phase is :choosing(_) and @rallies_begun == old @rallies_begun + 1
+    @phase is :choosing(turn)
+      and @rallies_begun == old @rallies_begun + 1
+      and @rally.is_empty()
+      and turn.heat == heat.after_rest(old @heat())
   } else {
     identical(self, old self)
   }

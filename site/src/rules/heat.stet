@@ -8,8 +8,8 @@ pub type Heat = Int where cold <= it <= hottest
 pub type Strength = Int where 1 <= it <= 100
 
 pub fn after_shot(heat: Heat, strength: Strength) -> Heat {
-  claim result >= heat
-  claim if heat < hottest { result > heat }
+  claim heat <= result <= 450
+  claim if heat < 450 { result > heat }
 
   min(heat + 3 + strength * strength / 400, hottest)
 }
@@ -17,6 +17,7 @@ pub fn after_shot(heat: Heat, strength: Strength) -> Heat {
 // Between rallies, the ball loses two thirds of the warmth that it has gained.
 pub fn after_rest(heat: Heat) -> Heat {
   claim result <= heat
+  claim result == 200 + (heat - 200) / 3
 
   cold + (heat - cold) / 3
 }
@@ -37,6 +38,11 @@ pub fn wall_bounce(heat: Heat) -> Int {
 
 pub proof fn harder_shots_warm_it_more(heat: Heat, soft: Strength, hard: Strength) {
   claim if soft <= hard { after_shot(heat, soft) <= after_shot(heat, hard) }
+
+  // Strength does matter: short of the limit, a kill warms the ball by 2 °C more than a drop.
+  claim if soft <= 10 and hard >= 95 and heat <= 420 {
+    after_shot(heat, soft) + 20 <= after_shot(heat, hard)
+  }
 }
 
 pub proof fn a_warmer_ball_is_bouncier(cooler: Heat, warmer: Heat) {

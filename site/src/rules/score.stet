@@ -21,9 +21,10 @@ fn is_enough(own: Int, other: Int, length: GameLength) -> Bool {
 }
 
 pub fn game_winner(points: [Point], length: GameLength) -> Side? {
+  spec target = if length == :short { 5 } else { 11 }
   claim every side: Side {
-    (result == some(side))
-      == (score_of(points, side) >= max(length.target, score_of(points, side.other()) + 2))
+    own = points.count(point => point.winner == side)
+    (result == some(side)) == (own >= max(target, points.size - own + 2))
   }
 
   (yours, hers) = (score_of(points, :you), score_of(points, :rival))
@@ -38,14 +39,33 @@ pub fn has_game_ball(points: [Point], length: GameLength, side: Side) -> Bool {
     and is_enough(score_of(points, side) + 1, score_of(points, side.other()), length)
 }
 
+pub proof fn game_ball_is_true(points: [Point], next: Point, later: [Point], length: GameLength) {
+  require later == points + [next] and game_winner(points, length) is none
+
+  claim has_game_ball(points, length, next.winner) == (game_winner(later, length) is not none)
+}
+
 // You serve first, and then whoever won the last rally does. A new server starts in the right box,
 // and changes box for as long as she keeps winning.
 pub fn next_service(points: [Point]) -> (Side, Half) {
+  claim result.0 == (points.last()?.winner else Side.you)
+  claim result.1 == service_box(points)
+
   var server = Side.you, box = Half.right
-  for point in points {
+  for at, point in points {
+    invariant server == (points[..at].last()?.winner else Side.you)
+      and box == service_box(points[..at])
+
     box = if point.winner == server { box.other() } else { :right }
     server = point.winner
   }
 
   (server, box)
+}
+
+spec fn service_box(points: [Point]) -> Half {
+  latest = points.last() else return :right
+  earlier = points[..points.size - 1]
+  has_held_serve = latest.winner == (earlier.last()?.winner else Side.you)
+  if has_held_serve and service_box(earlier) == :right { :left } else { :right }
 }
