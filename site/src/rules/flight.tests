@@ -28,6 +28,22 @@ test "a ball that finds the nick hardly bounces" {
   expect not is_in_nick(touches(missed)[0]) and bounce_height(missed) > 400
 }
 
+test "the back wall has a nick too, which a rising ball doesn't find" {
+  nicked = fly(Vector { x: 3.0, y: 8.75, z: 0.6 }, Vector { y: 10.0, z: -5.0 }, heat.hottest)
+  expect is_in_nick(touches(nicked)[0]) and bounce_height(nicked) < 100
+
+  // It meets the wall 5 cm up, rising at 3 m/s, and four fifths of that take it to 34 cm.
+  rising = fly(Vector { x: 3.0, y: 9.65, z: 0.02 }, Vector { y: 10.0, z: 3.1 }, heat.hottest)
+  expect is_in_nick(touches(rising)[0]) and rising.any(sample => sample.spot.height > 300)
+}
+
+test "a ball that's thrown high enough meets the ceiling" {
+  // It takes 10.85 m/s to rise the last six meters.
+  from = Vector { x: 3.0, y: 5.0, z: 1.0 }
+  expect touches(fly(from, Vector { z: 10.8 }, heat.cold))[0].is_bounce()
+  expect touches(fly(from, Vector { z: 10.9 }, heat.cold))[0].touch == some(:ceiling)
+}
+
 type Speed = Int where -45 <= it <= 45
 
 fn is_on(surface: Surface, spot: Spot) -> Bool {
@@ -62,4 +78,25 @@ test "any ball touches surfaces where they are, never jumps or gains energy, and
   }
 
   expect touches(fly(Vector.at(from), velocity, ball_heat, touches_only: true)) == touches(flight)
+}
+
+// A sample is always the nearest spot in the court, so a flight's samples can't show this.
+test "a ball never leaves the court on its way to the next surface" (
+  from: Spot,
+  x: Speed,
+  y: Speed,
+  z: Speed,
+) {
+  ball = Ball { position: Vector.at(from), velocity: Vector { x: F64(x), y: F64(y), z: F64(z) } }
+  (_, duration) = ball.next_touch()
+  for tenth in 0..=10 {
+    position = ball.after(duration * F64(tenth) / 10.0).position
+    expect (position - Vector.at(position.spot())).length() < 0.001
+  }
+}
+
+test "a warm ball comes off a wall faster too" {
+  // A hot ball keeps three fifths of its speed, so 105 ms after the wall it has come 1.26 m.
+  flight = fly(Vector { x: 3.0, y: 4.0, z: 2.0 }, Vector { y: -20.0 }, heat.hottest)
+  expect position_at(flight, 305.0).y.is_near(1.26, 0.002)
 }

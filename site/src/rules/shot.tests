@@ -20,6 +20,21 @@ test "no way strays further than the spread" (shot: Shot, luck: Luck) {
   expect (shot.target(0.4, luck) - Vector.at(shot.aim.spot())).length() <= 0.400001
 }
 
+test "on any wall, the ways lie flat on it, apart from each other and all round the aim" (
+  shot: Shot,
+) {
+  normal = flight.inward(:wall(shot.aim.wall))
+  strays = List.filled_by(ways, luck => shot.target(1.0, luck) - Vector.at(shot.aim.spot()))
+  var total = Vector {}
+  for i, stray in strays {
+    expect stray.dot(normal) == 0.0
+    expect strays[..i].all(other => (stray - other).length() > 0.2)
+    total += stray
+  }
+
+  expect total.length() / F64(ways) < 0.05
+}
+
 test "distance, strength and strain each widen the spread" {
   aim = Aim { wall: :front, along: 3200, height: 900 }
   (firm, hard) = (Shot { aim, strength: 50 }, Shot { aim, strength: 100 })

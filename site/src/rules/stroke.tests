@@ -18,6 +18,13 @@ test "a shot into the tin or over the line is a fault, and has no reply" {
   expect easy_ball(heat.cold).play(at_front(3000, 300, 60), 0).reply() is none
 }
 
+test "a soft lob from the back of the court hits the ceiling, and is out" {
+  // It leaves the racket rising at 11.5 m/s, which would carry it to 7.5 m.
+  turn = Turn { ..easy_ball(300), ball: Spot { across: 1300, depth: 9700, height: 800 } }
+  lob = turn.play(at_front(3000, 4400, 1), 0)
+  expect lob.outcome == :fault(:out) and lob.end().touch == some(:ceiling)
+}
+
 test "a side wall or the back wall will do, if the ball carries to the front" {
   turn = Turn { ..easy_ball(300), ball: Spot { across: 1300, depth: 8500, height: 500 } }
   boast = Aim { wall: :left, along: 6500, height: 1000 }
