@@ -1,5 +1,7 @@
 import ./skeleton { Skeleton }
 import ../rules/samples { at_front, easy_ball }
+import ../rules/shot { Luck, Shot }
+import ../rules/vector { meters }
 
 fn pose_of(scene: Scene, side: Side) -> Pose {
   scene.poses.first_where(pose => pose.side == side) else panic("both sides are on court")
@@ -21,4 +23,22 @@ test "nothing jumps between the end of one stroke and the start of the next" {
 test "at the frozen moment, the racket is on the ball" {
   scene = Scene.before(easy_ball(300))
   expect (Skeleton.of_pose(pose_of(scene, :you)).racket - scene.ball).length() < 0.15
+}
+
+test "nobody is seen to outrun her legs, or to set off before she has reacted" (
+  turn: Turn,
+  shot: Shot,
+  luck: Luck,
+) {
+  stroke = turn.play(shot, luck)
+  for (side, player) in [(turn.side, turn.striker), (turn.side.other(), turn.receiver)] {
+    var was = Vector.on_floor(player.place)
+    for time in 0..stroke.end().time + 100 by 100 {
+      now = pose_of(Scene.during(stroke, F64(time)), side).place
+      is_still = time == 0 or (side != turn.side and time <= player.athlete.legs.reaction)
+      most = if is_still { 0.0 } else { meters(player.runner().legs.speed) / 10.0 }
+      expect (now - was).length() <= most + 1e-9
+      was = now
+    }
+  }
 }

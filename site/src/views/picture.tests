@@ -116,3 +116,17 @@ test "the plan shows you in blue in the right box, and her in purple on the left
   expect tab.color_at(css("#plan"), 250.0 * scale, 237.0 * scale).r < 30
   expect is_purple(tab.color_at(css("#plan"), 162.5 * scale, 267.0 * scale))
 }
+
+// The color of a point of the plan, which is laid out 400 wide.
+fn plan_color(tab: BrowserTab, x: F64, y: F64) -> TestColor {
+  scale = tab.bounding_box(css("#plan")).width / 400.0
+  tab.color_at(css("#plan"), x * scale, y * scale)
+}
+
+test "the quarter that's tinted green for your serve is the one across from your box" {
+  tab = new_game()
+
+  // These are 2.9 m and 3.5 m across, and 6 m back. The front left corner is bare floor.
+  (left, right) = (plan_color(tab, 192.0, 232.0), plan_color(tab, 208.0, 232.0))
+  expect right == plan_color(tab, 130.0, 100.0) and Int(left.r) + 20 < Int(right.r)
+}
