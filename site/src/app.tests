@@ -34,6 +34,14 @@ test "a game against Ines is called, recorded and played again in her name" {
   expect tab.texts(css(".choice:has(.results) strong")) == ["Ines"]
 }
 
+test "the first screen plays on by itself, and records nothing" {
+  set_time_limit(2m)
+  tab = open_tab("/")
+  tab.set_frame_rate(4)
+  wait(90s)
+  expect tab.is_visible("Play Mabel") and tab.stored(:local, "record") is none
+}
+
 test "leaving in the middle of a rally asks first, and records nothing" {
   tab = new_game()
   tab.click("Hit")

@@ -52,3 +52,27 @@ test "each fault has its own call and its own reason" {
     "Service fault: Your shot missed the far back quarter.",
   ]
 }
+
+test "each fault is foretold in its own words" {
+  expect Fault.all.map(fault => Text(what_goes_wrong(fault))) == [
+    "falls short of the front wall",
+    "finds the tin",
+    "goes out",
+    "misses the front wall",
+    "is under the service line",
+    "misses the far back quarter",
+  ]
+}
+
+test "the stakes follow a game in which every serve is a fault" {
+  var game = Game(:short, :mabel), said = List<Text>()
+  for _ in 0..10 {
+    game.hit(samples.at_front(3000, 200, 100), 0)
+    game.land()
+    game.next_rally()
+    said.push("{game.score(:you)}–{game.score(:rival)} {stakes(game)}")
+  }
+
+  expect said[5..]
+    == ["3–3 First to 5", "3–4 Game ball", "4–4 Win by two", "4–5 Game ball", "5–5 Win by two"]
+}

@@ -92,6 +92,9 @@ pub fn leave() {
   reset(:noor, :short)
 }
 
+// The first screen's game starts over after each rally, so it's never won and put on your record.
+tested claim if @is_demo { @game.rallies_begun == 1 }
+
 fn reset(opponent: Rival, length: GameLength) {
   @smudges = []
   @game = Game(length, opponent)

@@ -21,6 +21,15 @@ test "a click on the tin aims there, and the forecast comes true" {
   expect score(tab) == ["0", "1"]
 }
 
+test "the bar is as long as the odds that are printed under it" {
+  tab = new_game()
+  for key in ["shift+down", "shift+down"] { tab.press(key) }
+  expect tab.texts(css(".odds li")) == ["Winner 0%", "Returned 65%", "Fault 35%"]
+  for (part, percent) in [("winner", 0), ("returned", 65), ("fault", 35)] {
+    expect tab.attribute(css(".odds-bar .{part}"), "style") == "width: {percent}%;"
+  }
+}
+
 test "the aim follows a drag from wall to wall, and not a hover or a click on the floor" {
   tab = new_game()
   point_at_court(tab, 343.0, 333.0)
