@@ -53,11 +53,10 @@ proof fn part_of_the_way(x: Int, y: Int, part: Int, whole: Int) {
   claim is_no_longer(step_x, step_y, part)
   claim is_no_longer(x - step_x, y - step_y, whole - part + 2)
 
-  scaled(x, y, whole, part)
+  // Both claims are shown at `whole` times the size, where there's no division.
   squared(step_x * whole, (x * part).abs())
   squared(step_y * whole, (y * part).abs())
   prove is_no_longer(step_x * whole, step_y * whole, part * whole)
-  scaled(step_x, step_y, part, whole)
 
   spec rest = whole - part
   spec lost_x = x * part - step_x * whole
@@ -66,10 +65,9 @@ proof fn part_of_the_way(x: Int, y: Int, part: Int, whole: Int) {
   squared(lost_y, whole)
   scaled(x, y, whole, rest)
   triangle(x * rest, y * rest, whole * rest, lost_x, lost_y, 2 * whole)
-  prove x * rest + lost_x == (x - step_x) * whole
-  prove y * rest + lost_y == (y - step_y) * whole
-  prove whole * rest + 2 * whole == (rest + 2) * whole
-  scaled(x - step_x, y - step_y, rest + 2, whole)
+
+  // What's left to go is the rest of the straight line, and what the rounding lost.
+  prove x * rest + lost_x == (x - step_x) * whole and y * rest + lost_y == (y - step_y) * whole
 }
 
 proof fn triangle(a: Int, b: Int, p: Int, c: Int, d: Int, q: Int) {
@@ -79,8 +77,6 @@ proof fn triangle(a: Int, b: Int, p: Int, c: Int, d: Int, q: Int) {
 
   // This is the Cauchy-Schwarz inequality.
   spec dot = a * c + b * d
-  spec cross = a * d - b * c
-  prove dot * dot + cross * cross == (a * a + b * b) * (c * c + d * d)
   mul_monotonic(a * a + b * b, p * p, c * c + d * d)
   mul_monotonic(c * c + d * d, q * q, p * p)
   prove dot * dot <= (p * q) * (p * q)
@@ -92,12 +88,6 @@ proof fn scaled(x: Int, y: Int, length: Int, factor: Int) {
 
   claim (factor == 0 or is_no_longer(x, y, length))
     == is_no_longer(x * factor, y * factor, length * factor)
-
-  spec spare = length * length - x * x - y * y
-  prove spare * (factor * factor)
-    == (length * factor) * (length * factor)
-      - (x * factor) * (x * factor)
-      - (y * factor) * (y * factor)
 }
 
 proof fn squared(n: Int, limit: Int) {

@@ -52,10 +52,7 @@ pub fn next_service(points: [Point]) -> (Side, Half) {
   claim result.1 == service_box(points)
 
   var server = Side.you, box = Half.right
-  for at, point in points {
-    invariant server == (points[..at].last()?.winner else Side.you)
-      and box == service_box(points[..at])
-
+  for point in points {
     box = if point.winner == server { box.other() } else { :right }
     server = point.winner
   }
