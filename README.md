@@ -18,27 +18,36 @@ The path is green where she can't reach the ball, and purple where she can. The 
 
 These are **proved**, for any flight of the ball. A flight is a list of where the ball is every 10 ms and at each touch, in whole millimeters.
 
-- **A return is good only if it reaches the front wall, between the tin and the out line, before it touches the floor.** It also has to keep under the out line and off the ceiling until its second bounce. Every return that does all that is good, and a call of "tin", "out" or "down" is true of the ball.
+- **A return is good only if it reaches the front wall, between the tin and the out line, before it touches the floor.** It also has to keep under the out line and off the ceiling until its second bounce. Every return that does all that is good.
+- **A serve is good just when it's a good return that goes straight to the front wall, above the service line, and first bounces inside the far back quarter.** You serve first, and then whoever won the last rally, from her box and with both players fresh.
 - **A ball is returned only if it can be reached after the front wall and before its second bounce,** and it's a winner only if no point of its flight could be. Reach is 1.3 m, and as far as the player can run after reacting, up to a height of 2.5 m. The same rule holds for you and for her.
-- **Every rally awards exactly one point, with its reason.** It goes to the striker for a winner and against the striker for a fault, and earlier points never change. A game is won at the target by two clear points, and nobody plays on after that.
-- **Every shot in a rally warms the ball,** up to 45 °C, and a harder shot never warms it less. The share of its speed that the ball keeps off the floor rises with its heat.
-- **The odds come from the same 20 strokes that Hit can play,** and add up to 100%. Counting each outcome among them is only tested.
+- **Nobody outruns her legs.** From one shot to the next, each player moves no further than her own speed allows while the ball is in the air, and the receiver only once she has reacted. She plays the ball from within 1.3 m of it, give or take 2 mm of rounding. A fresh player has all of her speed, and a tired one at least three fifths.
+- **The rival whom a game is started against is the one who runs, hits and chooses her shots.** From the serve on she has her own legs and aim, and you have yours.
+- **Every rally awards exactly one point, with its reason.** It goes to the striker for a winner and against the striker for a fault, and earlier points never change. A game is won at 5 or 11 by two clear points, and nobody plays on after that.
+- **A point's reason is true.** The fault that's called is true of the ball at the point's spot. A winner's spot is its second bounce, and its reason names a corner just when that spot is in one, and names the right one.
+- **Every shot in a rally warms the ball,** up to 45 °C, and a harder shot never warms it less. It starts a game cold and partly cools between rallies. The share of its speed that it's meant to keep off the floor rises with its heat.
+- **The odds are honest.** Each is its outcome's share of the shot's 20 strokes, and they add up to 100%. Hit plays the shot that was forecast, and picks its stroke by one draw among all 20. The rival's shots get the same draw, and no other code hits the ball.
 
-That a flight lasts until its second bounce is checked on every stroke.
+### Where the proofs stop
 
-These are **only tested**:
+- They take a flight as it comes. That it lasts until its second bounce is proved, but that it's how a ball would move is only tested.
+- They take Stet's random numbers to be even.
+- Those about Hit and about starting a game rest on Stet's experimental model of a page. They cover the functions in session.stet, and not which button or key calls them.
+- They say nothing of a call that panics. Each stroke checks as it's played that its outcome is at a point of its flight, and reach would overflow in a flight of 35 days.
 
-- The physics that makes a flight: a true hit strikes its spot, the ball stays in the court and gains no speed, and a warm one bounces higher.
-- The extra rules for a serve, who serves, and cooling between rallies.
-- Where the players run, how breath slows them, the named shots and the rivals' choices.
-- All that the page does and shows, including which odds it prints and the words for each reason. The tests play whole games in Chromium, and read back the scores, the forecast and some of the pictures' pixels.
+### What's only tested
+
+- The physics that makes a flight: a true hit strikes its spot, the other ways spread round it by the striker's aim and strain, the ball stays in the court and gains no speed, and a warm one bounces higher.
+- Where the players choose to run, what that costs in breath, the named shots and the rivals' choices.
+- All that the page shows and saves, including which odds it prints, the words for each fault, and that the painted lines and the players' runs agree with the rules. The tests play whole games in Chromium, and read back the scores, the forecast and some of the pictures' pixels.
 
 No test listens to the sound, or looks at the smudges on the walls.
 
 ## What the brief left open
 
-- The court has its real size, with a 7 m ceiling. A ball that touches a line is out.
+- The court has its real size, with a 7 m ceiling. A ball that touches a line is out, and so is a serve that bounces on the short line or the half-court line.
 - A serve goes straight to the front wall, above the service line, and first bounces in the far back quarter. The winner of a rally serves the next. Games go to 5 or to 11.
+- A corner is anywhere within 2 m of a side wall and 2.5 m of the front or back wall.
 - A shot is judged by its whole flight, so nobody volleys a ball that's going out.
 - There are no lets or strokes, since the ball and the players pass through each other.
 - Players run by themselves. Running costs breath, which slows them until the rally ends.
@@ -51,10 +60,10 @@ It's all in site/src.
 
 | | |
 |-|-|
-| rules/ | The physics, the referee, the chase, the score and the rivals, with all the claims. Begin at stroke.stet and game.stet. |
-| session.stet | The game that's being played, and its clock |
+| rules/ | The physics, the referee, the chase, the score and the rivals, with most of the claims. Begin at stroke.stet and game.stet. |
+| session.stet | The game that's being played, its clock, and the claims about Hit |
 | picture/ | The two canvases: the court in perspective, and the plan |
 | views/, app.stet | The page around them |
-| commentary.stet | Its words for shots and points |
+| commentary.stet | Its words for shots and points, and the claims about corners |
 
 The page uses Stet's look, icons, dialog, tooltips and shortcuts. The help lays out the shortcuts' `KeyCaps` itself, because their ready-made sheet would give a row to each of 17 keys.
