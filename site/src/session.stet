@@ -162,6 +162,9 @@ fn strike(chosen: Shot) {
 
 fn strike_for_computer(turn: Turn) {
   claim before Rival.choose(chooser, _, _) { chooser == old @game.rival }
+  claim before strike(played) {
+    last Rival.choose(turn: turn) returned picked and played == picked
+  }
 
   var rng = random.new(Random.below(1_000_000_000))
   strike(@rival.choose(turn, edit rng))
