@@ -1,4 +1,4 @@
-import test_tabs { BrowserTab, TestColor, css, wait }
+import test_tabs { BrowserTab, TestColor, css, open_tab, wait }
 import ../playing { aim, click_court, new_game, point_at_court, score, wait_for_pause }
 
 with test_tabs
@@ -139,3 +139,13 @@ test "the quarter that's tinted green for your serve is the one across from your
   (left, right) = (plan_color(tab, 192.0, 232.0), plan_color(tab, 208.0, 232.0))
   expect right == plan_color(tab, 130.0, 100.0) and Int(left.r) + 20 < Int(right.r)
 }
+
+test "the plan is whole when it's 300 pixels wide, as a new canvas is" {
+  tab = open_tab("/")
+  tab.resize(1280, 706)
+  tab.click("Play Mabel")
+  expect tab.bounding_box(css("#plan")).width.round() == 300.0
+  expect plan_color(tab, 145.0, 355.0) == back_wall_blue
+}
+
+const back_wall_blue = TestColor { r: 196, g: 221, b: 232, a: 255 }
