@@ -149,3 +149,36 @@ test "the plan is whole when it's 300 pixels wide, as a new canvas is" {
 }
 
 const back_wall_blue = TestColor { r: 196, g: 221, b: 232, a: 255 }
+
+// A canvas has a pixel for each of the screen's, both across and down.
+fn is_sharp(tab: BrowserTab, canvas: Str, pixel_ratio: F64) -> Bool {
+  box = tab.bounding_box(css(canvas))
+  columns = tab.attribute(css(canvas), "width")?.to_float() else 300.0
+  rows = tab.attribute(css(canvas), "height")?.to_float() else 150.0
+  (columns / pixel_ratio).is_near(box.width, 1.5) and (rows / pixel_ratio).is_near(box.height, 1.5)
+}
+
+test "both pictures fit the screen that they open on, and the one that they're moved to" {
+  set_time_limit(2m)
+
+  // In the first four, one picture or the other is as wide as a new canvas.
+  screens: List<(Int, Int, F64)> = [
+    (300, 700, 1.0),
+    (240, 700, 1.25),
+    (1280, 646, 1.25),
+    (1280, 606, 1.5),
+    (390, 664, 3.0),
+    (844, 390, 2.0),
+    (1920, 1080, 1.0),
+  ]
+
+  tab = new_game()
+  for (width, height, pixel_ratio) in screens {
+    tab.resize(width, height, pixel_ratio: pixel_ratio)
+    wait(500ms)
+    expect is_sharp(tab, "#court", pixel_ratio) and is_sharp(tab, "#plan", pixel_ratio)
+    tab.reload()
+    tab.click("Play Mabel")
+    expect is_sharp(tab, "#court", pixel_ratio) and is_sharp(tab, "#plan", pixel_ratio)
+  }
+}
