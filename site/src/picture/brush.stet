@@ -21,10 +21,9 @@ pub data Brush { pen: CanvasRenderingContext2D }
 pub fn Brush.on(canvas: HTMLCanvasElement, width: F64, height: F64) -> Brush? {
   scale = (F64(canvas.client_width) * window.device_pixel_ratio / width).clamp(0.2, 3.0)
   columns = (width * scale).round().to_int_clamped(1, 4000)
-  if canvas.width != columns {
-    canvas.width = columns
-    canvas.height = (height * scale).round().to_int_clamped(1, 4000)
-  }
+  rows = (height * scale).round().to_int_clamped(1, 4000)
+  if canvas.width != columns { canvas.width = columns }
+  if canvas.height != rows { canvas.height = rows }
 
   pen = try canvas.get_context("2d")
   pen.set_transform(scale, 0, 0, scale, 0, 0)
