@@ -1,5 +1,5 @@
 import test_tabs { css, open_blank_tab, open_tab, wait }
-import ./playing { aim, new_game, throw_rally, wait_for_pause }
+import ./playing { aim, new_game, throw_ball, throw_rally, wait_for_pause }
 
 with test_tabs
 
@@ -52,6 +52,23 @@ test "leaving in the middle of a rally asks first, and records nothing" {
   tab.click("Leave the game")
   tab.click("Leave")
   expect tab.is_visible("Play Mabel") and tab.count(css(".results")) == 0
+}
+
+test "a game that's left while its last ball is in the air doesn't count, as was promised" {
+  set_time_limit(2m)
+  tab = new_game()
+  for _ in 0..4 {
+    throw_rally(tab)
+    tab.click("Next rally")
+  }
+
+  wait_for_pause(tab)
+  throw_ball(tab)
+  tab.click("Leave the game")
+  wait(5s)
+  expect tab.is_visible("It won't count as a win or a loss.")
+  tab.click("Leave")
+  expect tab.is_visible("Play Mabel") and tab.texts(css(".results")) == []
 }
 
 test "a saved record that can't be read counts as none" {

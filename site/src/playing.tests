@@ -32,13 +32,17 @@ pub fn click_court(tab: BrowserTab, x: F64, y: F64) {
 
 pub fn aim(tab: BrowserTab) -> Text { tab.texts(css(".aim")).join("") }
 
-// Hits every ball as hard as can be at the foot of the tin.
+// Hits the ball as hard as can be at the foot of the tin.
+pub fn throw_ball(tab: BrowserTab) {
+  click_court(tab, 500.0, 475.0)
+  tab.type("Strength", "100")
+  tab.click("Hit")
+}
+
 pub fn throw_rally(tab: BrowserTab) {
   wait_for_pause(tab)
   while is_your_turn(tab) {
-    click_court(tab, 500.0, 475.0)
-    tab.type("Strength", "100")
-    tab.click("Hit")
+    throw_ball(tab)
     wait_for_pause(tab)
   }
 }
