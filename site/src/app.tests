@@ -1,4 +1,4 @@
-import test_tabs { css, open_blank_tab, open_tab, wait }
+import test_tabs { BrowserTab, becomes_true, css, open_blank_tab, open_tab, wait }
 import ./playing { aim, new_game, throw_ball, throw_rally, wait_for_pause }
 
 with test_tabs
@@ -69,6 +69,30 @@ test "a game that's left while its last ball is in the air doesn't count, as was
   expect tab.is_visible("It won't count as a win or a loss.")
   tab.click("Leave")
   expect tab.is_visible("Play Mabel") and tab.texts(css(".results")) == []
+}
+
+type Motion = ball_in_air | rival_about_to_serve | replay
+
+fn set_going(tab: BrowserTab, motion: Motion) {
+  match motion {
+    :ball_in_air => throw_ball(tab)
+    :rival_about_to_serve | :replay => {
+      throw_rally(tab)
+      tab.click(if motion == :replay { "Replay" } else { "Next rally" })
+    }
+  }
+}
+
+test "whatever is moving waits while a dialog covers it, and goes on afterward" {
+  set_time_limit(2m)
+  tab = new_game()
+  set_going(tab, each(Motion.all))
+  tab.click(each("Leave the game", "How to play"))
+  covered = tab.texts(css(".stage, .panel"))
+  wait(5s)
+  expect tab.texts(css(".stage, .panel")) == covered
+  tab.press("escape")
+  expect becomes_true(5s, () => tab.texts(css(".stage, .panel")) != covered)
 }
 
 test "a saved record that can't be read counts as none" {
