@@ -18,6 +18,15 @@ claim never uses Game.hit except [session.strike]
 
 var shows_help = false
 
+// Play waits behind a dialog, so that no point is given unseen, and no game ends while you're being
+// told that it won't count.
+task play {
+  run while session.is_moving and not (@shows_help or ask_to_leave.running)
+  restart on session.is_demo
+
+  await session.play_out()
+}
+
 action ask_to_leave() {
   skip if running
 

@@ -69,7 +69,7 @@ live scene = if @game.phase is :choosing(turn) and @game.rally.is_empty() {
   Scene.during(@shown else panic("a rally that's under way has a stroke"), @clock)
 }
 
-live is_moving = match @game.phase {
+pub live is_moving = match @game.phase {
   :choosing(turn) => not is_yours(turn)
   :flying(_) => true
   :settled(stroke) => @is_demo or @is_replaying or not has_stopped(stroke)
@@ -176,10 +176,8 @@ pub fn next_rally() {
   begin_rally()
 }
 
-task play_out {
-  run while @is_moving
-  restart on @is_demo
-
+// Runs the clock for as long as it's awaited.
+pub fn play_out() {
   if @is_demo and Window.matches_media("(prefers-reduced-motion: reduce)") { return }
   var last_frame = await Window.next_frame()
   loop {
