@@ -64,6 +64,16 @@ test "a touch that's canceled stops aiming" {
   expect aim(tab) == touched
 }
 
+test "on a phone, scrolling the page by one of the plan's walls doesn't spoil the shot" {
+  tab = new_game()
+  tab.resize(390, 664)
+  before = aim(tab)
+  tab.finger_down(css("#plan"), 70.0, 150.0)
+  tab.finger_move(css("#plan"), 70.0, 300.0)
+  tab.finger_up()
+  expect aim(tab) == before
+}
+
 test "the back wall is aimed at on the plan, which marks the spot" {
   tab = new_game()
 
