@@ -55,13 +55,30 @@ test "the aim can't be moved once the ball is struck" {
   expect aim(tab) == before
 }
 
-test "a touch that's canceled stops aiming" {
+test "a touch that's canceled takes back its aim on either picture, and stops aiming" {
+  set_time_limit(2m)
+  (canvas, x, y) = each(("#court", 400.0, 300.0), ("#plan", 70.0, 150.0))
   tab = new_game()
-  tab.finger_down(css("#court"), 400.0, 300.0)
+  tab.press("shift+up")
+  before = aim(tab)
+  tab.finger_down(css(canvas), x, y)
   touched = aim(tab)
+  if each(false, true) { tab.finger_move(css(canvas), x + 20.0, y - 20.0) }
   tab.cancel_touch()
-  point_at_court(tab, 600.0, 200.0)
-  expect aim(tab) == touched
+  tab.point_at(css(canvas), x, y)
+  expect touched != before and aim(tab) == before
+}
+
+test "a touch that outlasts its turn does nothing to the next one's shot" {
+  tab = new_game()
+  tab.click("Lob serve")
+  tab.finger_down(css("#court"), 486.0, 167.0)
+  tab.press("space")
+  wait_for_pause(tab)
+  suggested = aim(tab)
+  tab.finger_move(css("#court"), 400.0, 300.0)
+  tab.cancel_touch()
+  expect aim(tab) == suggested and tab.attribute("Drive", "aria-pressed") == "true"
 }
 
 test "on a phone, scrolling the page by one of the plan's walls doesn't spoil the shot" {
