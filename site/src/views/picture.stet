@@ -30,8 +30,8 @@ fn Viewpoint.paint(self) {
 }
 
 pub view Picture(viewpoint: Viewpoint) {
-  // A drag only counts if it began on a wall.
-  var is_dragging = false
+  // This is none unless there's a drag, which has to begin on a wall and ends with the turn.
+  var aim_before_drag: Aim? = none
 
   // A trackpad sends many small turns, so they're saved up until they make a step of strength.
   var turned = 0.0
@@ -46,15 +46,27 @@ pub view Picture(viewpoint: Viewpoint) {
     }
   }
 
+  task end_drag {
+    restart on session.your_turn
+
+    @aim_before_drag = none
+  }
+
   fn drag(event: PointerEvent) {
-    if @is_dragging {
+    if @aim_before_drag is not none {
       session.set_aim(viewpoint.aim_near(Pixel.under(event, viewpoint.width)))
     }
   }
 
   fn begin_drag(event: PointerEvent) {
-    @is_dragging = event.button == 0 and viewpoint.is_on_wall(Pixel.under(event, viewpoint.width))
+    is_aiming = event.button == 0 and viewpoint.is_on_wall(Pixel.under(event, viewpoint.width))
+    @aim_before_drag = if is_aiming { session.draft.aim } else { none }
     drag(event)
+  }
+
+  // The browser cancels a touch when it turns out to be a scroll, which was never meant as an aim.
+  fn undo_drag() {
+    if @aim_before_drag.take() is some(aim) { session.set_aim(aim) }
   }
 
   fn turn_wheel(event: PointerEvent) {
@@ -73,7 +85,7 @@ pub view Picture(viewpoint: Viewpoint) {
     on.pointerdown={begin_drag(event)}
     on.pointermove={drag(event)}
     on.wheel={turn_wheel(event)}
-    on.pointerup={@is_dragging = false}
-    on.pointercancel={@is_dragging = false}
+    on.pointerup={@aim_before_drag = none}
+    on.pointercancel={undo_drag()}
   ></canvas>
 }
