@@ -1,8 +1,10 @@
+import ./court { Place }
 import ./flight { bounce_height }
 import ./player { Athlete }
 import ./samples { at_front, easy_ball }
 import ./shot { Aim }
 import ./vector { distance }
+import ./rivals
 
 test "the drop that dies in the corner when the ball is cold sits up when it's hot" {
   drop = at_front(500, 700, 8)
@@ -33,6 +35,15 @@ test "a side wall or the back wall will do, if the ball carries to the front" {
 
   off_the_back = Aim { wall: :back, along: 1400, height: 750 }
   expect turn.play(Shot { aim: off_the_back, strength: 90 }, 0).outcome is not :fault(_)
+}
+
+test "a drop that's reached just as it leaves the front wall can be lobbed back" {
+  noor = Player { athlete: rivals.athlete(:noor), place: Place { across: 3200, depth: 4000 } }
+  ball = Spot { across: 200, depth: 1000, height: 100 }
+  drop = Turn { ..easy_ball(260), ball, receiver: noor }.play(at_front(5900, 600, 1), 0)
+  reply = drop.reply() else panic("she gets to it")
+  expect reply.ball.depth == 0
+  expect reply.play(at_front(5500, 1500, 10), 0).outcome is not :fault(_)
 }
 
 test "any shot from anywhere is settled, and a reply is played from beside the ball" (
