@@ -1,4 +1,4 @@
-import ./court { Place }
+import ./court { Place, Wall }
 import ./flight { bounce_height }
 import ./player { Athlete }
 import ./samples { at_front, easy_ball }
@@ -44,6 +44,29 @@ test "a drop that's reached just as it leaves the front wall can be lobbed back"
   reply = drop.reply() else panic("she gets to it")
   expect reply.ball.depth == 0
   expect reply.play(at_front(5500, 1500, 10), 0).outcome is not :fault(_)
+}
+
+test "a true hit strikes its spot from anywhere, even from against a wall" (
+  turn: Turn,
+  against: Wall?,
+  drawn: Shot,
+) {
+  point = Vector.at(turn.ball)
+  ball = against.map(wall => Aim.near(wall, point).spot()) else turn.ball
+
+  // This keeps 10 cm from the wall's edges, where two surfaces are touched at once.
+  Aim { wall, along, height } = drawn.aim
+  aim = Aim {
+    wall,
+    along: along.clamp(100, shot.wall_length(wall) - 100),
+    height: height.clamp(100, court.ceiling - 100),
+  }
+
+  touch = Turn { ..turn, ball }.flight(Shot { ..drawn, aim }, 0, touches_only: true)[1]
+
+  // A soft shot may arc into the ceiling on its way.
+  expect touch.touch == some(:ceiling)
+    or (touch.touch == some(:wall(wall)) and touch.spot == aim.spot())
 }
 
 test "any shot from anywhere is settled, and a reply is played from beside the ball" (
