@@ -1,6 +1,6 @@
 // The ball's physics. Between two surfaces the ball follows an exact parabola, so nothing depends
 // on a step size, and a fast ball can't slip through a wall.
-import ./court { Sample, Surface }
+import ./court { Sample, Spot, Surface }
 import ./heat { Heat }
 import ./vector { Vector, meters, seconds }
 
@@ -70,6 +70,18 @@ fn rebound(velocity: Vector, surface: Surface, ball_heat: Heat) -> Vector {
   kept = if surface == :floor { heat.floor_bounce(ball_heat) } else { heat.wall_bounce(ball_heat) }
   square_on = inward(surface) * velocity.dot(inward(surface))
   (velocity - square_on) * slide - square_on * (F64(kept) / 1000.0)
+}
+
+// Where a ball that's at a spot is struck from. If the spot was rounded onto a wall, the ball is
+// still a hair in front of it, or it would slide along that wall and never be able to strike it.
+pub fn clear_of_walls(spot: Spot) -> Vector {
+  hair = 0.0004
+  Vector { x, y, z } = Vector.at(spot)
+  Vector {
+    x: x.clamp(hair, meters(court.width) - hair),
+    y: y.clamp(hair, meters(court.length) - hair),
+    z,
+  }
 }
 
 // Follows a ball from the racket until it has all but stopped bouncing. A search that needs only

@@ -1,14 +1,13 @@
 // One stroke of a rally, from the frozen moment in which it's chosen to whatever comes of it.
 import ./chase { Runner, Strain }
 import ./court { Half, Sample, Spot }
-import ./flight { fly }
+import ./flight { clear_of_walls, fly }
 import ./footwork { Run }
 import ./ground { is_within }
 import ./heat { Heat }
 import ./player { Player }
 import ./referee { Fault, Ruling, has_bounced_twice, is_good_return, reaches_front_wall }
 import ./shot { Luck, Shot }
-import ./vector { Vector }
 
 pub type Side = you | rival
 
@@ -74,7 +73,7 @@ pub fn Turn.spread(self, shot: Shot) -> F64 {
 }
 
 pub fn Turn.flight(self, chosen: Shot, luck: Luck, touches_only: Bool = false) -> List<Sample> {
-  from = Vector.at(@ball)
+  from = clear_of_walls(@ball)
   velocity = shot.launch(from, chosen.target(@spread(chosen), luck), chosen.speed())
   fly(from, velocity, @heat, touches_only: touches_only)
 }

@@ -3,7 +3,7 @@ import ./flight { bounce_height }
 import ./player { Athlete }
 import ./samples { at_front, easy_ball }
 import ./shot { Aim }
-import ./vector { distance }
+import ./vector { Vector, distance }
 import ./rivals
 
 test "the drop that dies in the corner when the ball is cold sits up when it's hot" {
@@ -62,7 +62,9 @@ test "a true hit strikes its spot from anywhere, even from against a wall" (
     height: height.clamp(100, court.ceiling - 100),
   }
 
-  touch = Turn { ..turn, ball }.flight(Shot { ..drawn, aim }, 0, touches_only: true)[1]
+  touches = Turn { ..turn, ball }.flight(Shot { ..drawn, aim }, 0, touches_only: true)
+  expect touches[0].spot == ball
+  touch = touches[1]
 
   // A soft shot may arc into the ceiling on its way.
   expect touch.touch == some(:ceiling)
