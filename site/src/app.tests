@@ -54,6 +54,23 @@ test "leaving in the middle of a rally asks first, and records nothing" {
   expect tab.is_visible("Play Mabel") and tab.count(css(".results")) == 0
 }
 
+test "the browser asks before a reload just when that would lose a game" {
+  tab = new_game()
+  tab.reload()
+  expect tab.browser_messages() == []
+
+  tab.click("Play Mabel")
+  throw_rally(tab)
+  tab.reload()
+  expect tab.browser_messages() == ["Leave site?"]
+
+  // The first screen's rally is nobody's to lose.
+  wait(2s)
+  tab.click("Ines")
+  tab.reload()
+  expect tab.browser_messages() == ["Leave site?"]
+}
+
 test "a game that's left while its last ball is in the air doesn't count, as was promised" {
   set_time_limit(2m)
   tab = new_game()
