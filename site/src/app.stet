@@ -1,6 +1,7 @@
 // Squash, one frozen moment at a time. The rules are in rules/, the drawing is in picture/, and
 // session.stet has the game that's being played.
 import icons { Icon }
+import router
 import widgets/dialog
 import widgets/tooltips
 import ./keys
@@ -25,6 +26,13 @@ task play {
   restart on session.is_demo
 
   await session.play_out()
+}
+
+// A game isn't saved, so a reload or a closed tab would lose it.
+task ask_before_reload {
+  run while session.is_under_way
+
+  await router.ask_before_leaving("Leave this game?")
 }
 
 action ask_to_leave() {

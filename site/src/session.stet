@@ -46,8 +46,9 @@ pub live your_turn = if @game.phase is :choosing(turn) and is_yours(turn) {
 
 pub live last_point: Point? = if @game.phase is :settled(_) { @game.points.last() } else { none }
 
-pub live is_under_way =
-  @game.winner() is none and not (@game.points.is_empty() and @game.rally.is_empty())
+pub live is_under_way = not @is_demo
+  and @game.winner() is none
+  and not (@game.points.is_empty() and @game.rally.is_empty())
 
 pub live is_rival_serving = @game.phase is :choosing(turn) and turn.side == :rival
 pub live forecast = @your_turn.map(turn => Forecast(turn, @draft))
