@@ -88,9 +88,21 @@ pub fn Game.new(length: GameLength, rival: Rival) -> Game {
   Game { length, rival, phase, points: [], rallies_begun: 1, rally: [] }
 }
 
-pub fn Game.score(self, side: Side) -> Int { score.score_of(@points, side) }
+pub fn Game.score(self, side: Side) -> Int {
+  claim result == @points.count(point => point.winner == side)
 
-pub fn Game.winner(self) -> Side? { score.game_winner(@points, @length) }
+  score.score_of(@points, side)
+}
+
+pub fn Game.winner(self) -> Side? {
+  // A game is won at the length that it was started with, and no sooner.
+  spec target = if @length == :short { 5 } else { 11 }
+  claim every side: Side {
+    (result == some(side)) == (@score(side) >= max(target, @score(side.other()) + 2))
+  }
+
+  score.game_winner(@points, @length)
+}
 
 pub fn Game.heat(self) -> Heat {
   claim if @phase is :choosing(turn) { result == turn.heat }

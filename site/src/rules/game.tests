@@ -37,6 +37,23 @@ test "a good serve is returned, with the ball warmer" {
   expect game.points.is_empty()
 }
 
+test "a game to 11 goes on past 5, and past 11 until someone is two clear" {
+  var game = Game(:full, :mabel)
+
+  // While every serve is a fault, the points go to each side in turn.
+  for _ in 0..21 {
+    serve_into_tin(edit game)
+    expect game.winner() is none
+    game.next_rally()
+  }
+
+  expect (game.score(:you), game.score(:rival)) == (10, 11)
+  game.hit(at_front(3000, 2300, 80), 0)
+  game.land()
+  serve_into_tin(edit game)
+  expect game.winner() == :rival and game.score(:rival) == 12
+}
+
 type Step = hit(Shot, Luck) | land | next_rally
 
 test "whatever is done in whatever order, the two scores add up to the rallies played" (
