@@ -16,6 +16,7 @@ import ./views/verdict { Verdict }
 
 // No handler plays a ball without drawing its luck, whichever is added later.
 claim never uses Game.hit except [session.strike]
+claim never uses session.strike except [session.hit, session.strike_for_computer]
 
 var shows_help = false
 

@@ -135,7 +135,9 @@ pub fn strengthen(amount: Int) { set_strength((@draft.strength + amount).clamp(1
 
 // The odds are honest, since Hit plays the shot that was forecast, from the same turn.
 pub fn hit() {
-  claim strike.calls.size == (if old @your_turn is none { 0 } else { 1 })
+  // It plays every ball that you've reached, and none of hers.
+  spec is_your_ball = not old @is_demo and old @game.phase is :choosing(turn) and turn.side == :you
+  claim strike.calls.size == (if is_your_ball { 1 } else { 0 })
   claim before strike(chosen) { chosen == old @draft }
   claim before strike(chosen) {
     if old @forecast is some(offered) {
@@ -162,6 +164,9 @@ fn strike(chosen: Shot) {
 }
 
 fn strike_for_computer(turn: Turn) {
+  // She chooses from where she really is, and never takes a ball of yours.
+  proved require @game.phase == :choosing(turn) and (@is_demo or turn.side == :rival)
+
   claim before Rival.choose(chooser, _, _) { chooser == old @game.rival }
   claim before strike(played) {
     last Rival.choose(turn: turn) returned picked and played == picked
@@ -179,6 +184,9 @@ pub fn next_rally() {
 
 // Runs the clock for as long as it's awaited.
 pub fn play_out() {
+  // Time stops whenever you reach the ball, so only the computer's shots are played from here.
+  claim never uses strike except [strike_for_computer]
+
   if @is_demo and Window.matches_media("(prefers-reduced-motion: reduce)") { return }
   var last_frame = await Window.next_frame()
   loop {
