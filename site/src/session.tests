@@ -1,4 +1,4 @@
-import test_tabs { BrowserTab, css, wait }
+import test_tabs { BrowserTab, css, open_tab, wait }
 import ./playing { is_your_turn, new_game, score, throw_rally, wait_for_pause }
 
 with test_tabs
@@ -77,6 +77,21 @@ test "a game ends at five points, and goes on the record just once" {
 
   tab.reload()
   expect tab.texts(css(".results")) == ["You've won 0 and lost 1."]
+}
+
+test "a game to 11 is played to 11, and so is the one after it" {
+  set_time_limit(3m)
+  tab = open_tab("/")
+  tab.set_frame_rate(5)
+  for button in ["First to 11", "Play Mabel"] { tab.click(button) }
+  for lost in 1..=11 {
+    throw_rally(tab)
+    if lost < 11 { tab.click("Next rally") }
+  }
+
+  expect tab.is_visible("Mabel wins the game, 11–0")
+  tab.click("Play again")
+  expect tab.texts(css(".stakes")) == ["First to 11"]
 }
 
 test "a replay comes back to the same call, and awards nothing" {
