@@ -84,6 +84,11 @@ test "any shot from anywhere is settled, and a reply is played from beside the b
   }
 }
 
+// The proofs about reach stop at a flight of 35 days.
+test "no shot's flight lasts ten seconds" (turn: Turn, shot: Shot, luck: Luck) {
+  expect turn.flight(shot, luck, touches_only: true).all(sample => sample.time < 10_000)
+}
+
 test "a shot strays by the striker's own aim and strain" {
   (turn, drive) = (easy_ball(300), at_front(3000, 2000, 60))
   wild = Player { ..turn.striker, athlete: Athlete { ..turn.striker.athlete, wildness: 200 } }
