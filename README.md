@@ -8,6 +8,14 @@ Squash, one frozen moment at a time. Time stops whenever you reach the ball. Cho
 
 It's written in Stet, whose pages are experimental. It has only been tried in Chromium.
 
+## Questions for the owner
+
+- **Should a game outlast a reload?** Today it's lost, and the browser asks first, though a phone may not. The alternative is to save it after each stroke.
+- **Should a game that's left count as a loss?** Today it doesn't, so the record can be kept clean by leaving on game ball.
+- **Should a ball that's going out be playable?** Today a shot is judged by its whole flight, so it's a fault even if the receiver could have volleyed it, and time doesn't stop for it. In real squash she may play it.
+- **Should players get in each other's way?** Today there are no lets or strokes, since the ball and the players pass through each other.
+- **Should anyone return a ball before she has reacted?** Today her legs wait but her racket doesn't, so a ball within 1.3 m comes back however soon it arrives. The alternative is to make it a winner.
+
 ## How to play
 
 Pick one of three rivals. Click or drag on a wall to aim, or start from a named shot, then set the strength and press Hit. The small plan has the walls folded out, and is where you point at the back wall. The arrow keys aim, W and S or the wheel set the strength, 1 to 6 pick a shot, and Space hits.
@@ -23,7 +31,8 @@ These are **proved**, for any flight of the ball. A flight is a list of where th
 - **A ball is returned only if it can be reached after the front wall and before its second bounce,** and it's a winner only if no point of its flight could be. Reach is 1.3 m, and as far as the player can run after reacting, up to a height of 2.5 m. The same rule holds for you and for her.
 - **Nobody outruns her legs.** From one shot to the next, each player moves no further than her own speed allows while the ball is in the air, and the receiver only once she has reacted. She plays the ball from within 1.3 m of it, give or take 2 mm of rounding. A fresh player has all of her speed, and a tired one at least three fifths.
 - **The rival whom a game is started against is the one who runs, hits and chooses her shots.** From the serve on she has her own legs and aim, and you have yours.
-- **Every rally awards exactly one point, with its reason.** It goes to the striker for a winner and against the striker for a fault, and earlier points never change. A game is won at 5 or 11 by two clear points, and nobody plays on after that.
+- **Time stops whenever you reach the ball.** The game's clock never plays a shot for you. Hit plays every ball that you've reached, and none of hers.
+- **Every rally awards exactly one point, with its reason.** It goes to the striker for a winner and against the striker for a fault, and earlier points never change. A game is won at 5 or 11, whichever it was started with, by two clear points, and nobody plays on after that.
 - **A point's reason is true.** The fault that's called is true of the ball at the point's spot. A winner's spot is its second bounce, and its reason names a corner just when that spot is in one, and names the right one.
 - **Every shot in a rally warms the ball,** up to 45 °C, and a harder shot never warms it less. It starts a game cold and partly cools between rallies. The share of its speed that it's meant to keep off the floor rises with its heat.
 - **The odds are honest.** Each is its outcome's share of the shot's 20 strokes, and they add up to 100%. Hit plays the shot that was forecast, and picks its stroke by one draw among all 20. The rival's shots get the same draw, and no other code hits the ball.
@@ -32,27 +41,28 @@ These are **proved**, for any flight of the ball. A flight is a list of where th
 
 - They take a flight as it comes. That it lasts until its second bounce is proved, but that it's how a ball would move is only tested.
 - They take Stet's random numbers to be even.
-- Those about Hit and about starting a game rest on Stet's experimental model of a page. They cover the functions in session.stet, and not which button or key calls them.
-- They say nothing of a call that panics. Each stroke checks as it's played that its outcome is at a point of its flight, and reach would overflow in a flight of 35 days.
+- Those about Hit, the pause and starting a game rest on Stet's experimental model of a page. They cover the functions in session.stet, and not which button or key calls them.
+- They say nothing of a call that panics. Each stroke checks as it's played that its outcome is at a point of its flight, and reach would overflow in a flight of 35 days. That none lasts ten seconds is tested.
 
 ### What's only tested
 
-- The physics that makes a flight: a true hit strikes its spot, the other ways spread round it by the striker's aim and strain, the ball stays in the court and gains no speed, and a warm one bounces higher.
+- The physics that makes a flight: a true hit strikes its spot from anywhere, the other ways spread round it by the striker's aim and strain, the ball stays in the court and gains no speed, and a warm one bounces higher.
 - Where the players choose to run, what that costs in breath, the named shots and the rivals' choices.
 - All that the page shows and saves, including which odds it prints, the words for each fault, and that the painted lines and the players' runs agree with the rules. The tests play whole games in Chromium, and read back the scores, the forecast and some of the pictures' pixels.
 
-No test listens to the sound, or looks at the smudges on the walls.
+No test listens to the sound, even to check that it can be turned off, or looks at the smudges on the walls.
 
 ## What the brief left open
 
 - The court has its real size, with a 7 m ceiling. A ball that touches a line is out, and so is a serve that bounces on the short line or the half-court line.
 - A serve goes straight to the front wall, above the service line, and first bounces in the far back quarter. The winner of a rally serves the next. Games go to 5 or to 11.
 - A corner is anywhere within 2 m of a side wall and 2.5 m of the front or back wall.
-- A shot is judged by its whole flight, so nobody volleys a ball that's going out.
-- There are no lets or strokes, since the ball and the players pass through each other.
+- The tin only counts the first time that a shot meets the front wall.
 - Players run by themselves. Running costs breath, which slows them until the rally ends.
 - The ball starts a game at 20 °C, and loses two thirds of its extra warmth between rallies. One that comes down in the nick, where a wall meets the floor, hardly bounces.
-- The browser keeps your wins and losses and the sound setting. A reload ends the game that's being played, and doesn't count it.
+- Play waits while the help or the question about leaving is open.
+- A drag ends with the turn, and a touch that turns out to be a scroll leaves the aim as it was.
+- The browser keeps your wins and losses and the sound setting.
 
 ## The code
 
@@ -61,7 +71,7 @@ It's all in site/src.
 | | |
 |-|-|
 | rules/ | The physics, the referee, the chase, the score and the rivals, with most of the claims. Begin at stroke.stet and game.stet. |
-| session.stet | The game that's being played, its clock, and the claims about Hit |
+| session.stet | The game that's being played, its clock, and the claims about Hit and the pause |
 | picture/ | The two canvases: the court in perspective, and the plan |
 | views/, app.stet | The page around them |
 | commentary.stet | Its words for shots and points, and the claims about corners |
