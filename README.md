@@ -8,14 +8,6 @@ Squash, one frozen moment at a time. Time stops whenever you reach the ball. Cho
 
 It's written in Stet, whose pages are experimental. It has only been tried in Chromium.
 
-## Questions for the owner
-
-- **Should a game outlast a reload?** Today it's lost, and the browser asks first, though a phone may not. The alternative is to save it after each stroke.
-- **Should a game that's left count as a loss?** Today it doesn't, so the record can be kept clean by leaving on game ball.
-- **Should a ball that's going out be playable?** Today a shot is judged by its whole flight, so it's a fault even if the receiver could have volleyed it, and time doesn't stop for it. In real squash she may play it.
-- **Should players get in each other's way?** Today there are no lets or strokes, since the ball and the players pass through each other.
-- **Should anyone return a ball before she has reacted?** Today her legs wait but her racket doesn't, so a ball within 1.3 m comes back however soon it arrives. The alternative is to make it a winner.
-
 ## How to play
 
 Pick one of three rivals. Click or drag on a wall to aim, or start from a named shot, then set the strength and press Hit. The small plan has the walls folded out, and is where you point at the back wall. The arrow keys aim, W and S or the wheel set the strength, 1 to 6 pick a shot, and Space hits.
@@ -58,11 +50,32 @@ No test listens to the sound, even to check that it can be turned off, or looks 
 - A serve goes straight to the front wall, above the service line, and first bounces in the far back quarter. The winner of a rally serves the next. Games go to 5 or to 11.
 - A corner is anywhere within 2 m of a side wall and 2.5 m of the front or back wall.
 - The tin only counts the first time that a shot meets the front wall.
+- A shot is judged by its whole flight, so one that's going out can't be played.
+- There are no lets or strokes. The ball and the players pass through each other.
+- A ball within 1.3 m of a player comes back, however soon it arrives.
 - Players run by themselves. Running costs breath, which slows them until the rally ends.
 - The ball starts a game at 20 °C, and loses two thirds of its extra warmth between rallies. One that comes down in the nick, where a wall meets the floor, hardly bounces.
 - Play waits while the help or the question about leaving is open.
-- A drag ends with the turn, and a touch that turns out to be a scroll leaves the aim as it was.
-- The browser keeps your wins and losses and the sound setting.
+- A drag ends with the turn, and a touch that turns out to be a scroll leaves the aim as it was, with its named shot still lit.
+- Whenever the screen is wider than it's tall, the court stands beside the controls.
+- The ball leaves a smudge where it touches the front or a side wall, until the next game.
+- Nothing sounds while the sound is off.
+
+## What the browser keeps
+
+It keeps your wins and losses, the sound setting and one game. Two rules must always hold:
+
+- **A reload never changes the score or the ball's heat, and never gives a struck shot a second draw.**
+- **Every game in which a serve was struck goes on the record exactly once,** when it's won, lost or left, whatever is reloaded and however many tabs are open.
+
+And in detail:
+
+- A game is kept from its first serve until it's over, and opening the page goes straight back to it. A shot that was in the air is shown again from the racket. The shot that you were lining up and the smudges aren't kept.
+- Once the first serve is struck, leaving a game that isn't over is a loss, and the question says so. Before that it costs nothing, and nothing is asked.
+- A tab that opens, or in which Play is pressed, takes over a game that's under way. The other tab stops, and says so.
+- If the kept game can't be read, the page opens on the first screen, and the record stays as it was.
+- If the game can't be kept, play goes on, and only then does the browser ask before a reload.
+- A count of wins or losses stops at 72057594037927936.
 
 ## The code
 
