@@ -46,3 +46,13 @@ pub fn throw_rally(tab: BrowserTab) {
     wait_for_pause(tab)
   }
 }
+
+// Loses this many rallies, and stops at the last one's verdict.
+pub fn throw_rallies(tab: BrowserTab, count: Int) {
+  for lost in 1..=count {
+    throw_rally(tab)
+    if lost < count { tab.click("Next rally") }
+  }
+}
+
+pub fn shown_record(tab: BrowserTab) -> List<Text> { tab.texts(css(".results")) }
