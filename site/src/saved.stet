@@ -14,7 +14,7 @@ fn Results.add(edit self, winner: Side) {
   claim @won == min(old @won + (if winner == :you { 1 } else { 0 }), 72057594037927936)
   claim @lost == min(old @lost + (if winner == :rival { 1 } else { 0 }), 72057594037927936)
 
-  if winner == :you { @won += 1 } else { @lost += 1 }
+  if winner == :you { @won.increment_capped() } else { @lost.increment_capped() }
 }
 
 // The keys are the rivals' names.
