@@ -89,6 +89,7 @@ test "on a phone, scrolling the page by one of the plan's walls doesn't spoil th
   tab.finger_move(css("#plan"), 70.0, 300.0)
   tab.finger_up()
   expect aim(tab) == before
+  expect tab.attribute("Hard serve", "aria-pressed") == "true"
 }
 
 test "the back wall is aimed at on the plan, which marks the spot" {
