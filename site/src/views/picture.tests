@@ -69,6 +69,20 @@ test "a touch that's canceled takes back its aim on either picture, and stops ai
   expect touched != before and aim(tab) == before
 }
 
+test "a canceled touch leaves the page as if it had never been, whatever is pressed meanwhile" {
+  set_time_limit(2m)
+  (canvas, x, y) = each(("#court", 400.0, 300.0), ("#plan", 70.0, 150.0))
+  (first, meanwhile) = each(("2", "shift"), ("up", "shift"), ("1", "w"), ("1", "2"))
+  (tab, untouched) = (new_game(), new_game())
+  for key in [first, meanwhile] { untouched.press(key) }
+
+  tab.press(first)
+  tab.finger_down(css(canvas), x, y)
+  tab.press(meanwhile)
+  tab.cancel_touch()
+  expect tab.screen() == untouched.screen()
+}
+
 test "a touch that outlasts its turn does nothing to the next one's shot" {
   tab = new_game()
   tab.click("Lob serve")
