@@ -133,6 +133,19 @@ pub fn set_strength(strength: Strength) { adjust(Shot { ..@draft, strength }) }
 
 pub fn strengthen(amount: Int) { set_strength((@draft.strength + amount).clamp(1, 100)) }
 
+// All that aiming changes, so that it can be taken back.
+pub type Lineup { draft: Shot, kind: Kind?, has_aimed: Bool }
+
+pub fn lineup() -> Lineup { Lineup { draft: @draft, kind: @draft_kind, has_aimed: @has_aimed } }
+
+// A strength or a named shot that has been chosen since then stays.
+pub fn take_back_aim(earlier: Lineup) {
+  @has_aimed = earlier.has_aimed
+  if @draft_kind is not none { return }
+  adjust(Shot { ..@draft, aim: earlier.draft.aim })
+  if @draft == earlier.draft { @draft_kind = earlier.kind }
+}
+
 // The odds are honest, since Hit plays the shot that was forecast, from the same turn.
 pub fn hit() {
   // It plays every ball that you've reached, and none of hers.

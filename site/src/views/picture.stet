@@ -5,7 +5,7 @@ import ../picture/gallery
 import ../picture/plan
 import ../picture/unfold
 import ../rules/shot { Aim }
-import ../session
+import ../session { Lineup }
 
 const wheel_pixels_per_step = 25.0
 
@@ -31,7 +31,7 @@ fn Viewpoint.paint(self) {
 
 pub view Picture(viewpoint: Viewpoint) {
   // This is none unless there's a drag, which has to begin on a wall and ends with the turn.
-  var aim_before_drag: Aim? = none
+  var before_drag: Lineup? = none
 
   // A trackpad sends many small turns, so they're saved up until they make a step of strength.
   var turned = 0.0
@@ -49,24 +49,24 @@ pub view Picture(viewpoint: Viewpoint) {
   task end_drag {
     restart on session.your_turn
 
-    @aim_before_drag = none
+    @before_drag = none
   }
 
   fn drag(event: PointerEvent) {
-    if @aim_before_drag is not none {
+    if @before_drag is not none {
       session.set_aim(viewpoint.aim_near(Pixel.under(event, viewpoint.width)))
     }
   }
 
   fn begin_drag(event: PointerEvent) {
     is_aiming = event.button == 0 and viewpoint.is_on_wall(Pixel.under(event, viewpoint.width))
-    @aim_before_drag = if is_aiming { session.draft.aim } else { none }
+    @before_drag = if is_aiming { session.lineup() } else { none }
     drag(event)
   }
 
   // The browser cancels a touch when it turns out to be a scroll, which was never meant as an aim.
   fn undo_drag() {
-    if @aim_before_drag.take() is some(aim) { session.set_aim(aim) }
+    if @before_drag.take() is some(earlier) { session.take_back_aim(earlier) }
   }
 
   fn turn_wheel(event: PointerEvent) {
@@ -85,7 +85,7 @@ pub view Picture(viewpoint: Viewpoint) {
     on.pointerdown={begin_drag(event)}
     on.pointermove={drag(event)}
     on.wheel={turn_wheel(event)}
-    on.pointerup={@aim_before_drag = none}
+    on.pointerup={@before_drag = none}
     on.pointercancel={undo_drag()}
   ></canvas>
 }
