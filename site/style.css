@@ -9,6 +9,7 @@
   --edge: #313746;
   --yellow: #ffd23f;
   --panel-width: 21.5rem;
+  --gutters: 2.5rem;
 }
 
 html, body { background: var(--night) }
@@ -19,7 +20,7 @@ html, body { background: var(--night) }
 /* The court is as large as the window allows, with the panel beside it. */
 .game {
   display: grid;
-  grid-template-columns: min(100vw - var(--panel-width) - 2.5rem, 125dvh) var(--panel-width);
+  grid-template-columns: min(100vw - var(--panel-width) - var(--gutters), 125dvh) var(--panel-width);
   justify-content: center;
   align-items: center;
   gap: 0.75rem;
@@ -49,7 +50,7 @@ canvas.aiming { cursor: crosshair; touch-action: none }
   display: grid;
   grid-template-columns: 1fr 8.5em 1fr;
   align-items: center;
-  font-size: clamp(0.7rem, 1.7cqw, 1.2rem);
+  font-size: clamp(min(0.7rem, 3.2cqw), 1.7cqw, 1.2rem);
   pointer-events: none;
 }
 .stakes { margin: 0; color: var(--muted-foreground); text-align: center }
@@ -220,8 +221,8 @@ dialog { background: var(--raised) }
 .help dt { display: flex; align-items: center; gap: 0.25rem }
 .help :is(li, dt, dd) { margin: 0 }
 
-/* On a phone or an upright tablet, the panel goes under the court, which stays in sight. */
-@media (max-width: 40rem), (max-aspect-ratio: 1) {
+/* On an upright screen, the panel goes under the court, which stays in sight. */
+@media (max-aspect-ratio: 1) {
   .game { display: block; max-width: 65dvh; margin-inline: auto }
   .stage { position: sticky; top: 0; z-index: 1 }
   .panel { height: auto; padding: 0.5rem 0.9rem 1rem }
@@ -232,9 +233,27 @@ dialog { background: var(--raised) }
 }
 
 /* On a phone that's on its side, the panel scrolls, and the plan goes below Hit. */
-@media (max-height: 36rem) and (min-width: 40.01rem) {
+@media (orientation: landscape) and (max-height: 37rem), (orientation: landscape) and (max-width: 44rem) {
   .panel { gap: 0.5rem; overflow-y: auto; padding-block: 0.4rem }
   .plan { flex: none; order: 2; height: 18rem }
   .points { flex: none; order: 2 }
   #plan { touch-action: pan-y }
+}
+
+/* On a narrow one, the court still gets half of the width. */
+@media (orientation: landscape) and (max-width: 44rem) {
+  .game { --panel-width: 48vw; --gutters: 0.25rem; gap: 0 }
+  .panel > header h1 { font-size: 1rem }
+  .kinds button, .odds { font-size: 0.8rem }
+  .plan figcaption { flex-wrap: wrap; column-gap: 0.5rem }
+  .next { flex-wrap: wrap }
+}
+
+/* On a short one, the tools go below Hit too, and the controls close up. */
+@media (orientation: landscape) and (max-height: 27rem) {
+  .panel > header { order: 1 }
+  .panel, .controls { gap: 0.25rem }
+  .controls .aim { margin-top: -0.25rem }
+  .forecast { gap: 0; min-height: 5.6rem; font-size: 0.82rem; line-height: 1.2 }
+  .odds { margin-block: 0.2rem }
 }

@@ -55,7 +55,8 @@ action ask_to_leave() {
 view Page() {
   <main id="game" class="game dark" on.keydown={keys.press(event)}>
     <Stage/>
-    <aside class="panel">
+    // The key gives each screen a panel of its own, which hasn't been scrolled.
+    <aside class="panel" key={session.is_demo}>
       if session.is_demo { <Lobby on.help={@shows_help = true}/> } else { <GamePanel/> }
     </aside>
     if @shows_help { <Help on.close={@shows_help = false}/> }

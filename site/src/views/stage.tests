@@ -51,7 +51,7 @@ test "so they are on any screen that's wider than it's tall, from the smallest p
   set_time_limit(3m)
   tab = rally_on_screen(1280, 800)
   for width in [480, 568, 600, 640, 641, 740, 844, 1024, 1366] {
-    for height in [320, 360, 414, 479, 576, 577, 599, 639, 672, 673, 768] {
+    for height in [320, 360, 414, 479, 576, 577, 593, 599, 639, 672, 673, 768] {
       if width <= height { continue }
       tab.resize(width, height)
       expect_court_beside_controls(tab, width, height)
