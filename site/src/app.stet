@@ -8,15 +8,21 @@ import ./keys
 import ./rules/game { Game }
 import ./session
 import ./sound
+import ./speaker { Speaker, WebAudio }
 import ./views/controls { Controls, Plan, Thermometer }
 import ./views/help { Help }
 import ./views/lobby { Lobby }
 import ./views/stage { Stage }
 import ./views/verdict { Verdict }
 
+with Speaker = WebAudio {}
+
 // No handler plays a ball without drawing its luck, whichever is added later.
 claim never uses Game.hit except [session.strike]
 claim never uses session.strike except [session.hit, session.strike_for_computer]
+
+// Nothing gets round the sound setting.
+claim never uses Speaker.play except [sound.tone]
 
 var shows_help = false
 

@@ -1,34 +1,21 @@
 // The knock of the ball, made of short falling tones.
-import browser
 import storage
 import ./rules/court { Sample }
+import ./speaker { Speaker, Tone }
 
 live muting = storage.slot("is_muted", false)
 pub live is_muted = @muting.value
 
-// A browser allows sound only after a click or a key press, so this is made when a game starts.
-var audio: AudioContext? = none
-
 pub fn toggle() { @muting.set(not @is_muted) }
 
-pub fn wake() {
-  if @audio is none and window.supports("AudioContext") { @audio = AudioContext() }
-}
+pub fn wake() { Speaker.wake() }
 
 fn tone(from: F64, to: F64, loudness: F64, seconds: F64, delay: F64 = 0.0) {
-  context = @audio else return
+  // Nothing sounds while the sound is off.
+  claim Speaker.play.calls.size == (if old @is_muted { 0 } else { 1 })
+
   if @is_muted { return }
-  start = context.current_time + delay
-  voice = OscillatorNode(context, frequency: from, type: :triangle)
-  voice.frequency.set_value_at_time(from, start)
-  voice.frequency.exponential_ramp_to_value_at_time(to, start + seconds)
-  volume = GainNode(context)
-  volume.gain.set_value_at_time(loudness, start)
-  volume.gain.exponential_ramp_to_value_at_time(0.001, start + seconds)
-  voice.connect(volume)
-  volume.connect(context.destination)
-  voice.start(start)
-  voice.stop(start + seconds)
+  Speaker.play(Tone { from, to, loudness, seconds, delay })
 }
 
 // `force` goes from 0 to 1.
