@@ -205,8 +205,9 @@ pub fn play_out() {
   loop {
     now = await Window.next_frame()
 
-    // A hidden tab gets no frames, so a long gap counts as a short one.
-    advance(min(now - last_frame, 250.0))
+    // A hidden tab gets no frames, so a long gap counts as a short one. A coarse clock may give two
+    // frames the same time, and what happens at that time mustn't sound twice.
+    if now > last_frame { advance(min(now - last_frame, 250.0)) }
     last_frame = now
   }
 }
