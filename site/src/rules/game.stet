@@ -197,6 +197,48 @@ pub fn Game.next_rally(edit self) {
   @rallies_begun += 1
 }
 
+// A shot that has been struck, with the way that it was drawn to go.
+pub data Hit { shot: Shot, luck: Luck }
+
+// All that it takes to make a game again. `points` and `heat` are as they were when the latest
+// rally began, and `hits` are that rally's.
+pub data Bookmark {
+  length: GameLength,
+  rival: Rival,
+  points: List<Point>,
+  heat: Heat,
+  hits: List<Hit>,
+  is_in_air: Bool,
+}
+
+pub fn Game.bookmark(self) -> Bookmark {
+  Bookmark {
+    length: @length,
+    rival: @rival,
+    points: @points[..@rallies_begun - 1],
+    heat: (@rally.first()?.turn else @phase.turn()).heat,
+    hits: @rally.map(stroke => Hit { shot: stroke.shot, luck: stroke.luck }),
+    is_in_air: @phase is :flying(_),
+  }
+}
+
+// Plays the latest rally again, with the same luck. Returns none if the bookmark has anyone play on
+// after the game or that rally has ended.
+pub fn Game.resume(bookmark: Bookmark) -> Game? {
+  Bookmark { length, rival, points, .. } = bookmark
+  if score.game_winner(points, length) is not none { return none }
+  phase = Phase.choosing(service(points, rival, bookmark.heat))
+  var game = Game { length, rival, phase, points, rallies_begun: points.size + 1, rally: [] }
+  for hit in bookmark.hits {
+    game.land()
+    if game.phase is not :choosing(_) { return none }
+    game.hit(hit.shot, hit.luck)
+  }
+
+  if not bookmark.is_in_air { game.land() }
+  game
+}
+
 fn service(points: [Point], rival: Rival, ball_heat: Heat) -> Turn {
   (side, box) = score.next_service(points)
   (yours, hers) = (rivals.you, rivals.athlete(rival))

@@ -1,3 +1,4 @@
+import ./repertoire
 import ./samples { at_front }
 
 fn new_game() -> Game { Game(:short, :mabel) }
@@ -72,4 +73,41 @@ test "whatever is done in whatever order, the two scores add up to the rallies p
 
     expect game.score(:you) + game.score(:rival) == ended
   }
+}
+
+fn expect_to_resume(game: Game) { expect Game.resume(game.bookmark()) == game }
+
+// A random shot is nearly always a fault, so it takes named ones to make a rally.
+type Choice = named(u8) | suggested | wild(Shot)
+
+test "a game comes back whole from its bookmark, at every moment" (
+  rival: Rival,
+  length: GameLength,
+  choices: List<(Choice, Luck)>,
+) {
+  var game = Game(length, rival)
+  for (choice, luck) in choices {
+    :choosing(turn) = copy game.phase else break
+    kinds = repertoire.kinds_for(turn)
+    chosen = match choice {
+      :named(number) => repertoire.find(kinds[number % kinds.size], turn)
+      :suggested => repertoire.find(kinds[0], turn)
+      :wild(any_shot) => any_shot
+    }
+
+    game.hit(chosen, luck)
+    expect_to_resume(game)
+    game.land()
+    expect_to_resume(game)
+    game.next_rally()
+    expect_to_resume(game)
+  }
+}
+
+test "a bookmark that plays on after a fault, or after the game is won, is refused" {
+  var game = new_game()
+  serve_into_tin(edit game)
+  bookmark = game.bookmark()
+  expect Game.resume(Bookmark { ..bookmark, hits: bookmark.hits + bookmark.hits }) is none
+  expect Game.resume(Bookmark { ..bookmark, points: List.filled(5, game.points[0]) }) is none
 }

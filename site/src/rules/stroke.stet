@@ -32,6 +32,7 @@ pub type Outcome = returned | winner | fault(Fault)
 pub type Stroke {
   pub readonly turn: Turn,
   pub readonly shot: Shot,
+  pub readonly luck: Luck,
   pub readonly flight: List<Sample>,
   pub readonly outcome: Outcome,
   pub readonly at: Int,
@@ -91,6 +92,7 @@ pub fn Turn.judge(self, flight: [Sample]) -> Ruling {
 
 pub fn Turn.play(self, shot: Shot, luck: Luck) -> Stroke {
   claim result.turn == self and result.shot == shot and result.flight == @flight(shot, luck)
+  claim result.luck == luck
 
   flight = @flight(shot, luck)
   (outcome, at) = match @judge(flight) {
@@ -102,7 +104,7 @@ pub fn Turn.play(self, shot: Shot, luck: Luck) -> Stroke {
   }
 
   if not (0 <= at < flight.size) { panic("every flight goes on past its second bounce") }
-  Stroke { turn: self, shot, flight, outcome, at }
+  Stroke { turn: self, shot, luck, flight, outcome, at }
 }
 
 // The ball where it's returned, dies or is called a fault.
