@@ -27,7 +27,7 @@ claim never uses Speaker.play except [sound.tone]
 var shows_help = false
 
 // Play waits behind a dialog, so that no point is given unseen, and no game ends while you're being
-// told that it won't count.
+// asked about leaving it.
 task play {
   run while session.is_moving and not (@shows_help or ask_to_leave.running)
   restart on session.is_demo
@@ -48,7 +48,7 @@ action ask_to_leave() {
   if session.is_under_way {
     is_sure = await dialog.confirm(
       "Leave this game?",
-      detail: "It won't count as a win or a loss.",
+      detail: "It counts as a loss to {session.rival.first_name}.",
       accept: "Leave",
       decline: "Keep playing",
     )

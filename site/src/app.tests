@@ -1,5 +1,5 @@
 import test_tabs { BrowserTab, becomes_true, css, open_blank_tab, open_tab, wait }
-import ./playing { aim, new_game, throw_ball, throw_rally, wait_for_pause }
+import ./playing { aim, new_game, shown_record, throw_ball, throw_rally, wait_for_pause }
 
 with test_tabs
 
@@ -42,16 +42,25 @@ test "the first screen plays on by itself, and records nothing" {
   expect tab.is_visible("Play Mabel") and tab.stored(:local, "record") is none
 }
 
-test "leaving in the middle of a rally asks first, and records nothing" {
-  tab = new_game()
-  tab.click("Hit")
+test "leaving is free before the first serve, and after it asks first and is one loss" {
+  tab = new_game(rival: "Ines")
   tab.click("Leave the game")
-  tab.click("Keep playing")
+  expect tab.is_visible("Play Ines") and tab.stored_keys(:local) == []
+
+  tab.click("Play Ines")
+  tab.click("Hit")
   wait_for_pause(tab)
-  tab.click("Hit")
+  before = tab.screen()
   tab.click("Leave the game")
-  tab.click("Leave")
-  expect tab.is_visible("Play Mabel") and tab.count(css(".results")) == 0
+  expect tab.is_visible("It counts as a loss to Ines.")
+  tab.click("Keep playing")
+  expect tab.screen() == before and tab.stored(:local, "record") is none
+
+  for button in ["Leave the game", "Leave"] { tab.click(button) }
+  expect shown_record(tab) == ["You've won 0 and lost 1."]
+  tab.reload()
+  expect shown_record(tab) == ["You've won 0 and lost 1."]
+  expect tab.texts(css(".choice:has(.results) strong")) == ["Ines"]
 }
 
 test "the browser asks before a reload just when that would lose a game" {
@@ -71,7 +80,7 @@ test "the browser asks before a reload just when that would lose a game" {
   expect tab.browser_messages() == ["Leave site?"]
 }
 
-test "a game that's left while its last ball is in the air doesn't count, as was promised" {
+test "a game that's left while its last ball is in the air is one loss" {
   set_time_limit(2m)
   tab = new_game()
   for _ in 0..4 {
@@ -83,9 +92,10 @@ test "a game that's left while its last ball is in the air doesn't count, as was
   throw_ball(tab)
   tab.click("Leave the game")
   wait(5s)
-  expect tab.is_visible("It won't count as a win or a loss.")
+  expect tab.is_visible("It counts as a loss to Mabel.")
   tab.click("Leave")
-  expect tab.is_visible("Play Mabel") and tab.texts(css(".results")) == []
+  wait(5s)
+  expect shown_record(tab) == ["You've won 0 and lost 1."]
 }
 
 type Motion = ball_in_air | rival_about_to_serve | replay

@@ -89,6 +89,7 @@ pub fn start(opponent: Rival, length: GameLength) {
 }
 
 pub fn leave() {
+  if @is_under_way { saved.add_result(@rival, :rival) }
   @is_demo = true
   reset(:noor, :short)
 }
