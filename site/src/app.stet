@@ -1,9 +1,9 @@
 // Squash, one frozen moment at a time. The rules are in rules/, the drawing is in picture/, and
 // session.stet has the game that's being played.
 import icons { Icon }
-import router
 import widgets/dialog
 import widgets/tooltips
+import ./kept
 import ./keys
 import ./rules/game { Game }
 import ./session
@@ -17,8 +17,10 @@ import ./views/verdict { Verdict }
 
 with Speaker = WebAudio {}
 
-// No handler plays a ball without drawing its luck, whichever is added later.
-claim never uses Game.hit except [session.strike]
+// No handler plays a ball without drawing its luck, whichever is added later. A kept game's shots
+// are only played again, with the luck that they had.
+claim never uses Game.hit except [session.strike, Game.resume]
+claim never uses Game.resume except [kept.take_over]
 claim never uses session.strike except [session.hit, session.strike_for_computer]
 
 // Nothing gets round the sound setting.
@@ -35,12 +37,7 @@ task play {
   await session.play_out()
 }
 
-// A game isn't saved, so a reload or a closed tab would lose it.
-task ask_before_reload {
-  run while session.is_under_way
-
-  await router.ask_before_leaving("Leave this game?")
-}
+task resume_on_opening { _ = session.resume() }
 
 action ask_to_leave() {
   skip if running

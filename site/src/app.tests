@@ -63,23 +63,6 @@ test "leaving is free before the first serve, and after it asks first and is one
   expect tab.texts(css(".choice:has(.results) strong")) == ["Ines"]
 }
 
-test "the browser asks before a reload just when that would lose a game" {
-  tab = new_game()
-  tab.reload()
-  expect tab.browser_messages() == []
-
-  tab.click("Play Mabel")
-  throw_rally(tab)
-  tab.reload()
-  expect tab.browser_messages() == ["Leave site?"]
-
-  // The first screen's rally is nobody's to lose.
-  wait(2s)
-  tab.click("Ines")
-  tab.reload()
-  expect tab.browser_messages() == ["Leave site?"]
-}
-
 test "a game that's left while its last ball is in the air is one loss" {
   set_time_limit(2m)
   tab = new_game()
@@ -137,7 +120,6 @@ test "turning the sound off is remembered, and doesn't take Space from the game"
   tab.press("space")
   expect tab.is_visible("The ball is in play")
   tab.reload()
-  tab.click("Play Mabel")
   expect tab.is_visible("Turn sound on")
 }
 

@@ -1,5 +1,6 @@
 // The game that's being played, and the clock that plays it out between your turns.
 import random
+import ./kept
 import ./picture/frame { Frame }
 import ./picture/scene { Scene }
 import ./rules/court { Sample }
@@ -88,8 +89,26 @@ pub fn start(opponent: Rival, length: GameLength) {
   reset(opponent, length)
 }
 
+// Goes back to the game that's under way, and returns false if there's none.
+pub fn resume() -> Bool {
+  @game = kept.take_over() else return false
+  @is_demo = false
+  @smudges = []
+  begin_rally()
+
+  // A ball that was in the air is shown again from the racket, and any other where it had got to.
+  if @game.phase is not :flying(_) and @shown is some(stroke) { @clock = F64(stroke.end().time) }
+  true
+}
+
+// This follows each change to the game at once, so nothing is seen that a reload would undo.
+fn keep() {
+  if @is_demo { return }
+  if @game.winner() is some(winner) { kept.finish(@rival, winner) } else { kept.keep(@game) }
+}
+
 pub fn leave() {
-  if @is_under_way { saved.add_result(@rival, :rival) }
+  if @is_under_way { kept.finish(@rival, :rival) }
   @is_demo = true
   reset(:noor, :short)
 }
@@ -174,6 +193,7 @@ fn strike(chosen: Shot) {
   }
 
   @game.hit(chosen, Random.below(shot.ways))
+  keep()
   @clock = 0.0
 }
 
@@ -193,6 +213,7 @@ fn strike_for_computer(turn: Turn) {
 pub fn next_rally() {
   if @last_point is none or @game.winner() is not none { return }
   @game.next_rally()
+  keep()
   begin_rally()
 }
 
@@ -281,8 +302,8 @@ fn easing(stroke: Stroke, remaining: F64) -> F64 {
 fn land(stroke: Stroke) {
   @smudges += stroke.flight[..=stroke.at].filter(sample => sample.touch is some(:wall(_)))
   @game.land()
+  keep()
   if @last_point is some(point) and not @is_demo { sound.point(point.winner == :you) }
-  if @game.winner() is some(winner) { saved.add_result(@rival, winner) }
   :choosing(turn) = copy @game.phase else return
   if is_yours(turn) { suggest_shot() } else { strike_for_computer(turn) }
 }
