@@ -190,6 +190,10 @@ canvas.aiming { cursor: crosshair; touch-action: none }
 .points strong { color: var(--side); font-variant-numeric: tabular-nums }
 .points small { color: var(--muted-foreground) }
 
+.moved { display: grid; gap: 0.7rem; margin-block: auto }
+.moved h1 { font-size: 1.5rem }
+.moved p { margin: 0 }
+
 .lobby { display: grid; gap: 0.7rem; margin-block: auto }
 .lobby :is(h1, p) { margin: 0 }
 .lobby h1 { font-size: 2.4rem; line-height: 1; letter-spacing: -0.035em }

@@ -20,7 +20,7 @@ with Speaker = WebAudio {}
 // No handler plays a ball without drawing its luck, whichever is added later. A kept game's shots
 // are only played again, with the luck that they had.
 claim never uses Game.hit except [session.strike, Game.resume]
-claim never uses Game.resume except [kept.take_over]
+claim never uses Game.resume except [kept.stored_game]
 claim never uses session.strike except [session.hit, session.strike_for_computer]
 
 // Nothing gets round the sound setting.
@@ -31,13 +31,20 @@ var shows_help = false
 // Play waits behind a dialog, so that no point is given unseen, and no game ends while you're being
 // asked about leaving it.
 task play {
-  run while session.is_moving and not (@shows_help or ask_to_leave.running)
+  run while session.is_moving and not (@shows_help or ask_to_leave.running or kept.has_moved)
   restart on session.is_demo
 
   await session.play_out()
 }
 
-task resume_on_opening { _ = session.resume() }
+task open { session.open() }
+
+// A game that has moved can't be left from here.
+task withdraw_question {
+  run while kept.has_moved
+
+  ask_to_leave.stop()
+}
 
 action ask_to_leave() {
   skip if running
@@ -60,12 +67,26 @@ view Page() {
     <Stage/>
     // The key gives each screen a panel of its own, which hasn't been scrolled.
     <aside class="panel" key={session.is_demo}>
-      if session.is_demo { <Lobby on.help={@shows_help = true}/> } else { <GamePanel/> }
+      if session.is_demo {
+        <Lobby on.help={@shows_help = true}/>
+      } else if kept.has_moved {
+        <Moved/>
+      } else {
+        <GamePanel/>
+      }
     </aside>
     if @shows_help { <Help on.close={@shows_help = false}/> }
     <dialog.ConfirmDialog/>
     <tooltips.Tooltips/>
   </main>
+}
+
+view Moved() {
+  <div class="moved" role="alert">
+    <h1>"The game has moved"</h1>
+    <p>"Another tab has taken it over, so it has stopped in this one."</p>
+    <button class="primary hit" on.click={session.open()}>"Play here"</button>
+  </div>
 }
 
 view GamePanel() {

@@ -113,3 +113,94 @@ test "a kept game that can't be read opens the first screen, and leaves the reco
   tab.reload()
   expect tab.is_visible("The ball is in play")
 }
+
+fn has_stopped(tab: BrowserTab) -> Bool {
+  tab.is_visible("The game has moved") and tab.texts(css("button")) == ["Play here"]
+}
+
+fn another_tab() -> BrowserTab {
+  tab = open_tab("/")
+  tab.set_frame_rate(5)
+  tab
+}
+
+test "a second tab takes over at 0–4, the first stops, and the loss counts once" {
+  set_time_limit(2m)
+  first = new_game()
+  throw_rallies(first, 4)
+  first.click("Next rally")
+  wait_for_pause(first)
+
+  second = another_tab()
+  expect score(second) == ["0", "4"] and has_stopped(first)
+  first.press("space")
+  wait(2s)
+  expect is_your_turn(second) and has_stopped(first)
+
+  throw_rally(second)
+  for tab in [first, second] {
+    tab.reload()
+    expect shown_record(tab) == one_loss
+  }
+
+  first.store(:local, "game", "oops")
+  first.reload()
+  expect shown_record(first) == one_loss
+}
+
+test "Play takes over a game that's under way, even from behind the question about leaving" {
+  set_time_limit(2m)
+  waiting = another_tab()
+  playing = new_game(rival: "Ines")
+  throw_rally(playing)
+  playing.click("Leave the game")
+  waiting.click("Play Mabel")
+  expect waiting.is_visible("Ines's point") and has_stopped(playing)
+
+  playing.click("Play here")
+  expect playing.is_visible("Ines's point") and has_stopped(waiting)
+  for button in ["Leave the game", "Leave"] { playing.click(button) }
+  waiting.click("Play here")
+  expect shown_record(waiting) == one_loss
+}
+
+test "of two tabs that are waiting to serve, the one that serves has the game" {
+  set_time_limit(2m)
+  (slow, quick) = (new_game(), new_game(rival: "Noor"))
+  expect is_your_turn(slow) and is_your_turn(quick)
+  quick.click("Hit")
+  expect has_stopped(slow) and kept_game(slow).rival == :noor
+}
+
+type Move = hit | land | next_rally | leave
+
+test "a tab that slept while its game was taken, or ended, can't change it or count it" {
+  set_time_limit(2m)
+  move = each(Move.all)
+  tab = new_game()
+  if move == :hit { tab.click("Hit") } else { throw_ball(tab) }
+  if move != :land { wait_for_pause(tab) }
+
+  mine = json.decode<KeptGame>(tab.stored(:local, "game") else panic("a game is kept"))
+  theirs: Text? = each(some(json.encode(KeptGame { ..mine, tab: "another" })), none)
+  tab.store(:local, "game", theirs, is_heard: false)
+  match move {
+    :hit => tab.click("Hit")
+    :land => wait(2s)
+    :next_rally => tab.click("Next rally")
+    :leave => for button in ["Leave the game", "Leave"] { tab.click(button) }
+  }
+
+  expect has_stopped(tab)
+  expect tab.stored(:local, "game") == theirs and tab.stored(:local, "record") is none
+}
+
+test "a game that's put back just after it was counted isn't played again" {
+  tab = new_game()
+  tab.click("Hit")
+  ended = tab.stored(:local, "game")
+  for button in ["Leave the game", "Leave"] { tab.click(button) }
+  tab.store(:local, "game", ended)
+  tab.reload()
+  expect shown_record(tab) == one_loss
+}

@@ -1,5 +1,6 @@
 // The whole game can be played from the keyboard.
 import widgets/shortcuts { Command, Keys }
+import ./kept
 import ./rules/repertoire { Kind }
 import ./session
 
@@ -32,7 +33,7 @@ fn aiming_commands(kinds: [Kind]) -> List<Command<Order>> {
 }
 
 pub fn press(event: KeyEvent) {
-  if session.is_demo { return }
+  if session.is_demo or kept.has_moved { return }
   var commands: List<Command<Order>> = [command("space", :hit, "Hit, or start the next rally")]
   if session.your_turn is some(turn) { commands += aiming_commands(repertoire.kinds_for(turn)) }
 

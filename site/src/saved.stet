@@ -17,16 +17,32 @@ fn Results.add(edit self, winner: Side) {
   if winner == :you { @won.increment_capped() } else { @lost.increment_capped() }
 }
 
-// The keys are the rivals' names.
-data Record { results: Map<Text, Results> = Map() }
+// The keys are the rivals' names. `latest_game` is the id of the game that was counted last.
+data Record { results: Map<Text, Results> = Map(), latest_game: Text? = none }
 Record is Json
+
+fn Record.against(self, name: Str) -> Results { @results.get(name) else Results {} }
+
+fn Record.add(edit self, game_id: Str, rival: Rival, winner: Side) {
+  claim @latest_game == game_id
+  claim if old @latest_game == game_id { identical(self, old self) } else {
+    (was, now) = (old @against(rival.name), @against(rival.name))
+    now.won == min(was.won + (if winner == :you { 1 } else { 0 }), Size.largest())
+      and now.lost == min(was.lost + (if winner == :rival { 1 } else { 0 }), Size.largest())
+  }
+  claim every name: Text { name == rival.name or @results.get(name) == (old @results).get(name) }
+
+  if @latest_game == game_id { return }
+  @latest_game = game_id
+  @results.get_or_insert(rival.name, Results {}).add(winner)
+}
 
 live record = storage.slot("record", Record {})
 
-pub fn results_against(rival: Rival) -> Results {
-  @record.value.results.get(rival.name) else Results {}
-}
+pub fn results_against(rival: Rival) -> Results { @record.value.against(rival.name) }
 
-pub fn add_result(rival: Rival, winner: Side) {
-  @record.change(it => it.results.get_or_insert(rival.name, Results {}).add(winner))
+pub fn has_just_counted(game_id: Str) -> Bool { @record.value.latest_game == game_id }
+
+pub fn add_result(game_id: Str, rival: Rival, winner: Side) {
+  @record.change(it => it.add(game_id, rival, winner))
 }

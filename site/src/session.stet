@@ -39,7 +39,7 @@ var smudges: List<Sample> = []
 var replayed: Int? = none
 pub live is_replaying = @replayed is not none
 
-pub live your_turn = if @game.phase is :choosing(turn) and is_yours(turn) {
+pub live your_turn = if @game.phase is :choosing(turn) and is_yours(turn) and not kept.has_moved {
   some(turn)
 } else {
   none
@@ -81,16 +81,29 @@ fn is_yours(turn: Turn) -> Bool { turn.side == :you and not @is_demo }
 
 fn has_stopped(stroke: Stroke) -> Bool { stroke.flight.all(sample => F64(sample.time) <= @clock) }
 
-pub fn start(opponent: Rival, length: GameLength) {
-  claim @game.rival == opponent and @game.length == length and @game.points.is_empty()
+// The browser keeps one game, so one that's under way comes before a new one.
+pub fn play(opponent: Rival, length: GameLength) {
+  claim before start(started, to) { started == opponent and to == length and resume returned false }
+  claim after resume() returned false { start called }
 
   sound.wake()
+  if not resume() { start(opponent, length) }
+}
+
+fn start(opponent: Rival, length: GameLength) {
+  claim @game.rival == opponent and @game.length == length and @game.points.is_empty()
+
+  kept.begin()
   @is_demo = false
   reset(opponent, length)
 }
 
-// Goes back to the game that's under way, and returns false if there's none.
-pub fn resume() -> Bool {
+pub fn open() {
+  if not resume() { show_first_screen() }
+}
+
+// Takes over the game that's under way, and returns false if there's none.
+fn resume() -> Bool {
   @game = kept.take_over() else return false
   @is_demo = false
   @smudges = []
@@ -108,7 +121,11 @@ fn keep() {
 }
 
 pub fn leave() {
-  if @is_under_way { kept.finish(@rival, :rival) }
+  kept.finish(@rival, :rival)
+  if not kept.has_moved { show_first_screen() }
+}
+
+fn show_first_screen() {
   @is_demo = true
   reset(:noor, :short)
 }
@@ -169,7 +186,8 @@ pub fn take_back_aim(earlier: Lineup) {
 // The odds are honest, since Hit plays the shot that was forecast, from the same turn.
 pub fn hit() {
   // It plays every ball that you've reached, and none of hers.
-  spec is_your_ball = not old @is_demo and old @game.phase is :choosing(turn) and turn.side == :you
+  spec is_played_here = not old @is_demo and not old kept.has_moved
+  spec is_your_ball = is_played_here and old @game.phase is :choosing(turn) and turn.side == :you
   claim strike.calls.size == (if is_your_ball { 1 } else { 0 })
   claim before strike(chosen) { chosen == old @draft }
   claim before strike(chosen) {
@@ -303,6 +321,7 @@ fn land(stroke: Stroke) {
   @smudges += stroke.flight[..=stroke.at].filter(sample => sample.touch is some(:wall(_)))
   @game.land()
   keep()
+  if kept.has_moved { return }
   if @last_point is some(point) and not @is_demo { sound.point(point.winner == :you) }
   :choosing(turn) = copy @game.phase else return
   if is_yours(turn) { suggest_shot() } else { strike_for_computer(turn) }

@@ -28,7 +28,7 @@ pub view Lobby(on.help) {
         <button aria-pressed={@length == choice} on.click={@length = choice}>{choice.label}</button>
       }
     </div>
-    <button class="primary hit" on.click={session.start(@opponent, @length)}>
+    <button class="primary hit" on.click={session.play(@opponent, @length)}>
       "Play {@opponent.first_name}"
     </button>
     <button class="ghost" on.click={on.help()}>"How to play"</button>

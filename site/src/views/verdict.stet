@@ -42,7 +42,7 @@ view WhatNext() {
       <button class="primary hit" autofocus on.click={session.next_rally()}>"Next rally"</button>
     } else {
       <button on.click={session.leave()}>"Choose a rival"</button>
-      <button class="primary hit" on.click={session.start(session.rival, session.game.length)}>
+      <button class="primary hit" on.click={session.play(session.rival, session.game.length)}>
         "Play again"
       </button>
     }
