@@ -1,6 +1,7 @@
 // Squash, one frozen moment at a time. The rules are in rules/, the drawing is in picture/, and
 // session.stet has the game that's being played.
 import icons { Icon }
+import router
 import widgets/dialog
 import widgets/tooltips
 import ./kept
@@ -38,6 +39,19 @@ task play {
 }
 
 task open { session.open() }
+
+task ask_before_reload {
+  run while kept.has_failed
+
+  await router.ask_before_leaving("Leave this game?")
+}
+
+task close {
+  run while kept.has_failed
+
+  await Window.wait_for(["pagehide"])
+  session.close()
+}
 
 // A game that has moved can't be left from here.
 task withdraw_question {

@@ -13,11 +13,21 @@ const storage_key = "game"
 data KeptGame { id: Text, tab: Text, bookmark: Bookmark }
 KeptGame is Json { is_saved = true }
 
-// What this tab has. A game is its own for as long as the browser holds just what it last wrote.
-type Hold = nothing | unserved | kept(KeptGame) | moved
+// What this tab has. A game is its own for as long as the browser holds just what it last wrote. No
+// other tab can take one that's unkept, which means that the browser wouldn't store it.
+type Hold = nothing | unserved | kept(KeptGame) | unkept(id: Text) | moved
+
+fn Hold.game_id(self) -> Text? {
+  match self {
+    :kept(written) => written.id
+    :unkept(id) => id
+    else => none
+  }
+}
 
 var hold = Hold.nothing
 pub live has_moved = @hold is :moved
+pub live has_failed = @hold is :unkept(_)
 
 var this_tab = page.uuid()
 
@@ -32,7 +42,7 @@ fn check_hold() {
   is_elsewhere = match @hold {
     :unserved => stored_game() is not none
     :kept(written) => stored() != written
-    :nothing | :moved => false
+    :nothing | :unkept(_) | :moved => false
   }
 
   if is_elsewhere { @hold = :moved }
@@ -62,27 +72,34 @@ pub fn begin() { @hold = :unserved }
 
 pub fn keep(game: Game) {
   check_hold()
-  match copy @hold {
-    :unserved => write(page.uuid(), game)
-    :kept(written) => write(written.id, game)
-    :nothing | :moved => {}
-  }
+  if @hold is :nothing | :moved { return }
+
+  // Another tab may have begun a game while this one wasn't kept, and that one mustn't be lost.
+  if @has_failed and stored_game() is not none { return }
+  write(@hold.game_id() else page.uuid(), game)
 }
 
 fn write(id: Str, game: Game) {
+  saved.retry()
   written = KeptGame { id, tab: @this_tab, bookmark: game.bookmark() }
-  _ = Storage.set(:local, storage_key, json.encode(written))
-  @hold = :kept(written)
+  if Storage.set(:local, storage_key, json.encode(written)) {
+    @hold = :kept(written)
+  } else {
+    // What's there is out of date, and would let a reload take back a shot.
+    erase()
+    @hold = :unkept(id)
+  }
 }
+
+fn erase() { _ = Storage.set(:local, storage_key, none) }
 
 // Puts this tab's game on the record, if it has one in which a serve was struck.
 pub fn finish(rival: Rival, winner: Side) {
   check_hold()
   if @has_moved { return }
-  if copy @hold is :kept(written) {
-    saved.add_result(written.id, rival, winner)
-    _ = Storage.set(:local, storage_key, none)
-  }
+  if @hold.game_id() is some(id) { saved.add_result(id, rival, winner) }
 
+  // If the result couldn't be saved, the game stays, so that a reload doesn't lose them both.
+  if @hold is :kept(_) and not saved.has_failed { erase() }
   @hold = :nothing
 }

@@ -204,3 +204,71 @@ test "a game that's put back just after it was counted isn't played again" {
   tab.reload()
   expect shown_record(tab) == one_loss
 }
+
+test "play goes on when the game can't be kept, and the browser asks only for as long as that" {
+  set_time_limit(2m)
+  tab = new_game()
+  tab.set_storage_full(true)
+  tab.reload()
+  tab.click("Play Mabel")
+  throw_rally(tab)
+  expect score(tab) == ["0", "1"] and tab.browser_messages() == []
+  tab.reload()
+  expect tab.browser_messages() == ["Leave site?"]
+
+  tab.click("Play Mabel")
+  throw_rally(tab)
+  tab.set_storage_full(false)
+  tab.click("Next rally")
+  tab.reload()
+  expect score(tab) == ["0", "1"] and tab.browser_messages() == ["Leave site?"]
+}
+
+test "a reload never goes back to before a shot that couldn't be kept" {
+  set_time_limit(2m)
+  has_room_again = each(false, true)
+  tab = new_game()
+  tab.click("Hit")
+  wait_for_pause(tab)
+  tab.set_storage_full(true)
+  throw_rally(tab)
+  tab.set_storage_full(not has_room_again)
+  tab.reload()
+  expect tab.is_visible(if has_room_again { "Mabel's point" } else { "Play Mabel" })
+}
+
+test "a game that couldn't be kept leaves another tab's alone, and is a loss when it's closed" {
+  set_time_limit(2m)
+  unkept = new_game()
+  unkept.set_storage_full(true)
+  throw_rally(unkept)
+  unkept.set_storage_full(false)
+  other = new_game(rival: "Ines")
+  throw_rally(other)
+
+  unkept.click("Next rally")
+  throw_rally(unkept)
+  expect score(unkept) == ["0", "2"] and other.is_visible("Ines's point")
+  unkept.reload()
+  for button in ["Leave the game", "Leave"] { unkept.click(button) }
+  expect shown_record(unkept) == one_loss + one_loss
+}
+
+test "a result that the browser had no room for isn't lost, or counted twice" {
+  set_time_limit(2m)
+  tab = new_game()
+  throw_rally(tab)
+  tab.set_storage_full(true)
+  for button in ["Leave the game", "Leave"] { tab.click(button) }
+  tab.set_storage_full(false)
+
+  // The next game saves the result. Until then, a reload brings back the game.
+  plays_again = each(false, true)
+  if plays_again {
+    for button in ["Noor", "Play Noor", "Hit"] { tab.click(button) }
+  }
+
+  tab.reload()
+  for button in ["Leave the game", "Leave"] { tab.click(button) }
+  expect shown_record(tab) == (if plays_again { one_loss + one_loss } else { one_loss })
+}

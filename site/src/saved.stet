@@ -38,6 +38,7 @@ fn Record.add(edit self, game_id: Str, rival: Rival, winner: Side) {
 }
 
 live record = storage.slot("record", Record {})
+pub live has_failed = @record.has_failed
 
 pub fn results_against(rival: Rival) -> Results { @record.value.against(rival.name) }
 
@@ -45,4 +46,9 @@ pub fn has_just_counted(game_id: Str) -> Bool { @record.value.latest_game == gam
 
 pub fn add_result(game_id: Str, rival: Rival, winner: Side) {
   @record.change(it => it.add(game_id, rival, winner))
+}
+
+// Tries again to save a result that the browser had no room for.
+pub fn retry() {
+  if @has_failed { @record.change(_ => {}) }
 }

@@ -125,6 +125,12 @@ pub fn leave() {
   if not kept.has_moved { show_first_screen() }
 }
 
+// A game that still can't be kept as the page closes has been left.
+pub fn close() {
+  keep()
+  if kept.has_failed { leave() }
+}
+
 fn show_first_screen() {
   @is_demo = true
   reset(:noor, :short)
