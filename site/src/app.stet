@@ -77,7 +77,8 @@ action ask_to_leave() {
 }
 
 view Page() {
-  <main id="game" class="game dark" on.keydown={keys.press(event)}>
+  // A game that's picked up after a reload may go on from any button, so they all wake the sound.
+  <main id="game" class="game dark" on.click={sound.wake()} on.keydown={keys.press(event)}>
     <Stage/>
     // The key gives each screen a panel of its own, which hasn't been scrolled.
     <aside class="panel" key={session.is_demo}>

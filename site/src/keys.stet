@@ -3,6 +3,7 @@ import widgets/shortcuts { Command, Keys }
 import ./kept
 import ./rules/repertoire { Kind }
 import ./session
+import ./sound
 
 type Order = hit | choose(Kind) | nudge(clockwise: Int, up: Int) | strengthen(Int)
 
@@ -38,6 +39,7 @@ pub fn press(event: KeyEvent) {
   if session.your_turn is some(turn) { commands += aiming_commands(repertoire.kinds_for(turn)) }
 
   order = @listener.press(event, commands) else return
+  sound.wake()
   match order {
     // A key that's held down mustn't play the next ball before it has been seen.
     :hit if event.repeat => return

@@ -86,7 +86,6 @@ pub fn play(opponent: Rival, length: GameLength) {
   claim before start(started, to) { started == opponent and to == length and resume returned false }
   claim after resume() returned false { start called }
 
-  sound.wake()
   if not resume() { start(opponent, length) }
 }
 

@@ -1,7 +1,7 @@
 import test_tabs { wait }
-import ./playing { new_game, throw_rally }
+import ./playing { new_game, throw_rally, wait_for_pause }
 
-// Like a browser's, this plays nothing until it has been woken.
+// A browser would drop a tone that came before it was woken, so here that fails the test.
 shared type FakeSpeaker { is_awake: Bool = false }
 
 FakeSpeaker is Speaker {
@@ -34,4 +34,52 @@ test "the racket and the wall sound, and nothing does while the sound is off" {
   tab.click("Next rally")
   wait(2s)
   expect heard()[2] == racket_pitch
+}
+
+test "the sound stays off across a reload, and comes back when it's turned on" {
+  set_time_limit(2m)
+  tab = new_game()
+  tab.click("Turn sound off")
+  throw_rally(tab)
+  tab.reload()
+  wakings = Speaker.wake.calls.size
+  tab.click("Next rally")
+  wait_for_pause(tab)
+  expect heard() == []
+
+  for button in ["Turn sound on", "Hit"] { tab.click(button) }
+  wait(1s)
+  expect heard().first() == racket_pitch and Speaker.wake.calls.size > wakings
+}
+
+test "whatever sets a reloaded game going wakes the sound" {
+  set_time_limit(2m)
+  (button, by_key) = (each("Hit", "Next rally"), each(false, true))
+  tab = new_game()
+  tab.click("Hit")
+  if button == "Hit" { wait_for_pause(tab) } else { throw_rally(tab) }
+  tab.reload()
+  (wakings, tones) = (Speaker.wake.calls.size, heard().size)
+  if by_key { tab.press("space") } else { tab.click(button) }
+  expect Speaker.wake.calls.size > wakings
+  wait(2s)
+  expect heard().get(tones) == racket_pitch
+}
+
+test "after a reload, Replay sounds just as the whole rally did, from her serve" {
+  set_time_limit(2m)
+  tab = new_game()
+  throw_rally(tab)
+  served = heard().size
+  tab.click("Next rally")
+  throw_rally(tab)
+  ended = heard().size
+  tab.reload()
+  tab.click("Replay")
+  wait(8s)
+
+  // The rally's last two tones were for the point.
+  tones = Speaker.play.calls.map(call => call.args.tone)
+  expect tones[ended..] == tones[served..ended - 2]
+  expect heard()[ended..].count(pitch => pitch == racket_pitch) == 2
 }
