@@ -9,7 +9,7 @@ with test_tabs
 
 const one_loss: List<Text> = ["You've won 0 and lost 1."]
 
-fn kept_game(tab: BrowserTab) -> Game {
+pub fn kept_game(tab: BrowserTab) -> Game {
   kept = json.decode<KeptGame>(tab.stored(:local, "game") else panic("a game is kept"))
   Game.resume(kept.bookmark) else panic("the kept game can be read")
 }

@@ -1,5 +1,8 @@
 import test_tabs { BrowserTab, TestColor, css, open_tab, wait }
-import ../playing { aim, click_court, new_game, point_at_court, score, wait_for_pause }
+import ../playing { aim, click_court, new_game, point_at_court, score, throw_rally, wait_for_pause }
+import ../kept { kept_game }
+import ../rules/court { Sample }
+import ../rules/vector { Vector }
 
 with test_tabs
 
@@ -137,6 +140,37 @@ test "a fault is marked in red, on the wall where it was called" {
   wait(3s)
   expect tab.texts(css(".verdict h2")) == ["Tin"]
   expect tin.any(((x, y)) => is_red(tab.color_at(css("#court"), x, y)))
+}
+
+// Whether the wall is darker where the ball touched it than it is 15 cm above and below.
+fn is_smudged(tab: BrowserTab, touch: Sample) -> Bool {
+  scale = tab.bounding_box(css("#court")).width / 1000.0
+  reds = [0.0, 0.15, -0.15].map(z => {
+    pixel = camera.project(Vector.at(touch.spot) + Vector { z })
+    tab.color_at(css("#court"), pixel.x * scale, pixel.y * scale).r
+  })
+
+  reds[0] + 20 < min(reds[1], reds[2])
+}
+
+test "the ball smudges the front and side walls where it strikes them, until the next game" {
+  set_time_limit(2m)
+  tab = new_game()
+  tab.click("Hit")
+  wait_for_pause(tab)
+  for button in ["Boast", "Hit"] { tab.click(button) }
+  throw_rally(tab)
+  wait(3s)
+
+  rally = kept_game(tab).rally
+  touches = [0, 2].filter_map(i => rally[i].flight.first_where(it => it.touch is not none))
+  expect touches.map(it => it.touch) is [some(:wall(:front)), some(:wall(:left | :right))]
+  for touch in touches { expect is_smudged(tab, touch) }
+
+  for button in ["Leave the game", "Leave", "Play Mabel"] { tab.click(button) }
+  throw_rally(tab)
+  wait(3s)
+  for touch in touches { expect not is_smudged(tab, touch) }
 }
 
 fn is_red(color: TestColor) -> Bool { color.r > 200 and color.g < 80 }
