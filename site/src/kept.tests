@@ -1,4 +1,5 @@
-import test_tabs { BrowserTab, TestColor, css, open_tab, wait }
+import random
+import test_tabs { BrowserTab, TestColor, becomes_true, css, open_tab, wait }
 import ./playing {
   is_your_turn, new_game, score, shown_record, throw_ball, throw_rallies, throw_rally,
   wait_for_pause,
@@ -271,4 +272,82 @@ test "a result that the browser had no room for isn't lost, or counted twice" {
   tab.reload()
   for button in ["Leave the game", "Leave"] { tab.click(button) }
   expect shown_record(tab) == (if plays_again { one_loss + one_loss } else { one_loss })
+}
+
+fn score_and_heat(tab: BrowserTab) -> List<Text> { tab.texts(css(".tally strong, .degrees")) }
+
+// The ball is 20.0 °C only until the first serve.
+fn is_playing(tab: BrowserTab) -> Bool {
+  tab.texts(css(".degrees")).any(it => it != "20.0 °C") and tab.count(css(".final")) == 0
+}
+
+// Presses the main button, and returns true if that struck a game's first serve.
+fn press_on(tab: BrowserTab) -> Bool {
+  is_first_serve = tab.texts(css(".degrees")) == ["20.0 °C"]
+  if is_your_turn(tab) {
+    if is_first_serve { tab.click("Hit") } else { throw_ball(tab) }
+  } else if tab.is_enabled(css(".hit")) {
+    tab.click(css(".hit"))
+  }
+
+  is_first_serve
+}
+
+fn leave_if_playing(tab: BrowserTab) {
+  if not is_playing(tab) { return }
+  for button in ["Leave the game", "Leave"] { tab.click(button) }
+}
+
+test "however three tabs are played, left and reloaded, each game that was served counts once" {
+  set_time_limit(5m)
+  var rng = random.new(each(1, 2)), served = 0
+  tabs = [another_tab(), another_tab(), another_tab()]
+  for _ in 0..80 {
+    tab = tabs[rng.below(3)]
+    players = tabs.filter(is_playing)
+    expect players.size <= 1
+    player = players.first() else tab
+    match rng.below(10) {
+      0 => leave_if_playing(player)
+      1 | 2 => {
+        before = players.flat_map(score_and_heat)
+        tab.reload()
+        expect score_and_heat(tab) == before
+      }
+      3 | 4 => wait(2s)
+      5 | 6 => if press_on(tab) { served += 1 }
+      else => if press_on(player) { served += 1 }
+    }
+
+    wait(600ms)
+  }
+
+  for tab in tabs { leave_if_playing(tab) }
+  expect served >= 3
+  for tab in tabs {
+    tab.reload()
+    expect any won in 0..=served {
+      shown_record(tab) == ["You've won {won} and lost {served - won}."]
+    }
+  }
+}
+
+test "a shot, yours or hers, ends as it was going to however often it's reloaded" {
+  set_time_limit(2m)
+  tab = new_game()
+  tab.click("Hit")
+  for shots in 1..=2 {
+    var expected = kept_game(tab)
+    expect expected.phase is :flying(_) and expected.rally.size == shots
+    for _ in 0..3 {
+      tab.reload()
+      wait(600ms)
+    }
+
+    expect kept_game(tab) == expected
+    expect becomes_true(10s, () => kept_game(tab) != expected)
+    expected.land()
+    expect kept_game(tab).rally[..shots] == expected.rally
+    if shots == 2 { expect is_your_turn(tab) and kept_game(tab) == expected }
+  }
 }
