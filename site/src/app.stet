@@ -21,7 +21,7 @@ with Speaker = WebAudio {}
 // No handler plays a ball without drawing its luck, whichever is added later. A kept game's shots
 // are only played again, with the luck that they had.
 claim never uses Game.hit except [session.strike, Game.resume]
-claim never uses Game.resume except [kept.stored_game]
+claim never uses Game.resume except [kept.take_over]
 claim never uses session.strike except [session.hit, session.strike_for_computer]
 
 // Nothing gets round the sound setting.
@@ -77,8 +77,7 @@ action ask_to_leave() {
 }
 
 view Page() {
-  // A game that's picked up after a reload may go on from any button, so they all wake the sound.
-  <main id="game" class="game dark" on.click={sound.wake()} on.keydown={keys.press(event)}>
+  <main id="game" class="game dark" on.keydown={keys.press(event)}>
     <Stage/>
     // The key gives each screen a panel of its own, which hasn't been scrolled.
     <aside class="panel" key={session.is_demo}>

@@ -40,7 +40,7 @@ fn stored() -> KeptGame? {
 // A tab that's asleep misses the others' news, so this also comes before each write.
 fn check_hold() {
   is_elsewhere = match @hold {
-    :unserved => stored_game() is not none
+    :unserved => stored() is not none
     :kept(written) => stored() != written
     :nothing | :unkept(_) | :moved => false
   }
@@ -55,32 +55,28 @@ task watch_other_tabs {
   }
 }
 
-// The game that's under way and its id, if there's one that can be read.
-fn stored_game() -> (Text, Game)? {
-  found = try stored()
-  (found.id, try Game.resume(found.bookmark))
-}
-
+// Returns the game that's under way, if there's one that can be read.
 pub fn take_over() -> Game? {
   @hold = :nothing
-  (id, game) = try stored_game()
-  write(id, game)
+  found = try stored()
+  game = Game.resume(found.bookmark)
+  if game is some(resumed) { write(found.id, resumed) } else { erase() }
   game
 }
 
 pub fn begin() { @hold = :unserved }
 
+// Call this at each change to the game, so that nothing is seen which a reload would undo.
 pub fn keep(game: Game) {
   check_hold()
   if @hold is :nothing | :moved { return }
 
   // Another tab may have begun a game while this one wasn't kept, and that one mustn't be lost.
-  if @has_failed and stored_game() is not none { return }
+  if @has_failed and stored() is not none { return }
   write(@hold.game_id() else page.uuid(), game)
 }
 
 fn write(id: Str, game: Game) {
-  saved.retry()
   written = KeptGame { id, tab: @this_tab, bookmark: game.bookmark() }
   if Storage.set(:local, storage_key, json.encode(written)) {
     @hold = :kept(written)
@@ -102,4 +98,12 @@ pub fn finish(rival: Rival, winner: Side) {
   // If the result couldn't be saved, the game stays, so that a reload doesn't lose them both.
   if @hold is :kept(_) and not saved.has_failed { erase() }
   @hold = :nothing
+}
+
+// The next game takes the place of one whose result is still to be saved.
+task save_result {
+  run while saved.has_failed
+  restart on @hold
+
+  saved.retry()
 }

@@ -25,12 +25,17 @@ fn Record.against(self, name: Str) -> Results { @results.get(name) else Results 
 
 fn Record.add(edit self, game_id: Str, rival: Rival, winner: Side) {
   claim @latest_game == game_id
-  claim if old @latest_game == game_id { identical(self, old self) } else {
+  claim if old @latest_game == game_id {
+    identical(self, old self)
+  } else {
     (was, now) = (old @against(rival.name), @against(rival.name))
     now.won == min(was.won + (if winner == :you { 1 } else { 0 }), Size.largest())
       and now.lost == min(was.lost + (if winner == :rival { 1 } else { 0 }), Size.largest())
   }
-  claim every name: Text { name == rival.name or @results.get(name) == (old @results).get(name) }
+
+  claim every name: Text {
+    name == rival.name or @results.get(name) == (old @results).get(name)
+  }
 
   if @latest_game == game_id { return }
   @latest_game = game_id
@@ -50,5 +55,7 @@ pub fn add_result(game_id: Str, rival: Rival, winner: Side) {
 
 // Tries again to save a result that the browser had no room for.
 pub fn retry() {
-  if @has_failed { @record.change(_ => {}) }
+  if @has_failed {
+    @record.change(_ => {})
+  }
 }

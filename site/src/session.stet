@@ -83,7 +83,10 @@ fn has_stopped(stroke: Stroke) -> Bool { stroke.flight.all(sample => F64(sample.
 
 // The browser keeps one game, so one that's under way comes before a new one.
 pub fn play(opponent: Rival, length: GameLength) {
-  claim before start(started, to) { started == opponent and to == length and resume returned false }
+  claim before start(started, to) {
+    started == opponent and to == length and resume returned false
+  }
+
   claim after resume() returned false { start called }
 
   if not resume() { start(opponent, length) }
@@ -113,12 +116,6 @@ fn resume() -> Bool {
   true
 }
 
-// This follows each change to the game at once, so nothing is seen that a reload would undo.
-fn keep() {
-  if @is_demo { return }
-  if @game.winner() is some(winner) { kept.finish(@rival, winner) } else { kept.keep(@game) }
-}
-
 pub fn leave() {
   kept.finish(@rival, :rival)
   if not kept.has_moved { show_first_screen() }
@@ -126,7 +123,7 @@ pub fn leave() {
 
 // A game that still can't be kept as the page closes has been left.
 pub fn close() {
-  keep()
+  kept.keep(@game)
   if kept.has_failed { leave() }
 }
 
@@ -178,7 +175,9 @@ pub fn strengthen(amount: Int) { set_strength((@draft.strength + amount).clamp(1
 // All that aiming changes, so that it can be taken back.
 pub type Lineup { draft: Shot, kind: Kind?, has_aimed: Bool }
 
-pub fn lineup() -> Lineup { Lineup { draft: @draft, kind: @draft_kind, has_aimed: @has_aimed } }
+pub fn lineup() -> Lineup {
+  Lineup { draft: @draft, kind: @draft_kind, has_aimed: @has_aimed }
+}
 
 // A strength or a named shot that has been chosen since then stays.
 pub fn take_back_aim(earlier: Lineup) {
@@ -215,8 +214,11 @@ fn strike(chosen: Shot) {
       and luck == drawn
   }
 
+  // The draw is handed over to be kept before anything is seen of it.
+  claim after Game.hit(_, _, _) returned _ { kept.keep called }
+
   @game.hit(chosen, Random.below(shot.ways))
-  keep()
+  kept.keep(@game)
   @clock = 0.0
 }
 
@@ -236,7 +238,7 @@ fn strike_for_computer(turn: Turn) {
 pub fn next_rally() {
   if @last_point is none or @game.winner() is not none { return }
   @game.next_rally()
-  keep()
+  kept.keep(@game)
   begin_rally()
 }
 
@@ -325,7 +327,7 @@ fn easing(stroke: Stroke, remaining: F64) -> F64 {
 fn land(stroke: Stroke) {
   @smudges += stroke.flight[..=stroke.at].filter(sample => sample.touch is some(:wall(_)))
   @game.land()
-  keep()
+  if @game.winner() is some(winner) { kept.finish(@rival, winner) } else { kept.keep(@game) }
   if kept.has_moved { return }
   if @last_point is some(point) and not @is_demo { sound.point(point.winner == :you) }
   :choosing(turn) = copy @game.phase else return

@@ -10,6 +10,12 @@ pub fn toggle() { @muting.set(not @is_muted) }
 
 pub fn wake() { Speaker.wake() }
 
+// A game that's picked up after a reload may go on from any button.
+task wake_at_first_click {
+  await Window.wait_for(["click"])
+  wake()
+}
+
 fn tone(from: F64, to: F64, loudness: F64, seconds: F64, delay: F64 = 0.0) {
   // Nothing sounds while the sound is off.
   claim Speaker.play.calls.size == (if old @is_muted { 0 } else { 1 })
