@@ -53,10 +53,35 @@ pub type Game {
     :flying(stroke) | :settled(stroke) => @rally.last() == stroke
   }
 
+  // The latest rally follows from the points before it, its first heat, and its shots and their
+  // luck. That's why a bookmark needs no more.
+  claim @rallies_begun >= 1
+  claim score.game_winner(@points[..@rallies_begun - 1], @length) is none
+  claim is_next_service(
+    @rally.first()?.turn else @phase.turn(),
+    @points[..@rallies_begun - 1],
+    @rival,
+  )
+  claim every stroke in @rally {
+    identical(stroke, stroke.turn.play(stroke.shot, stroke.luck))
+  }
+  claim every i in 1..@rally.size { @rally[i - 1].reply() == @rally[i].turn }
+  claim if @phase is :choosing(turn) and @rally.last() is some(latest) { latest.reply() == turn }
+  claim if @phase is :settled(stroke) {
+    stroke.outcome != :returned
+      and @points.last() is some(point)
+      and is_fair(point, stroke)
+      and point.shots == @rally.size
+  }
+
   claim every method { @rival == old @rival and @length == old @length }
   claim every method {
     @points.size >= old @points.size and @points[..old @points.size] == old @points
   }
+
+spec fn is_next_service(turn: Turn, points: [Point], rival: Rival) -> Bool {
+  turn == service(points, rival, turn.heat)
+}
 
 spec fn has_own_athletes(turn: Turn, rival: Rival) -> Bool {
   if turn.side == :you {
@@ -211,12 +236,15 @@ pub data Bookmark {
   is_in_air: Bool,
 }
 
+// The turn with which the latest rally began.
+fn Game.serve(self) -> Turn { @rally.first()?.turn else @phase.turn() }
+
 pub fn Game.bookmark(self) -> Bookmark {
   Bookmark {
     length: @length,
     rival: @rival,
     points: @points[..@rallies_begun - 1],
-    heat: (@rally.first()?.turn else @phase.turn()).heat,
+    heat: @serve().heat,
     hits: @rally.map(stroke => Hit { shot: stroke.shot, luck: stroke.luck }),
     is_in_air: @phase is :flying(_),
   }
@@ -225,18 +253,56 @@ pub fn Game.bookmark(self) -> Bookmark {
 // Plays the latest rally again, with the same luck. Returns none if the bookmark has anyone play on
 // after the game or that rally has ended.
 pub fn Game.resume(bookmark: Bookmark) -> Game? {
+  // Any game comes back from its bookmark just as it was.
+  claim every was: Game {
+    if was.bookmark() == bookmark { result == was }
+  }
+
   Bookmark { length, rival, points, .. } = bookmark
   if score.game_winner(points, length) is not none { return none }
   phase = Phase.choosing(service(points, rival, bookmark.heat))
   var game = Game { length, rival, phase, points, rallies_begun: points.size + 1, rally: [] }
-  for hit in bookmark.hits {
-    game.land()
-    if game.phase is not :choosing(_) { return none }
-    game.hit(hit.shot, hit.luck)
+  for done, hit in bookmark.hits {
+    invariant game.rally.size == done
+    invariant every was: Game {
+      if was.bookmark() == bookmark { is_on_the_way(game, was) }
+    }
+
+    if not game.hit_again(hit) { return none }
   }
 
   if not bookmark.is_in_air { game.land() }
   game
+}
+
+// Returns false if the rally has ended.
+fn Game.hit_again(edit self, hit: Hit) -> Bool {
+  claim if result { @rally.size == old @rally.size + 1 }
+  claim every goal: Game {
+    if is_on_the_way(old self, goal)
+        and goal.rally.get(old @rally.size) is some(next)
+        and next.shot == hit.shot
+        and next.luck == hit.luck {
+      result and is_on_the_way(self, goal)
+    }
+  }
+
+  @land()
+  if @phase is not :choosing(_) { return false }
+  @hit(hit.shot, hit.luck)
+  true
+}
+
+// The game is partway through the goal's latest rally, before its serve or with a ball in the air.
+spec fn is_on_the_way(game: Game, goal: Game) -> Bool {
+  game.length == goal.length
+    and game.rival == goal.rival
+    and game.rallies_begun == goal.rallies_begun
+    and game.points == goal.points[..goal.rallies_begun - 1]
+    and game.serve() == goal.serve()
+    and game.rally.size <= goal.rally.size
+    and (every i in 0..game.rally.size { game.rally[i] == goal.rally[i] })
+    and (game.rally.is_empty() or game.phase is :flying(_))
 }
 
 fn service(points: [Point], rival: Rival, ball_heat: Heat) -> Turn {
