@@ -8,6 +8,10 @@ Squash, one frozen moment at a time. Time stops whenever you reach the ball. Cho
 
 It's written in Stet, whose pages are experimental. It has only been tried in Chromium.
 
+## A question for the owner
+
+- **Is a game that couldn't be kept a loss when its page is closed?** Today it is, once the browser has asked, since every game with a serve has to go on the record. The alternative is to let it go uncounted, like a kept game that can't be read.
+
 ## How to play
 
 Pick one of three rivals. Click or drag on a wall to aim, or start from a named shot, then set the strength and press Hit. The small plan has the walls folded out, and is where you point at the back wall. The arrow keys aim, W and S or the wheel set the strength, 1 to 6 pick a shot, and Space hits.
@@ -23,26 +27,30 @@ These are **proved**, for any flight of the ball. A flight is a list of where th
 - **A ball is returned only if it can be reached after the front wall and before its second bounce,** and it's a winner only if no point of its flight could be. Reach is 1.3 m, and as far as the player can run after reacting, up to a height of 2.5 m. The same rule holds for you and for her.
 - **Nobody outruns her legs.** From one shot to the next, each player moves no further than her own speed allows while the ball is in the air, and the receiver only once she has reacted. She plays the ball from within 1.3 m of it, give or take 2 mm of rounding. A fresh player has all of her speed, and a tired one at least three fifths.
 - **The rival whom a game is started against is the one who runs, hits and chooses her shots.** From the serve on she has her own legs and aim, and you have yours.
-- **Time stops whenever you reach the ball.** The game's clock never plays a shot for you. Hit plays every ball that you've reached, and none of hers.
+- **Time stops whenever you reach the ball.** The game's clock never plays a shot for you. Hit plays every ball that you've reached, and none of hers, and nothing in a tab that has stopped.
 - **Every rally awards exactly one point, with its reason.** It goes to the striker for a winner and against the striker for a fault, and earlier points never change. A game is won at 5 or 11, whichever it was started with, by two clear points, and nobody plays on after that.
 - **A point's reason is true.** The fault that's called is true of the ball at the point's spot. A winner's spot is its second bounce, and its reason names a corner just when that spot is in one, and names the right one.
 - **Every shot in a rally warms the ball,** up to 45 °C, and a harder shot never warms it less. It starts a game cold and partly cools between rallies. The share of its speed that it's meant to keep off the floor rises with its heat.
-- **The odds are honest.** Each is its outcome's share of the shot's 20 strokes, and they add up to 100%. Hit plays the shot that was forecast, and picks its stroke by one draw among all 20. The rival's shots get the same draw, and no other code hits the ball.
+- **The odds are honest.** Each is its outcome's share of the shot's 20 strokes, and they add up to 100%. Hit plays the shot that was forecast, and picks its stroke by one draw among all 20. The rival's shots get the same draw, and no other code hits the ball, except to play a kept rally again.
+- **A game that's made again from its bookmark is the very same game,** at any moment of it: the same points, heat, places, breath and rally, with the same luck for a shot that's in the air. The bookmark is what the browser keeps. Storing it and reading it back are only tested.
+- **A result adds one win or one loss against its own rival,** unless that count is at its largest, and adds nothing if it's for the game that was counted last. That each game's result is handed in is only tested.
+- **No tone is played while the sound is off.** One that was played just before may still die away.
 
 ### Where the proofs stop
 
 - They take a flight as it comes. That it lasts until its second bounce is proved, but that it's how a ball would move is only tested.
+- They take a kept game's earlier points and heat as they come, so one that's edited by hand may have any score. Its latest rally is worked out again, which takes the physics to be the same as when it was played.
 - They take Stet's random numbers to be even.
-- Those about Hit, the pause and starting a game rest on Stet's experimental model of a page. They cover the functions in session.stet, and not which button or key calls them.
+- Those about Hit, the pause, starting a game and the sound rest on Stet's experimental model of a page. They cover the functions in session.stet and sound.stet, and not which button or key calls them.
 - They say nothing of a call that panics. Each stroke checks as it's played that its outcome is at a point of its flight, and reach would overflow in a flight of 35 days. That none lasts ten seconds is tested.
 
 ### What's only tested
 
 - The physics that makes a flight: a true hit strikes its spot from anywhere, the other ways spread round it by the striker's aim and strain, the ball stays in the court and gains no speed, and a warm one bounces higher.
 - Where the players choose to run, what that costs in breath, the named shots and the rivals' choices.
-- All that the page shows and saves, including which odds it prints, the words for each fault, and that the painted lines and the players' runs agree with the rules. The tests play whole games in Chromium, and read back the scores, the forecast and some of the pictures' pixels.
-
-No test listens to the sound, even to check that it can be turned off, or looks at the smudges on the walls.
+- All that the page shows and saves, including which odds it prints, the words for each fault, and that the painted lines and the players' runs agree with the rules. The tests play whole games in Chromium, and read back the scores, the forecast and some of the pictures' pixels, including the smudges. They measure the layout on screens from 480 by 320 up.
+- Reloads, several tabs and full storage, and so that each game counts exactly once.
+- Which tones are played, and when. The tests listen through a fake speaker, so none hears what Web Audio makes of them.
 
 ## What the brief left open
 
@@ -72,9 +80,11 @@ And in detail:
 
 - A game is kept from its first serve until it's over, and opening the page goes straight back to it. A shot that was in the air is shown again from the racket. The shot that you were lining up and the smudges aren't kept.
 - Once the first serve is struck, leaving a game that isn't over is a loss, and the question says so. Before that it costs nothing, and nothing is asked.
-- A tab that opens, or in which Play is pressed, takes over a game that's under way. The other tab stops, and says so.
+- A tab that opens, or in which Play is pressed, takes over a game that's under way. The other tab stops, and says so, and its Play here button takes the game back. A tab that's waiting to serve stops when another serves, and so does one whose kept game is erased or changed from outside.
+- A browser has no lock on its storage. If two tabs write the game within a few milliseconds, the later one's stands, and the other tab stops.
 - If the kept game can't be read, the page opens on the first screen, and the record stays as it was.
-- If the game can't be kept, play goes on, and only then does the browser ask before a reload.
+- If the game can't be kept, play goes on, and only then does the browser ask before a reload. Its older copy is erased, so that no shot can be taken back. Keeping it is tried again at each stroke and as the page closes. If that fails too, the game has been left, which is a loss if the browser will store one.
+- If a result can't be stored, its game stays kept until the next is served, so that a reload doesn't lose them both.
 - A count of wins or losses stops at 72057594037927936.
 
 ## The code
@@ -85,6 +95,8 @@ It's all in site/src.
 |-|-|
 | rules/ | The physics, the referee, the chase, the score and the rivals, with most of the claims. Begin at stroke.stet and game.stet. |
 | session.stet | The game that's being played, its clock, and the claims about Hit and the pause |
+| kept.stet, saved.stet | The game that the browser keeps and which tab has it, and the record |
+| sound.stet, speaker.stet | The tones, and the port that plays them |
 | picture/ | The two canvases: the court in perspective, and the plan |
 | views/, app.stet | The page around them |
 | commentary.stet | Its words for shots and points, and the claims about corners |
