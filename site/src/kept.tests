@@ -4,7 +4,9 @@ import ./playing {
   is_your_turn, new_game, score, shown_record, throw_ball, throw_rallies, throw_rally,
   wait_for_pause,
 }
-import ./rules/court { Place }
+import ./rules/court { Place, Spot }
+import ./rules/repertoire
+import ./rules/score as scoring { Point }
 
 with test_tabs
 
@@ -350,4 +352,46 @@ test "a shot, yours or hers, ends as it was going to however often it's reloaded
     expect kept_game(tab).rally[..shots] == expected.rally
     if shots == 2 { expect is_your_turn(tab) and kept_game(tab) == expected }
   }
+}
+
+// Hits the first of the named shots that can come back.
+fn keep_rally_going(edit game: Game) {
+  :choosing(turn) = copy game.phase else panic("the rally is going")
+  for kind in repertoire.kinds_for(turn) {
+    chosen = repertoire.find(kind, turn)
+    for luck in 0..20 {
+      if turn.play(chosen, luck).outcome != :returned { continue }
+      game.hit(chosen, luck)
+      return game.land()
+    }
+  }
+}
+
+test "a game that's 500–500, and 200 shots into a rally, opens and plays on" {
+  set_time_limit(2m)
+  spot = Spot { across: 0, depth: 0, height: 0 }
+  points = List.filled_by(1000, i => Point {
+    winner: Side.all[i % 2],
+    reason: :bounced_twice,
+    spot,
+    shots: 9,
+  })
+
+  var game =
+    Game.resume(Bookmark { ..Game(:full, :ines).bookmark(), points }) else panic("it's level")
+  for _ in 0..200 { keep_rally_going(edit game) }
+
+  tab = another_tab()
+  tab.store(:local, "game", json.encode(KeptGame {
+    id: "long",
+    tab: "gone",
+    bookmark: game.bookmark(),
+  }))
+
+  tab.reload()
+  expect score(tab) == ["500", "500"] and tab.texts(css(".degrees")) == ["45.0 °C"]
+
+  // Ines served, so the next shot is hers, and the one after it is yours.
+  throw_rally(tab)
+  expect tab.texts(css(".points li:first-child :is(strong, small)")) == ["500–501", "202 shots"]
 }
