@@ -67,7 +67,7 @@ These are **proved**, for any flight of the ball. A flight is a list of where th
 - A drag ends with the turn, and a touch that turns out to be a scroll leaves the aim as it was, with its named shot still lit.
 - Whenever the screen is wider than it's tall, the court stands beside the controls.
 - The ball leaves a smudge where it touches the front or a side wall, until the next game.
-- Nothing sounds while the sound is off.
+- Nothing sounds while the sound is off. After a reload, sound waits for the first click or game key, as browsers require.
 
 ## What the browser keeps
 
