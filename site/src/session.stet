@@ -136,6 +136,8 @@ fn show_first_screen() {
 tested claim if @is_demo { @game.rallies_begun == 1 }
 
 fn reset(opponent: Rival, length: GameLength) {
+  claim @game.rival == opponent and @game.length == length and @game.points.is_empty()
+
   @smudges = []
   @game = Game(length, opponent)
   begin_rally()

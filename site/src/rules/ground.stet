@@ -63,6 +63,8 @@ proof fn part_of_the_way(x: Int, y: Int, part: Int, whole: Int) {
   spec lost_y = y * part - step_y * whole
   squared(lost_x, whole)
   squared(lost_y, whole)
+
+  // The rest of the straight line is no longer than its share of the whole.
   scaled(x, y, whole, rest)
   triangle(x * rest, y * rest, whole * rest, lost_x, lost_y, 2 * whole)
 
