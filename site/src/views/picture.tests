@@ -134,8 +134,15 @@ test "a fault is marked in red, on the wall where it was called" {
     i => ((476.0 + 6.0 * F64(i % 9)) * scale, (452.0 + 6.0 * F64(i / 9)) * scale),
   )
   expect not tin.any(((x, y)) => is_red(tab.color_at(css("#court"), x, y)))
-  click_court(tab, 500.0, 465.0)
-  tab.click("Hit")
+
+  // The spread is taller than the tin, so some draws meet the floor first. Those are served again.
+  for _ in 0..10 {
+    click_court(tab, 500.0, 465.0)
+    tab.click("Hit")
+    if kept_game(tab).rally[0].outcome != :fault(:down) { break }
+    for button in ["Leave the game", "Leave", "Play Mabel"] { tab.click(button) }
+  }
+
   wait_for_pause(tab)
   wait(3s)
   expect tab.texts(css(".verdict h2")) == ["Tin"]
