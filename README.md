@@ -8,15 +8,29 @@ Squash, one frozen moment at a time. Time stops whenever you reach the ball. Cho
 
 It's written in Stet, whose pages are experimental. It has only been tried in Chromium.
 
-## A question for the owner
-
-- **Is a game that couldn't be kept a loss when its page is closed?** Today it is, once the browser has asked, since every game with a serve has to go on the record. The alternative is to let it go uncounted, like a kept game that can't be read.
-
 ## How to play
 
 Pick one of three rivals. Click or drag on a wall to aim, or start from a named shot, then set the strength and press Hit. The small plan has the walls folded out, and is where you point at the back wall. The arrow keys aim, W and S or the wheel set the strength, 1 to 6 pick a shot, and Space hits.
 
 The path is green where she can't reach the ball, and purple where she can. The ball strays to one of the 20 dots in the yellow ring, and the odds are counted from those. After a rally, Replay shows it at full speed with no pauses.
+
+## Waiting, and being read
+
+Three rules must always hold:
+
+- **She reads only shots that you've already struck,** and never what you're lining up or a draw that's still to come.
+- **Her best reply is honest.** After a true hit, you both stand where it was shown, and that reply has just those odds.
+- **Nobody outruns her legs, wherever she waits.**
+
+And in detail:
+
+- With each shot, the serve too, you may mark a place to wait, at least 0.5 m from every wall. Each turn begins with no mark, which means your usual place, and changing the shot leaves the mark alone.
+- After Hit, you head straight for the mark until she strikes, at your usual pace and cost in breath. You stop short if you'd end up within 0.8 m of her.
+- When a true hit would be returned, both pictures show how far you'd get, and the forecast names her best reply. That's whichever of her six named shots would have the highest odds of a winner, and the earlier button wins a tie. It may come a moment late, but is never shown for an earlier choice. She may play another.
+- Each good shot of yours, except a serve, has a pattern, from where its second bounce is or would have been. It's straight if that's in the half from which the ball was struck, and otherwise across. The half-court line counts as the right half. It's long if that's behind the short line, and otherwise short.
+- She remembers your last four patterns in this game, across rallies, and expects one while three or more are the same.
+- After each of her shots, her serve too, she then heads for a place off her usual one, toward the corner where that pattern would end, given the half in which you'll meet the ball. It's 0.8 m off for Mabel, and 1.4 m for Noor and Ines. The page says so on each turn that she has prepared for, which your serve never is.
+- Nobody is read in the play on the first screen.
 
 ## The rules that it keeps
 
@@ -61,10 +75,10 @@ These are **proved**, for any flight of the ball. A flight is a list of where th
 - A shot is judged by its whole flight, so one that's going out can't be played.
 - There are no lets or strokes. The ball and the players pass through each other.
 - A ball within 1.3 m of a player comes back, however soon it arrives.
-- Players run by themselves. Running costs breath, which slows them until the rally ends.
+- Players run to the ball by themselves. Running costs breath, which slows them until the rally ends.
 - The ball starts a game at 20 °C, and loses two thirds of its extra warmth between rallies. One that comes down in the nick, where a wall meets the floor, hardly bounces.
 - Play waits while the help or the question about leaving is open.
-- A drag ends with the turn, and a touch that turns out to be a scroll leaves the aim as it was, with its named shot still lit.
+- A drag moves only what it began with, the aim or the mark, and ends with the turn. A touch that turns out to be a scroll leaves both as they were, with the named shot still lit.
 - Whenever the screen is wider than it's tall, the court stands beside the controls.
 - The ball leaves a smudge where it touches the front or a side wall, until the next game.
 - Nothing sounds while the sound is off. After a reload, sound waits for the first click or game key, as browsers require.
@@ -78,7 +92,8 @@ It keeps your wins and losses, the sound setting and one game. Two rules must al
 
 And in detail:
 
-- A game is kept from its first serve until it's over, and opening the page goes straight back to it. A shot that was in the air is shown again from the racket. The shot that you were lining up and the smudges aren't kept.
+- A game is kept from its first serve until it's over, and opening the page goes straight back to it. A shot that was in the air is shown again from the racket. A struck shot's mark and her memory are kept. The shot that you were lining up, its mark and the smudges aren't.
+- A game that was kept before rivals could read you opens just as it was left. She begins remembering once Next rally is pressed.
 - Once the first serve is struck, leaving a game that isn't over is a loss, and the question says so. Before that it costs nothing, and nothing is asked.
 - A tab that opens, or in which Play is pressed, takes over a game that's under way. The other tab stops, and says so, and its Play here button takes the game back. A tab that's waiting to serve stops when another serves, and so does one whose kept game is erased or changed from outside.
 - A browser has no lock on its storage. If two tabs write the game within a few milliseconds, the later one's stands, and the other tab stops.
