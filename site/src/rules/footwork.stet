@@ -57,19 +57,18 @@ pub fn run_to_ball(runner: Runner, ball: Sample) -> Run {
 
 // A player waits on the T, creeps up behind an opponent who's at the front, and keeps out of her
 // way.
-fn waiting_place(from: Place, opponent: Place) -> Place {
+pub fn usual_place(from: Place, opponent: Place) -> Place {
   post = Place { ..tee, depth: tee.depth - max(tee.depth - opponent.depth, 0) * 2 / 5 }
   if distance(opponent, post) >= meters(elbow_room) { return post }
   aside = if from.across > opponent.across { elbow_room } else { -elbow_room }
   Place { ..post, across: opponent.across + aside }
 }
 
-// The striker jogs back to the middle until the next shot is played.
-pub fn recover(striker: Runner, opponent: Place, until: Int) -> Run {
+// The striker jogs toward the place where she means to wait, until the next shot is played.
+pub fn recover(striker: Runner, goal: Place, opponent: Place, until: Int) -> Run {
   claim result.from == striker.place and keeps_pace(result, striker.legs)
   claim min(until, 0) <= result.start and result.end <= until
 
-  goal = waiting_place(striker.place, opponent)
   speed = striker.legs.speed * recovery_percent / 100
   needed = (distance(striker.place, goal) * 1e6 / F64(speed)).ceil().to_int_clamped()
   var duration = min(needed, max(until - follow_through, 0))

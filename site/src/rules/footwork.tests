@@ -25,10 +25,11 @@ test "nobody outruns her legs, and whoever can reach a ball ends up beside it" (
 
 test "a recovery is over by the next shot, and doesn't end on top of the opponent" (
   striker: Runner,
+  goal: Place?,
   opponent: Place,
   time: Time,
 ) {
-  run = recover(striker, opponent, time)
+  run = recover(striker, goal else usual_place(striker.place, opponent), opponent, time)
   expect is_within_speed(run, striker.legs) and run.end <= time
   expect run.to == run.from or distance(run.to, opponent) >= 0.8
 }
@@ -37,7 +38,16 @@ test "a quick reply catches the striker short of the T" {
   legs = Legs { speed: 5000, reaction: 200 }
   striker = Runner { place: Place { across: 3200, depth: 1000 }, legs }
   corner = Place { across: 500, depth: 9000 }
-  expect recover(striker, corner, 1220).to == Place { across: 3200, depth: 4300 }
-  expect recover(striker, corner, 3000).to == tee
-  expect distance(recover(striker, tee, 3000).to, tee) > 1.0
+  expect usual_place(striker.place, corner) == tee
+  expect recover(striker, tee, corner, 1220).to == Place { across: 3200, depth: 4300 }
+  expect recover(striker, tee, corner, 3000).to == tee
+  expect distance(recover(striker, usual_place(striker.place, tee), tee, 3000).to, tee) > 1.0
+}
+
+test "a striker who heads for where her opponent will be stops short of her" {
+  legs = Legs { speed: 5000, reaction: 200 }
+  striker = Runner { place: Place { across: 3200, depth: 1000 }, legs }
+
+  // She jogs at 3.3 m/s, and is held back 50 ms at a time.
+  expect 4835 < recover(striker, tee, tee, 3000).to.depth <= 5000
 }

@@ -1,4 +1,5 @@
 // What may come of a shot. It's found by playing the shot in each of the ways that it can go.
+import ./mark { Mark }
 import ./shot { Luck, Shot }
 import ./stroke { Stroke, Turn }
 
@@ -6,10 +7,12 @@ import ./stroke { Stroke, Turn }
 pub type Forecast { pub readonly strokes: List<Stroke> }
   claim @strokes.size == shot.ways
 
-pub fn Forecast.new(turn: Turn, chosen: Shot) -> Forecast {
-  claim every luck: Luck { identical(result.strokes[luck], turn.play(chosen, luck)) }
+pub fn Forecast.new(turn: Turn, chosen: Shot, mark: Mark? = none) -> Forecast {
+  claim every luck: Luck {
+    identical(result.strokes[luck], turn.play(chosen, luck, mark))
+  }
 
-  Forecast { strokes: List.filled_by(shot.ways, luck => turn.play(chosen, luck)) }
+  Forecast { strokes: List.filled_by(shot.ways, luck => turn.play(chosen, luck, mark)) }
 }
 
 pub fn Forecast.true_hit(self) -> read Stroke { @strokes[0] }

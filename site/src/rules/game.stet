@@ -3,6 +3,7 @@
 import ./court { Half, Place, Spot }
 import ./ground { is_within }
 import ./heat { Heat }
+import ./mark { Mark }
 import ./player { Breath, Player }
 import ./rivals { Rival }
 import ./score { GameLength, Point }
@@ -53,8 +54,8 @@ pub type Game {
     :flying(stroke) | :settled(stroke) => @rally.last() == stroke
   }
 
-  // The latest rally follows from the points before it, its first heat, and its shots and their
-  // luck. That's why a bookmark needs no more.
+  // The latest rally follows from the points before it, its first heat, and its shots with their
+  // luck and marks. That's why a bookmark needs no more.
   claim @rallies_begun >= 1
   claim score.game_winner(@points[..@rallies_begun - 1], @length) is none
   claim is_next_service(
@@ -63,7 +64,7 @@ pub type Game {
     @rival,
   )
   claim every stroke in @rally {
-    identical(stroke, stroke.turn.play(stroke.shot, stroke.luck))
+    identical(stroke, stroke.turn.play(stroke.shot, stroke.luck, stroke.mark))
   }
   claim every i in 1..@rally.size { @rally[i - 1].reply() == @rally[i].turn }
   claim if @phase is :choosing(turn) and @rally.last() is some(latest) { latest.reply() == turn }
@@ -146,18 +147,18 @@ pub fn Game.breath(self, side: Side) -> Breath {
   if turn.side == side { turn.striker.breath } else { turn.receiver.breath }
 }
 
-pub fn Game.hit(edit self, shot: Shot, luck: Luck) {
+pub fn Game.hit(edit self, shot: Shot, luck: Luck, mark: Mark? = none) {
   claim @points == old @points
   claim if old @phase is :choosing(turn) {
     @phase is :flying(stroke)
-      and identical(stroke, turn.play(shot, luck))
+      and identical(stroke, turn.play(shot, luck, mark))
       and @heat() == heat.after_shot(turn.heat, shot.strength)
   } else {
     identical(self, old self)
   }
 
   :choosing(turn) = @phase else return
-  stroke = turn.play(shot, luck)
+  stroke = turn.play(shot, luck, mark)
   @rally.push(stroke)
   @phase = :flying(stroke)
 }
@@ -222,8 +223,8 @@ pub fn Game.next_rally(edit self) {
   @rallies_begun += 1
 }
 
-// A shot that has been struck, with the way that it was drawn to go.
-pub data Hit { shot: Shot, luck: Luck }
+// A shot that has been struck, with the way that it was drawn to go and any place to wait.
+pub data Hit { shot: Shot, luck: Luck, mark: Mark? = none }
 
 // All that it takes to make a game again. `points` and `heat` are as they were when the latest
 // rally began, and `hits` are that rally's.
@@ -245,7 +246,7 @@ pub fn Game.bookmark(self) -> Bookmark {
     rival: @rival,
     points: @points[..@rallies_begun - 1],
     heat: @serve().heat,
-    hits: @rally.map(stroke => Hit { shot: stroke.shot, luck: stroke.luck }),
+    hits: @rally.map(stroke => Hit { shot: stroke.shot, luck: stroke.luck, mark: stroke.mark }),
     is_in_air: @phase is :flying(_),
   }
 }
@@ -282,14 +283,15 @@ fn Game.hit_again(edit self, hit: Hit) -> Bool {
     if is_on_the_way(old self, goal)
         and goal.rally.get(old @rally.size) is some(next)
         and next.shot == hit.shot
-        and next.luck == hit.luck {
+        and next.luck == hit.luck
+        and next.mark == hit.mark {
       result and is_on_the_way(self, goal)
     }
   }
 
   @land()
   if @phase is not :choosing(_) { return false }
-  @hit(hit.shot, hit.luck)
+  @hit(hit.shot, hit.luck, hit.mark)
   true
 }
 

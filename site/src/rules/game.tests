@@ -83,10 +83,10 @@ type Choice = named(u8) | suggested | wild(Shot)
 test "a game comes back whole from its bookmark, at every moment" (
   rival: Rival,
   length: GameLength,
-  choices: List<(Choice, Luck)>,
+  choices: List<(Choice, Luck, Mark?)>,
 ) {
   var game = Game(length, rival)
-  for (choice, luck) in choices {
+  for (choice, luck, mark) in choices {
     :choosing(turn) = copy game.phase else break
     kinds = repertoire.kinds_for(turn)
     chosen = match choice {
@@ -95,7 +95,7 @@ test "a game comes back whole from its bookmark, at every moment" (
       :wild(any_shot) => any_shot
     }
 
-    game.hit(chosen, luck)
+    game.hit(chosen, luck, mark)
     expect_to_resume(game)
     game.land()
     expect_to_resume(game)

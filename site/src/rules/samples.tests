@@ -1,8 +1,10 @@
 // Positions and shots that several files' tests share.
 import ./chase { Legs }
 import ./court { Place, Spot }
+import ./game { Game }
 import ./heat { Heat }
 import ./player { Athlete, Player }
+import ./rivals { Rival }
 import ./shot { Aim, Shot }
 import ./stroke { Turn }
 
@@ -24,4 +26,9 @@ pub fn easy_ball(heat: Heat) -> Turn {
 
 pub fn at_front(along: Int, height: Int, strength: Int) -> Shot {
   Shot { aim: Aim { wall: :front, along, height }, strength }
+}
+
+pub fn first_serve(rival: Rival) -> Turn {
+  :choosing(turn) = Game(:short, rival).phase else panic("a game begins with a serve")
+  turn
 }

@@ -1,10 +1,11 @@
 // One stroke of a rally, from the frozen moment in which it's chosen to whatever comes of it.
 import ./chase { Runner, Strain }
-import ./court { Half, Sample, Spot }
+import ./court { Half, Place, Sample, Spot }
 import ./flight { clear_of_walls, fly }
 import ./footwork { Run }
 import ./ground { is_within }
 import ./heat { Heat }
+import ./mark { Mark }
 import ./player { Player }
 import ./referee { Fault, Ruling, has_bounced_twice, is_good_return, reaches_front_wall }
 import ./shot { Luck, Shot }
@@ -33,6 +34,7 @@ pub type Stroke {
   pub readonly turn: Turn,
   pub readonly shot: Shot,
   pub readonly luck: Luck,
+  pub readonly mark: Mark?,
   pub readonly flight: List<Sample>,
   pub readonly outcome: Outcome,
   pub readonly at: Int,
@@ -90,9 +92,9 @@ pub fn Turn.judge(self, flight: [Sample]) -> Ruling {
   referee.judge_serve(flight, box)
 }
 
-pub fn Turn.play(self, shot: Shot, luck: Luck) -> Stroke {
+pub fn Turn.play(self, shot: Shot, luck: Luck, mark: Mark? = none) -> Stroke {
   claim result.turn == self and result.shot == shot and result.flight == @flight(shot, luck)
-  claim result.luck == luck
+  claim result.luck == luck and result.mark == mark
 
   flight = @flight(shot, luck)
   (outcome, at) = match @judge(flight) {
@@ -104,7 +106,7 @@ pub fn Turn.play(self, shot: Shot, luck: Luck) -> Stroke {
   }
 
   if not (0 <= at < flight.size) { panic("every flight goes on past its second bounce") }
-  Stroke { turn: self, shot, luck, flight, outcome, at }
+  Stroke { turn: self, shot, luck, mark, flight, outcome, at }
 }
 
 // The ball where it's returned, dies or is called a fault.
@@ -120,8 +122,14 @@ pub fn Stroke.receiver_run(self) -> Run {
   footwork.run_to_ball(runner, @end())
 }
 
+// Where the striker means to wait for the next shot.
+pub fn Stroke.waiting_place(self) -> Place {
+  if @mark is some(mark) { return mark.place() }
+  footwork.usual_place(@turn.striker.place, @receiver_run().to)
+}
+
 pub fn Stroke.striker_run(self) -> Run {
-  footwork.recover(@turn.striker.runner(), @receiver_run().to, @end().time)
+  footwork.recover(@turn.striker.runner(), @waiting_place(), @receiver_run().to, @end().time)
 }
 
 // The receiver's turn, if she gets to the ball.

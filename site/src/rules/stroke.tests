@@ -1,7 +1,8 @@
 import ./court { Place, Wall }
 import ./flight { bounce_height }
 import ./player { Athlete }
-import ./samples { at_front, easy_ball }
+import ./repertoire
+import ./samples { at_front, easy_ball, first_serve }
 import ./shot { Aim }
 import ./vector { Vector, distance }
 import ./rivals
@@ -111,4 +112,39 @@ test "the striker jogs back for as long as the ball is in the air" {
   turn = Turn { ..easy_ball(300), striker: samples.player_at(1300, 4500) }
   lob = turn.play(at_front(3000, 4000, 22), 0)
   expect lob.reply()?.receiver.place == footwork.tee
+}
+
+// A place in meters, to the nearest tenth.
+fn rounded(place: Place) -> Text {
+  "{vector.meters(place.across).to_fixed(1)}, {vector.meters(place.depth).to_fixed(1)}"
+}
+
+test "after a hard serve to Noor, you get to the T, or most of the way to a mark in the corner" {
+  turn = first_serve(:noor)
+  serve = repertoire.find(:hard_serve, turn)
+  usual = turn.play(serve, 0).reply() else panic("she returns it")
+  marked = turn.play(serve, 0, Mark.near(6400, 9750)).reply() else panic("she returns it")
+  expect rounded(usual.receiver.place) == "3.4, 5.8"
+    and rounded(marked.receiver.place) == "5.7, 8.3"
+}
+
+test "after a lob serve to Mabel, a run toward the front left corner costs 7 of your breath" {
+  turn = first_serve(:mabel)
+  lob = turn.play(repertoire.find(:lob_serve, turn), 0, Mark.near(0, 0))
+  you = lob.reply()?.receiver else panic("she returns it")
+  expect rounded(you.place) == "2.3, 2.7" and you.breath == 93
+}
+
+test "a mark changes nothing but the striker's run, which goes straight toward it" (
+  mark: Mark,
+  luck: Luck,
+) {
+  (turn, lob) = (easy_ball(300), at_front(3000, 4000, 22))
+  (usual, marked) = (turn.play(lob, luck), turn.play(lob, luck, mark))
+  expect (marked.flight, marked.outcome, marked.at) == (usual.flight, usual.outcome, usual.at)
+  expect marked.receiver_run() == usual.receiver_run()
+
+  Run { from, to, .. } = marked.striker_run()
+  detour = distance(from, to) + distance(to, mark.place()) - distance(from, mark.place())
+  expect detour < 0.003
 }
