@@ -4,6 +4,7 @@ import ./rules/court { Place }
 import ./rules/flight { bounce_height }
 import ./rules/game { Game }
 import ./rules/heat { Heat }
+import ./rules/mark { Mark }
 import ./rules/referee { Fault }
 import ./rules/score { Point, has_game_ball }
 import ./rules/shot { Aim }
@@ -41,6 +42,10 @@ table what_went_wrong(fault: Fault) -> Str {
 pub fn aim_words(aim: Aim) -> Text {
   from = if aim.wall is :front | :back { "left" } else { "front" }
   "{aim.wall.name} wall, {in_meters(aim.height)} up, {in_meters(aim.along)} from the {from}"
+}
+
+pub fn mark_words(mark: Mark) -> Text {
+  "{in_meters(mark.across)} from the left, {in_meters(mark.depth)} from the front"
 }
 
 fn in_meters(millimeters: Int) -> Text { "{vector.meters(millimeters).to_fixed(1)} m" }

@@ -5,7 +5,13 @@ import ./rules/repertoire { Kind }
 import ./session
 import ./sound
 
-type Order = hit | choose(Kind) | nudge(clockwise: Int, up: Int) | strengthen(Int)
+type Order =
+  | hit
+  | choose(Kind)
+  | nudge(clockwise: Int, up: Int)
+  | strengthen(Int)
+  | nudge_mark(right: Int, back: Int)
+  | clear_mark
 
 var listener = shortcuts.Listener()
 
@@ -17,17 +23,31 @@ const arrows: List<(Text, Int, Int)> = [
   ("down", 0, -30),
 ]
 
+// These lie under the right hand as the arrows do.
+const mark_keys: List<(Text, Int, Int)> = [
+  ("j", -200, 0),
+  ("l", 200, 0),
+  ("i", 0, -200),
+  ("k", 0, 200),
+]
+
 fn command(keys: Keys, id: Order, label: Str) -> Command<Order> { Command { id, label, keys } }
 
 fn aiming_commands(kinds: [Kind]) -> List<Command<Order>> {
   var commands: List<Command<Order>> = [
     command("w", :strengthen(3), "Harder"),
     command("s", :strengthen(-3), "Softer"),
+    command("c", :clear_mark, "Clear the mark"),
   ]
   for i, kind in kinds { commands.push(command("{i + 1}", :choose(kind), kind.label)) }
   for (key, clockwise, up) in arrows {
     commands.push(command(key, :nudge(clockwise, up), "Aim {key}"))
     commands.push(command("shift+{key}", :nudge(5 * clockwise, 5 * up), "Aim further {key}"))
+  }
+
+  for (key, right, back) in mark_keys {
+    commands.push(command(key, :nudge_mark(right, back), "Move the mark"))
+    commands.push(command("shift+{key}", :nudge_mark(5 * right, 5 * back), "Move the mark further"))
   }
 
   commands
@@ -47,5 +67,7 @@ pub fn press(event: KeyEvent) {
     :choose(kind) => session.choose(kind)
     :nudge(clockwise, up) => session.set_aim(session.draft.aim.nudged(clockwise, up))
     :strengthen(amount) => session.strengthen(amount)
+    :nudge_mark(right, back) => session.nudge_mark(right, back)
+    :clear_mark => session.set_mark(none)
   }
 }

@@ -1,5 +1,9 @@
 import test_tabs { css }
-import ./playing { aim, click_court, is_your_turn, new_game, score, wait_for_pause }
+import ./kept { kept_game }
+import ./playing {
+  aim, click_court, is_your_turn, new_game, no_mark, score, shown_mark, wait_for_pause,
+}
+import ./rules/mark { Mark }
 
 with test_tabs
 
@@ -14,6 +18,39 @@ test "a shot can be aimed, weighed and played by the keyboard alone" {
   expect tab.attribute("Lob serve", "aria-pressed") == "true"
   tab.press("space")
   expect tab.is_visible("The ball is in play")
+}
+
+test "a mark can be placed, moved, cleared and played by the keyboard alone" {
+  tab = new_game(rival: "Noor")
+  served = aim(tab)
+
+  // After this serve, your usual place is 3.4 m across and 5.8 m back.
+  tab.press("j")
+  expect shown_mark(tab) == "Wait: 3.2 m from the left, 5.8 m from the front"
+  for key in ["shift+l", "l", "shift+i", "i", "i", "k"] { tab.press(key) }
+  expect shown_mark(tab) == "Wait: 4.4 m from the left, 4.6 m from the front"
+  tab.press("c")
+  expect shown_mark(tab) == no_mark
+
+  for _ in 0..4 { tab.press("shift+k") }
+  expect aim(tab) == served and tab.attribute("Hard serve", "aria-pressed") == "true"
+  tab.press("space")
+  expect kept_game(tab).rally[0].mark == Mark { across: 3409, depth: 9250 }
+}
+
+test "a mark outlasts a change of shot but not its turn, and one press clears it" {
+  tab = new_game()
+  expect tab.is_disabled("Clear mark")
+  tab.press("k")
+  marked = shown_mark(tab)
+  for key in ["up", "w", "2"] { tab.press(key) }
+  expect shown_mark(tab) == marked and marked != no_mark
+  tab.click("Clear mark")
+  expect shown_mark(tab) == no_mark and tab.attribute("Lob serve", "aria-pressed") == "true"
+
+  for key in ["k", "space"] { tab.press(key) }
+  wait_for_pause(tab)
+  expect is_your_turn(tab) and shown_mark(tab) == no_mark
 }
 
 test "Space that's held or hammered plays one ball" {

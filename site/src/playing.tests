@@ -32,6 +32,10 @@ pub fn click_court(tab: BrowserTab, x: F64, y: F64) {
 
 pub fn aim(tab: BrowserTab) -> Text { tab.texts(css(".aim")).join("") }
 
+pub fn shown_mark(tab: BrowserTab) -> Text { tab.texts(css(".wait")).join("") }
+
+pub const no_mark = "Wait: your usual place"
+
 // Hits the ball as hard as can be at the foot of the tin.
 pub fn throw_ball(tab: BrowserTab) {
   click_court(tab, 500.0, 475.0)

@@ -7,6 +7,7 @@ import ./rules/court { Sample }
 import ./rules/forecast { Forecast }
 import ./rules/game { Game }
 import ./rules/heat { Strength }
+import ./rules/mark { Mark }
 import ./rules/repertoire { Kind }
 import ./rules/rivals { Rival }
 import ./rules/score { GameLength, Point }
@@ -28,6 +29,9 @@ pub live rival = @game.rival
 pub var draft = Shot { aim: Aim { wall: :front, along: 3200, height: 2300 }, strength: 75 }
 pub var draft_kind: Kind? = none
 pub var has_aimed = false
+
+// Where you mean to wait after that shot. None is your usual place.
+pub var draft_mark: Mark? = none
 
 // The milliseconds of play since the ball was struck, or since the server stepped up.
 var clock = 0.0
@@ -52,7 +56,7 @@ pub live is_under_way = not @is_demo
   and not (@game.points.is_empty() and @game.rally.is_empty())
 
 pub live is_rival_serving = @game.phase is :choosing(turn) and turn.side == :rival
-pub live forecast = @your_turn.map(turn => Forecast(turn, @draft))
+pub live forecast = @your_turn.map(turn => Forecast(turn, @draft, @draft_mark))
 
 // The stroke on the screen. It stays there, frozen, until the next one is struck.
 live shown: Stroke? = @game.rally.get(@replayed else @game.rally.size - 1)
@@ -146,7 +150,7 @@ fn reset(opponent: Rival, length: GameLength) {
 fn begin_rally() {
   @clock = 0.0
   @replayed = none
-  suggest_shot()
+  begin_turn()
 }
 
 pub fn choose(kind: Kind) {
@@ -155,7 +159,8 @@ pub fn choose(kind: Kind) {
   @draft_kind = kind
 }
 
-fn suggest_shot() {
+fn begin_turn() {
+  @draft_mark = none
   if @your_turn is some(turn) { choose(repertoire.kinds_for(turn)[0]) }
 }
 
@@ -173,6 +178,16 @@ pub fn set_aim(aim: Aim) {
 pub fn set_strength(strength: Strength) { adjust(Shot { ..@draft, strength }) }
 
 pub fn strengthen(amount: Int) { set_strength((@draft.strength + amount).clamp(1, 100)) }
+
+pub fn set_mark(mark: Mark?) {
+  if @your_turn is not none { @draft_mark = mark }
+}
+
+// If there's no mark, this makes one, starting from your usual place.
+pub fn nudge_mark(right: Int, back: Int) {
+  from = @forecast?.true_hit().waiting_place() else return
+  set_mark(Mark.near(from.across + right, from.depth + back))
+}
 
 // All that aiming changes, so that it can be taken back.
 pub type Lineup { draft: Shot, kind: Kind?, has_aimed: Bool }
@@ -195,31 +210,34 @@ pub fn hit() {
   spec is_played_here = not old @is_demo and not old kept.has_moved
   spec is_your_ball = is_played_here and old @game.phase is :choosing(turn) and turn.side == :you
   claim strike.calls.size == (if is_your_ball { 1 } else { 0 })
-  claim before strike(chosen) { chosen == old @draft }
-  claim before strike(chosen) {
+  claim before strike(chosen, mark) { chosen == old @draft and mark == old @draft_mark }
+  claim before strike(chosen, mark) {
     if old @forecast is some(offered) {
       old @game.phase is :choosing(turn)
-        and (every luck: Luck { identical(offered.strokes[luck], turn.play(chosen, luck)) })
+        and (every luck: Luck {
+          identical(offered.strokes[luck], turn.play(chosen, luck, mark))
+        })
     }
   }
 
-  if @your_turn is not none { strike(@draft) }
+  if @your_turn is not none { strike(@draft, @draft_mark) }
 }
 
 // One even draw picks among all 20 ways. The rival's luck is drawn here too, and is no better.
-fn strike(chosen: Shot) {
+fn strike(chosen: Shot, mark: Mark?) {
   claim Random.below.calls.size == 1 and Game.hit.calls.size == 1
-  claim before Game.hit(_, played, luck) {
+  claim before Game.hit(_, played, luck, marked) {
     played == chosen
+      and marked == mark
       and last Random.below(choices) returned drawn
       and choices == 20
       and luck == drawn
   }
 
   // The draw is handed over to be kept before anything is seen of it.
-  claim after Game.hit(_, _, _) returned _ { kept.keep called }
+  claim after Game.hit(_, _, _, _) returned _ { kept.keep called }
 
-  @game.hit(chosen, Random.below(shot.ways))
+  @game.hit(chosen, Random.below(shot.ways), mark)
   kept.keep(@game)
   @clock = 0.0
 }
@@ -229,12 +247,12 @@ fn strike_for_computer(turn: Turn) {
   proved require @game.phase == :choosing(turn) and (@is_demo or turn.side == :rival)
 
   claim before Rival.choose(chooser, _, _) { chooser == old @game.rival }
-  claim before strike(played) {
-    last Rival.choose(turn: turn) returned picked and played == picked
+  claim before strike(played, mark) {
+    last Rival.choose(turn: turn) returned picked and played == picked and mark is none
   }
 
   var rng = random.new(Random.below(1_000_000_000))
-  strike(@rival.choose(turn, edit rng))
+  strike(@rival.choose(turn, edit rng), none)
 }
 
 pub fn next_rally() {
@@ -333,5 +351,5 @@ fn land(stroke: Stroke) {
   if kept.has_moved { return }
   if @last_point is some(point) and not @is_demo { sound.point(point.winner == :you) }
   :choosing(turn) = copy @game.phase else return
-  if is_yours(turn) { suggest_shot() } else { strike_for_computer(turn) }
+  if is_yours(turn) { begin_turn() } else { strike_for_computer(turn) }
 }

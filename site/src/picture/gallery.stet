@@ -26,6 +26,7 @@ pub fn draw(canvas: HTMLCanvasElement, frame: Frame) {
 
   // The preview goes over the players, who would otherwise hide the spot that's aimed at.
   if forecast is some(frozen) {
+    preview.draw_wait(brush, frozen, path_weight, project)
     preview.draw_spread(brush, frozen, path_weight, project)
     preview.draw_path(brush, frozen.true_hit(), path_weight, project)
   }

@@ -28,6 +28,7 @@ pub fn draw(canvas: HTMLCanvasElement, frame: Frame) {
     wall = frozen.true_hit().shot.aim.wall
     preview.draw_service_target(brush, frozen.true_hit().turn, from_above)
     preview.draw_chase(brush, frozen, path_weight, from_above)
+    preview.draw_wait(brush, frozen, path_weight, from_above)
     preview.draw_spread(brush, frozen, path_weight * 0.6, point => on_wall(wall, point))
     preview.draw_path(brush, frozen.true_hit(), path_weight, from_above)
   } else {

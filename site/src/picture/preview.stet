@@ -4,8 +4,9 @@ import ./brush { Brush, color_of, ink }
 import ./camera { Pixel }
 import ./markings { ring }
 import ./route { Route }
+import ../rules/footwork { Run }
 import ../rules/forecast { Forecast }
-import ../rules/stroke { Outcome, Stroke, Turn }
+import ../rules/stroke { Outcome, Side, Stroke, Turn }
 import ../rules/vector { Vector }
 
 const safe_green = "#0c9b5e"
@@ -61,11 +62,27 @@ fn badge(brush: Brush, text: Str, center: Pixel, weight: F64, color: Str) {
 pub fn draw_chase(brush: Brush, forecast: Forecast, weight: F64, project: fn(Vector) -> Pixel) {
   if forecast.true_hit().outcome is :fault(_) { return }
   run = forecast.true_hit().receiver_run()
+  brush.with_opacity(0.55, () => draw_run(brush, run, :rival, weight, project))
+}
+
+// Shows how far you'd get before she returned a true hit, and your mark as a cross.
+pub fn draw_wait(brush: Brush, forecast: Forecast, weight: F64, project: fn(Vector) -> Pixel) {
+  stroke = forecast.true_hit()
+  if stroke.outcome == :returned { draw_run(brush, stroke.striker_run(), :you, weight, project) }
+
+  mark = stroke.mark else return
+  center = Vector.on_floor(mark.place())
+  for (color, thickness) in [("#ffffff", weight * 2.0), (color_of(:you), weight * 1.1)] {
+    for arm in [Vector { x: 0.22, y: 0.22 }, Vector { x: 0.22, y: -0.22 }] {
+      brush.line([center - arm, center + arm].map(project), color, thickness)
+    }
+  }
+}
+
+fn draw_run(brush: Brush, run: Run, side: Side, weight: F64, project: fn(Vector) -> Pixel) {
   (from, to) = (Vector.on_floor(run.from), Vector.on_floor(run.to))
-  brush.with_opacity(0.55, () => {
-    brush.dotted([from, to].map(project), color_of(:rival), weight)
-    brush.line(ring(to, :floor, 0.3).map(project), color_of(:rival), weight * 0.7)
-  })
+  brush.dotted([from, to].map(project), color_of(side), weight)
+  brush.line(ring(to, :floor, 0.3).map(project), color_of(side), weight * 0.7)
 }
 
 // The ring is the shot's spread. Each dot in it is a way that the shot may go.

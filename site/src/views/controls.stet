@@ -41,6 +41,9 @@ pub view Controls() {
       }
     </h2>
     <p class="aim">"Aim: {commentary.aim_words(session.draft.aim)}"</p>
+    <p class="wait sr-only">
+      "Wait: {session.draft_mark.map(commentary.mark_words) else "your usual place"}"
+    </p>
     <div class="kinds">
       for kind in @kinds { <KindButton kind={kind}/> }
     </div>
@@ -60,7 +63,12 @@ pub view Controls() {
     <div class="forecast">
       if session.forecast is some(forecast) { <Prospects forecast={forecast}/> }
     </div>
-    <button class="primary hit" on.click={session.hit()}>"Hit"</button>
+    <div class="next">
+      <button disabled={session.draft_mark is none} on.click={session.set_mark(none)}>
+        "Clear mark"
+      </button>
+      <button class="primary hit" on.click={session.hit()}>"Hit"</button>
+    </div>
   </fieldset>
 }
 

@@ -26,6 +26,12 @@ pub view Help(on.close) {
         "long, hard or awkward."
       </li>
       <li>
+        <strong>"Choose where to wait. "</strong>
+        "Click or drag on the floor to mark a place, and you'll head for it after you hit. The blue "
+        "ring is how far you'd get before she returned a true hit. With no mark, you go back to the "
+        "middle as usual."
+      </li>
+      <li>
         <strong>"Mind the heat. "</strong>
         "Every shot warms the ball, and a hard one most. It partly cools between rallies. If it's too "
         "lively to kill, run her about: the bar under her name is her breath, and she slows as it goes."
@@ -40,6 +46,12 @@ pub view Help(on.close) {
       <dd>"Harder or softer. The mouse wheel works too"</dd>
       <dt><KeyCaps keys="1"/>"to"<KeyCaps keys="6"/></dt>
       <dd>"The named shots"</dd>
+      <dt>
+        for key in ["i", "j", "k", "l"] { <KeyCaps keys={key}/> }
+      </dt>
+      <dd>"Place or move the mark, and further with Shift"</dd>
+      <dt><KeyCaps keys="c"/></dt>
+      <dd>"Clear the mark"</dd>
       <dt><KeyCaps keys="space"/></dt>
       <dd>"Hit, or start the next rally"</dd>
     </dl>

@@ -218,9 +218,43 @@ fn plan_color(tab: BrowserTab, x: F64, y: F64) -> TestColor {
 test "the quarter that's tinted green for your serve is the one across from your box" {
   tab = new_game()
 
-  // These are 2.9 m and 3.5 m across, and 6 m back. The front left corner is bare floor.
-  (left, right) = (plan_color(tab, 192.0, 232.0), plan_color(tab, 208.0, 232.0))
+  // These are 2.9 m and 3.5 m across, and 7 m back. The front left corner is bare floor.
+  (left, right) = (plan_color(tab, 192.0, 257.0), plan_color(tab, 208.0, 257.0))
   expect right == plan_color(tab, 130.0, 100.0) and Int(left.r) + 20 < Int(right.r)
+}
+
+fn is_blue(color: TestColor) -> Bool { color.r < 110 and color.b > 170 }
+
+// Whether both pictures are blue at a place on the floor, or neither is.
+fn is_blue_at(tab: BrowserTab, place: Vector) -> Bool {
+  scale = tab.bounding_box(css("#court")).width / 1000.0
+  (seen, flat) = (camera.project(place), unfold.from_above(place))
+  on_court = is_blue(tab.color_at(css("#court"), seen.x * scale, seen.y * scale))
+  expect is_blue(plan_color(tab, flat.x, flat.y)) == on_court
+  on_court
+}
+
+// A ring is 30 cm in radius, and this looks at both of its sides.
+fn has_ring(tab: BrowserTab, center: Vector) -> Bool {
+  [-0.3, 0.3].all(x => is_blue_at(tab, center + Vector { x }))
+}
+
+test "both pictures show the mark, and how far you'd get if she returned a true hit" {
+  tab = new_game(rival: "Noor")
+  tab.resize(1280, 800, pixel_ratio: 3.0)
+  wait(500ms)
+  (mark, usual, short_of_mark) =
+    (Vector { x: 5.9, y: 9.25 }, Vector { x: 3.41, y: 5.8 }, Vector { x: 5.68, y: 8.29 })
+  expect has_ring(tab, usual) and not has_ring(tab, short_of_mark) and not is_blue_at(tab, mark)
+
+  for _ in 0..4 {
+    for key in ["shift+k", "shift+l"] { tab.press(key) }
+  }
+
+  expect has_ring(tab, short_of_mark) and not has_ring(tab, usual) and is_blue_at(tab, mark)
+
+  click_court(tab, 500.0, 469.0)
+  expect is_blue_at(tab, mark) and not has_ring(tab, short_of_mark)
 }
 
 test "the plan is whole when it's 300 pixels wide, as a new canvas is" {
