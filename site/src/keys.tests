@@ -24,18 +24,18 @@ test "a mark can be placed, moved, cleared and played by the keyboard alone" {
   tab = new_game(rival: "Noor")
   served = aim(tab)
 
-  // After this serve, your usual place is 3.4 m across and 5.8 m back.
+  // A new mark starts from the T, which is 3.2 m across and 5.8 m back.
   tab.press("j")
-  expect shown_mark(tab) == "Wait: 3.2 m from the left, 5.8 m from the front"
+  expect shown_mark(tab) == "Wait: 3.0 m from the left, 5.8 m from the front"
   for key in ["shift+l", "l", "shift+i", "i", "i", "k"] { tab.press(key) }
-  expect shown_mark(tab) == "Wait: 4.4 m from the left, 4.6 m from the front"
+  expect shown_mark(tab) == "Wait: 4.2 m from the left, 4.6 m from the front"
   tab.press("c")
   expect shown_mark(tab) == no_mark
 
   for _ in 0..4 { tab.press("shift+k") }
   expect aim(tab) == served and tab.attribute("Hard serve", "aria-pressed") == "true"
   tab.press("space")
-  expect kept_game(tab).rally[0].mark == Mark { across: 3409, depth: 9250 }
+  expect kept_game(tab).rally[0].mark == Mark { across: 3200, depth: 9250 }
 }
 
 test "a mark outlasts a change of shot but not its turn, and one press clears it" {

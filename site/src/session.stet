@@ -4,6 +4,7 @@ import ./kept
 import ./picture/frame { Frame }
 import ./picture/scene { Scene }
 import ./rules/court { Sample }
+import ./rules/footwork
 import ./rules/forecast { Forecast }
 import ./rules/game { Game }
 import ./rules/heat { Strength }
@@ -183,17 +184,17 @@ pub fn set_mark(mark: Mark?) {
   if @your_turn is not none { @draft_mark = mark }
 }
 
-// If there's no mark, this makes one, starting from your usual place.
+// If there's no mark, this makes one, starting from the T.
 pub fn nudge_mark(right: Int, back: Int) {
-  from = @forecast?.true_hit().waiting_place() else return
+  from = @draft_mark?.place() else footwork.tee
   set_mark(Mark.near(from.across + right, from.depth + back))
 }
 
-// All that aiming changes, so that it can be taken back.
-pub type Lineup { draft: Shot, kind: Kind?, has_aimed: Bool }
+// All that a drag changes, so that it can be taken back.
+pub type Lineup { draft: Shot, kind: Kind?, has_aimed: Bool, mark: Mark? }
 
 pub fn lineup() -> Lineup {
-  Lineup { draft: @draft, kind: @draft_kind, has_aimed: @has_aimed }
+  Lineup { draft: @draft, kind: @draft_kind, has_aimed: @has_aimed, mark: @draft_mark }
 }
 
 // A strength or a named shot that has been chosen since then stays.
@@ -202,6 +203,11 @@ pub fn take_back_aim(earlier: Lineup) {
   if @draft_kind is not none { return }
   adjust(Shot { ..@draft, aim: earlier.draft.aim })
   if @draft == earlier.draft { @draft_kind = earlier.kind }
+}
+
+// A mark that has been cleared since then stays cleared.
+pub fn take_back_mark(earlier: Lineup) {
+  if @draft_mark is not none { set_mark(earlier.mark) }
 }
 
 // The odds are honest, since Hit plays the shot that was forecast, from the same turn.

@@ -1,6 +1,6 @@
 // The view from the gallery, above and behind the back wall. The camera looks level, as an
 // architect's does, so that upright things stay upright.
-import ../rules/court { Wall }
+import ../rules/court { Place, Wall }
 import ../rules/shot { Aim }
 import ../rules/vector { Vector, meters }
 
@@ -43,3 +43,16 @@ pub fn aim_near(pixel: Pixel) -> Aim {
 }
 
 pub fn is_on_wall(pixel: Pixel) -> Bool { sighting(pixel).1.z >= 0.0 }
+
+// How far down the picture the floor begins and ends.
+const floor_top = project(Vector {}).y
+const floor_bottom = project(Vector { y: meters(court.length) }).y
+
+pub fn is_on_floor(pixel: Pixel) -> Bool { not is_on_wall(pixel) and pixel.y <= floor_bottom }
+
+// The place on the floor that's nearest to a pixel.
+pub fn place_near(pixel: Pixel) -> Place {
+  scale = (pixel.y.clamp(floor_top, floor_bottom) - horizon) / eye.z
+  Vector { x: eye.x + (pixel.x - width / 2.0) / scale, y: eye.y - focal_length / scale }.spot()
+    .place()
+}

@@ -2,7 +2,7 @@
 // in which the back wall can be pointed at.
 import ./camera { Pixel }
 import ./markings
-import ../rules/court { Wall }
+import ../rules/court { Place, Wall }
 import ../rules/flight { inward }
 import ../rules/shot { Aim }
 import ../rules/vector { Vector }
@@ -51,3 +51,9 @@ pub fn aim_near(pixel: Pixel) -> Aim {
   wall = Wall.all.max_by(wall => beyond(wall, point)) else Wall.front
   Aim.near(wall, Vector { ..point, z: beyond(wall, point) / stretch(wall) })
 }
+
+pub fn is_on_floor(pixel: Pixel) -> Bool {
+  Wall.all.all(wall => beyond(wall, flat_point(pixel)) < 0.0)
+}
+
+pub fn place_near(pixel: Pixel) -> Place { flat_point(pixel).spot().place() }

@@ -1,9 +1,10 @@
-// A canvas that shows the game, and on which a shot can be aimed.
+// A canvas that shows the game, and on which a shot can be aimed and a place to wait marked.
 import browser
 import ../picture/camera { Pixel }
 import ../picture/gallery
 import ../picture/plan
 import ../picture/unfold
+import ../rules/mark { Mark }
 import ../rules/shot { Aim }
 import ../session { Lineup }
 
@@ -18,8 +19,17 @@ fn Viewpoint.is_on_wall(self, pixel: Pixel) -> Bool {
   if self == :court { camera.is_on_wall(pixel) } else { unfold.is_on_wall(pixel) }
 }
 
+fn Viewpoint.is_on_floor(self, pixel: Pixel) -> Bool {
+  if self == :court { camera.is_on_floor(pixel) } else { unfold.is_on_floor(pixel) }
+}
+
 fn Viewpoint.aim_near(self, pixel: Pixel) -> Aim {
   if self == :court { camera.aim_near(pixel) } else { unfold.aim_near(pixel) }
+}
+
+fn Viewpoint.mark_near(self, pixel: Pixel) -> Mark {
+  place = if self == :court { camera.place_near(pixel) } else { unfold.place_near(pixel) }
+  Mark.near(place.across, place.depth)
 }
 
 fn Viewpoint.paint(self) {
@@ -29,9 +39,12 @@ fn Viewpoint.paint(self) {
   }
 }
 
+// A drag that begins on a wall moves the aim, and one that begins on the floor moves the mark.
+data Drag { pointer: Int, is_aiming: Bool, before: Lineup }
+
 pub view Picture(viewpoint: Viewpoint) {
-  // This is none unless there's a drag, which has to begin on a wall and ends with the turn.
-  var before_drag: Lineup? = none
+  // A drag follows one pointer, and ends with the turn.
+  var drag: Drag? = none
 
   // A trackpad sends many small turns, so they're saved up until they make a step of strength.
   var turned = 0.0
@@ -49,24 +62,46 @@ pub view Picture(viewpoint: Viewpoint) {
   task end_drag {
     restart on session.your_turn
 
-    @before_drag = none
+    @drag = none
   }
 
-  fn drag(event: PointerEvent) {
-    if @before_drag is not none {
-      session.set_aim(viewpoint.aim_near(Pixel.under(event, viewpoint.width)))
+  fn follow(event: PointerEvent) {
+    held = @drag else return
+    if held.pointer != event.id { return }
+    pixel = Pixel.under(event, viewpoint.width)
+    if held.is_aiming {
+      session.set_aim(viewpoint.aim_near(pixel))
+    } else {
+      session.set_mark(viewpoint.mark_near(pixel))
     }
   }
 
   fn begin_drag(event: PointerEvent) {
-    is_aiming = event.button == 0 and viewpoint.is_on_wall(Pixel.under(event, viewpoint.width))
-    @before_drag = if is_aiming { session.lineup() } else { none }
-    drag(event)
+    if @drag is some(held) and held.pointer != event.id { return }
+    pixel = Pixel.under(event, viewpoint.width)
+    is_aiming = viewpoint.is_on_wall(pixel)
+    is_drag = event.button == 0 and (is_aiming or viewpoint.is_on_floor(pixel))
+    @drag = if is_drag {
+      Drag { pointer: event.id, is_aiming, before: session.lineup() }
+    } else {
+      none
+    }
+
+    follow(event)
   }
 
-  // The browser cancels a touch when it turns out to be a scroll, which was never meant as an aim.
+  fn let_go(event: PointerEvent) {
+    if @drag?.pointer == event.id { @drag = none }
+  }
+
+  // The browser cancels a touch when it turns out to be a scroll, which was never meant as a drag.
   fn undo_drag() {
-    if @before_drag.take() is some(earlier) { session.take_back_aim(earlier) }
+    held = @drag.take() else return
+    if held.is_aiming {
+      session.take_back_aim(held.before)
+    } else {
+      session.take_back_mark(held.before)
+    }
   }
 
   fn turn_wheel(event: PointerEvent) {
@@ -83,9 +118,9 @@ pub view Picture(viewpoint: Viewpoint) {
     aria-label={viewpoint.description}
     class.aiming={session.your_turn is not none}
     on.pointerdown={begin_drag(event)}
-    on.pointermove={drag(event)}
+    on.pointermove={follow(event)}
     on.wheel={turn_wheel(event)}
-    on.pointerup={@before_drag = none}
+    on.pointerup={let_go(event)}
     on.pointercancel={undo_drag()}
   ></canvas>
 }

@@ -1,5 +1,8 @@
 import test_tabs { BrowserTab, TestColor, css, open_tab, wait }
-import ../playing { aim, click_court, new_game, point_at_court, score, throw_rally, wait_for_pause }
+import ../playing {
+  aim, click_court, new_game, no_mark, point_at_court, score, shown_mark, throw_rally,
+  wait_for_pause,
+}
 import ../kept { kept_game }
 import ../rules/court { Sample }
 import ../rules/vector { Vector }
@@ -48,6 +51,94 @@ test "the aim follows a drag from wall to wall, and not a hover or a click on th
   point_at_court(tab, 400.0, 300.0)
   click_court(tab, 500.0, 700.0)
   expect aim(tab) == dragged_to
+}
+
+// Points at a pixel of the plan, which is laid out 400 wide.
+fn point_at_plan(tab: BrowserTab, x: F64, y: F64) {
+  scale = tab.bounding_box(css("#plan")).width / 400.0
+  tab.point_at(css("#plan"), x * scale, y * scale)
+}
+
+test "a drag from the floor moves only the mark, which is held half a meter from the walls" {
+  tab = new_game(rival: "Noor")
+  before = tab.texts(css(".aim, .odds li"))
+
+  // Here a meter is 100 pixels, so the floor is 13.4 m from the eye.
+  point_at_court(tab, 300.0, 594.0)
+  tab.pointer_down()
+  expect shown_mark(tab) == "Wait: 1.2 m from the left, 5.5 m from the front"
+  point_at_court(tab, 100.0, 100.0)
+  expect shown_mark(tab) == "Wait: 0.5 m from the left, 0.5 m from the front"
+  point_at_court(tab, 990.0, 790.0)
+  tab.pointer_up()
+  point_at_court(tab, 500.0, 600.0)
+  expect shown_mark(tab) == "Wait: 5.9 m from the left, 9.3 m from the front"
+
+  point_at_plan(tab, 170.0, 157.0)
+  tab.pointer_down()
+  expect shown_mark(tab) == "Wait: 2.0 m from the left, 3.0 m from the front"
+  point_at_plan(tab, 70.0, 182.0)
+  tab.pointer_up()
+  expect shown_mark(tab) == "Wait: 0.5 m from the left, 4.0 m from the front"
+  expect tab.texts(css(".aim, .odds li")) == before
+  expect tab.attribute("Hard serve", "aria-pressed") == "true"
+}
+
+test "a drag from a wall never makes a mark, and nor does a click while the ball is in play" {
+  tab = new_game()
+  point_at_court(tab, 343.0, 333.0)
+  tab.pointer_down()
+  point_at_court(tab, 500.0, 700.0)
+  tab.pointer_up()
+  expect shown_mark(tab) == no_mark
+  tab.click("Hit")
+  click_court(tab, 500.0, 700.0)
+  expect shown_mark(tab) == no_mark
+}
+
+test "a second finger neither takes over a drag nor ends it" {
+  tab = new_game()
+  before = aim(tab)
+  tab.finger_down(css("#court"), 400.0, 600.0)
+  marked = shown_mark(tab)
+  tab.finger_down(css("#court"), 400.0, 300.0, finger: 2)
+  tab.finger_move(css("#court"), 420.0, 280.0, finger: 2)
+  tab.finger_up(finger: 2)
+  expect shown_mark(tab) == marked
+  tab.finger_move(css("#court"), 500.0, 650.0)
+  expect shown_mark(tab) != marked
+  tab.cancel_touch()
+  expect shown_mark(tab) == no_mark and aim(tab) == before
+}
+
+test "a canceled touch takes back only what it moved" {
+  set_time_limit(2m)
+  (y, first, meanwhile) =
+    each((600.0, "shift", "up"), (600.0, "k", "2"), (600.0, "k", "c"), (300.0, "shift", "k"))
+
+  (tab, untouched) = (new_game(), new_game())
+  for key in [first, meanwhile] { untouched.press(key) }
+
+  tab.press(first)
+  tab.finger_down(css("#court"), 400.0, y)
+  tab.press(meanwhile)
+  tab.cancel_touch()
+  wait(3s)
+  expect tab.screen() == untouched.screen()
+}
+
+test "on a phone, a tap on the plan's floor marks it, and a scroll from there doesn't" {
+  tab = new_game()
+  tab.resize(390, 664)
+  has_mark = each(false, true)
+  if has_mark { tab.tap(css("#plan")) }
+  before = (shown_mark(tab), aim(tab))
+  expect (before.0 != no_mark) == has_mark
+  tab.finger_down(css("#plan"), 130.0, 110.0)
+  expect shown_mark(tab) != before.0
+  tab.finger_move(css("#plan"), 130.0, 260.0)
+  tab.finger_up()
+  expect (shown_mark(tab), aim(tab)) == before
 }
 
 test "the aim can't be moved once the ball is struck" {
