@@ -81,7 +81,7 @@ canvas.aiming { cursor: crosshair; touch-action: none }
 .panel {
   display: flex;
   flex-direction: column;
-  gap: 0.75rem;
+  gap: 0.5rem;
   height: min(100dvh, 54rem);
   padding: 0.9rem 0.5rem 1.1rem;
 }
@@ -94,6 +94,7 @@ canvas.aiming { cursor: crosshair; touch-action: none }
   align-items: center;
   gap: 0.6rem;
   font-weight: 600;
+  line-height: 1.25;
 }
 .thermometer .degrees { text-align: right; font-variant-numeric: tabular-nums }
 .thermometer .scale {
@@ -130,7 +131,7 @@ canvas.aiming { cursor: crosshair; touch-action: none }
   text-align: center;
 }
 
-.controls { display: grid; gap: 0.6rem; min-width: 0; margin: 0; padding: 0; border: 0 }
+.controls { display: grid; gap: 0.4rem; min-width: 0; margin: 0; padding: 0; border: 0; line-height: 1.25 }
 .controls h2 { margin: 0; font-size: 1.05rem }
 .controls:disabled h2 { color: var(--muted-foreground) }
 .kinds { display: flex; gap: 0.25rem }
@@ -141,16 +142,19 @@ canvas.aiming { cursor: crosshair; touch-action: none }
 .strength .number { width: 1.7rem; text-align: right }
 .controls p { margin: 0 }
 .aim, .liveliness { color: var(--muted-foreground); font-size: 0.82rem }
-.controls .aim { margin-top: -0.5rem }
+.controls .aim { margin-top: -0.25rem }
 
 /* The forecast keeps its room while the ball is in play, so that Hit doesn't move. */
-.forecast { display: grid; align-content: start; gap: 0.2rem; min-height: 5.1rem }
+.forecast { display: grid; align-content: start; gap: 0.1rem; min-height: calc(6.25em + 1rem) }
+
+/* So does her best reply, which comes late, and mustn't move the plan during a drag. */
+.threat { min-height: 1lh; color: #c58bf5; font-size: 0.875rem; font-weight: 600 }
 .winner { --tone: #34d08c }
 .returned { --tone: #c58bf5 }
 .fault { --tone: #ff6f61 }
 .odds-bar { display: flex; height: 0.6rem; overflow: hidden; border-radius: 1rem }
 .odds-bar i { background: var(--tone); transition: width 120ms }
-.odds { display: flex; justify-content: space-between; margin: 0; padding: 0; list-style: none }
+.odds { display: flex; justify-content: space-between; margin: 0.1rem 0; padding: 0; list-style: none }
 .odds li { margin: 0; color: var(--tone); font-weight: 700; font-variant-numeric: tabular-nums }
 
 .hit { min-height: 2.9rem; font-size: 1.1rem }
@@ -238,7 +242,7 @@ dialog { background: var(--raised) }
 
 /* On a phone that's on its side, the panel scrolls, and the plan goes below Hit. */
 @media (orientation: landscape) and (max-height: 37rem), (orientation: landscape) and (max-width: 44rem) {
-  .panel { gap: 0.5rem; overflow-y: auto; padding-block: 0.4rem }
+  .panel { overflow-y: auto; padding-block: 0.4rem }
   .plan { flex: none; order: 2; height: 18rem }
   .points { flex: none; order: 2 }
   #plan { touch-action: pan-y }
@@ -248,16 +252,17 @@ dialog { background: var(--raised) }
 @media (orientation: landscape) and (max-width: 44rem) {
   .game { --panel-width: 48vw; --gutters: 0.25rem; gap: 0 }
   .panel > header h1 { font-size: 1rem }
-  .kinds button, .odds { font-size: 0.8rem }
+  .kinds button, .odds, .threat, .controls .next button:not(.hit) { font-size: 0.8rem }
   .plan figcaption { flex-wrap: wrap; column-gap: 0.5rem }
-  .next { flex-wrap: wrap }
+  .panel > .next { flex-wrap: wrap }
 }
 
-/* On a short one, the tools go below Hit too, and the controls close up. */
-@media (orientation: landscape) and (max-height: 27rem) {
+/* On any short screen, the tools go below Hit too, and the controls close up. */
+@media (max-height: 27rem), (max-aspect-ratio: 1) and (max-height: 38rem) {
   .panel > header { order: 1 }
   .panel, .controls { gap: 0.25rem }
-  .controls .aim { margin-top: -0.25rem }
-  .forecast { gap: 0; min-height: 5.6rem; font-size: 0.82rem; line-height: 1.2 }
-  .odds { margin-block: 0.2rem }
+  .thermometer, .controls { line-height: 1.15 }
+  .aim, .forecast, .forecast p { font-size: 0.78rem }
+  .forecast { gap: 0; min-height: 5.5rem }
+  .odds-bar { height: 0.4rem }
 }

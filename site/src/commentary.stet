@@ -6,6 +6,7 @@ import ./rules/game { Game }
 import ./rules/heat { Heat }
 import ./rules/mark { Mark }
 import ./rules/referee { Fault }
+import ./rules/replies { Reply }
 import ./rules/score { Point, has_game_ball }
 import ./rules/shot { Aim }
 import ./rules/stroke { Side, Stroke, Turn }
@@ -58,6 +59,11 @@ pub fn prospect(stroke: Stroke, rival: Str) -> Text {
 
   :fault(fault) = stroke.outcome else return "A true hit dies before {rival} can reach it."
   "Even a true hit {what_goes_wrong(fault)}."
+}
+
+pub fn threat(best: Reply) -> Text {
+  if best.chance == 0 { return "None of her replies wins." }
+  "Her best reply: {best.kind.label}, {best.chance}% winner."
 }
 
 table what_goes_wrong(fault: Fault) -> Str {

@@ -2,7 +2,7 @@ import random
 import test_tabs { BrowserTab, TestColor, becomes_true, css, open_tab, wait }
 import ./playing {
   is_your_turn, new_game, score, shown_record, throw_ball, throw_rallies, throw_rally,
-  wait_for_pause,
+  wait_for_best_reply, wait_for_pause,
 }
 import ./rules/court { Place, Spot }
 import ./rules/repertoire
@@ -37,6 +37,7 @@ test "a reload comes back to the same turn, and later to the same points and rep
   before = (tab.screen(), breaths(tab), places.map(place => color_on_plan(tab, place)))
 
   tab.reload()
+  wait_for_best_reply()
   expect (tab.screen(), breaths(tab), places.map(place => color_on_plan(tab, place))) == before
   expect is_your_turn(tab) and score(tab) == ["0", "1"]
   expect tab.texts(css(".tally .name, .stakes")) == ["You", "First to 11", "Noor"]

@@ -1,5 +1,5 @@
 // Steps that the page's tests share.
-import test_tabs { BrowserTab, becomes_true, css, open_tab }
+import test_tabs { BrowserTab, becomes_true, css, open_tab, wait }
 
 pub fn new_game(rival: Str = "Mabel") -> BrowserTab {
   tab = open_tab("/")
@@ -13,8 +13,12 @@ pub fn score(tab: BrowserTab) -> List<Text> { tab.texts(css(".tally strong")) }
 
 pub fn is_your_turn(tab: BrowserTab) -> Bool { tab.is_visible("Hit") and tab.is_enabled("Hit") }
 
+// Her best reply comes a moment after the rest of the forecast.
+pub fn wait_for_best_reply() { wait(100ms) }
+
 pub fn wait_for_pause(tab: BrowserTab) {
   expect becomes_true(15s, () => is_your_turn(tab) or tab.is_visible(css(".verdict")))
+  wait_for_best_reply()
 }
 
 // Points at a pixel of the main picture, which is laid out 1,000 wide. There, the front wall runs

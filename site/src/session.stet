@@ -10,6 +10,7 @@ import ./rules/game { Game }
 import ./rules/heat { Strength }
 import ./rules/mark { Mark }
 import ./rules/repertoire { Kind }
+import ./rules/replies { Replies, Reply }
 import ./rules/rivals { Rival }
 import ./rules/score { GameLength, Point }
 import ./rules/shot { Aim, Luck, Shot }
@@ -58,6 +59,32 @@ pub live is_under_way = not @is_demo
 
 pub live is_rival_serving = @game.phase is :choosing(turn) and turn.side == :rival
 pub live forecast = @your_turn.map(turn => Forecast(turn, @draft, @draft_mark))
+
+// The turn that a true hit would give her, if she'd return it.
+live her_turn: Turn? = @forecast?.true_hit().reply()
+
+// These may be left from an earlier choice, and so only count if they're for that very turn.
+var weighed: Replies? = none
+
+pub live best_reply: Reply? = if @weighed is some(replies) and @her_turn == replies.turn {
+  replies.best()
+} else {
+  none
+}
+
+// This waits for a drag to rest, and then lets the page have its turn after each reply.
+task weigh_replies {
+  restart on @her_turn
+
+  var replies = Replies(@her_turn else return)
+  await sleep(80ms)
+  while not replies.is_weighed() {
+    replies.weigh_next()
+    await sleep(1ms)
+  }
+
+  @weighed = replies
+}
 
 // The stroke on the screen. It stays there, frozen, until the next one is struck.
 live shown: Stroke? = @game.rally.get(@replayed else @game.rally.size - 1)

@@ -99,4 +99,5 @@ view Prospects(forecast: Forecast) {
     {commentary.prospect(forecast.true_hit(), session.rival.first_name)}
   </p>
   <p class="liveliness">{commentary.liveliness(forecast.true_hit())}</p>
+  <p class="threat" role="status">{session.best_reply.map(commentary.threat) else ""}</p>
 }

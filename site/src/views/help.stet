@@ -32,6 +32,11 @@ pub view Help(on.close) {
         "middle as usual."
       </li>
       <li>
+        <strong>"See what you leave open. "</strong>
+        "Her best reply is whichever of her six named shots would be likeliest to win, from where "
+        "you'd both be after a true hit. She may play another."
+      </li>
+      <li>
         <strong>"Mind the heat. "</strong>
         "Every shot warms the ball, and a hard one most. It partly cools between rallies. If it's too "
         "lively to kill, run her about: the bar under her name is her breath, and she slows as it goes."

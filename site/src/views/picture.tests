@@ -1,7 +1,7 @@
 import test_tabs { BrowserTab, TestColor, css, open_tab, wait }
 import ../playing {
   aim, click_court, new_game, no_mark, point_at_court, score, shown_mark, throw_rally,
-  wait_for_pause,
+  wait_for_best_reply, wait_for_pause,
 }
 import ../kept { kept_game }
 import ../rules/court { Sample }
@@ -123,7 +123,7 @@ test "a canceled touch takes back only what it moved" {
   tab.finger_down(css("#court"), 400.0, y)
   tab.press(meanwhile)
   tab.cancel_touch()
-  wait(3s)
+  wait_for_best_reply()
   expect tab.screen() == untouched.screen()
 }
 
@@ -174,6 +174,7 @@ test "a canceled touch leaves the page as if it had never been, whatever is pres
   tab.finger_down(css(canvas), x, y)
   tab.press(meanwhile)
   tab.cancel_touch()
+  wait_for_best_reply()
   expect tab.screen() == untouched.screen()
 }
 
@@ -350,7 +351,7 @@ test "both pictures show the mark, and how far you'd get if she returned a true 
 
 test "the plan is whole when it's 300 pixels wide, as a new canvas is" {
   tab = open_tab("/")
-  tab.resize(1280, 706)
+  tab.resize(1280, 699)
   tab.click("Play Mabel")
   expect tab.bounding_box(css("#plan")).width.round() == 300.0
   expect plan_color(tab, 145.0, 355.0) == back_wall_blue
@@ -373,8 +374,8 @@ test "both pictures fit the screen that they open on, and the one that they're m
   screens: List<(Int, Int, F64)> = [
     (300, 700, 1.0),
     (240, 700, 1.25),
-    (1280, 646, 1.25),
-    (1280, 606, 1.5),
+    (1280, 639, 1.25),
+    (1280, 599, 1.5),
     (390, 664, 3.0),
     (844, 390, 2.0),
     (1920, 1080, 1.0),

@@ -1,0 +1,64 @@
+import test_tabs { BrowserTab, css, wait }
+import ../playing { click_court, new_game, wait_for_best_reply }
+
+with test_tabs
+
+fn threat(tab: BrowserTab) -> Text { tab.texts(css(".threat")).join("") }
+
+// The line is blank after a change, and then says this.
+fn expect_threat_to_become(tab: BrowserTab, words: Str) {
+  expect threat(tab) == ""
+  wait_for_best_reply()
+  expect threat(tab) == words
+}
+
+test "her best reply follows the mark, and is never shown for an earlier one" {
+  tab = new_game(rival: "Noor")
+  wait_for_best_reply()
+  expect threat(tab) == "Her best reply: Kill, 5% winner."
+  before = tab.texts(css(".aim, .odds li, [aria-pressed='true']"))
+
+  click_court(tab, 960.0, 780.0)
+  expect_threat_to_become(tab, "Her best reply: Drop, 100% winner.")
+  expect tab.texts(css(".aim, .odds li, [aria-pressed='true']")) == before
+
+  tab.click("Clear mark")
+  expect_threat_to_become(tab, "Her best reply: Kill, 5% winner.")
+}
+
+test "a choice that's changed while its replies are being weighed never has them shown" {
+  set_time_limit(2m)
+  tab = new_game(rival: "Noor")
+  click_court(tab, 960.0, 780.0)
+  wait(each(40ms, 83ms))
+  tab.press("c")
+  for _ in 0..20 {
+    expect threat(tab) is "" | "Her best reply: Kill, 5% winner."
+    wait(5ms)
+  }
+
+  expect threat(tab) == "Her best reply: Kill, 5% winner."
+}
+
+test "the line follows the shot too, and there's none for a fault or while the ball is in play" {
+  tab = new_game()
+  click_court(tab, 280.0, 480.0)
+  tab.click("Lob serve")
+  expect tab.is_visible("Wait: 0.5 m from the left, 0.5 m from the front")
+  expect_threat_to_become(tab, "None of her replies wins.")
+  for key in ["w", "up"] {
+    tab.press(key)
+    expect threat(tab) == ""
+    wait_for_best_reply()
+    expect threat(tab) != ""
+  }
+
+  click_court(tab, 500.0, 475.0)
+  tab.type("Strength", "100")
+  expect_threat_to_become(tab, "")
+
+  tab.click("Lob serve")
+  expect_threat_to_become(tab, "None of her replies wins.")
+  tab.click("Hit")
+  expect_threat_to_become(tab, "")
+}
