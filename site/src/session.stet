@@ -24,7 +24,7 @@ const pause_before_serve = 700.0
 
 // Until you start a game, the computer plays both sides of one rally after another.
 pub var is_demo = true
-pub var game = Game(:short, :noor)
+pub var game = Game(:short, :noor, reads_you: false)
 pub live rival = @game.rival
 
 // The shot that you're lining up, and its name until you change it.
@@ -171,7 +171,7 @@ fn reset(opponent: Rival, length: GameLength) {
   claim @game.rival == opponent and @game.length == length and @game.points.is_empty()
 
   @smudges = []
-  @game = Game(length, opponent)
+  @game = Game(length, opponent, reads_you: not @is_demo)
   begin_rally()
 }
 

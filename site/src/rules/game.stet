@@ -2,6 +2,7 @@
 // `next_rally`, and each of those does nothing when it isn't the time for it.
 import ./court { Half, Place, Spot }
 import ./ground { is_within }
+import ./habit { Memory }
 import ./heat { Heat }
 import ./mark { Mark }
 import ./player { Breath, Player }
@@ -54,8 +55,8 @@ pub type Game {
     :flying(stroke) | :settled(stroke) => @rally.last() == stroke
   }
 
-  // The latest rally follows from the points before it, its first heat, and its shots with their
-  // luck and marks. That's why a bookmark needs no more.
+  // The latest rally follows from the points before it, its first heat and memory, and its shots
+  // with their luck and marks. That's why a bookmark needs no more.
   claim @rallies_begun >= 1
   claim score.game_winner(@points[..@rallies_begun - 1], @length) is none
   claim is_next_service(
@@ -81,7 +82,7 @@ pub type Game {
   }
 
 spec fn is_next_service(turn: Turn, points: [Point], rival: Rival) -> Bool {
-  turn == service(points, rival, turn.heat)
+  turn == service(points, rival, turn.heat, turn.memory)
 }
 
 spec fn has_own_athletes(turn: Turn, rival: Rival) -> Bool {
@@ -106,11 +107,13 @@ spec fn is_service(turn: Turn) -> Bool {
     and turn.receiver.breath == 100
 }
 
-pub fn Game.new(length: GameLength, rival: Rival) -> Game {
+pub fn Game.new(length: GameLength, rival: Rival, reads_you: Bool = true) -> Game {
   claim result.length == length and result.rival == rival and result.points.is_empty()
   claim result.phase is :choosing(turn) and turn.heat == 200
+  claim result.phase is :choosing(turn)
+    and turn.memory == (if reads_you { some(Memory { patterns: [] }) } else { none })
 
-  phase = Phase.choosing(service([], rival, heat.cold))
+  phase = Phase.choosing(service([], rival, heat.cold, if reads_you { Memory {} } else { none }))
   Game { length, rival, phase, points: [], rallies_begun: 1, rally: [] }
 }
 
@@ -208,17 +211,22 @@ spec fn is_fair(point: Point, stroke: Stroke) -> Bool {
 
 pub fn Game.next_rally(edit self) {
   claim @points == old @points
-  claim if old @phase is :settled(_) and old @winner() is none {
+  claim if old @phase is :settled(stroke) and old @winner() is none {
     @phase is :choosing(turn)
       and @rallies_begun == old @rallies_begun + 1
       and @rally.is_empty()
       and turn.heat == heat.after_rest(old @heat())
+      and turn.memory == (stroke.memory_after() else Memory { patterns: [] })
   } else {
     identical(self, old self)
   }
 
-  if @phase is not :settled(_) or @winner() is not none { return }
-  @phase = :choosing(service(@points, @rival, heat.after_rest(@heat())))
+  :settled(stroke) = @phase else return
+  if @winner() is not none { return }
+
+  // A game that was kept before rivals could read you has had no memory until now.
+  memory = stroke.memory_after() else Memory {}
+  @phase = :choosing(service(@points, @rival, heat.after_rest(@heat()), memory))
   @rally = []
   @rallies_begun += 1
 }
@@ -226,13 +234,14 @@ pub fn Game.next_rally(edit self) {
 // A shot that has been struck, with the way that it was drawn to go and any place to wait.
 pub data Hit { shot: Shot, luck: Luck, mark: Mark? = none }
 
-// All that it takes to make a game again. `points` and `heat` are as they were when the latest
-// rally began, and `hits` are that rally's.
+// All that it takes to make a game again. `points`, `heat` and `memory` are as they were when the
+// latest rally began, and `hits` are that rally's.
 pub data Bookmark {
   length: GameLength,
   rival: Rival,
   points: List<Point>,
   heat: Heat,
+  memory: Memory? = none,
   hits: List<Hit>,
   is_in_air: Bool,
 }
@@ -246,6 +255,7 @@ pub fn Game.bookmark(self) -> Bookmark {
     rival: @rival,
     points: @points[..@rallies_begun - 1],
     heat: @serve().heat,
+    memory: @serve().memory,
     hits: @rally.map(stroke => Hit { shot: stroke.shot, luck: stroke.luck, mark: stroke.mark }),
     is_in_air: @phase is :flying(_),
   }
@@ -261,7 +271,7 @@ pub fn Game.resume(bookmark: Bookmark) -> Game? {
 
   Bookmark { length, rival, points, .. } = bookmark
   if score.game_winner(points, length) is not none { return none }
-  phase = Phase.choosing(service(points, rival, bookmark.heat))
+  phase = Phase.choosing(service(points, rival, bookmark.heat, bookmark.memory))
   var game = Game { length, rival, phase, points, rallies_begun: points.size + 1, rally: [] }
   for done, hit in bookmark.hits {
     invariant game.rally.size == done
@@ -307,7 +317,7 @@ spec fn is_on_the_way(game: Game, goal: Game) -> Bool {
     and (game.rally.is_empty() or game.phase is :flying(_))
 }
 
-fn service(points: [Point], rival: Rival, ball_heat: Heat) -> Turn {
+fn service(points: [Point], rival: Rival, ball_heat: Heat, memory: Memory?) -> Turn {
   (side, box) = score.next_service(points)
   (yours, hers) = (rivals.you, rivals.athlete(rival))
   (server, receiver) = if side == :you { (yours, hers) } else { (hers, yours) }
@@ -321,6 +331,7 @@ fn service(points: [Point], rival: Rival, ball_heat: Heat) -> Turn {
     ball: Spot { across: from_wall(box, 1850), depth: 5800, height: 1200 },
     heat: ball_heat,
     service_box: box,
+    memory,
   }
 }
 

@@ -1,3 +1,5 @@
+import random
+import ./habit { Pattern }
 import ./repertoire
 import ./samples { at_front }
 
@@ -79,6 +81,35 @@ fn expect_to_resume(game: Game) { expect Game.resume(game.bookmark()) == game }
 
 // A random shot is nearly always a fault, so it takes named ones to make a rally.
 type Choice = named(u8) | suggested | wild(Shot)
+
+// This reads a pattern straight off a flight, and shares nothing with the rules.
+fn pattern_by_hand(stroke: Stroke) -> Pattern {
+  dead = stroke.flight.filter(sample => sample.touch == some(:floor))[1].spot
+  is_straight = (stroke.turn.ball.across < 3200) == (dead.across < 3200)
+  Pattern {
+    direction: if is_straight { :straight } else { :across },
+    length: if dead.depth > 5440 { :long } else { :short },
+  }
+}
+
+test "at every turn, she remembers the last four patterns that you've struck in the game" {
+  var rng = random.new(each(1, 2, 3)), struck = List<Pattern>()
+  var game = Game(:full, :noor)
+  while game.phase is :choosing(turn) {
+    expect turn.memory?.patterns == struck[max(struck.size - 4, 0)..]
+    kinds = repertoire.kinds_for(turn)
+    game.hit(repertoire.find(kinds[rng.below(kinds.size)], turn), rng.below(20))
+    stroke = game.rally[game.rally.size - 1]
+    if stroke.turn.side == :you and game.rally.size > 1 and stroke.outcome is not :fault(_) {
+      struck.push(pattern_by_hand(stroke))
+    }
+
+    game.land()
+    game.next_rally()
+  }
+
+  expect struck.size > 10 and game.winner() is not none
+}
 
 test "a game comes back whole from its bookmark, at every moment" (
   rival: Rival,

@@ -4,6 +4,7 @@ import ./court { Half, Place, Sample, Spot }
 import ./flight { clear_of_walls, fly }
 import ./footwork { Run }
 import ./ground { is_within }
+import ./habit { Memory, Pattern }
 import ./heat { Heat }
 import ./mark { Mark }
 import ./player { Player }
@@ -25,6 +26,9 @@ pub data Turn {
   heat: Heat,
   strain: Strain = 0,
   service_box: Half? = none,
+
+  // What the rival remembers of your shots before this one. It's none if she isn't reading you.
+  memory: Memory? = none,
 }
 
 pub type Outcome = returned | winner | fault(Fault)
@@ -112,6 +116,28 @@ pub fn Turn.play(self, shot: Shot, luck: Luck, mark: Mark? = none) -> Stroke {
 // The ball where it's returned, dies or is called a fault.
 pub fn Stroke.end(self) -> Sample { @flight[@at] }
 
+// Each good shot of yours has a pattern, except a serve. It makes no difference if she volleys it.
+pub fn Stroke.pattern(self) -> Pattern? {
+  claim (result is not none)
+    == (@turn.side == :you and @turn.service_box is none and is_good_return(@flight))
+  claim if result is some(pattern) {
+    every at in 1..@flight.size {
+      if has_bounced_twice(@flight, at) and not has_bounced_twice(@flight, at - 1) {
+        pattern == Pattern.between(@turn.ball.place(), @flight[at].spot.place())
+      }
+    }
+  }
+
+  if @turn.side != :you or @turn.service_box is not none or @outcome is :fault(_) { return none }
+  Pattern.between(@turn.ball.place(), @flight[referee.second_bounce(@flight)].spot.place())
+}
+
+// What the rival remembers once she has seen this stroke.
+pub fn Stroke.memory_after(self) -> Memory? {
+  memory = try @turn.memory
+  if @pattern() is some(pattern) { memory.adding(pattern) } else { memory }
+}
+
 // The receiver runs for any good ball, even a winner, and leaves a fault alone.
 pub fn Stroke.receiver_run(self) -> Run {
   runner = @turn.receiver.runner()
@@ -145,6 +171,7 @@ pub fn Stroke.reply(self) -> Turn? {
     ball: @end().spot,
     heat: heat.after_shot(@turn.heat, @shot.strength),
     strain: @turn.receiver.runner().strain(@end()),
+    memory: @memory_after(),
   }
 }
 

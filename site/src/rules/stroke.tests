@@ -1,5 +1,6 @@
 import ./court { Place, Wall }
 import ./flight { bounce_height }
+import ./habit { across_long, habit_of, straight_long }
 import ./player { Athlete }
 import ./repertoire
 import ./samples { at_front, easy_ball, first_serve }
@@ -147,4 +148,30 @@ test "a mark changes nothing but the striker's run, which goes straight toward i
   Run { from, to, .. } = marked.striker_run()
   detour = distance(from, to) + distance(to, mark.place()) - distance(from, mark.place())
   expect detour < 0.003
+}
+
+test "a shot's pattern is where it would have died, even if she volleys it" {
+  in_front = samples.player_at(1500, 1000)
+  ball = Spot { across: 1000, depth: 8000, height: 800 }
+  turn = Turn { ..easy_ball(300), ball, receiver: in_front, memory: Memory {} }
+  drive = turn.play(at_front(700, 1700, 75), 0)
+  expect drive.outcome == :returned and drive.end().spot.depth < court.short_line
+  expect drive.pattern() == straight_long
+  expect drive.reply()?.memory == Memory { patterns: [straight_long] }
+  expect turn.play(at_front(3200, 1700, 75), 0).pattern() == across_long
+}
+
+test "a serve, a fault and a shot of hers have no pattern, and push none out of her memory" {
+  memory = habit_of(across_long).adding(straight_long)
+  (serve, rally) = (Turn { ..first_serve(:noor), memory }, Turn { ..easy_ball(300), memory })
+  strokes = [
+    serve.play(repertoire.find(:hard_serve, serve), 0),
+    rally.play(at_front(3000, 200, 100), 0),
+    Turn { ..rally, side: :rival }.play(at_front(700, 1700, 75), 0),
+  ]
+
+  expect strokes.map(it => it.outcome) == [:returned, :fault(:tin), :returned]
+  for stroke in strokes {
+    expect stroke.pattern() is none and stroke.memory_after() == memory
+  }
 }
