@@ -147,8 +147,11 @@ canvas.aiming { cursor: crosshair; touch-action: none }
 /* The forecast keeps its room while the ball is in play, so that Hit doesn't move. */
 .forecast { display: grid; align-content: start; gap: 0.1rem; min-height: calc(6.25em + 1rem) }
 
-/* So does her best reply, which comes late, and mustn't move the plan during a drag. */
-.threat { min-height: 1lh; color: #c58bf5; font-size: 0.875rem; font-weight: 600 }
+.expectation, .threat { color: #c58bf5; font-size: 0.875rem }
+
+/* Her best reply comes late, and mustn't move the plan during a drag. */
+.threat { min-height: 1lh }
+
 .winner { --tone: #34d08c }
 .returned { --tone: #c58bf5 }
 .fault { --tone: #ff6f61 }
@@ -252,7 +255,7 @@ dialog { background: var(--raised) }
 @media (orientation: landscape) and (max-width: 44rem) {
   .game { --panel-width: 48vw; --gutters: 0.25rem; gap: 0 }
   .panel > header h1 { font-size: 1rem }
-  .kinds button, .odds, .threat, .controls .next button:not(.hit) { font-size: 0.8rem }
+  .kinds button, .odds, .expectation, .threat, .controls .next button:not(.hit) { font-size: 0.8rem }
   .plan figcaption { flex-wrap: wrap; column-gap: 0.5rem }
   .panel > .next { flex-wrap: wrap }
 }

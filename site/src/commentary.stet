@@ -31,6 +31,11 @@ pub fn situation(turn: Turn) -> Text {
   if turn.service_box is not none { "Your serve" } else { "You have {difficulty(turn.strain)}" }
 }
 
+pub fn expectation(turn: Turn, rival: Str) -> Text? {
+  pattern = try turn.prepared_for()
+  "{rival} expects it {pattern.direction.name} and {pattern.length.name}."
+}
+
 table what_went_wrong(fault: Fault) -> Str {
   :down                => "touched the floor before the front wall"
   :tin                 => "hit the tin"

@@ -1,12 +1,16 @@
 import random
 import test_tabs { BrowserTab, TestColor, becomes_true, css, open_tab, wait }
+import ./picture/camera
 import ./playing {
   is_your_turn, new_game, score, shown_record, throw_ball, throw_rallies, throw_rally,
   wait_for_best_reply, wait_for_pause,
 }
 import ./rules/court { Place, Spot }
+import ./rules/habit { Memory }
 import ./rules/repertoire
+import ./rules/samples { drive }
 import ./rules/score as scoring { Point }
+import ./rules/vector { Vector }
 
 with test_tabs
 
@@ -15,6 +19,13 @@ const one_loss: List<Text> = ["You've won 0 and lost 1."]
 pub fn kept_game(tab: BrowserTab) -> Game {
   kept = json.decode<KeptGame>(tab.stored(:local, "game") else panic("a game is kept"))
   Game.resume(kept.bookmark) else panic("the kept game can be read")
+}
+
+// Opens the page on this game, as if it had been kept.
+pub fn open_game(tab: BrowserTab, game: Game) {
+  kept = KeptGame { id: "given", tab: "gone", bookmark: game.bookmark() }
+  tab.store(:local, "game", json.encode(kept))
+  tab.reload()
 }
 
 // The plan is laid out 400 wide, and its floor starts at (120, 82), at 25 pixels to the meter.
@@ -355,6 +366,101 @@ test "a shot, yours or hers, ends as it was going to however often it's reloaded
   }
 }
 
+// Whether the main picture has your blue shirt above this place.
+fn are_you_at(tab: BrowserTab, place: Place) -> Bool {
+  scale = tab.bounding_box(css("#court")).width / 1000.0
+  chest = camera.project(Vector { ..Vector.on_floor(place), z: 1.15 })
+  color = tab.color_at(css("#court"), chest.x * scale, chest.y * scale)
+  color.r < 40 and color.b > 150
+}
+
+test "after a reload in the air, and in a replay, you run to the same place for your mark" {
+  set_time_limit(2m)
+  tab = new_game()
+  for key in ["2", "shift+i", "shift+i", "shift+i", "shift+l", "space"] { tab.press(key) }
+  run = kept_game(tab).rally[0].striker_run()
+  expect run.to.depth < 4000 and run.end == 1294
+  wait(600ms)
+  tab.reload()
+
+  // Play runs at 62% of the speed of life, and a replay at all of it.
+  expect not are_you_at(tab, run.to)
+  wait(2500ms)
+  expect are_you_at(tab, run.to)
+  throw_rally(tab)
+  expect kept_game(tab).rally[1].turn.receiver.place == run.to
+
+  tab.reload()
+  tab.click("Replay")
+  expect not are_you_at(tab, run.to)
+  wait(1600ms)
+  expect are_you_at(tab, run.to)
+}
+
+test "what she expects from two rallies outlasts a reload, with the places and the forecast" {
+  set_time_limit(2m)
+  var game = Game(:short, :noor)
+  drive(edit game, 8)
+  tab = another_tab()
+  open_game(tab, game)
+  throw_rally(tab)
+  tab.click("Next rally")
+  wait_for_pause(tab)
+  tab.click("Hit")
+  wait_for_pause(tab)
+
+  :choosing(turn) = kept_game(tab).phase else panic("it's your turn")
+  places = [turn.striker.place, turn.receiver.place, turn.ball.place()]
+  before = (tab.screen(), breaths(tab), places.map(place => color_on_plan(tab, place)))
+  tab.reload()
+  wait_for_best_reply()
+  expect (tab.screen(), breaths(tab), places.map(place => color_on_plan(tab, place))) == before
+  expect tab.is_visible("Noor expects it straight and long.") and tab.texts(css(".threat")) != [""]
+}
+
+// The page wrote this before rivals could read you, at your turn after four drives against Noor.
+const older_game = concat([
+  `{"id":"824d7f46-fe6b-416a-9e18-b63c7efae6c3","tab":"6a3bb0b6-8104-4b93-a81b-70cc762ab8d1",`,
+  `"bookmark":{"length":"short","rival":"noor","points":[],"heat":200,"hits":[`,
+  `{"shot":{"aim":{"wall":"front","along":3450,"height":2150},"strength":55},"luck":0},`,
+  `{"shot":{"aim":{"wall":"front","along":150,"height":912},"strength":95},"luck":9},`,
+  `{"shot":{"aim":{"wall":"front","along":1057,"height":950},"strength":75},"luck":16},`,
+  `{"shot":{"aim":{"wall":"front","along":388,"height":1700},"strength":75},"luck":5},`,
+  `{"shot":{"aim":{"wall":"front","along":330,"height":1200},"strength":75},"luck":3},`,
+  `{"shot":{"aim":{"wall":"front","along":264,"height":1500},"strength":95},"luck":5},`,
+  `{"shot":{"aim":{"wall":"front","along":338,"height":950},"strength":75},"luck":13},`,
+  `{"shot":{"aim":{"wall":"front","along":198,"height":912},"strength":25},"luck":7},`,
+  `{"shot":{"aim":{"wall":"front","along":179,"height":1950},"strength":30},"luck":6},`,
+  `{"shot":{"aim":{"wall":"front","along":150,"height":1200},"strength":75},"luck":5}`,
+  `],"is_in_air":false}}`,
+]).utf8_lossy()
+
+test "a game from before she could read you opens as it was, and she begins at its next rally" {
+  set_time_limit(2m)
+  tab = another_tab()
+  tab.store(:local, "game", older_game)
+
+  // The second time, it has been written again by this page.
+  for _ in 0..2 {
+    tab.reload()
+    :choosing(turn) = kept_game(tab).phase else panic("it's your turn")
+    expect turn.striker.place == Place { across: 1561, depth: 7100 }
+    expect turn.receiver.place == Place { across: 2152, depth: 6338 }
+    expect turn.ball == Spot { across: 818, depth: 6803, height: 347 }
+    expect score_and_heat(tab) == ["0", "0", "35.4 °C"] and breaths(tab) == ["68", "71"]
+    expect tab.texts(css(".odds li")) == ["Winner 0%", "Returned 100%", "Fault 0%"]
+    expect tab.count(css(".expectation")) == 0
+  }
+
+  var game = kept_game(tab)
+  drive(edit game, 6)
+  open_game(tab, game)
+  expect is_your_turn(tab) and tab.count(css(".expectation")) == 0
+  throw_rally(tab)
+  tab.click("Next rally")
+  expect kept_game(tab).bookmark().memory == Memory {}
+}
+
 // Hits the first of the named shots that can come back.
 fn keep_rally_going(edit game: Game) {
   :choosing(turn) = copy game.phase else panic("the rally is going")
@@ -383,13 +489,7 @@ test "a game that's 500–500, and 200 shots into a rally, opens and plays on" {
   for _ in 0..200 { keep_rally_going(edit game) }
 
   tab = another_tab()
-  tab.store(:local, "game", json.encode(KeptGame {
-    id: "long",
-    tab: "gone",
-    bookmark: game.bookmark(),
-  }))
-
-  tab.reload()
+  open_game(tab, game)
   expect score(tab) == ["500", "500"] and tab.texts(css(".degrees")) == ["45.0 °C"]
 
   // Ines served, so the next shot is hers, and the one after it is yours.

@@ -167,6 +167,9 @@ fn show_first_screen() {
 // The first screen's game starts over after each rally, so it's never won and put on your record.
 tested claim if @is_demo { @game.rallies_begun == 1 }
 
+// Nobody is read in it.
+tested claim if @is_demo { @game.rally.all(stroke => stroke.turn.memory is none) }
+
 fn reset(opponent: Rival, length: GameLength) {
   claim @game.rival == opponent and @game.length == length and @game.points.is_empty()
 

@@ -5,7 +5,8 @@ import ./footwork { Run }
 import ./shot { Wildness }
 import ./vector { distance }
 
-pub data Athlete { legs: Legs, wildness: Wildness }
+// `lean` is how many millimeters off her usual place she waits for a shot that she expects.
+pub data Athlete { legs: Legs, wildness: Wildness, lean: Size = 0 }
 
 // Everyone starts a rally with all of her breath.
 pub type Breath = Int where 0 <= it <= 100

@@ -16,9 +16,9 @@ pub table Rival | first_name: Str | title: Str         | style: Str {
 pub const you = Athlete { legs: Legs { speed: 5000, reaction: 160 }, wildness: 100 }
 
 pub table athlete(rival: Rival) -> Athlete {
-  :mabel => Athlete { legs: Legs { speed: 4100, reaction: 240 }, wildness: 135 }
-  :noor  => Athlete { legs: Legs { speed: 5050, reaction: 160 }, wildness: 115 }
-  :ines  => Athlete { legs: Legs { speed: 5200, reaction: 140 }, wildness: 80 }
+  :mabel => Athlete { legs: Legs { speed: 4100, reaction: 240 }, wildness: 135, lean: 800 }
+  :noor  => Athlete { legs: Legs { speed: 5050, reaction: 160 }, wildness: 115, lean: 1400 }
+  :ines  => Athlete { legs: Legs { speed: 5200, reaction: 140 }, wildness: 80, lean: 1400 }
 }
 
 // The first screen promises that Mabel is slow, and that Ines is quick and exact.

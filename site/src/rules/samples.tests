@@ -4,6 +4,7 @@ import ./court { Place, Spot }
 import ./game { Game }
 import ./heat { Heat }
 import ./player { Athlete, Player }
+import ./repertoire
 import ./rivals { Rival }
 import ./shot { Aim, Shot }
 import ./stroke { Turn }
@@ -31,4 +32,29 @@ pub fn at_front(along: Int, height: Int, strength: Int) -> Shot {
 pub fn first_serve(rival: Rival) -> Turn {
   :choosing(turn) = Game(:short, rival).phase else panic("a game begins with a serve")
   turn
+}
+
+// Plays this many true hits, yours and hers, each of which is a hard serve or a drive.
+pub fn drive(edit game: Game, shots: Int) {
+  for _ in 0..shots {
+    :choosing(turn) = copy game.phase else panic("the rally is going")
+    game.hit(repertoire.find(repertoire.kinds_for(turn)[0], turn), 0)
+    game.land()
+  }
+}
+
+// Whoever has the ball hits the tin, and the other steps up to serve.
+pub fn give_up_rally(edit game: Game) {
+  game.hit(at_front(3000, 200, 100), 0)
+  game.land()
+  game.next_rally()
+}
+
+// It's your turn against Noor, who has seen three drives in two rallies.
+pub fn game_with_habit() -> Game {
+  var game = Game(:short, :noor)
+  drive(edit game, 6)
+  give_up_rally(edit game)
+  drive(edit game, 3)
+  game
 }

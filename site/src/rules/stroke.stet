@@ -3,7 +3,7 @@ import ./chase { Runner, Strain }
 import ./court { Half, Place, Sample, Spot }
 import ./flight { clear_of_walls, fly }
 import ./footwork { Run }
-import ./ground { is_within }
+import ./ground { is_within, toward }
 import ./habit { Memory, Pattern }
 import ./heat { Heat }
 import ./mark { Mark }
@@ -29,6 +29,11 @@ pub data Turn {
 
   // What the rival remembers of your shots before this one. It's none if she isn't reading you.
   memory: Memory? = none,
+}
+
+// The pattern that the rival has moved to meet. She receives serve in the same place regardless.
+pub fn Turn.prepared_for(self) -> Pattern? {
+  if @side == :you and @service_box is none { @memory?.expected() } else { none }
 }
 
 pub type Outcome = returned | winner | fault(Fault)
@@ -148,10 +153,12 @@ pub fn Stroke.receiver_run(self) -> Run {
   footwork.run_to_ball(runner, @end())
 }
 
-// Where the striker means to wait for the next shot.
-pub fn Stroke.waiting_place(self) -> Place {
-  if @mark is some(mark) { return mark.place() }
-  footwork.usual_place(@turn.striker.place, @receiver_run().to)
+// Where the striker means to wait. You go by your mark, and she goes by what she expects of you.
+fn Stroke.waiting_place(self) -> Place {
+  usual = footwork.usual_place(@turn.striker.place, @receiver_run().to)
+  if @turn.side == :you { return @mark?.place() else usual }
+  pattern = @turn.memory?.expected() else return usual
+  toward(usual, pattern.corner(@end().spot.place()), @turn.striker.athlete.lean)
 }
 
 pub fn Stroke.striker_run(self) -> Run {

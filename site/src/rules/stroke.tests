@@ -1,12 +1,12 @@
 import ./court { Place, Wall }
 import ./flight { bounce_height }
-import ./habit { across_long, habit_of, straight_long }
+import ./habit { across_long, across_short, habit_of, straight_long }
 import ./player { Athlete }
 import ./repertoire
 import ./samples { at_front, easy_ball, first_serve }
 import ./shot { Aim }
 import ./vector { Vector, distance }
-import ./rivals
+import ./rivals { Rival }
 
 test "the drop that dies in the corner when the ball is cold sits up when it's hot" {
   drop = at_front(500, 700, 8)
@@ -174,4 +174,54 @@ test "a serve, a fault and a shot of hers have no pattern, and push none out of 
   for stroke in strokes {
     expect stroke.pattern() is none and stroke.memory_after() == memory
   }
+}
+
+// She drives down one wall from the front of the court, and you meet the ball at the back.
+fn her_drive(rival: Rival, memory: Memory?, half: Half) -> Stroke {
+  across = if half == :left { 700 } else { 5700 }
+  turn = Turn {
+    side: :rival,
+    striker: Player { athlete: rivals.athlete(rival), place: Place { across: 3200, depth: 4500 } },
+    receiver: Player { athlete: rivals.you, place: Place { across: 3200, depth: 9000 } },
+    ball: Spot { across, depth: 4000, height: 800 },
+    heat: 300,
+    memory,
+  }
+
+  turn.play(at_front(across, 4000, 22), 0)
+}
+
+test "she waits off her usual place, toward the corner where the shot that she expects would end" {
+  (rival, pattern, half, across, depth) = each(
+    (Rival.noor, straight_long, Half.left, 2320, 6890),
+    (Rival.ines, straight_long, Half.left, 2320, 6890),
+    (Rival.mabel, straight_long, Half.left, 2700, 6420),
+    (Rival.noor, straight_long, Half.right, 4080, 6890),
+    (Rival.noor, across_short, Half.left, 3880, 4570),
+  )
+
+  expect her_drive(rival, Memory {}, half).waiting_place() == footwork.tee
+  expect her_drive(rival, none, half).waiting_place() == footwork.tee
+  drive = her_drive(rival, habit_of(pattern), half)
+  expect distance(drive.waiting_place(), Place { across, depth }) <= 0.01
+
+  yours = drive.reply() else panic("you get to it")
+  expect yours.prepared_for() == pattern
+  expect distance(yours.receiver.place, Place { across, depth }) <= 0.01
+}
+
+test "it's the half in which you meet her serve that counts, and not the one that it comes from" {
+  mine = first_serve(:noor)
+  hers = Turn {
+    ..mine,
+    side: :rival,
+    striker: Player { ..mine.striker, athlete: rivals.athlete(:noor) },
+    memory: habit_of(straight_long),
+  }
+
+  serve = hers.play(repertoire.find(:lob_serve, hers), 0)
+  unread = Turn { ..hers, memory: none }.play(serve.shot, 0)
+  expect hers.ball.place().half() == :right and serve.end().spot.place().half() == :left
+  expect serve.waiting_place().across < unread.waiting_place().across
+  expect distance(serve.waiting_place(), unread.waiting_place()).is_near(1.4, 0.003)
 }

@@ -99,5 +99,8 @@ view Prospects(forecast: Forecast) {
     {commentary.prospect(forecast.true_hit(), session.rival.first_name)}
   </p>
   <p class="liveliness">{commentary.liveliness(forecast.true_hit())}</p>
+  if commentary.expectation(forecast.true_hit().turn, session.rival.first_name) is some(words) {
+    <p class="expectation" role="status">{words}</p>
+  }
   <p class="threat" role="status">{session.best_reply.map(commentary.threat) else ""}</p>
 }

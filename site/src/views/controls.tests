@@ -1,5 +1,10 @@
 import test_tabs { BrowserTab, css, wait }
-import ../playing { click_court, new_game, wait_for_best_reply }
+import ../kept { open_game }
+import ../playing {
+  click_court, is_your_turn, new_game, throw_rally, wait_for_best_reply, wait_for_pause,
+}
+import ../rules/game { Game }
+import ../rules/samples { drive, game_with_habit, give_up_rally }
 
 with test_tabs
 
@@ -61,4 +66,51 @@ test "the line follows the shot too, and there's none for a fault or while the b
   expect_threat_to_become(tab, "None of her replies wins.")
   tab.click("Hit")
   expect_threat_to_become(tab, "")
+}
+
+fn expectation(tab: BrowserTab) -> List<Text> {
+  expect is_your_turn(tab)
+  tab.texts(css(".expectation"))
+}
+
+const straight_and_long: List<Text> = ["Noor expects it straight and long."]
+
+test "she's said to expect a drive after the third, and not while it's only lined up" {
+  tab = new_game()
+  var game = Game(:short, :noor)
+  drive(edit game, 6)
+  open_game(tab, game)
+  expect tab.attribute("Drive", "aria-pressed") == "true" and expectation(tab) == []
+
+  drive(edit game, 2)
+  open_game(tab, game)
+  expect expectation(tab) == straight_and_long
+  tab.click("Boast")
+  expect expectation(tab) == straight_and_long
+}
+
+test "nothing is said at your serve, but it is on your turn after that" {
+  tab = new_game()
+  var game = game_with_habit()
+  drive(edit game, 1)
+  give_up_rally(edit game)
+  open_game(tab, game)
+  expect tab.is_visible("Your serve") and expectation(tab) == []
+  for button in ["Lob serve", "Hit"] { tab.click(button) }
+  wait_for_pause(tab)
+  expect expectation(tab) == straight_and_long
+}
+
+test "it's said as you return her serve, and forgotten in a new game" {
+  set_time_limit(2m)
+  tab = new_game()
+  open_game(tab, game_with_habit())
+  throw_rally(tab)
+  tab.click("Next rally")
+  wait_for_pause(tab)
+  expect expectation(tab) == straight_and_long
+
+  for button in ["Leave the game", "Leave", "Noor", "Play Noor", "Hit"] { tab.click(button) }
+  wait_for_pause(tab)
+  expect expectation(tab) == []
 }

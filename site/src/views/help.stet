@@ -37,6 +37,13 @@ pub view Help(on.close) {
         "you'd both be after a true hit. She may play another."
       </li>
       <li>
+        <strong>"Don't make a habit. "</strong>
+        "By its second bounce, each good shot after the serve is straight or across, and long or "
+        "short of the line across the floor. When three of your last four in the game are alike, she "
+        "expects another, and waits nearer to that corner. The panel says so, and the other corners "
+        "are then more open."
+      </li>
+      <li>
         <strong>"Mind the heat. "</strong>
         "Every shot warms the ball, and a hard one most. It partly cools between rallies. If it's too "
         "lively to kill, run her about: the bar under her name is her breath, and she slows as it goes."
