@@ -149,8 +149,8 @@ canvas.aiming { cursor: crosshair; touch-action: none }
 
 .expectation, .threat { color: #c58bf5; font-size: 0.875rem }
 
-/* Her best reply comes late, and mustn't move the plan during a drag. */
-.threat { min-height: 1lh }
+/* Her best reply comes late, so its line is held open, or the plan would move during a drag. */
+.threat::after { content: "\200b" }
 
 .winner { --tone: #34d08c }
 .returned { --tone: #c58bf5 }
@@ -236,7 +236,8 @@ dialog { background: var(--raised) }
 @media (max-aspect-ratio: 1) {
   .game { display: block; max-width: 65dvh; margin-inline: auto }
   .stage { position: sticky; top: 0; z-index: 1 }
-  .panel { height: auto; padding: 0.5rem 0.9rem 1rem }
+  .panel { height: auto; padding: 0.3rem 0.9rem 1rem }
+  .panel, .controls { gap: 0.3rem }
   .panel > header { order: 1 }
   .points { flex: none; order: 2 }
   .plan { flex: none; order: 2; height: 22rem }
@@ -260,6 +261,11 @@ dialog { background: var(--raised) }
   .panel > .next { flex-wrap: wrap }
 }
 
+/* On a short upright screen, the court gives up a little room, and still covers what scrolls under it. */
+@media (max-aspect-ratio: 1) and (max-height: 38rem) {
+  .stage { padding-inline: max(0px, 50% - 28.5dvh); background: var(--night) }
+}
+
 /* On any short screen, the tools go below Hit too, and the controls close up. */
 @media (max-height: 27rem), (max-aspect-ratio: 1) and (max-height: 38rem) {
   .panel > header { order: 1 }
@@ -268,4 +274,10 @@ dialog { background: var(--raised) }
   .aim, .forecast, .forecast p { font-size: 0.78rem }
   .forecast { gap: 0; min-height: 5.5rem }
   .odds-bar { height: 0.4rem }
+  .controls .next button { min-height: 2.75rem }
+}
+
+/* In a window that's narrower still, most of these lines wrap. */
+@media (orientation: landscape) and (max-width: 29rem) {
+  .aim, .forecast p { font-size: 0.7rem }
 }

@@ -28,8 +28,8 @@ pub view Help(on.close) {
       <li>
         <strong>"Choose where to wait. "</strong>
         "Click or drag on the floor to mark a place, and you'll head for it after you hit. The blue "
-        "ring is how far you'd get before she returned a true hit. With no mark, you go back to the "
-        "middle as usual."
+        "ring is how far you'd get before she returned a true hit. Each turn begins with no mark, and "
+        "without one you go back to the middle."
       </li>
       <li>
         <strong>"See what you leave open. "</strong>
@@ -38,10 +38,10 @@ pub view Help(on.close) {
       </li>
       <li>
         <strong>"Don't make a habit. "</strong>
-        "By its second bounce, each good shot after the serve is straight or across, and long or "
-        "short of the line across the floor. When three of your last four in the game are alike, she "
-        "expects another, and waits nearer to that corner. The panel says so, and the other corners "
-        "are then more open."
+        "She notes where each good shot of yours would die, except a serve: straight in the half that "
+        "you hit it from or across in the other, and long behind the line across the floor or short "
+        "of it. When three of your last four in the game are alike, she expects another, and waits "
+        "nearer to that corner. The forecast says so."
       </li>
       <li>
         <strong>"Mind the heat. "</strong>

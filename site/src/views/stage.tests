@@ -1,5 +1,7 @@
 import test_tabs { BoundingBox, BrowserTab, css, open_blank_tab, wait }
-import ../playing { is_your_turn, wait_for_pause }
+import ../kept { open_game }
+import ../playing { is_your_turn, wait_for_best_reply, wait_for_pause }
+import ../rules/samples { game_with_habit }
 
 with test_tabs
 
@@ -18,6 +20,20 @@ fn rally_on_screen(width: Int, height: Int) -> BrowserTab {
   tab
 }
 
+// The same, on a turn when Noor expects something and has a winning reply.
+fn habit_on_screen(width: Int, height: Int) -> BrowserTab {
+  tab = open_blank_tab()
+  tab.add_touch_screen()
+  tab.resize(width, height)
+  tab.visit("/")
+  open_game(tab, game_with_habit())
+  for _ in 0..6 { tab.press("shift+i") }
+  wait_for_best_reply()
+  expect tab.is_visible("Noor expects it straight and long.")
+  expect tab.has_text(css(".threat"), "Her best reply")
+  tab
+}
+
 // Half a pixel is allowed for rounding.
 fn is_inside(inner: BoundingBox, outer: BoundingBox) -> Bool {
   inner.x >= outer.x - 0.5
@@ -27,11 +43,16 @@ fn is_inside(inner: BoundingBox, outer: BoundingBox) -> Bool {
 }
 
 fn expect_court_beside_controls(tab: BrowserTab, width: Int, height: Int) {
-  screen = BoundingBox { x: 0.0, y: 0.0, width: F64(width), height: F64(height) }
   court = tab.bounding_box(css("#court"))
   expect court.x + court.width <= tab.bounding_box(css(".controls")).x
+  expect_all_in_sight(tab, width, height)
+}
+
+fn expect_all_in_sight(tab: BrowserTab, width: Int, height: Int) {
+  screen = BoundingBox { x: 0.0, y: 0.0, width: F64(width), height: F64(height) }
+  court = tab.bounding_box(css("#court"))
   expect tab.count(css(".kinds button")) == 6
-  for part in ["#court", ".kinds button", ".strength", ".odds li", ".hit"] {
+  for part in ["#court", ".kinds button", ".strength", ".odds li", ".forecast p", ".next button"] {
     for box in tab.bounding_boxes(css(part)) { expect is_inside(box, screen) }
   }
 
@@ -49,12 +70,38 @@ test "on a small phone on its side, a large court and the controls are all in si
 
 test "so they are on any screen that's wider than it's tall, from the smallest phone's up" {
   set_time_limit(3m)
-  tab = rally_on_screen(1280, 800)
+  tab = habit_on_screen(1280, 800)
   for width in [480, 568, 600, 640, 641, 740, 844, 1024, 1366] {
     for height in [320, 360, 414, 479, 576, 577, 593, 599, 639, 672, 673, 768] {
       if width <= height { continue }
       tab.resize(width, height)
       expect_court_beside_controls(tab, width, height)
     }
+  }
+}
+
+test "what she expects and her best reply are in sight with the rest, on small phones either way up" {
+  set_time_limit(3m)
+  tab = habit_on_screen(375, 553)
+  phones = [(375, 553), (568, 320), (640, 360), (320, 568), (360, 609), (390, 640), (414, 700)]
+  for (width, height) in phones {
+    tab.resize(width, height)
+    expect_all_in_sight(tab, width, height)
+    expect not tab.bounding_box(css("#court")).overlaps(tab.bounding_box(css(".controls")))
+  }
+}
+
+test "neither the plan nor Hit moves as the mark and her best reply come and go" {
+  set_time_limit(3m)
+  tab = habit_on_screen(1280, 700)
+  for (width, height) in [(1280, 700), (375, 553), (390, 664), (480, 320)] {
+    tab.resize(width, height)
+    before = tab.bounding_boxes(css("#plan, .hit"))
+    tab.press("c")
+    expect tab.texts(css(".threat")).join("") == ""
+      and tab.bounding_boxes(css("#plan, .hit")) == before
+    for _ in 0..6 { tab.press("shift+i") }
+    wait_for_best_reply()
+    expect tab.bounding_boxes(css("#plan, .hit")) == before
   }
 }
