@@ -63,11 +63,11 @@ pub live forecast = @your_turn.map(turn => Forecast(turn, @draft, @draft_mark))
 // The turn that a true hit would give her, if she'd return it.
 live her_turn: Turn? = @forecast?.true_hit().reply()
 
-// These may be left from an earlier choice, and so only count if they're for that very turn.
+// These may be left from an earlier choice.
 var weighed: Replies? = none
 
-pub live best_reply: Reply? = if @weighed is some(replies) and @her_turn == replies.turn {
-  replies.best()
+pub live best_reply: Reply? = if @weighed is some(replies) and @her_turn is some(turn) {
+  replies.best_from(turn)
 } else {
   none
 }
@@ -184,7 +184,10 @@ fn begin_rally() {
   begin_turn()
 }
 
+// Lining up a shot leaves the game alone, and the game is all that she goes by.
 pub fn choose(kind: Kind) {
+  claim @game == old @game and @draft_mark == old @draft_mark
+
   turn = @your_turn else return
   @draft = repertoire.find(kind, turn)
   @draft_kind = kind
@@ -196,6 +199,8 @@ fn begin_turn() {
 }
 
 fn adjust(changed: Shot) {
+  claim @game == old @game and @draft_mark == old @draft_mark
+
   if @your_turn is none or changed == @draft { return }
   @draft = changed
   @draft_kind = none
@@ -211,6 +216,8 @@ pub fn set_strength(strength: Strength) { adjust(Shot { ..@draft, strength }) }
 pub fn strengthen(amount: Int) { set_strength((@draft.strength + amount).clamp(1, 100)) }
 
 pub fn set_mark(mark: Mark?) {
+  claim @game == old @game and @draft == old @draft and @draft_kind == old @draft_kind
+
   if @your_turn is not none { @draft_mark = mark }
 }
 

@@ -15,7 +15,11 @@ pub fn Forecast.new(turn: Turn, chosen: Shot, mark: Mark? = none) -> Forecast {
   Forecast { strokes: List.filled_by(shot.ways, luck => turn.play(chosen, luck, mark)) }
 }
 
-pub fn Forecast.true_hit(self) -> read Stroke { @strokes[0] }
+pub fn Forecast.true_hit(self) -> read Stroke {
+  claim identical(result, @strokes[0])
+
+  @strokes[0]
+}
 
 // These are percentages.
 pub data Odds { winner: Int, returned: Int, fault: Int }

@@ -6,12 +6,12 @@ import ./stroke { Turn }
 // `chance` is the percentage of its ways that are winners.
 pub data Reply { kind: Kind, chance: Int }
 
-pub spec fn winner_odds(turn: Turn, kind: Kind) -> Int {
+spec fn winner_odds(turn: Turn, kind: Kind) -> Int {
   5 * Forecast(turn, repertoire.find(kind, turn)).strokes.count(it => it.outcome == :winner)
 }
 
 // Finding a named shot is slow, so they're weighed one at a time, in the order of their buttons.
-pub type Replies { pub readonly turn: Turn, chances: List<Int> }
+pub type Replies { turn: Turn, chances: List<Int> }
   claim @chances.size <= rally_kinds.size
   claim every i in 0..@chances.size { @chances[i] == winner_odds(@turn, rally_kinds[i]) }
 
@@ -24,12 +24,12 @@ pub fn Replies.weigh_next(edit self) {
   @chances.push(Forecast(@turn, repertoire.find(kind, @turn)).odds().winner)
 }
 
-// The reply with the highest odds of a winner, once they've all been weighed.
-pub fn Replies.best(self) -> Reply? {
-  claim (result is not none) == @is_weighed()
-  claim if result is some(best) { is_best(best, @turn) }
+// The reply with the highest odds of a winner, once they've all been weighed for this very turn.
+pub fn Replies.best_from(self, turn: Turn) -> Reply? {
+  claim (result is not none) == (@is_weighed() and @turn == turn)
+  claim if result is some(best) { is_best(best, turn) }
 
-  if not @is_weighed() { return none }
+  if not @is_weighed() or @turn != turn { return none }
   var best = 0
   for i, chance in @chances {
     if chance > @chances[best] { best = i }
@@ -40,7 +40,7 @@ pub fn Replies.best(self) -> Reply? {
 
 // The reply has just those odds, no named shot has better, and none with an earlier button has the
 // same.
-pub spec fn is_best(reply: Reply, turn: Turn) -> Bool {
+spec fn is_best(reply: Reply, turn: Turn) -> Bool {
   buttons: List<Kind> = [:drive, :cross, :lob, :drop, :boast, :kill]
   reply.chance == winner_odds(turn, reply.kind)
     and (every kind in buttons { winner_odds(turn, kind) <= reply.chance })

@@ -139,6 +139,12 @@ pub fn Stroke.pattern(self) -> Pattern? {
 
 // What the rival remembers once she has seen this stroke.
 pub fn Stroke.memory_after(self) -> Memory? {
+  claim if @turn.memory is some(was) and @pattern() is some(latest) {
+    result is some(now) and now.patterns == was.patterns[max(was.patterns.size - 3, 0)..] + [latest]
+  } else {
+    result == @turn.memory
+  }
+
   memory = try @turn.memory
   if @pattern() is some(pattern) { memory.adding(pattern) } else { memory }
 }
@@ -155,6 +161,11 @@ pub fn Stroke.receiver_run(self) -> Run {
 
 // Where the striker means to wait. You go by your mark, and she goes by what she expects of you.
 fn Stroke.waiting_place(self) -> Place {
+  spec unmoved = footwork.usual_place(@turn.striker.place, @receiver_run().to)
+  claim if @turn.side == :you { result == (@mark?.place() else unmoved) }
+  claim if @turn.side == :rival { is_within(unmoved, result, @turn.striker.athlete.lean) }
+  claim if @turn.side == :rival and @turn.memory?.expected() is none { result == unmoved }
+
   usual = footwork.usual_place(@turn.striker.place, @receiver_run().to)
   if @turn.side == :you { return @mark?.place() else usual }
   pattern = @turn.memory?.expected() else return usual
@@ -162,6 +173,10 @@ fn Stroke.waiting_place(self) -> Place {
 }
 
 pub fn Stroke.striker_run(self) -> Run {
+  // Nobody outruns her legs, wherever she waits.
+  spec range = @turn.striker.runner().legs.speed * max(@end().time, 0) / 1000
+  claim result.from == @turn.striker.place and is_within(result.from, result.to, range)
+
   footwork.recover(@turn.striker.runner(), @waiting_place(), @receiver_run().to, @end().time)
 }
 
@@ -169,6 +184,13 @@ pub fn Stroke.striker_run(self) -> Run {
 pub fn Stroke.reply(self) -> Turn? {
   claim (result is not none) == (@outcome == :returned)
   claim if result is some(next) { leads_to(self, next) }
+
+  // Both players stand at the ends of the runs that the pictures are given.
+  claim if result is some(next) {
+    next.striker.place == @receiver_run().to and next.receiver.place == @striker_run().to
+  }
+
+  claim if result is some(next) { next.memory == @memory_after() }
 
   if @outcome != :returned { return none }
   Turn {
@@ -226,4 +248,23 @@ pub proof fn nobody_outruns_her_legs(hers: Stroke, reply: Stroke) {
     recovered,
     reach,
   )
+}
+
+// A player would feel cheated if marking a place gave away her plan. It changes nothing about the
+// shot, the rival's run to it, or what the rival remembers.
+pub proof fn a_mark_tells_her_nothing(turn: Turn, shot: Shot, luck: Luck, mark: Mark) {
+  spec usual = turn.play(shot, luck, none)
+  spec marked = turn.play(shot, luck, mark)
+  claim marked.flight == usual.flight and marked.outcome == usual.outcome and marked.at == usual.at
+  claim marked.receiver_run() == usual.receiver_run()
+  claim marked.memory_after() == usual.memory_after()
+}
+
+// Nor may she get a head start on the shot that's coming. Whichever it is, and however it's drawn,
+// she sets off from where she already stood, and only once she has reacted.
+pub proof fn she_gets_no_head_start(turn: Turn, shot: Shot, luck: Luck, mark: Mark?) {
+  spec stroke = turn.play(shot, luck, mark)
+  spec run = stroke.receiver_run()
+  claim run.from == turn.receiver.place
+  claim run.start >= min(turn.receiver.athlete.legs.reaction, run.end)
 }

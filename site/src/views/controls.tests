@@ -1,9 +1,10 @@
 import test_tabs { BrowserTab, css, wait }
-import ../kept { open_game }
+import ../kept { kept_game, open_game }
 import ../playing {
   click_court, is_your_turn, new_game, throw_rally, wait_for_best_reply, wait_for_pause,
 }
 import ../rules/game { Game }
+import ../rules/repertoire
 import ../rules/samples { drive, game_with_habit, give_up_rally }
 
 with test_tabs
@@ -66,6 +67,47 @@ test "the line follows the shot too, and there's none for a fault or while the b
   expect_threat_to_become(tab, "None of her replies wins.")
   tab.click("Hit")
   expect_threat_to_become(tab, "")
+}
+
+// What the line should have said, found by making the last shot a true hit and playing every reply.
+fn threat_by_hand(struck: Game) -> Text {
+  var bookmark = struck.bookmark()
+  bookmark.hits[bookmark.hits.size - 1].luck = 0
+  bookmark.is_in_air = false
+  game = Game.resume(bookmark) else panic("the shot can be played")
+  :choosing(hers) = game.phase else return ""
+
+  var words: Text = "None of her replies wins.", most = 0
+  for kind in repertoire.rally_kinds {
+    reply = repertoire.find(kind, hers)
+    winners = List.filled_by(20, luck => hers.play(reply, luck)).count(it => it.outcome == :winner)
+    if winners <= most { continue }
+    most = winners
+    words = "Her best reply: {kind.label}, {5 * winners}% winner."
+  }
+
+  words
+}
+
+test "in a rally, the reply that's named has just those odds after a true hit" {
+  set_time_limit(2m)
+  tab = new_game()
+  var said = Set<Text>()
+  for (shot, x, y) in [
+    ("Drive", 500.0, 485.0), ("Lob", 900.0, 770.0), ("Boast", 100.0, 770.0),
+    ("Cross", 290.0, 485.0),
+  ] {
+    open_game(tab, game_with_habit())
+    click_court(tab, x, y)
+    tab.click(shot)
+    wait_for_best_reply()
+    words = threat(tab)
+    tab.click("Hit")
+    expect words == threat_by_hand(kept_game(tab))
+    _ = said.add(words)
+  }
+
+  expect said.size >= 3
 }
 
 fn expectation(tab: BrowserTab) -> List<Text> {
