@@ -12,6 +12,8 @@ It's written in Stet, whose pages are experimental. It has only been tried in Ch
 
 Pick one of three rivals. Click or drag on a wall to aim, or start from a named shot, then set the strength and press Hit. The small plan has the walls folded out, and is where you point at the back wall. The arrow keys aim, W and S or the wheel set the strength, 1 to 6 pick a shot, and Space hits.
 
+Click or drag on either picture's floor to mark where you'll wait for her reply. The blue cross is the mark, and the blue ring is how far you'd get. I, J, K and L place and move it, starting from the T, and C or Clear mark clears it. Vary your shots, since she waits for any that you make a habit of.
+
 The path is green where she can't reach the ball, and purple where she can. The ball strays to one of the 20 dots in the yellow ring, and the odds are counted from those. After a rally, Replay shows it at full speed with no pauses.
 
 ## Waiting, and being read
@@ -39,31 +41,34 @@ These are **proved**, for any flight of the ball. A flight is a list of where th
 - **A return is good only if it reaches the front wall, between the tin and the out line, before it touches the floor.** It also has to keep under the out line and off the ceiling until its second bounce. Every return that does all that is good.
 - **A serve is good just when it's a good return that goes straight to the front wall, above the service line, and first bounces inside the far back quarter.** You serve first, and then whoever won the last rally, from her box and with both players fresh.
 - **A ball is returned only if it can be reached after the front wall and before its second bounce,** and it's a winner only if no point of its flight could be. Reach is 1.3 m, and as far as the player can run after reacting, up to a height of 2.5 m. The same rule holds for you and for her.
-- **Nobody outruns her legs.** From one shot to the next, each player moves no further than her own speed allows while the ball is in the air, and the receiver only once she has reacted. She plays the ball from within 1.3 m of it, give or take 2 mm of rounding. A fresh player has all of her speed, and a tired one at least three fifths.
+- **Nobody outruns her legs, wherever she waits.** From one shot to the next, each player moves no further than her own speed allows while the ball is in the air, and the receiver only once she has reacted. She plays the ball from within 1.3 m of it, give or take 2 mm of rounding. A fresh player has all of her speed, and a tired one at least three fifths.
 - **The rival whom a game is started against is the one who runs, hits and chooses her shots.** From the serve on she has her own legs and aim, and you have yours.
 - **Time stops whenever you reach the ball.** The game's clock never plays a shot for you. Hit plays every ball that you've reached, and none of hers, and nothing in a tab that has stopped.
 - **Every rally awards exactly one point, with its reason.** It goes to the striker for a winner and against the striker for a fault, and earlier points never change. A game is won at 5 or 11, whichever it was started with, by two clear points, and nobody plays on after that.
 - **A point's reason is true.** The fault that's called is true of the ball at the point's spot. A winner's spot is its second bounce, and its reason names a corner just when that spot is in one, and names the right one.
 - **Every shot in a rally warms the ball,** up to 45 °C, and a harder shot never warms it less. It starts a game cold and partly cools between rallies. The share of its speed that it's meant to keep off the floor rises with its heat.
 - **The odds are honest.** Each is its outcome's share of the shot's 20 strokes, and they add up to 100%. Hit plays the shot that was forecast, and picks its stroke by one draw among all 20. The rival's shots get the same draw, and no other code hits the ball, except to play a kept rally again.
-- **A game that's made again from its bookmark is the very same game,** at any moment of it: the same points, heat, places, breath and rally, with the same luck for a shot that's in the air. The bookmark is what the browser keeps. Storing it and reading it back are only tested.
+- **A mark is at least 0.5 m from every wall, and Hit plays the one that was forecast.** It's the place that you head for, and changing the shot leaves it alone. The run itself is only tested, apart from its speed.
+- **She reads only shots that you've already struck.** A game begins with nothing in her memory. Each good shot of yours but a serve adds its pattern, nothing else does, and she keeps the last four across rallies. She expects a pattern just when three or more are the same, and otherwise heads for her usual place. Lining up a shot or a mark changes nothing in the game, and she sets off for your shot from where she already stood, once she has reacted. Which way she moves for a shot that she expects, and how far, is only tested.
+- **Her best reply is the best of her six named shots, with just those odds,** for the turn that it's asked about, and the earlier button wins a tie. Replies that were weighed for any other turn give no answer. After a returned shot, you both stand at the ends of the runs that its forecast had. That the page asks about a true hit's turn, and draws those runs, is only tested.
+- **A game that's made again from its bookmark is the very same game,** at any moment of it: the same points, heat, places, breath, marks, memory and rally, with the same luck for a shot that's in the air. The bookmark is what the browser keeps. Storing it and reading it back are only tested.
 - **A result adds one win or one loss against its own rival,** unless that count is at its largest, and adds nothing if it's for the game that was counted last. That each game's result is handed in is only tested.
 - **No tone is played while the sound is off.** One that was played just before may still die away.
 
 ### Where the proofs stop
 
 - They take a flight as it comes. That it lasts until its second bounce is proved, but that it's how a ball would move is only tested.
-- They take a kept game's earlier points and heat as they come, so one that's edited by hand may have any score. Its latest rally is worked out again, which takes the physics to be the same as when it was played.
+- They take a kept game's earlier points, heat and memory as they come, so one that's edited by hand may have any score. Its latest rally is worked out again, which takes the physics to be the same as when it was played.
 - They take Stet's random numbers to be even.
-- Those about Hit, the pause, starting a game and the sound rest on Stet's experimental model of a page. They cover the functions in session.stet and sound.stet, and not which button or key calls them.
+- Those about Hit, lining up a shot, the pause, starting a game and the sound rest on Stet's experimental model of a page. They cover the functions in session.stet and sound.stet, and not which button or key calls them.
 - They say nothing of a call that panics. Each stroke checks as it's played that its outcome is at a point of its flight, and reach would overflow in a flight of 35 days. That none lasts ten seconds is tested.
 
 ### What's only tested
 
 - The physics that makes a flight: a true hit strikes its spot from anywhere, the other ways spread round it by the striker's aim and strain, the ball stays in the court and gains no speed, and a warm one bounces higher.
-- Where the players choose to run, what that costs in breath, the named shots and the rivals' choices.
-- All that the page shows and saves, including which odds it prints, the words for each fault, and that the painted lines and the players' runs agree with the rules. The tests play whole games in Chromium, and read back the scores, the forecast and some of the pictures' pixels, including the smudges. They measure the layout on screens from 480 by 320 up.
-- Reloads, several tabs and full storage, and so that each game counts exactly once.
+- Where the players choose to run, what that costs in breath, the named shots and the rivals' choices. Noor wins at least 20 of 40 games in which you only press Hit.
+- All that the page shows and saves, including which odds it prints, the words for each fault, and that the painted lines and the players' runs agree with the rules. The tests play whole games in Chromium, and read back the scores, the forecast and some of the pictures' pixels, including the smudges. They measure the layout on screens from 480 by 320 up, and on upright phones from 375 by 553 and 320 by 568.
+- Reloads, several tabs and full storage, and so that each game counts exactly once. One test opens a game that was kept before rivals could read you.
 - Which tones are played, and when. The tests listen through a fake speaker, so none hears what Web Audio makes of them.
 
 ## What the brief left open
@@ -80,6 +85,9 @@ These are **proved**, for any flight of the ball. A flight is a list of where th
 - Play waits while the help or the question about leaving is open.
 - A drag moves only what it began with, the aim or the mark, and ends with the turn. A touch that turns out to be a scroll leaves both as they were, with the named shot still lit.
 - Whenever the screen is wider than it's tall, the court stands beside the controls.
+- A drag follows one finger, and a second one on the same picture is ignored.
+- If her shot is a winner or a fault, so that you never meet it, she moves as if you'd meet it where it ends.
+- On a short upright screen, the court is a little narrower than the panel, to keep Hit in sight.
 - The ball leaves a smudge where it touches the front or a side wall, until the next game.
 - Nothing sounds while the sound is off. After a reload, sound waits for the first click or game key, as browsers require.
 
@@ -108,7 +116,7 @@ It's all in site/src.
 
 | | |
 |-|-|
-| rules/ | The physics, the referee, the chase, the score and the rivals, with most of the claims. Begin at stroke.stet and game.stet. |
+| rules/ | The physics, the referee, the chase, the score, and the rivals with their memory and replies, with most of the claims. Begin at stroke.stet and game.stet. |
 | session.stet | The game that's being played, its clock, and the claims about Hit and the pause |
 | kept.stet, saved.stet | The game that the browser keeps and which tab has it, and the record |
 | sound.stet, speaker.stet | The tones, and the port that plays them |
@@ -116,4 +124,4 @@ It's all in site/src.
 | views/, app.stet | The page around them |
 | commentary.stet | Its words for shots and points, and the claims about corners |
 
-The page uses Stet's look, icons, dialog, tooltips and shortcuts. The help lays out the shortcuts' `KeyCaps` itself, because their ready-made sheet would give a row to each of 17 keys.
+The page uses Stet's look, icons, dialog, tooltips and shortcuts. The help lays out the shortcuts' `KeyCaps` itself, because their ready-made sheet would give a row to each of 26 keys.
