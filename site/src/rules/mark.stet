@@ -17,7 +17,11 @@ pub fn Mark.near(across: Int, depth: Int) -> Mark {
   }
 }
 
-pub fn Mark.place(self) -> Place { Place { across: @across, depth: @depth } }
+pub fn Mark.place(self) -> Place {
+  claim result.across == @across and result.depth == @depth
+
+  Place { across: @across, depth: @depth }
+}
 
 expect Mark.near(6400, 9750) == Mark { across: 5900, depth: 9250 }
 expect Mark.near(-3000, 501) == Mark { across: 500, depth: 501 }
