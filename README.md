@@ -34,6 +34,20 @@ And in detail:
 - After each of her shots, her serve too, she then heads for a place off her usual one, toward the corner where that pattern would end, given the half in which you'll meet the ball. It's 0.8 m off for Mabel, and 1.4 m for Noor and Ines. The page says so on each turn that she has prepared for, which your serve never is.
 - Nobody is read in the play on the first screen.
 
+## A new ball
+
+Two rules must always hold:
+
+- **No game has more than one new ball.**
+- **The ball is never changed during a rally.**
+
+And in detail:
+
+- Once in each game, between rallies, you may press New ball or N, whoever won the rally. After that the button is disabled. An unused one isn't carried over, and a rival never calls for one.
+- The thermometer goes to 20.0 °C at once, and the panel says "The ball has been changed." until the next rally begins. That rally is served at 20.0 °C, and then the ball warms and cools like any other. Space still presses Next rally.
+- There's no button, and N does nothing, on the first screen, from the moment that the server steps up until the point is called, or once the game is over. Nor does N work behind a dialog.
+- The score, the server and her box, her memory and the smudges are unchanged. Replay shows the last rally as it was played, and one that's running goes on.
+
 ## The rules that it keeps
 
 These are **proved**, for any flight of the ball. A flight is a list of where the ball is every 10 ms and at each touch, in whole millimeters.
@@ -100,8 +114,9 @@ It keeps your wins and losses, the sound setting and one game. Two rules must al
 
 And in detail:
 
-- A game is kept from its first serve until it's over, and opening the page goes straight back to it. A shot that was in the air is shown again from the racket. A struck shot's mark and her memory are kept. The shot that you were lining up, its mark and the smudges aren't.
+- A game is kept from its first serve until it's over, and opening the page goes straight back to it. A shot that was in the air is shown again from the racket. A struck shot's mark, her memory and a call for a new ball are kept. The shot that you were lining up, its mark and the smudges aren't.
 - A game that was kept before rivals could read you opens just as it was left. She begins remembering once Next rally is pressed.
+- A game that was kept before there were new balls still has its own to use.
 - Once the first serve is struck, leaving a game that isn't over is a loss, and the question says so. Before that it costs nothing, and nothing is asked.
 - A tab that opens, or in which Play is pressed, takes over a game that's under way. The other tab stops, and says so, and its Play here button takes the game back. A tab that's waiting to serve stops when another serves, and so does one whose kept game is erased or changed from outside.
 - A browser has no lock on its storage. If two tabs write the game within a few milliseconds, the later one's stands, and the other tab stops.
