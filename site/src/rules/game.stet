@@ -1,5 +1,5 @@
-// A game, as a series of frozen moments. The page can only move it on by `hit`, `land` and
-// `next_rally`, and each of those does nothing when it isn't the time for it.
+// A game, as a series of frozen moments. The page can only move it on by `hit`, `land`,
+// `change_ball` and `next_rally`, and each of those does nothing when it isn't the time for it.
 import ./court { Half, Place, Spot }
 import ./ground { is_within }
 import ./habit { Memory }
@@ -21,12 +21,16 @@ fn Phase.turn(self) -> Turn {
   }
 }
 
+// Each game has one new ball. It's fresh from when it's called for until the next rally begins.
+pub type NewBall = unused | fresh | used
+
 pub type Game {
   pub readonly length: GameLength,
   pub readonly rival: Rival,
   pub readonly phase: Phase,
   pub readonly points: List<Point>,
   pub readonly rallies_begun: Int,
+  pub readonly new_ball: NewBall = :unused,
 
   // The strokes of the latest rally, with the one that's in the air.
   pub readonly rally: List<Stroke>,
@@ -38,6 +42,11 @@ pub type Game {
 
   // Nobody plays on once the game is won.
   claim @phase is :settled(_) or score.game_winner(@points, @length) is none
+
+  // A fresh ball is always waiting for a rally that's still to come.
+  claim if @new_ball == :fresh {
+    @phase is :settled(_) and score.game_winner(@points, @length) is none
+  }
 
   // From the serve on, you have your own legs and aim, and the rival who's named has hers.
   claim has_own_athletes(@phase.turn(), @rival)
@@ -136,9 +145,11 @@ pub fn Game.winner(self) -> Side? {
 pub fn Game.heat(self) -> Heat {
   claim if @phase is :choosing(turn) { result == turn.heat }
   claim if @phase is :flying(stroke) | :settled(stroke) {
-    result == heat.after_shot(stroke.turn.heat, stroke.shot.strength)
+    struck = heat.after_shot(stroke.turn.heat, stroke.shot.strength)
+    result == (if @new_ball == :fresh { 200 } else { struck })
   }
 
+  if @new_ball == :fresh { return heat.cold }
   match @phase {
     :choosing(turn) => turn.heat
     :flying(stroke) | :settled(stroke) => heat.after_shot(stroke.turn.heat, stroke.shot.strength)
@@ -209,6 +220,14 @@ spec fn is_fair(point: Point, stroke: Stroke) -> Bool {
   is_called_fairly and point.spot == stroke.flight[stroke.at].spot
 }
 
+pub fn Game.can_change_ball(self) -> Bool {
+  @new_ball == :unused and @phase is :settled(_) and @winner() is none
+}
+
+pub fn Game.change_ball(edit self) {
+  if @can_change_ball() { @new_ball = :fresh }
+}
+
 pub fn Game.next_rally(edit self) {
   claim @points == old @points
   claim if old @phase is :settled(stroke) and old @winner() is none {
@@ -227,6 +246,7 @@ pub fn Game.next_rally(edit self) {
   // A game that was kept before rivals could read you has had no memory until now.
   memory = stroke.memory_after() else Memory {}
   @phase = :choosing(service(@points, @rival, heat.after_rest(@heat()), memory))
+  if @new_ball == :fresh { @new_ball = :used }
   @rally = []
   @rallies_begun += 1
 }
@@ -235,7 +255,7 @@ pub fn Game.next_rally(edit self) {
 pub data Hit { shot: Shot, luck: Luck, mark: Mark? = none }
 
 // All that it takes to make a game again. `points`, `heat` and `memory` are as they were when the
-// latest rally began, and `hits` are that rally's.
+// latest rally began, `hits` are that rally's, and `new_ball` is as it is now.
 pub data Bookmark {
   length: GameLength,
   rival: Rival,
@@ -244,6 +264,7 @@ pub data Bookmark {
   memory: Memory? = none,
   hits: List<Hit>,
   is_in_air: Bool,
+  new_ball: NewBall = :unused,
 }
 
 // The turn with which the latest rally began.
@@ -258,11 +279,12 @@ pub fn Game.bookmark(self) -> Bookmark {
     memory: @serve().memory,
     hits: @rally.map(stroke => Hit { shot: stroke.shot, luck: stroke.luck, mark: stroke.mark }),
     is_in_air: @phase is :flying(_),
+    new_ball: @new_ball,
   }
 }
 
 // Plays the latest rally again, with the same luck. Returns none if the bookmark has anyone play on
-// after the game or that rally has ended.
+// after the game or that rally has ended, or has a fresh ball when it isn't between rallies.
 pub fn Game.resume(bookmark: Bookmark) -> Game? {
   // Any game comes back from its bookmark just as it was.
   claim every was: Game {
@@ -283,7 +305,8 @@ pub fn Game.resume(bookmark: Bookmark) -> Game? {
   }
 
   if not bookmark.is_in_air { game.land() }
-  game
+  if bookmark.new_ball == :fresh and not game.can_change_ball() { return none }
+  Game { ..game, new_ball: bookmark.new_ball }
 }
 
 // Returns false if the rally has ended.
@@ -310,6 +333,7 @@ spec fn is_on_the_way(game: Game, goal: Game) -> Bool {
   game.length == goal.length
     and game.rival == goal.rival
     and game.rallies_begun == goal.rallies_begun
+    and game.new_ball == :unused
     and game.points == goal.points[..goal.rallies_begun - 1]
     and game.serve() == goal.serve()
     and game.rally.size <= goal.rally.size

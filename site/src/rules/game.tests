@@ -1,7 +1,7 @@
 import random
 import ./habit { Pattern }
 import ./repertoire
-import ./samples { at_front }
+import ./samples { at_front, drive }
 
 fn new_game() -> Game { Game(:short, :mabel) }
 
@@ -32,6 +32,38 @@ test "the next rally is served by the winner, with a ball that has cooled" {
   expect game.phase is :choosing(turn) and turn.side == :rival and turn.heat == 209
 }
 
+test "a new ball is cold at once, is served cold, and then warms and cools like any other" {
+  var game = new_game()
+  serve_into_tin(edit game)
+  game.change_ball()
+  expect game.heat() == 200
+  game.next_rally()
+  expect game.phase is :choosing(turn) and turn.side == :rival and turn.heat == 200
+
+  serve_into_tin(edit game)
+  game.change_ball()
+  expect game.heat() == 228
+  game.next_rally()
+  expect game.heat() == 209
+}
+
+test "a call for a new ball does nothing during a rally, or once the game is over" {
+  var game = new_game()
+  for _ in 0..5 {
+    game.next_rally()
+    game.change_ball()
+    if not game.points.is_empty() { drive(edit game, 1) }
+    game.change_ball()
+    game.hit(at_front(3000, 200, 100), 0)
+    game.change_ball()
+    game.land()
+    if game.winner() is not none { game.change_ball() }
+    expect game.new_ball == :unused and game.heat() > 200
+  }
+
+  expect game.winner() == :rival
+}
+
 test "a good serve is returned, with the ball warmer" {
   var game = new_game()
   game.hit(at_front(3000, 2300, 80), 0)
@@ -57,7 +89,7 @@ test "a game to 11 goes on past 5, and past 11 until someone is two clear" {
   expect game.winner() == :rival and game.score(:rival) == 12
 }
 
-type Step = hit(Shot, Luck) | land | next_rally
+type Step = hit(Shot, Luck) | land | change_ball | next_rally
 
 test "whatever is done in whatever order, the two scores add up to the rallies played" (
   steps: List<Step>,
@@ -70,6 +102,7 @@ test "whatever is done in whatever order, the two scores add up to the rallies p
         if game.phase is :flying(stroke) and stroke.outcome != :returned { ended += 1 }
         game.land()
       }
+      :change_ball => game.change_ball()
       :next_rally => game.next_rally()
     }
 
@@ -114,10 +147,10 @@ test "at every turn, she remembers the last four patterns that you've struck in 
 test "a game comes back whole from its bookmark, at every moment" (
   rival: Rival,
   length: GameLength,
-  choices: List<(Choice, Luck, Mark?)>,
+  choices: List<(Choice, Luck, Mark?, Bool)>,
 ) {
   var game = Game(length, rival)
-  for (choice, luck, mark) in choices {
+  for (choice, luck, mark, wants_new_ball) in choices {
     :choosing(turn) = copy game.phase else break
     kinds = repertoire.kinds_for(turn)
     chosen = match choice {
@@ -130,6 +163,8 @@ test "a game comes back whole from its bookmark, at every moment" (
     expect_to_resume(game)
     game.land()
     expect_to_resume(game)
+    if wants_new_ball { game.change_ball() }
+    expect_to_resume(game)
     game.next_rally()
     expect_to_resume(game)
   }
@@ -141,4 +176,20 @@ test "a bookmark that plays on after a fault, or after the game is won, is refus
   bookmark = game.bookmark()
   expect Game.resume(Bookmark { ..bookmark, hits: bookmark.hits + bookmark.hits }) is none
   expect Game.resume(Bookmark { ..bookmark, points: List.filled(5, game.points[0]) }) is none
+}
+
+test "so is one that has a fresh ball during a rally, or after the last" {
+  var game = new_game()
+  serve_into_tin(edit game)
+  game.change_ball()
+  bookmark = game.bookmark()
+  expect Game.resume(bookmark) == game
+  expect Game.resume(Bookmark { ..bookmark, hits: [] }) is none
+  expect Game.resume(Bookmark { ..bookmark, is_in_air: true }) is none
+
+  hers = game.points[0]
+  yours = Point { ..hers, winner: :you }
+  last_rally = Bookmark { ..bookmark, points: [hers, hers, hers, hers, yours] }
+  expect Game.resume(last_rally) is none
+  expect Game.resume(Bookmark { ..last_rally, new_ball: :used })?.winner() == :rival
 }
