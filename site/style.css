@@ -183,6 +183,8 @@ canvas.aiming { cursor: crosshair; touch-action: none }
 .next { display: flex; gap: 0.4rem }
 .next button { min-height: 2.9rem }
 .next .primary { flex: 1 }
+.interval { display: flex; flex-direction: column }
+.interval p { margin: 0; color: var(--yellow); font-size: 0.875rem; line-height: 1.75; text-align: center }
 
 .points { flex: 1 1 0; min-height: 8rem; margin: 0; padding: 0; overflow-y: auto; list-style: none }
 .points li {
@@ -258,7 +260,7 @@ dialog { background: var(--raised) }
   .panel > header h1 { font-size: 1rem }
   .kinds button, .odds, .expectation, .threat, .controls .next button:not(.hit) { font-size: 0.8rem }
   .plan figcaption { flex-wrap: wrap; column-gap: 0.5rem }
-  .panel > .next { flex-wrap: wrap }
+  .interval .next { flex-wrap: wrap }
 }
 
 /* On a short upright screen, the court gives up a little room, and still covers what scrolls under it. */

@@ -2,8 +2,8 @@ import random
 import test_tabs { BrowserTab, TestColor, becomes_true, css, open_tab, wait }
 import ./picture/camera
 import ./playing {
-  is_your_turn, new_game, score, shown_record, throw_ball, throw_rallies, throw_rally,
-  wait_for_best_reply, wait_for_pause,
+  ball_changed, is_your_turn, new_game, score, shown_heat, shown_record, throw_ball, throw_rallies,
+  throw_rally, wait_for_best_reply, wait_for_pause,
 }
 import ./rules/court { Place, Spot }
 import ./rules/habit { Memory }
@@ -84,6 +84,25 @@ test "a serve that's reloaded in the air isn't offered again, and loses one poin
   tab.reload()
   wait(5s)
   expect score(tab) == ["0", "1"] and tab.is_visible("Mabel's point")
+}
+
+test "a reload neither takes back a new ball nor gives another" {
+  set_time_limit(2m)
+  tab = new_game()
+  throw_rally(tab)
+  tab.click("New ball")
+  changed = tab.screen()
+  tab.reload()
+  expect tab.screen() == changed and tab.is_visible(ball_changed) and tab.is_disabled("New ball")
+  tab.press("space")
+  tab.reload()
+  expect tab.is_visible("Mabel's serve") and shown_heat(tab) == "20.0 °C"
+
+  throw_rally(tab)
+  warmed = shown_heat(tab)
+  tab.reload()
+  expect tab.is_disabled("New ball") and not tab.is_visible(ball_changed)
+  expect shown_heat(tab) == warmed and warmed != "20.0 °C"
 }
 
 test "once a game is over, the page opens on the first screen, with it on the record once" {
@@ -179,6 +198,17 @@ test "Play takes over a game that's under way, even from behind the question abo
   expect shown_record(waiting) == one_loss
 }
 
+test "a new ball goes with its game from tab to tab" {
+  set_time_limit(2m)
+  first = new_game()
+  throw_rally(first)
+  second = another_tab()
+  second.click("New ball")
+  first.click("Play here")
+  expect first.is_visible(ball_changed) and first.is_disabled("New ball")
+  expect shown_heat(first) == "20.0 °C" and has_stopped(second)
+}
+
 test "of two tabs that are waiting to serve, the one that serves has the game" {
   set_time_limit(2m)
   (slow, quick) = (new_game(), new_game(rival: "Noor"))
@@ -187,7 +217,7 @@ test "of two tabs that are waiting to serve, the one that serves has the game" {
   expect has_stopped(slow) and kept_game(slow).rival == :noor
 }
 
-type Move = hit | land | next_rally | leave
+type Move = hit | land | new_ball | next_rally | leave
 
 test "a tab that slept while its game was taken, or ended, can't change it or count it" {
   set_time_limit(2m)
@@ -202,6 +232,7 @@ test "a tab that slept while its game was taken, or ended, can't change it or co
   match move {
     :hit => tab.click("Hit")
     :land => wait(2s)
+    :new_ball => tab.click("New ball")
     :next_rally => tab.click("Next rally")
     :leave => for button in ["Leave the game", "Leave"] { tab.click(button) }
   }
@@ -252,6 +283,19 @@ test "a reload never goes back to before a shot that couldn't be kept" {
   expect tab.is_visible(if has_room_again { "Mabel's point" } else { "Play Mabel" })
 }
 
+test "nor to before a new ball that couldn't be kept" {
+  set_time_limit(2m)
+  has_room_again = each(false, true)
+  tab = new_game()
+  throw_rally(tab)
+  tab.set_storage_full(true)
+  tab.click("New ball")
+  expect shown_heat(tab) == "20.0 °C"
+  tab.set_storage_full(not has_room_again)
+  tab.reload()
+  expect tab.is_visible(if has_room_again { ball_changed } else { "Play Mabel" })
+}
+
 test "a game that couldn't be kept leaves another tab's alone, and is a loss when it's closed" {
   set_time_limit(2m)
   unkept = new_game()
@@ -290,7 +334,7 @@ test "a result that the browser had no room for isn't lost, or counted twice" {
 
 fn score_and_heat(tab: BrowserTab) -> List<Text> { tab.texts(css(".tally strong, .degrees")) }
 
-// The ball is 20.0 °C only until the first serve.
+// Unless a new one is called for, the ball is 20.0 °C only until the first serve.
 fn is_playing(tab: BrowserTab) -> Bool {
   tab.texts(css(".degrees")).any(it => it != "20.0 °C") and tab.count(css(".final")) == 0
 }
@@ -459,6 +503,16 @@ test "a game from before she could read you opens as it was, and she begins at i
   throw_rally(tab)
   tab.click("Next rally")
   expect kept_game(tab).bookmark().memory == Memory {}
+}
+
+test "a game from before there were new balls has its own to use" {
+  set_time_limit(2m)
+  tab = another_tab()
+  tab.store(:local, "game", older_game)
+  tab.reload()
+  throw_rally(tab)
+  tab.click("New ball")
+  expect shown_heat(tab) == "20.0 °C"
 }
 
 // Hits the first of the named shots that can come back.

@@ -11,6 +11,10 @@ pub fn new_game(rival: Str = "Mabel") -> BrowserTab {
 
 pub fn score(tab: BrowserTab) -> List<Text> { tab.texts(css(".tally strong")) }
 
+pub fn shown_heat(tab: BrowserTab) -> Text { tab.texts(css(".degrees")).join("") }
+
+pub const ball_changed = "The ball has been changed."
+
 pub fn is_your_turn(tab: BrowserTab) -> Bool { tab.is_visible("Hit") and tab.is_enabled("Hit") }
 
 // Her best reply comes a moment after the rest of the forecast.

@@ -298,6 +298,12 @@ fn strike_for_computer(turn: Turn) {
   strike(@rival.choose(turn, edit rng), none)
 }
 
+pub fn call_for_new_ball() {
+  if @is_demo or kept.has_moved or not @game.can_change_ball() { return }
+  @game.change_ball()
+  kept.keep(@game)
+}
+
 pub fn next_rally() {
   if @last_point is none or @game.winner() is not none { return }
   @game.next_rally()

@@ -13,7 +13,12 @@ pub view Verdict(point: Point) {
     if commentary.final_score(session.game, @rival) is some(words) { <p class="final">{words}</p> }
   </div>
   <PointList/>
-  <WhatNext/>
+  <div class="interval">
+    <p role="status">
+      if session.game.new_ball == :fresh { "The ball has been changed." }
+    </p>
+    <WhatNext/>
+  </div>
 }
 
 // The newest point comes first.
@@ -33,13 +38,25 @@ view PointList() {
 }
 
 view WhatNext() {
+  // However the ball was changed, Space goes on to the next rally.
+  task focus_next_rally {
+    run while session.game.new_ball == :fresh
+
+    Window.focus("next-rally")
+  }
+
   // Space presses whichever of these has the focus.
   <div class="next" on.keydown.space={event.stop_propagation()}>
     <button on.click={session.toggle_replay()}>
       if session.is_replaying { "Stop" } else { "Replay" }
     </button>
     if session.game.winner() is none {
-      <button class="primary hit" autofocus on.click={session.next_rally()}>"Next rally"</button>
+      <button disabled={not session.game.can_change_ball()} on.click={session.call_for_new_ball()}>
+        "New ball"
+      </button>
+      <button id="next-rally" class="primary hit" autofocus on.click={session.next_rally()}>
+        "Next rally"
+      </button>
     } else {
       <button on.click={session.leave()}>"Choose a rival"</button>
       <button class="primary hit" on.click={session.play(session.rival, session.game.length)}>

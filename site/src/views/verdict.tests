@@ -1,0 +1,68 @@
+import test_tabs { BrowserTab, css, wait }
+import ../kept { kept_game, open_game }
+import ../playing {
+  ball_changed, is_your_turn, new_game, score, shown_heat, throw_rally, wait_for_pause,
+}
+import ../rules/game { Game }
+import ../rules/samples { drive, game_with_habit }
+
+with test_tabs
+
+fn buttons(tab: BrowserTab) -> List<Text> { tab.texts(css(".next button")) }
+
+fn point_and_score(tab: BrowserTab) -> List<Text> {
+  tab.texts(css(".verdict > *, .points li, .caption p, .tally strong"))
+}
+
+test "she steps up with a ball that has partly cooled, or with a new one at 20.0 °C" {
+  tab = new_game()
+  throw_rally(tab)
+  expect score(tab) == ["0", "1"] and shown_heat(tab) == "22.8 °C"
+  expect buttons(tab) == ["Replay", "New ball", "Next rally"] and not tab.is_visible(ball_changed)
+
+  is_changed = each(false, true)
+  if is_changed {
+    called = point_and_score(tab)
+    tab.click("New ball")
+    expect shown_heat(tab) == "20.0 °C"
+    wait(3s)
+    expect tab.is_visible(ball_changed) and tab.is_disabled("New ball")
+    expect point_and_score(tab) == called
+  }
+
+  tab.press("space")
+  expect tab.is_visible("Mabel's serve") and not tab.is_visible(ball_changed)
+  expect shown_heat(tab) == (if is_changed { "20.0 °C" } else { "20.9 °C" })
+  expect kept_game(tab).phase is :choosing(turn) and turn.service_box == :right
+  expect buttons(tab) == ["Clear mark", "Hit"]
+}
+
+test "a game has one new ball, and the next game has its own" {
+  set_time_limit(2m)
+  tab = new_game()
+  throw_rally(tab)
+  tab.click("New ball")
+  for _ in 2..=4 {
+    tab.click("Next rally")
+    throw_rally(tab)
+    expect tab.is_disabled("New ball") and not tab.is_visible(ball_changed)
+  }
+
+  tab.click("Next rally")
+  throw_rally(tab)
+  expect buttons(tab) == ["Replay", "Choose a rival", "Play again"]
+  tab.click("Play again")
+  throw_rally(tab)
+  tab.click("New ball")
+  expect shown_heat(tab) == "20.0 °C"
+}
+
+test "she still expects what she did before the ball was changed" {
+  set_time_limit(2m)
+  tab = new_game()
+  open_game(tab, game_with_habit())
+  throw_rally(tab)
+  for button in ["New ball", "Next rally"] { tab.click(button) }
+  wait_for_pause(tab)
+  expect is_your_turn(tab) and tab.is_visible("Noor expects it straight and long.")
+}
