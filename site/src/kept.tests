@@ -7,8 +7,7 @@ import ./playing {
 }
 import ./rules/court { Place, Spot }
 import ./rules/habit { Memory }
-import ./rules/repertoire
-import ./rules/samples { drive }
+import ./rules/samples { drive, keep_rally_going }
 import ./rules/score as scoring { Point }
 import ./rules/vector { Vector }
 
@@ -513,19 +512,6 @@ test "a game from before there were new balls has its own to use" {
   throw_rally(tab)
   tab.click("New ball")
   expect shown_heat(tab) == "20.0 °C"
-}
-
-// Hits the first of the named shots that can come back.
-fn keep_rally_going(edit game: Game) {
-  :choosing(turn) = copy game.phase else panic("the rally is going")
-  for kind in repertoire.kinds_for(turn) {
-    chosen = repertoire.find(kind, turn)
-    for luck in 0..20 {
-      if turn.play(chosen, luck).outcome != :returned { continue }
-      game.hit(chosen, luck)
-      return game.land()
-    }
-  }
 }
 
 test "a game that's 500–500, and 200 shots into a rally, opens and plays on" {

@@ -12,6 +12,7 @@ type Order =
   | strengthen(Int)
   | nudge_mark(right: Int, back: Int)
   | clear_mark
+  | new_ball
 
 var listener = shortcuts.Listener()
 
@@ -57,17 +58,19 @@ pub fn press(event: KeyEvent) {
   if session.is_demo or kept.has_moved { return }
   var commands: List<Command<Order>> = [command("space", :hit, "Hit, or start the next rally")]
   if session.your_turn is some(turn) { commands += aiming_commands(repertoire.kinds_for(turn)) }
+  if session.game.can_change_ball() { commands.push(command("n", :new_ball, "New ball")) }
 
   order = @listener.press(event, commands) else return
   sound.wake()
   match order {
-    // A key that's held down mustn't play the next ball before it has been seen.
-    :hit if event.repeat => return
+    // A key that's held down mustn't play the next ball, or change it, before it has been seen.
+    :hit | :new_ball if event.repeat => return
     :hit => if session.last_point is none { session.hit() } else { session.next_rally() }
     :choose(kind) => session.choose(kind)
     :nudge(clockwise, up) => session.set_aim(session.draft.aim.nudged(clockwise, up))
     :strengthen(amount) => session.strengthen(amount)
     :nudge_mark(right, back) => session.nudge_mark(right, back)
     :clear_mark => session.set_mark(none)
+    :new_ball => session.call_for_new_ball()
   }
 }

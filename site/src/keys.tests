@@ -1,7 +1,8 @@
-import test_tabs { css }
+import test_tabs { BrowserTab, css, open_tab, wait }
 import ./kept { kept_game }
 import ./playing {
-  aim, click_court, is_your_turn, new_game, no_mark, score, shown_mark, wait_for_pause,
+  aim, ball_changed, click_court, is_your_turn, new_game, no_mark, score, shown_heat, shown_mark,
+  throw_ball, throw_rally, wait_for_pause,
 }
 import ./rules/mark { Mark }
 
@@ -92,4 +93,93 @@ test "keys don't reach the game while the help is open" {
   tab.press("2")
   tab.press("escape")
   expect tab.is_visible("Your serve") and tab.attribute("Hard serve", "aria-pressed") == "true"
+}
+
+fn expect_n_to_do_nothing(tab: BrowserTab) {
+  before = shown_heat(tab)
+  tab.press("n")
+  expect shown_heat(tab) == before and not tab.is_visible(ball_changed)
+}
+
+test "N does nothing on the first screen, during a rally or behind a dialog, and uses nothing up" {
+  set_time_limit(2m)
+  tab = open_tab("/")
+  tab.set_frame_rate(5)
+  for _ in 0..20 {
+    expect_n_to_do_nothing(tab)
+    wait(1s)
+  }
+
+  expect not tab.is_visible("New ball") and tab.stored_keys(:local) == []
+  tab.click("Play Mabel")
+  for moment in ["Your serve", "The ball is in play"] {
+    expect tab.is_visible(moment) and not tab.is_visible("New ball")
+    expect_n_to_do_nothing(tab)
+    tab.press("space")
+  }
+
+  wait_for_pause(tab)
+  expect is_your_turn(tab) and not tab.is_visible("New ball")
+  expect_n_to_do_nothing(tab)
+  throw_rally(tab)
+  tab.click("Next rally")
+  expect tab.is_visible("Mabel's serve") and not tab.is_visible("New ball")
+  expect_n_to_do_nothing(tab)
+
+  throw_rally(tab)
+  for tool in ["How to play", "Leave the game"] {
+    tab.click(tool)
+    expect_n_to_do_nothing(tab)
+    tab.click(css("dialog h2"))
+    expect_n_to_do_nothing(tab)
+    tab.press("escape")
+  }
+
+  tab.press("n")
+  expect shown_heat(tab) == "20.0 °C" and tab.is_visible(ball_changed)
+}
+
+test "N that's held down as a rally ends doesn't change the ball" {
+  tab = new_game()
+  throw_ball(tab)
+  tab.key_down("n")
+  wait_for_pause(tab)
+  tab.key_repeat("n")
+  expect shown_heat(tab) == "22.8 °C" and tab.is_enabled("New ball")
+}
+
+test "Space starts the next rally after a new ball, whichever button had the focus" {
+  set_time_limit(2m)
+  tab = new_game()
+  throw_rally(tab)
+  (button, key) = each(("Replay", "n"), ("Next rally", "n"), ("New ball", "space"))
+  tab.focus(button)
+  tab.press(key)
+  expect tab.is_visible(ball_changed)
+  tab.press("space")
+  expect tab.is_visible("Mabel's serve") and shown_heat(tab) == "20.0 °C"
+}
+
+test "it does after a click on New ball that's disabled, too" {
+  set_time_limit(2m)
+  tab = new_game()
+  throw_rally(tab)
+  for button in ["New ball", "Next rally"] { tab.click(button) }
+  throw_rally(tab)
+  (row, button) = (tab.bounding_box(css(".next")), tab.bounding_box(css(".next :disabled")))
+  tab.point_at(css(".next"), button.x - row.x + 20.0, 20.0)
+  tab.pointer_down()
+  tab.pointer_up()
+  tab.press("space")
+  expect tab.is_visible("Mabel's serve")
+}
+
+test "the help explains the new ball, and lists its key" {
+  tab = new_game()
+  tab.click("How to play")
+  expect tab.has_text(
+    css(".help ul"),
+    "Once in each game, between rallies, you may change the ball",
+  )
+  expect tab.texts(css(".help dl > *")).join(": ").contains(": N: Call for a new ball")
 }

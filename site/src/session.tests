@@ -1,5 +1,7 @@
-import test_tabs { BrowserTab, css, open_tab, wait }
-import ./playing { is_your_turn, new_game, score, throw_rally, wait_for_pause }
+import test_tabs { BrowserTab, TestColor, css, open_tab, wait }
+import ./kept { kept_game, open_game }
+import ./playing { is_your_turn, new_game, score, shown_heat, throw_rally, wait_for_pause }
+import ./rules/samples { drive }
 
 with test_tabs
 
@@ -110,6 +112,46 @@ test "a replay comes back to the same call, and awards nothing" {
   tab.click("Replay")
   tab.click("Stop")
   expect tab.screen() == called
+}
+
+// The caption, and the colors all over the floor where the players and the ball go.
+fn glimpse(tab: BrowserTab) -> (List<Text>, List<TestColor>) {
+  box = tab.bounding_box(css("#court"))
+  colors = List.filled_by(40, i => {
+    (x, y) = (0.2 + 0.05 * F64(i % 10), 0.6 + 0.06 * F64(i / 10))
+    tab.color_at(css("#court"), x * box.width, y * box.height)
+  })
+
+  (tab.texts(css(".caption p")), colors)
+}
+
+// Watches a replay to its end, and presses N once this many glimpses have been taken.
+fn watch_replay(tab: BrowserTab, new_ball_at: Int? = none) -> List<(List<Text>, List<TestColor>)> {
+  tab.click("Replay")
+  var glimpses = List<(List<Text>, List<TestColor>)>()
+  while tab.is_visible("Stop") {
+    if glimpses.size == new_ball_at { tab.press("n") }
+    wait(1s)
+    glimpses.push(glimpse(tab))
+  }
+
+  glimpses
+}
+
+test "a long rally's replay is the same with a new ball, whether it's called before or during it" {
+  set_time_limit(3m)
+  var long_rally = Game(:short, :noor)
+  drive(edit long_rally, 10)
+  tab = new_game()
+  open_game(tab, long_rally)
+  throw_rally(tab)
+  (played, called) = (kept_game(tab).rally, tab.texts(css(".verdict > *")))
+  as_played = watch_replay(tab)
+  expect as_played.size > 8 and as_played[3] != as_played[4]
+
+  expect watch_replay(tab, new_ball_at: 4) == as_played and shown_heat(tab) == "20.0 °C"
+  expect watch_replay(tab) == as_played and shown_heat(tab) == "20.0 °C"
+  expect kept_game(tab).rally == played and tab.texts(css(".verdict > *")) == called
 }
 
 test "the next rally can be started in the middle of a replay" {

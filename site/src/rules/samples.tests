@@ -43,6 +43,19 @@ pub fn drive(edit game: Game, shots: Int) {
   }
 }
 
+// Hits the first of the named shots that can come back.
+pub fn keep_rally_going(edit game: Game) {
+  :choosing(turn) = copy game.phase else panic("the rally is going")
+  for kind in repertoire.kinds_for(turn) {
+    chosen = repertoire.find(kind, turn)
+    for luck in 0..20 {
+      if turn.play(chosen, luck).outcome != :returned { continue }
+      game.hit(chosen, luck)
+      return game.land()
+    }
+  }
+}
+
 // Whoever has the ball hits the tin, and the other steps up to serve.
 pub fn give_up_rally(edit game: Game) {
   game.hit(at_front(3000, 200, 100), 0)

@@ -48,6 +48,10 @@ pub view Help(on.close) {
         "Every shot warms the ball, and a hard one most. It partly cools between rallies. If it's too "
         "lively to kill, run her about: the bar under her name is her breath, and she slows as it goes."
       </li>
+      <li>
+        <strong>"Call for a new ball. "</strong>
+        "Once in each game, between rallies, you may change the ball for a cold one."
+      </li>
     </ul>
     <dl>
       <dt>
@@ -64,6 +68,8 @@ pub view Help(on.close) {
       <dd>"Place or move the mark, and further with Shift"</dd>
       <dt><KeyCaps keys="c"/></dt>
       <dd>"Clear the mark"</dd>
+      <dt><KeyCaps keys="n"/></dt>
+      <dd>"Call for a new ball, between rallies"</dd>
       <dt><KeyCaps keys="space"/></dt>
       <dd>"Hit, or start the next rally"</dd>
     </dl>

@@ -265,6 +265,8 @@ test "the ball smudges the front and side walls where it strikes them, until the
   touches = [0, 2].filter_map(i => rally[i].flight.first_where(it => it.touch is not none))
   expect touches.map(it => it.touch) is [some(:wall(:front)), some(:wall(:left | :right))]
   for touch in touches { expect is_smudged(tab, touch) }
+  tab.click("New ball")
+  for touch in touches { expect is_smudged(tab, touch) }
 
   for button in ["Leave the game", "Leave", "Play Mabel"] { tab.click(button) }
   throw_rally(tab)

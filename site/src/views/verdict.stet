@@ -38,20 +38,24 @@ view PointList() {
 }
 
 view WhatNext() {
-  // However the ball was changed, Space goes on to the next rally.
+  // New ball is disabled once it's used, so the keyboard mustn't be left on it.
   task focus_next_rally {
     run while session.game.new_ball == :fresh
 
     Window.focus("next-rally")
   }
 
-  // Space presses whichever of these has the focus.
-  <div class="next" on.keydown.space={event.stop_propagation()}>
+  <div class="next">
     <button on.click={session.toggle_replay()}>
       if session.is_replaying { "Stop" } else { "Replay" }
     </button>
     if session.game.winner() is none {
-      <button disabled={not session.game.can_change_ball()} on.click={session.call_for_new_ball()}>
+      // Space presses this while it has the focus, or it would start the rally with the old ball.
+      <button
+        disabled={not session.game.can_change_ball()}
+        on.click={session.call_for_new_ball()}
+        on.keydown.space={event.stop_propagation()}
+      >
         "New ball"
       </button>
       <button id="next-rally" class="primary hit" autofocus on.click={session.next_rally()}>

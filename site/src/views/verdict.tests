@@ -1,10 +1,11 @@
 import test_tabs { BrowserTab, css, wait }
 import ../kept { kept_game, open_game }
 import ../playing {
-  ball_changed, is_your_turn, new_game, score, shown_heat, throw_rally, wait_for_pause,
+  ball_changed, is_your_turn, new_game, score, shown_heat, throw_rally, wait_for_best_reply,
+  wait_for_pause,
 }
 import ../rules/game { Game }
-import ../rules/samples { drive, game_with_habit }
+import ../rules/samples { at_front, game_with_habit, give_up_rally, keep_rally_going }
 
 with test_tabs
 
@@ -45,7 +46,10 @@ test "a game has one new ball, and the next game has its own" {
   for _ in 2..=4 {
     tab.click("Next rally")
     throw_rally(tab)
+    warmed = shown_heat(tab)
+    tab.press("n")
     expect tab.is_disabled("New ball") and not tab.is_visible(ball_changed)
+    expect shown_heat(tab) == warmed and warmed != "20.0 °C"
   }
 
   tab.click("Next rally")
@@ -65,4 +69,39 @@ test "she still expects what she did before the ball was changed" {
   for button in ["New ball", "Next rally"] { tab.click(button) }
   wait_for_pause(tab)
   expect is_your_turn(tab) and tab.is_visible("Noor expects it straight and long.")
+}
+
+// Noor has served, and has hit the tin at the end of a long rally.
+fn hot_rally_won() -> Game {
+  var game = Game(:short, :noor)
+  give_up_rally(edit game)
+  for _ in 0..30 { keep_rally_going(edit game) }
+  game.hit(at_front(3000, 200, 100), 0)
+  game.land()
+  game
+}
+
+test "after a hot rally, the forecast is for the ball that's served" {
+  set_time_limit(2m)
+  tab = new_game()
+  open_game(tab, hot_rally_won())
+  expect tab.is_visible("Your point") and shown_heat(tab) == "45.0 °C"
+  tab.click("Next rally")
+  wait_for_best_reply()
+  expect shown_heat(tab) == "28.3 °C" and tab.attribute("Hard serve", "aria-pressed") == "true"
+  expect tab.texts(css(".liveliness, .threat"))
+    == ["It bounces 36 cm high, or 31 cm when cold.", "None of her replies wins."]
+
+  open_game(tab, hot_rally_won())
+  tab.press("n")
+  tab.click("Next rally")
+  wait_for_best_reply()
+  expect shown_heat(tab) == "20.0 °C"
+  expect tab.texts(css(".liveliness, .threat"))
+    == ["It bounces 31 cm high.", "Her best reply: Kill, 5% winner."]
+
+  throw_rally(tab)
+  expect shown_heat(tab) == "22.8 °C"
+  tab.click("Next rally")
+  expect shown_heat(tab) == "20.9 °C"
 }
