@@ -183,8 +183,10 @@ canvas.aiming { cursor: crosshair; touch-action: none }
 .next { display: flex; gap: 0.4rem }
 .next button { min-height: 2.9rem }
 .next .primary { flex: 1 }
+
+/* The line about a new ball takes its room from the list of points, so that no button moves. */
 .interval { display: flex; flex-direction: column }
-.interval p { margin: 0; color: var(--yellow); font-size: 0.875rem; line-height: 1.75; text-align: center }
+.interval p { margin: 0; color: var(--yellow); font-size: 0.875rem; line-height: 2; text-align: center }
 
 .points { flex: 1 1 0; min-height: 8rem; margin: 0; padding: 0; overflow-y: auto; list-style: none }
 .points li {
@@ -242,6 +244,7 @@ dialog { background: var(--raised) }
   .panel, .controls { gap: 0.3rem }
   .panel > header { order: 1 }
   .points { flex: none; order: 2 }
+  .interval { flex-direction: column-reverse }
   .plan { flex: none; order: 2; height: 22rem }
   #plan { touch-action: pan-y }
 }
@@ -251,6 +254,7 @@ dialog { background: var(--raised) }
   .panel { overflow-y: auto; padding-block: 0.4rem }
   .plan { flex: none; order: 2; height: 18rem }
   .points { flex: none; order: 2 }
+  .interval { flex-direction: column-reverse }
   #plan { touch-action: pan-y }
 }
 
@@ -261,6 +265,20 @@ dialog { background: var(--raised) }
   .kinds button, .odds, .expectation, .threat, .controls .next button:not(.hit) { font-size: 0.8rem }
   .plan figcaption { flex-wrap: wrap; column-gap: 0.5rem }
   .interval .next { flex-wrap: wrap }
+}
+
+/* Where the panel is narrow, New ball and its neighbors close up to stay in one row. */
+@media (orientation: landscape) and (max-width: 44rem), (max-width: 22rem), (max-aspect-ratio: 1) and (max-height: 34rem) {
+  .next:has(#next-rally) { gap: 0.25rem }
+  .next:has(#next-rally) button {
+    flex: 1 1 0;
+    min-width: min-content;
+    padding: 0 0.25rem;
+    font-size: 0.85rem;
+    line-height: 1.1;
+    white-space: normal;
+  }
+  #next-rally { flex-grow: 1.5; font-size: 1rem }
 }
 
 /* On a short upright screen, the court gives up a little room, and still covers what scrolls under it. */

@@ -1,7 +1,9 @@
 import test_tabs { BoundingBox, BrowserTab, css, open_blank_tab, wait }
 import ../kept { open_game }
-import ../playing { is_your_turn, wait_for_best_reply, wait_for_pause }
-import ../rules/samples { game_with_habit }
+import ../playing { ball_changed, is_your_turn, wait_for_best_reply, wait_for_pause }
+import ../rules/game { Game }
+import ../rules/repertoire
+import ../rules/samples { at_front, drive, game_with_habit, give_up_rally }
 
 with test_tabs
 
@@ -20,13 +22,18 @@ fn rally_on_screen(width: Int, height: Int) -> BrowserTab {
   tab
 }
 
-// The same, on a turn when Noor expects something and has a winning reply.
-fn habit_on_screen(width: Int, height: Int) -> BrowserTab {
+fn game_on_screen(game: Game, width: Int, height: Int) -> BrowserTab {
   tab = open_blank_tab()
   tab.add_touch_screen()
   tab.resize(width, height)
   tab.visit("/")
-  open_game(tab, game_with_habit())
+  open_game(tab, game)
+  tab
+}
+
+// It's a turn when Noor expects something and has a winning reply.
+fn habit_on_screen(width: Int, height: Int) -> BrowserTab {
+  tab = game_on_screen(game_with_habit(), width, height)
   for _ in 0..6 { tab.press("shift+i") }
   wait_for_best_reply()
   expect tab.is_visible("Noor expects it straight and long.")
@@ -103,5 +110,69 @@ test "neither the plan nor Hit moves as the mark and her best reply come and go"
     for _ in 0..6 { tab.press("shift+i") }
     wait_for_best_reply()
     expect tab.bounding_boxes(css("#plan, .hit")) == before
+  }
+}
+
+fn love_four() -> Game {
+  var game = Game(:short, :mabel)
+  for _ in 0..3 {
+    give_up_rally(edit game)
+    drive(edit game, 1)
+  }
+
+  game.hit(at_front(3000, 200, 100), 0)
+  game.land()
+  game
+}
+
+// Drives until a shot of yours can die in a corner. That has the longest call and reason.
+fn won_in_corner() -> Game {
+  var game = Game(:short, :mabel)
+  loop {
+    drive(edit game, 2)
+    :choosing(turn) = copy game.phase else panic("the rally is going")
+    for kind in repertoire.rally_kinds {
+      var tried = copy game
+      tried.hit(repertoire.find(kind, turn), 0)
+      tried.land()
+      if tried.points.any(point => commentary.call(point) == "Died in the corner") { return tried }
+    }
+  }
+}
+
+fn expect_verdict_in_sight(tab: BrowserTab, width: Int, height: Int) {
+  screen = BoundingBox { x: 0.0, y: 0.0, width: F64(width), height: F64(height) }
+  court = tab.bounding_box(css("#court"))
+  expect tab.is_visible(ball_changed) and tab.count(css(".next button")) == 3
+  for box in tab.bounding_boxes(css(".verdict, .thermometer, .interval p, .next button")) {
+    expect is_inside(box, screen) and not box.overlaps(court)
+  }
+
+  expect not tab.overflows_horizontally(css("html, .panel, .next button"))
+}
+
+test "at 0–4, a new ball moves no button, and all three are in sight with the call and the heat" {
+  set_time_limit(2m)
+  (width, height) = each((568, 320), (320, 568), (375, 553), (1280, 700))
+  tab = game_on_screen(love_four(), width, height)
+  wait(1s)
+  expect tab.texts(css(".tally strong")) == ["0", "4"]
+  before = tab.bounding_boxes(css(".next button"))
+  tab.tap("New ball")
+  expect tab.bounding_boxes(css(".next button")) == before
+  expect_verdict_in_sight(tab, width, height)
+}
+
+test "so they are under the longest call, on small screens and large" {
+  set_time_limit(3m)
+  tab = game_on_screen(won_in_corner(), 1280, 800)
+  wait(1s)
+  tab.tap("New ball")
+  for (width, height) in [
+    (480, 320), (568, 320), (640, 360), (705, 320), (600, 593), (1024, 593), (320, 568), (375, 553),
+    (360, 609), (414, 700),
+  ] {
+    tab.resize(width, height)
+    expect_verdict_in_sight(tab, width, height)
   }
 }
