@@ -24,6 +24,9 @@ claim never uses Game.hit except [session.strike, Game.resume]
 claim never uses Game.resume except [kept.take_over]
 claim never uses session.strike except [session.hit, session.strike_for_computer]
 
+// Nor does any change the ball without keeping the game.
+claim never uses Game.change_ball except [session.call_for_new_ball]
+
 // Nothing gets round the sound setting.
 claim never uses Speaker.play except [sound.tone]
 

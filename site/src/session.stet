@@ -299,6 +299,11 @@ fn strike_for_computer(turn: Turn) {
 }
 
 pub fn call_for_new_ball() {
+  claim if old @is_demo or old kept.has_moved { @game == old @game }
+
+  // The call is handed over to be kept, so that a reload can't give the game another.
+  claim after Game.change_ball(_) returned _ { kept.keep called }
+
   if @is_demo or kept.has_moved or not @game.can_change_ball() { return }
   @game.change_ball()
   kept.keep(@game)
@@ -315,6 +320,9 @@ pub fn next_rally() {
 pub fn play_out() {
   // Time stops whenever you reach the ball, so only the computer's shots are played from here.
   claim never uses strike except [strike_for_computer]
+
+  // A rival never calls for a new ball.
+  claim never uses Game.change_ball
 
   if @is_demo and Window.matches_media("(prefers-reduced-motion: reduce)") { return }
   var last_frame = await Window.next_frame()

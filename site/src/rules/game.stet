@@ -85,6 +85,19 @@ pub type Game {
       and point.shots == @rally.size
   }
 
+  // No game has more than one new ball. Once it's called for, it never comes back, and nothing
+  // cools the ball by more than a rest does.
+  claim every method {
+    if old @new_ball != :unused {
+      (@new_ball == old @new_ball or @new_ball == :used) and @heat() >= heat.after_rest(old @heat())
+    }
+  }
+
+  // The ball is never changed during a rally, so there it only gets warmer.
+  claim every method {
+    if old @phase is not :settled(_) { @new_ball == old @new_ball and @heat() >= old @heat() }
+  }
+
   claim every method { @rival == old @rival and @length == old @length }
   claim every method {
     @points.size >= old @points.size and @points[..old @points.size] == old @points
@@ -118,7 +131,7 @@ spec fn is_service(turn: Turn) -> Bool {
 
 pub fn Game.new(length: GameLength, rival: Rival, reads_you: Bool = true) -> Game {
   claim result.length == length and result.rival == rival and result.points.is_empty()
-  claim result.phase is :choosing(turn) and turn.heat == 200
+  claim result.phase is :choosing(turn) and turn.heat == 200 and result.new_ball == :unused
   claim result.phase is :choosing(turn)
     and turn.memory == (if reads_you { some(Memory { patterns: [] }) } else { none })
 
@@ -225,6 +238,12 @@ pub fn Game.can_change_ball(self) -> Bool {
 }
 
 pub fn Game.change_ball(edit self) {
+  claim if old @new_ball == :unused and old @phase is :settled(_) and old @winner() is none {
+    @heat() == 200 and identical(self, Game { ..old self, new_ball: :fresh })
+  } else {
+    identical(self, old self)
+  }
+
   if @can_change_ball() { @new_ball = :fresh }
 }
 
@@ -236,6 +255,8 @@ pub fn Game.next_rally(edit self) {
       and @rally.is_empty()
       and turn.heat == heat.after_rest(old @heat())
       and turn.memory == (stroke.memory_after() else Memory { patterns: [] })
+      and @new_ball == (if old @new_ball == :unused { :unused } else { :used })
+      and (old @new_ball != :fresh or turn.heat == 200)
   } else {
     identical(self, old self)
   }
