@@ -14,7 +14,7 @@ Pick one of three rivals. Click or drag on a wall to aim, or start from a named 
 
 Click or drag on either picture's floor to mark where you'll wait for her reply. The blue cross is the mark, and the blue ring is how far you'd get. I, J, K and L place and move it, starting from the T, and C or Clear mark clears it. Vary your shots, since she waits for any that you make a habit of.
 
-The path is green where she can't reach the ball, and purple where she can. The ball strays to one of the 20 dots in the yellow ring, and the odds are counted from those. After a rally, Replay shows it at full speed with no pauses.
+The path is green where she can't reach the ball, and purple where she can. The ball strays to one of the 20 dots in the yellow ring, and the odds are counted from those. After a rally, Replay shows it at full speed with no pauses. Once in a game, New ball or N gives you a cold ball for the next.
 
 ## Waiting, and being read
 
@@ -46,7 +46,8 @@ And in detail:
 - Once in each game, between rallies, you may press New ball or N, whoever won the rally. After that the button is disabled. An unused one isn't carried over, and a rival never calls for one.
 - The thermometer goes to 20.0 °C at once, and the panel says "The ball has been changed." until the next rally begins. That rally is served at 20.0 °C, and then the ball warms and cools like any other. Space still presses Next rally.
 - There's no button, and N does nothing, on the first screen, from the moment that the server steps up until the point is called, or once the game is over. Nor does N work behind a dialog.
-- The score, the server and her box, her memory and the smudges are unchanged. Replay shows the last rally as it was played, and one that's running goes on.
+- The score, the server and her box, her memory and the smudges are unchanged. Replay shows the last rally as it was played, and one that's running goes on. The pictures show the old ball, with its glow, until the next rally begins.
+- N that's held down as a rally ends does nothing. Space calls for the ball if you've moved the focus to New ball, and after any call the focus is on Next rally.
 
 ## The rules that it keeps
 
@@ -60,21 +61,22 @@ These are **proved**, for any flight of the ball. A flight is a list of where th
 - **Time stops whenever you reach the ball.** The game's clock never plays a shot for you. Hit plays every ball that you've reached, and none of hers, and nothing in a tab that has stopped.
 - **Every rally awards exactly one point, with its reason.** It goes to the striker for a winner and against the striker for a fault, and earlier points never change. A game is won at 5 or 11, whichever it was started with, by two clear points, and nobody plays on after that.
 - **A point's reason is true.** The fault that's called is true of the ball at the point's spot. A winner's spot is its second bounce, and its reason names a corner just when that spot is in one, and names the right one.
-- **Every shot in a rally warms the ball,** up to 45 °C, and a harder shot never warms it less. It starts a game cold and partly cools between rallies. The share of its speed that it's meant to keep off the floor rises with its heat.
+- **Every shot in a rally warms the ball,** up to 45 °C, and a harder shot never warms it less. It starts a game cold and partly cools between rallies, unless it's changed. The share of its speed that it's meant to keep off the floor rises with its heat.
+- **No game has more than one new ball, and the ball is never changed during a rally.** A game begins with its own. A call for it works just when it's unused, a rally has ended and the game isn't over. It changes nothing but the ball, which is at 20 °C at once and for the next serve. During a rally the ball never cools, and after the call nothing cools it by more than a rest does. The game's clock never makes the call, so no rival does, and a call changes nothing on the first screen or in a tab that has stopped. That the button and N make the call, and that N doesn't behind a dialog, is only tested.
 - **The odds are honest.** Each is its outcome's share of the shot's 20 strokes, and they add up to 100%. Hit plays the shot that was forecast, and picks its stroke by one draw among all 20. The rival's shots get the same draw, and no other code hits the ball, except to play a kept rally again.
 - **A mark is at least 0.5 m from every wall, and Hit plays the one that was forecast.** It's the place that you head for, and changing the shot leaves it alone. The run itself is only tested, apart from its speed.
 - **She reads only shots that you've already struck.** A game begins with nothing in her memory. Each good shot of yours but a serve adds its pattern, nothing else does, and she keeps the last four across rallies. She expects a pattern just when three or more are the same, and otherwise heads for her usual place. Lining up a shot or a mark changes nothing in the game, and she sets off for your shot from where she already stood, once she has reacted. Which way she moves for a shot that she expects, and how far, is only tested.
 - **Her best reply is the best of her six named shots, with just those odds,** for the turn that it's asked about, and the earlier button wins a tie. Replies that were weighed for any other turn give no answer. After a returned shot, you both stand at the ends of the runs that its forecast had. That the page asks about a true hit's turn, and draws those runs, is only tested.
-- **A game that's made again from its bookmark is the very same game,** at any moment of it: the same points, heat, places, breath, marks, memory and rally, with the same luck for a shot that's in the air. The bookmark is what the browser keeps. Storing it and reading it back are only tested.
+- **A game that's made again from its bookmark is the very same game,** at any moment of it: the same points, heat, places, breath, marks, memory, new ball and rally, with the same luck for a shot that's in the air. The bookmark is what the browser keeps. Storing it and reading it back are only tested.
 - **A result adds one win or one loss against its own rival,** unless that count is at its largest, and adds nothing if it's for the game that was counted last. That each game's result is handed in is only tested.
 - **No tone is played while the sound is off.** One that was played just before may still die away.
 
 ### Where the proofs stop
 
 - They take a flight as it comes. That it lasts until its second bounce is proved, but that it's how a ball would move is only tested.
-- They take a kept game's earlier points, heat and memory as they come, so one that's edited by hand may have any score. Its latest rally is worked out again, which takes the physics to be the same as when it was played.
+- They take a kept game's earlier points, heat, memory and new ball as they come, so one that's edited by hand may have any score, or its new ball back. Its latest rally is worked out again, which takes the physics to be the same as when it was played.
 - They take Stet's random numbers to be even.
-- Those about Hit, lining up a shot, the pause, starting a game and the sound rest on Stet's experimental model of a page. They cover the functions in session.stet and sound.stet, and not which button or key calls them.
+- Those about Hit, lining up a shot, the pause, starting a game, who calls for a new ball and the sound rest on Stet's experimental model of a page. They cover the functions in session.stet and sound.stet, and not which button or key calls them.
 - They say nothing of a call that panics. Each stroke checks as it's played that its outcome is at a point of its flight, and reach would overflow in a flight of 35 days. That none lasts ten seconds is tested.
 
 ### What's only tested
@@ -82,7 +84,7 @@ These are **proved**, for any flight of the ball. A flight is a list of where th
 - The physics that makes a flight: a true hit strikes its spot from anywhere, the other ways spread round it by the striker's aim and strain, the ball stays in the court and gains no speed, and a warm one bounces higher.
 - Where the players choose to run, what that costs in breath, the named shots and the rivals' choices. Noor wins at least 20 of 40 games in which you only press Hit.
 - All that the page shows and saves, including which odds it prints, the words for each fault, and that the painted lines and the players' runs agree with the rules. The tests play whole games in Chromium, and read back the scores, the forecast and some of the pictures' pixels, including the smudges. They measure the layout on screens from 480 by 320 up, and on upright phones from 375 by 553 and 320 by 568.
-- Reloads, several tabs and full storage, and so that each game counts exactly once. One test opens a game that was kept before rivals could read you.
+- Reloads, several tabs and full storage, and so that each game counts exactly once, and that none of them gives it a second new ball. Two tests open a game that was kept before rivals could read you or the ball could be changed.
 - Which tones are played, and when. The tests listen through a fake speaker, so none hears what Web Audio makes of them.
 
 ## What the brief left open
@@ -102,6 +104,7 @@ These are **proved**, for any flight of the ball. A flight is a list of where th
 - A drag follows one finger, and a second one on the same picture is ignored.
 - If her shot is a winner or a fault, so that you never meet it, she moves as if you'd meet it where it ends.
 - On a short upright screen, the court is a little narrower than the panel, to keep Hit in sight.
+- Where the list of points is below the buttons, "The ball has been changed." is under them too, so that it moves none of them.
 - The ball leaves a smudge where it touches the front or a side wall, until the next game.
 - Nothing sounds while the sound is off. After a reload, sound waits for the first click or game key, as browsers require.
 
@@ -139,4 +142,4 @@ It's all in site/src.
 | views/, app.stet | The page around them |
 | commentary.stet | Its words for shots and points, and the claims about corners |
 
-The page uses Stet's look, icons, dialog, tooltips and shortcuts. The help lays out the shortcuts' `KeyCaps` itself, because their ready-made sheet would give a row to each of 26 keys.
+The page uses Stet's look, icons, dialog, tooltips and shortcuts. The help lays out the shortcuts' `KeyCaps` itself, because their ready-made sheet would give a row to each of 27 keys.
