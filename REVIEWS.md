@@ -1,0 +1,37 @@
+# Reviews
+
+## 2027-01-09, after the new ball
+
+### What I tried
+
+- The built page in Chromium, by mouse, touch and keys: 25 random games with 139 reloads, against a plain model of the score, heat, new ball and record. They agreed, and no outcome came that was forecast at 0%.
+- 60 games through the rules alone, with wild shots and marks. Nothing panicked, and the game came back from its bookmark after each of 2,254 strokes.
+- Double clicks and taps, held Enter, N behind both dialogs, a drag that ends off the court, and 20 screen sizes.
+- Two tabs that open at once, Back to a game that has been taken over, a record that's cut short, and storage that's really full, with one tab and with two.
+
+### Bugs, worst first
+
+**1. After one failed save and a second tab, a tab stops saving results, even when there's room.**
+
+- Input: in tab A, with no record yet, fill the site's local storage with another key. Play Mabel, press Hit, and leave the game. Remove that key. In tab B, play Noor, press Hit, leave the game, and close the tab. Back in A, play Ines, press Hit and leave, three times. Reload A, and leave the game if one comes back.
+- Right answer: three losses to Ines, and one each to Noor and Mabel. README.md says that every served game goes on the record exactly once, "whatever is reloaded and however many tabs are open", and there was room throughout the games against Ines. Without tab B, all of A's four results are saved.
+- What it did: A showed three losses to Ines and one to Mabel, but none to Noor, and went on saying "Your changes couldn't be saved on this device." After the reload, the last game against Ines was under way again. Once that was left, the record had one loss to Ines, one to Noor and none to Mabel. Three results were lost for good.
+- It also happens if the result that couldn't be saved is a win, and B opens on that game, finishes it, and plays another.
+
+**2. Space does nothing on the buttons of a finished game.**
+
+- Input: finish a game, tab to Play again, and press Space. Do the same on Choose a rival, and on Replay.
+- Right answer: the button is pressed, as New ball is by Space. The game is over, so there's no ball to hit and no rally to start.
+- What it did: nothing, on all three. Enter on Play again works.
+
+**3. Play again runs off the side of a narrow phone.**
+
+- Input: finish a game at 320 by 568, one of the screens that README.md names.
+- Right answer: all three buttons fit the width, as they do between rallies.
+- What it did: the button ends 32 pixels past the right edge and reads "Play aga", and the page scrolls sideways. It's cut off at 340 pixels wide too, and fits at 360.
+
+### For the owner to decide
+
+- **Should Space on a focused Replay play the replay?** Between rallies it starts the next rally, so that replay is gone, and so is the chance of a new ball before that serve. Likewise, Space on a focused Clear mark hits the shot, with the mark. Both follow the help's "Hit, or start the next rally", but New ball is an exception.
+- **May a game go uncounted when storage is full?** Serve and leave while it's full, make room, and reload. The loss had been shown, with the notice that it wasn't saved, but the browser doesn't ask, and the loss is gone. If the game had been kept before storage filled, a reload brings it back as if it had never been left.
+- **May a kept game be dropped without a word?** If its latest rally ends sooner when it's worked out again, the game is erased, the first screen opens, and nothing is counted. I saw that with an edited game. A release that changes the physics could do the same to a real one.
