@@ -61,22 +61,24 @@ These are **proved**, for any flight of the ball. A flight is a list of where th
 - **Time stops whenever you reach the ball.** The game's clock never plays a shot for you. Hit plays every ball that you've reached, and none of hers, and nothing in a tab that has stopped.
 - **Every rally awards exactly one point, with its reason.** It goes to the striker for a winner and against the striker for a fault, and earlier points never change. A game is won at 5 or 11, whichever it was started with, by two clear points, and nobody plays on after that.
 - **A point's reason is true.** The fault that's called is true of the ball at the point's spot. A winner's spot is its second bounce, and its reason names a corner just when that spot is in one, and names the right one.
-- **Every shot in a rally warms the ball,** up to 45 °C, and a harder shot never warms it less. It starts a game cold and partly cools between rallies, unless it's changed. The share of its speed that it's meant to keep off the floor rises with its heat.
-- **No game has more than one new ball, and the ball is never changed during a rally.** A game begins with its own. A call for it works just when it's unused, a rally has ended and the game isn't over. It changes nothing but the ball, which is at 20 °C at once and for the next serve. During a rally the ball never cools, and after the call nothing cools it by more than a rest does. The game's clock never makes the call, so no rival does, and a call changes nothing on the first screen or in a tab that has stopped. That the button and N make the call, and that N doesn't behind a dialog, is only tested.
+- **Every shot in a rally warms the ball,** up to 45 °C, and a harder shot never warms it less. It starts a game cold, and partly cools between rallies. That a warm ball then bounces higher is only tested.
+- **No game has more than one new ball, and the ball is never changed during a rally.** Each game begins with one, which the rules allow just between rallies, while the game isn't over. It's at 20 °C at once and for the next serve, and the score, the server and her memory stay as they were. No rival calls for it, and it can't be used on the first screen or in a tab that has stopped.
 - **The odds are honest.** Each is its outcome's share of the shot's 20 strokes, and they add up to 100%. Hit plays the shot that was forecast, and picks its stroke by one draw among all 20. The rival's shots get the same draw, and no other code hits the ball, except to play a kept rally again.
-- **A mark is at least 0.5 m from every wall, and Hit plays the one that was forecast.** It's the place that you head for, and changing the shot leaves it alone. The run itself is only tested, apart from its speed.
-- **She reads only shots that you've already struck.** A game begins with nothing in her memory. Each good shot of yours but a serve adds its pattern, nothing else does, and she keeps the last four across rallies. She expects a pattern just when three or more are the same, and otherwise heads for her usual place. Lining up a shot or a mark changes nothing in the game, and she sets off for your shot from where she already stood, once she has reacted. Which way she moves for a shot that she expects, and how far, is only tested.
-- **Her best reply is the best of her six named shots, with just those odds,** for the turn that it's asked about, and the earlier button wins a tie. Replies that were weighed for any other turn give no answer. After a returned shot, you both stand at the ends of the runs that its forecast had. That the page asks about a true hit's turn, and draws those runs, is only tested.
+- **A mark is at least 0.5 m from every wall, and Hit plays the one that was forecast.** Picking a named shot leaves it alone.
+- **She reads only shots that you've already struck.** A game begins with nothing in her memory. Each good shot of yours but a serve adds its pattern, nothing else does, and she keeps the last four across rallies. She expects a pattern just when three or more are the same. She sets off for your shot from where she already stood, once she has reacted, and your mark makes no difference to that run.
+- **Her best reply is the best of her six named shots, with just those odds,** and the earlier button wins a tie. Odds that were worked out for one position are never given for another. That the page asks about the position after a true hit, and draws you both there, is only tested.
 - **A game that's made again from its bookmark is the very same game,** at any moment of it: the same points, heat, places, breath, marks, memory, new ball and rally, with the same luck for a shot that's in the air. The bookmark is what the browser keeps. Storing it and reading it back are only tested.
-- **A result adds one win or one loss against its own rival,** unless that count is at its largest, and adds nothing if it's for the game that was counted last. That each game's result is handed in is only tested.
+- **A result adds one win or one loss against its own rival,** unless that count is at its largest, and adds nothing if it's for the game that was counted last. That each game's result gets there, with the right winner, and is saved, is only tested.
 - **No tone is played while the sound is off.** One that was played just before may still die away.
 
 ### Where the proofs stop
 
 - They take a flight as it comes. That it lasts until its second bounce is proved, but that it's how a ball would move is only tested.
 - They take a kept game's earlier points, heat, memory and new ball as they come, so one that's edited by hand may have any score, or its new ball back. Its latest rally is worked out again, which takes the physics to be the same as when it was played.
+- They say how fast a player may run, but not where she goes to wait. That you head for your mark, and she for her usual place or the shot that she expects, is only tested.
 - They take Stet's random numbers to be even.
-- Those about Hit, lining up a shot, the pause, starting a game, who calls for a new ball and the sound rest on Stet's experimental model of a page. They cover the functions in session.stet and sound.stet, and not which button or key calls them.
+- They cover the rules, and little of the page that uses them. It's only tested that each button, key and drag does its job and no more. That includes New ball and N, and that aiming or moving a mark changes nothing else. It's also only tested that a game is started with her reading you.
+- What they do say of the page rests on Stet's experimental model of one. That's Hit, picking a named shot, the pause, starting a game, who may call for a new ball, and the sound.
 - They say nothing of a call that panics. Each stroke checks as it's played that its outcome is at a point of its flight, and reach would overflow in a flight of 35 days. That none lasts ten seconds is tested.
 
 ### What's only tested
@@ -84,7 +86,7 @@ These are **proved**, for any flight of the ball. A flight is a list of where th
 - The physics that makes a flight: a true hit strikes its spot from anywhere, the other ways spread round it by the striker's aim and strain, the ball stays in the court and gains no speed, and a warm one bounces higher.
 - Where the players choose to run, what that costs in breath, the named shots and the rivals' choices. Noor wins at least 20 of 40 games in which you only press Hit.
 - All that the page shows and saves, including which odds it prints, the words for each fault, and that the painted lines and the players' runs agree with the rules. The tests play whole games in Chromium, and read back the scores, the forecast and some of the pictures' pixels, including the smudges. They measure the layout on screens from 480 by 320 up, and on upright phones from 375 by 553 and 320 by 568.
-- Reloads, several tabs and full storage, and so that each game counts exactly once, and that none of them gives it a second new ball. Two tests open a game that was kept before rivals could read you or the ball could be changed.
+- That each game counts exactly once and gets no second new ball, through reloads, several tabs and full storage. REVIEWS.md has cases in which results are lost after storage has been full. Two tests open a game that was kept before rivals could read you or the ball could be changed.
 - Which tones are played, and when. The tests listen through a fake speaker, so none hears what Web Audio makes of them.
 
 ## What the brief left open
