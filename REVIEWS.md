@@ -35,3 +35,30 @@
 - **Should Space on a focused Replay play the replay?** Between rallies it starts the next rally, so that replay is gone, and so is the chance of a new ball before that serve. Likewise, Space on a focused Clear mark hits the shot, with the mark. Both follow the help's "Hit, or start the next rally", but New ball is an exception.
 - **May a game go uncounted when storage is full?** Serve and leave while it's full, make room, and reload. The loss had been shown, with the notice that it wasn't saved, but the browser doesn't ask, and the loss is gone. If the game had been kept before storage filled, a reload brings it back as if it had never been left.
 - **May a kept game be dropped without a word?** If its latest rally ends sooner when it's worked out again, the game is erased, the first screen opens, and nothing is counted. I saw that with an edited game. A release that changes the physics could do the same to a real one.
+
+## 2027-01-09, a second look
+
+The code is the same as in the review above, so its three bugs and its questions are still open.
+
+### What I tried
+
+- The named shots and the rivals' choices, at 4,570 turns in 63 games through the rules alone. No rival chose a shot with fault odds of 60% or more. A search of the serves from the right box, at four heats, found none whose true hit beats any rival.
+- The built page in Chromium by touch: scrolls that begin on the slider, a second finger on the plan, turning the phone during a drag, and a rally that ends while the page is scrolled.
+- Keys after the slider and both dialogs have had the focus, with Caps Lock, the number pad and other layouts, and Space held through the end of a rally.
+- Storage that's blocked altogether, forced colors, reduced motion, and a processor that's six times slower. Play went on in each. Hit and Next rally stayed on the screen at over 300 sizes.
+- The first draw after each of 100 fresh loads. All 20 ways came up, and about evenly.
+
+### Bugs
+
+**1. On a phone, a scroll that begins on the Strength slider spoils the shot.**
+
+- Input: at 375 by 553, by touch, play Mabel and leave Hard serve chosen. Put a finger near the left end of the slider, and swipe straight up 100 pixels, as you would to reach the plan or the help.
+- Right answer: the page scrolls, and the shot is still Hard serve, at strength 55 with "Fault 0%". README.md says that a touch that turns out to be a scroll leaves "the named shot still lit". That line is about the aim and the mark, but this loses the shot in the same way.
+- What it did: the page scrolled, the strength went to 8, Hard serve went unlit, and the odds became "Fault 100%". From near the right end, it went to 93, with "Fault 65%". A strength that was set by hand has to be found again.
+- It also happens at 320 by 568, 390 by 664 and 568 by 320. A bare slider in Chromium does the same, and I tried it only with emulated touch.
+
+### For the owner to decide
+
+- **Should Kill always be hard?** Its tip says "Hard, and just above the tin", but pressing it set the strength to 25 on 14 of 30 turns against Mabel. Three of those were easy balls, and on four it was softer than Lob. Through the rules, it was 25 at 62% of 4,156 turns, and was aimed a meter or more up at 32%. Such a Kill warms the ball by 0.4 °C, where one at 95 gives 2.5 °C. Neither README.md nor the help says that it may be soft.
+- **Should the call come back into sight when a rally ends?** At 320 by 568, aim at the back wall on the plan, scroll back just far enough to see Hit, and press it. The rally ends with the thermometer and the panel's call hidden under the court, and at 568 by 320 they're off the top. The reason, the buttons and the court's own caption are in sight. The ticket's case 7 wants them all on the screen, but doesn't speak of scrolling.
+- **May a ball be a winner if it could be reached between two points of its flight?** README.md says that reach is judged every 10 ms. Judged every 1 ms, 18 of 1,554 winning strokes in 12 games' forecasts could have been reached before the second bounce. The rule is the same for both players, and the odds agree with it.
