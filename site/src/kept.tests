@@ -151,7 +151,7 @@ fn has_stopped(tab: BrowserTab) -> Bool {
   tab.is_visible("The game has moved") and tab.texts(css("button")) == ["Play here"]
 }
 
-fn another_tab() -> BrowserTab {
+pub fn another_tab() -> BrowserTab {
   tab = open_tab("/")
   tab.set_frame_rate(5)
   tab

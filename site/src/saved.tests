@@ -1,7 +1,12 @@
-import test_tabs
-import ./playing { new_game, shown_record, throw_rallies }
+import test_tabs { BrowserTab, css }
+import ./kept { another_tab, open_game }
+import ./playing { new_game, shown_record, throw_rallies, wait_for_pause }
+import ./rules/game { Game }
+import ./rules/samples { at_front, drive, give_up_rally }
 
-test "a game ends as usual when the record has no room for another loss" with test_tabs {
+with test_tabs
+
+test "a game ends as usual when the record has no room for another loss" {
   set_time_limit(2m)
   tab = new_game()
   tab.store(:local, "record", `{"results":{"mabel":{"won":2,"lost":72057594037927936}}}`)
@@ -9,4 +14,132 @@ test "a game ends as usual when the record has no room for another loss" with te
   expect tab.is_visible("Mabel wins the game, 5–0")
   for _ in 0..2 { tab.reload() }
   expect shown_record(tab) == ["You've won 2 and lost 72057594037927936."]
+}
+
+fn says_unsaved(tab: BrowserTab) -> Bool {
+  tab.has_text(css("body"), "Your changes couldn't be saved on this device.")
+}
+
+// The first screen's record, as in "Mabel 0–1", with the wins first.
+fn tallies(tab: BrowserTab) -> List<Text> {
+  names = tab.texts(css(".choice:has(.results) strong"))
+  var found = List<Text>()
+  for i, words in shown_record(tab) {
+    counts = words.replace("You've won ", "").replace(" and lost ", "–").replace(".", "")
+    found.push("{names[i]} {counts}")
+  }
+
+  found
+}
+
+fn serve_to(tab: BrowserTab, rival: Str) {
+  for button in [rival, "Play {rival}", "Hit"] { tab.click(button) }
+}
+
+fn serve_and_leave(tab: BrowserTab, rival: Str) {
+  serve_to(tab, rival)
+  for button in ["Leave the game", "Leave"] { tab.click(button) }
+}
+
+test "once there's room, results are saved beside another tab's, and the notice goes" {
+  set_time_limit(2m)
+  first = another_tab()
+  first.set_storage_full(true)
+  serve_and_leave(first, "Mabel")
+  expect says_unsaved(first) and tallies(first) == ["Mabel 0–1"]
+  first.set_storage_full(false)
+
+  second = another_tab()
+  serve_and_leave(second, "Noor")
+  second.close()
+  expect tallies(first) == ["Mabel 0–1", "Noor 0–1"]
+
+  for _ in 0..3 { serve_and_leave(first, "Ines") }
+  expect not says_unsaved(first) and tallies(first) == ["Mabel 0–1", "Noor 0–1", "Ines 0–3"]
+  first.reload()
+  expect tallies(first) == ["Mabel 0–1", "Noor 0–1", "Ines 0–3"]
+}
+
+test "a result that's waiting is saved once, as its tab reloads or closes" {
+  set_time_limit(2m)
+  var tab = another_tab()
+  tab.set_storage_full(true)
+  serve_and_leave(tab, "Mabel")
+  tab.set_storage_full(false)
+  closes = each(false, true)
+  if closes {
+    tab.close()
+    tab = another_tab()
+  }
+
+  for _ in 0..2 {
+    tab.reload()
+    expect tallies(tab) == ["Mabel 0–1"] and not says_unsaved(tab)
+  }
+}
+
+// It's 4–0, and Mabel's return is on its way to the tin.
+fn about_to_win() -> Game {
+  var game = Game(:short, :mabel)
+  for _ in 0..4 {
+    drive(edit game, 1)
+    give_up_rally(edit game)
+  }
+
+  drive(edit game, 1)
+  game.hit(at_front(3000, 200, 100), 0)
+  game
+}
+
+test "a win that's waiting counts once, though another tab has finished that game and one more" {
+  set_time_limit(2m)
+  first = another_tab()
+  open_game(first, about_to_win())
+  first.set_storage_full(true)
+  wait_for_pause(first)
+  expect says_unsaved(first)
+  first.set_storage_full(false)
+
+  second = another_tab()
+  wait_for_pause(second)
+  for (tab, rival) in [(second, "Noor"), (first, "Ines")] {
+    tab.click("Choose a rival")
+    serve_and_leave(tab, rival)
+  }
+
+  for tab in [first, second] {
+    tab.reload()
+    expect tallies(tab) == ["Mabel 1–0", "Noor 0–1", "Ines 0–1"]
+  }
+}
+
+// This uses up Chromium's real quota. Unlike `set_storage_full`, it leaves a tab its own storage,
+// and allows a write that takes no more room. Call it as the page opens, since Stet later stores a
+// key of its own that can't be measured from here.
+fn fill_storage(tab: BrowserTab) {
+  tab.set_reduced_motion(true)
+  used = tab.stored_keys(:local).sum(key => key.size + (tab.stored(:local, key)?.size else 0))
+  tab.store(:local, "filler", "x".repeat(5 * 1024 * 1024 - "filler".size - used))
+}
+
+test "a result still waits after a reload that comes before there's room" {
+  set_time_limit(2m)
+  tab = another_tab()
+  fill_storage(tab)
+  serve_and_leave(tab, "Mabel")
+  tab.reload()
+  expect says_unsaved(tab) and tallies(tab) == ["Mabel 0–1"]
+  tab.store(:local, "filler", none)
+  tab.close()
+  expect tallies(another_tab()) == ["Mabel 0–1"]
+}
+
+test "a result that only changes a digit needs no more room" {
+  set_time_limit(2m)
+  tab = another_tab()
+  latest = `"latest_game":"824d7f46-fe6b-416a-9e18-b63c7efae6c3"`
+  tab.store(:local, "record", `{"results":{"mabel":{"won":0,"lost":1}},` + latest + `}`)
+  fill_storage(tab)
+  serve_and_leave(tab, "Mabel")
+  expect not says_unsaved(tab) and tallies(another_tab()) == ["Mabel 0–2"]
 }
