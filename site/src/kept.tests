@@ -147,7 +147,7 @@ test "a kept game that can't be read opens the first screen, and leaves the reco
   expect tab.is_visible("The ball is in play")
 }
 
-fn has_stopped(tab: BrowserTab) -> Bool {
+pub fn has_stopped(tab: BrowserTab) -> Bool {
   tab.is_visible("The game has moved") and tab.texts(css("button")) == ["Play here"]
 }
 
@@ -334,7 +334,7 @@ test "a result that the browser had no room for isn't lost, or counted twice" {
 fn score_and_heat(tab: BrowserTab) -> List<Text> { tab.texts(css(".tally strong, .degrees")) }
 
 // Unless a new one is called for, the ball is 20.0 °C only until the first serve.
-fn is_playing(tab: BrowserTab) -> Bool {
+pub fn is_playing(tab: BrowserTab) -> Bool {
   tab.texts(css(".degrees")).any(it => it != "20.0 °C") and tab.count(css(".final")) == 0
 }
 
@@ -350,7 +350,7 @@ fn press_on(tab: BrowserTab) -> Bool {
   is_first_serve
 }
 
-fn leave_if_playing(tab: BrowserTab) {
+pub fn leave_if_playing(tab: BrowserTab) {
   if not is_playing(tab) { return }
   for button in ["Leave the game", "Leave"] { tab.click(button) }
 }

@@ -1,5 +1,6 @@
+import random
 import test_tabs { BrowserTab, css }
-import ./kept { another_tab, open_game }
+import ./kept { another_tab, has_stopped, is_playing, leave_if_playing, open_game }
 import ./playing { new_game, shown_record, throw_rallies, wait_for_pause }
 import ./rules/game { Game }
 import ./rules/samples { at_front, drive, give_up_rally }
@@ -142,4 +143,70 @@ test "a result that only changes a digit needs no more room" {
   fill_storage(tab)
   serve_and_leave(tab, "Mabel")
   expect not says_unsaved(tab) and tallies(another_tab()) == ["Mabel 0–2"]
+}
+
+// No game is played out, so each is a loss.
+type Step = serve | leave | fill | make_room | reload | close
+
+const steps: List<Step> = [
+  :serve, :serve, :serve, :leave, :leave, :leave, :fill, :fill, :make_room, :reload, :close,
+]
+
+// Its pictures are quick to draw.
+fn small_tab() -> BrowserTab {
+  tab = another_tab()
+  tab.resize(480, 320)
+  tab
+}
+
+// Returns true if it began a game. Play may take over another tab's instead.
+fn try_to_serve(tab: BrowserTab, rival: Rival) -> Bool {
+  if has_stopped(tab) { tab.click("Play here") }
+  if is_playing(tab) { return false }
+  for button in [rival.first_name, "Play {rival.first_name}"] { tab.click(button) }
+  if is_playing(tab) { return false }
+  tab.click("Hit")
+  true
+}
+
+test "however storage fills and three tabs come and go, each game that was served counts once" {
+  set_time_limit(5m)
+  var rng = random.new(each(1..=3)), served = [0, 0, 0], is_full = false
+  var tabs = [small_tab(), small_tab(), small_tab()]
+  for _ in 0..50 {
+    (at, step) = (rng.below(3), steps[rng.below(steps.size)])
+
+    // A result may be lost if its page goes while nothing at all can be stored.
+    if step is not :serve | :leave {
+      is_full = step == :fill
+      for tab in tabs { tab.set_storage_full(is_full) }
+    }
+
+    match step {
+      :serve => {
+        rival = rng.below(3)
+        if not try_to_serve(tabs[at], Rival.all[rival]) { continue }
+        served[rival] += 1
+        expect is_full or not says_unsaved(tabs[at])
+      }
+      :leave => for tab in tabs { leave_if_playing(tab) }
+      :reload => tabs[at].reload()
+      :close => {
+        tabs[at].close()
+        tabs[at] = small_tab()
+      }
+      :fill | :make_room => {}
+    }
+  }
+
+  for tab in tabs { tab.set_storage_full(false) }
+  for tab in tabs { tab.close() }
+  last = another_tab()
+  leave_if_playing(last)
+  var expected = List<Text>()
+  for i, count in served {
+    if count > 0 { expected.push("{Rival.all[i].first_name} 0–{count}") }
+  }
+
+  expect served.sum() >= 3 and tallies(last) == expected
 }
