@@ -68,7 +68,7 @@ These are **proved**, for any flight of the ball. A flight is a list of where th
 - **She reads only shots that you've already struck.** A game begins with nothing in her memory. Each good shot of yours but a serve adds its pattern, nothing else does, and she keeps the last four across rallies. She expects a pattern just when three or more are the same. She sets off for your shot from where she already stood, once she has reacted, and your mark makes no difference to that run.
 - **Her best reply is the best of her six named shots, with just those odds,** and the earlier button wins a tie. Odds that were worked out for one position are never given for another. That the page asks about the position after a true hit, and draws you both there, is only tested.
 - **A game that's made again from its bookmark is the very same game,** at any moment of it: the same points, heat, places, breath, marks, memory, new ball and rally, with the same luck for a shot that's in the air. The bookmark is what the browser keeps. Storing it and reading it back are only tested.
-- **A result adds one win or one loss against its own rival,** unless that count is at its largest, and adds nothing if it's for the game that was counted last. That each game's result gets there, with the right winner, and is saved, is only tested.
+- **A result adds one win or one loss against its own rival,** unless that count is at its largest, and adds nothing if it's for the game that was counted last, or for one that was ever counted as shared between tabs. That each game's result gets there, with the right winner, is marked as shared if it had to wait or its game was taken over, and is saved, is only tested.
 - **No tone is played while the sound is off.** One that was played just before may still die away.
 
 ### Where the proofs stop
@@ -86,7 +86,7 @@ These are **proved**, for any flight of the ball. A flight is a list of where th
 - The physics that makes a flight: a true hit strikes its spot from anywhere, the other ways spread round it by the striker's aim and strain, the ball stays in the court and gains no speed, and a warm one bounces higher.
 - Where the players choose to run, what that costs in breath, the named shots and the rivals' choices. Noor wins at least 20 of 40 games in which you only press Hit.
 - All that the page shows and saves, including which odds it prints, the words for each fault, and that the painted lines and the players' runs agree with the rules. The tests play whole games in Chromium, and read back the scores, the forecast and some of the pictures' pixels, including the smudges. They measure the layout on screens from 480 by 320 up, and on upright phones from 375 by 553 and 320 by 568.
-- That each game counts exactly once and gets no second new ball, through reloads, several tabs and full storage. REVIEWS.md has cases in which results are lost after storage has been full. Two tests open a game that was kept before rivals could read you or the ball could be changed.
+- That each game counts exactly once and gets no second new ball, through reloads, several tabs and full storage. Two tests open a game that was kept before rivals could read you or the ball could be changed.
 - Which tones are played, and when. The tests listen through a fake speaker, so none hears what Web Audio makes of them.
 
 ## What the brief left open
@@ -115,7 +115,7 @@ These are **proved**, for any flight of the ball. A flight is a list of where th
 It keeps your wins and losses, the sound setting and one game. Two rules must always hold:
 
 - **A reload never changes the score or the ball's heat, and never gives a struck shot a second draw.**
-- **Every game in which a serve was struck goes on the record exactly once,** when it's won, lost or left, whatever is reloaded and however many tabs are open.
+- **Every game in which a serve was struck goes on the record exactly once,** when it's won, lost or left, whatever is reloaded and however many tabs are open, provided that there's room by the time its tab closes.
 
 And in detail:
 
@@ -126,8 +126,10 @@ And in detail:
 - A tab that opens, or in which Play is pressed, takes over a game that's under way. The other tab stops, and says so, and its Play here button takes the game back. A tab that's waiting to serve stops when another serves, and so does one whose kept game is erased or changed from outside.
 - A browser has no lock on its storage. If two tabs write the game within a few milliseconds, the later one's stands, and the other tab stops.
 - If the kept game can't be read, the page opens on the first screen, and the record stays as it was.
-- If the game can't be kept, play goes on, and only then does the browser ask before a reload. Its older copy is erased, so that no shot can be taken back. Keeping it is tried again at each stroke and as the page closes. If that fails too, the game has been left, which is a loss if the browser will store one.
-- If a result can't be stored, its game stays kept until the next is served, so that a reload doesn't lose them both.
+- If the game can't be kept, play goes on, and only then does the browser ask before a reload. Its older copy is erased, so that no shot can be taken back. Keeping it is tried again at each stroke and as the page closes. If that fails too, the game has been left, which is a loss.
+- If a result can't be stored, it waits in its tab, which shows it on the record and says that it couldn't save. Once there's room, it's saved beside other tabs' results by the time that the tab next serves, reloads or closes, and the notice goes.
+- **If there's still no room when its tab closes, a result that's waiting may be lost.** It outlasts a reload without room, unless the browser refuses the tab's session storage too.
+- While a result waits, its game stays kept until the next is served, so that closing the tab doesn't lose them both. Another tab may then take that game over, and whichever result is saved first is the one that counts.
 - A count of wins or losses stops at 72057594037927936.
 
 ## The code

@@ -5,7 +5,7 @@ import page
 import ./rules/game { Bookmark, Game }
 import ./rules/rivals { Rival }
 import ./rules/stroke { Side }
-import ./saved
+import ./saved { Ending }
 
 const storage_key = "game"
 
@@ -31,10 +31,15 @@ pub live has_failed = @hold is :unkept(_)
 
 var this_tab = page.uuid()
 
+// The tab that a game was taken from may still have its result to save.
+var was_taken_over = false
+
+var serves = 0
+
 // A game that has been counted is over, even if a tab that opened at that instant put it back.
 fn stored() -> KeptGame? {
   found = try json.try_decode<KeptGame>(try Storage.get(:local, storage_key))
-  if saved.has_just_counted(found.id) { none } else { found }
+  if saved.has_counted(found.id) { none } else { found }
 }
 
 // A tab that's asleep misses the others' news, so this also comes before each write.
@@ -59,15 +64,20 @@ task watch_other_tabs {
 pub fn take_over() -> Game? {
   @hold = :nothing
   found = try stored()
+  @was_taken_over = true
   game = Game.resume(found.bookmark)
   if game is some(resumed) { write(found.id, resumed) } else { erase() }
   game
 }
 
-pub fn begin() { @hold = :unserved }
+pub fn begin() {
+  @hold = :unserved
+  @was_taken_over = false
+}
 
 // Call this at each change to the game, so that nothing is seen which a reload would undo.
 pub fn keep(game: Game) {
+  if game.rally.size == 1 and game.phase is :flying(_) { @serves += 1 }
   check_hold()
   if @hold is :nothing | :moved { return }
 
@@ -93,17 +103,20 @@ fn erase() { _ = Storage.set(:local, storage_key, none) }
 pub fn finish(rival: Rival, winner: Side) {
   check_hold()
   if @has_moved { return }
-  if @hold.game_id() is some(id) { saved.add_result(id, rival, winner) }
+  if @hold.game_id() is some(id) {
+    saved.add_result(Ending { game_id: id, rival, winner, is_shared: @was_taken_over })
+  }
 
   // If the result couldn't be saved, the game stays, so that a reload doesn't lose them both.
-  if @hold is :kept(_) and not saved.has_failed { erase() }
+  if @hold is :kept(_) and not saved.is_waiting { erase() }
   @hold = :nothing
 }
 
-// The next game takes the place of one whose result is still to be saved.
+// The next game takes the place of one whose result is still to be saved. A serve is a time to try
+// even if its game can't be kept.
 task save_result {
-  run while saved.has_failed
-  restart on @hold
+  run while saved.is_waiting
+  restart on @hold, @serves
 
   saved.retry()
 }

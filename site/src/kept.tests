@@ -318,16 +318,20 @@ test "a result that the browser had no room for isn't lost, or counted twice" {
   throw_rally(tab)
   tab.set_storage_full(true)
   for button in ["Leave the game", "Leave"] { tab.click(button) }
-  tab.set_storage_full(false)
 
-  // The next game saves the result. Until then, a reload brings back the game.
-  plays_again = each(false, true)
+  // Given room, a reload or the next game saves the result. Without it, a reload brings back the
+  // game.
+  (has_room, plays_again) = each((false, false), (true, false), (true, true))
+  tab.set_storage_full(not has_room)
   if plays_again {
     for button in ["Noor", "Play Noor", "Hit"] { tab.click(button) }
   }
 
   tab.reload()
-  for button in ["Leave the game", "Leave"] { tab.click(button) }
+  tab.set_storage_full(false)
+  expect is_playing(tab) == (plays_again or not has_room)
+  leave_if_playing(tab)
+  tab.reload()
   expect shown_record(tab) == (if plays_again { one_loss + one_loss } else { one_loss })
 }
 

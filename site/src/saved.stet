@@ -17,45 +17,94 @@ fn Results.add(edit self, winner: Side) {
   if winner == :you { @won.increment_capped() } else { @lost.increment_capped() }
 }
 
-// The keys are the rivals' names. `latest_game` is the id of the game that was counted last.
-data Record { results: Map<Text, Results> = Map(), latest_game: Text? = none }
-Record is Json
+// How a game ended. It's shared if another tab may have the same game to count.
+pub data Ending { game_id: Text, rival: Rival, winner: Side, is_shared: Bool }
+Ending is Json
+
+// The keys are the rivals' names. `latest_game` is the id of the game that was counted last. Only a
+// shared game's is remembered for good, so that most results need no more room.
+data Record {
+  results: Map<Text, Results> = Map(),
+  latest_game: Text? = none,
+  shared_games: List<Text> = [],
+}
+
+Record is Json { omits_defaults = true }
 
 fn Record.against(self, name: Str) -> Results { @results.get(name) else Results {} }
 
-fn Record.add(edit self, game_id: Str, rival: Rival, winner: Side) {
-  claim @latest_game == game_id
-  claim if old @latest_game == game_id {
+fn Record.has_counted(self, game_id: Str) -> Bool {
+  @latest_game == game_id or @shared_games.has(game_id)
+}
+
+fn Record.add(edit self, ending: Ending) {
+  claim if old @latest_game == ending.game_id or (old @shared_games).has(ending.game_id) {
     identical(self, old self)
   } else {
-    (was, now) = (old @against(rival.name), @against(rival.name))
-    now.won == min(was.won + (if winner == :you { 1 } else { 0 }), Size.largest())
-      and now.lost == min(was.lost + (if winner == :rival { 1 } else { 0 }), Size.largest())
+    (was, now) = (old @against(ending.rival.name), @against(ending.rival.name))
+    now.won == min(was.won + (if ending.winner == :you { 1 } else { 0 }), Size.largest())
+      and now.lost == min(was.lost + (if ending.winner == :rival { 1 } else { 0 }), Size.largest())
+      and @latest_game == ending.game_id
+      and @shared_games.has(ending.game_id) == ending.is_shared
   }
 
   claim every name: Text {
-    name == rival.name or @results.get(name) == (old @results).get(name)
+    name == ending.rival.name or @results.get(name) == (old @results).get(name)
   }
 
-  if @latest_game == game_id { return }
-  @latest_game = game_id
-  @results.get_or_insert(rival.name, Results {}).add(winner)
+  // However many games come between, a shared one is never counted again, or another in its place.
+  claim every id: Text {
+    id == ending.game_id or @shared_games.has(id) == (old @shared_games).has(id)
+  }
+
+  if @has_counted(ending.game_id) { return }
+  @latest_game = ending.game_id
+  if ending.is_shared { @shared_games.push(ending.game_id) }
+  @results.get_or_insert(ending.rival.name, Results {}).add(ending.winner)
 }
 
-live record = storage.slot("record", Record {})
-pub live has_failed = @record.has_failed
-
-pub fn results_against(rival: Rival) -> Results { @record.value.against(rival.name) }
-
-pub fn has_just_counted(game_id: Str) -> Bool { @record.value.latest_game == game_id }
-
-pub fn add_result(game_id: Str, rival: Rival, winner: Side) {
-  @record.change(it => it.add(game_id, rival, winner))
+fn Record.plus(self, endings: [Ending]) -> Record {
+  var sum = self
+  for ending in endings { sum.add(ending) }
+  sum
 }
 
-// Tries again to save a result that the browser had no room for.
+// A slot stops following other tabs once it has failed to save. So one only reads the record, and
+// the other only replaces it.
+live reader = storage.slot("record", Record {})
+live writer = storage.slot("record", Record {})
+
+// The results that there was no room for. A tab's own storage has other room, and outlasts a
+// reload.
+live waiting = storage.slot("waiting", List<Ending>(), area: :session, shows_notice: false)
+pub live is_waiting = not @waiting.value.is_empty()
+
+live record = @reader.value.plus(@waiting.value)
+
+pub fn results_against(rival: Rival) -> Results { @record.against(rival.name) }
+
+pub fn has_counted(game_id: Str) -> Bool { @record.has_counted(game_id) }
+
+pub fn add_result(ending: Ending) { save(@waiting.value + [ending]) }
+
 pub fn retry() {
-  if @has_failed {
-    @record.change(_ => {})
+  if @is_waiting { save(@waiting.value) }
+}
+
+fn save(endings: [Ending]) {
+  @reader.read_again()
+  @writer.set(@reader.value.plus(endings))
+  @reader.read_again()
+
+  // While a result waits, another tab can take over its game, or be opened as a copy of this one.
+  @waiting.set(
+    if @writer.has_failed { endings.map(it => Ending { ..it, is_shared: true }) } else { [] }
+  )
+}
+
+task retry_on_closing {
+  loop {
+    await Window.wait_for(["pagehide"])
+    retry()
   }
 }

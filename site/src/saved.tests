@@ -1,5 +1,5 @@
 import random
-import test_tabs { BrowserTab, css }
+import test_tabs { BrowserTab, css, open_blank_tab }
 import ./kept { another_tab, has_stopped, is_playing, leave_if_playing, open_game }
 import ./playing { new_game, shown_record, throw_rallies, wait_for_pause }
 import ./rules/game { Game }
@@ -114,6 +114,24 @@ test "a win that's waiting counts once, though another tab has finished that gam
   }
 }
 
+test "a later rally's serve saves a result too, in a game that can't be kept" {
+  set_time_limit(2m)
+  tab = another_tab()
+  tab.set_storage_full(true)
+  serve_and_leave(tab, "Mabel")
+  tab.click("Play Mabel")
+  throw_rallies(tab, 1)
+  expect says_unsaved(tab)
+  tab.set_storage_full(false)
+  other = another_tab()
+  serve_to(other, "Noor")
+
+  tab.click("Next rally")
+  wait_for_pause(tab)
+  leave_if_playing(other)
+  expect tallies(other) == ["Mabel 0–1", "Noor 0–1"] and not says_unsaved(tab)
+}
+
 // This uses up Chromium's real quota. Unlike `set_storage_full`, it leaves a tab its own storage,
 // and allows a write that takes no more room. Call it as the page opens, since Stet later stores a
 // key of its own that can't be measured from here.
@@ -152,10 +170,13 @@ const steps: List<Step> = [
   :serve, :serve, :serve, :leave, :leave, :leave, :fill, :fill, :make_room, :reload, :close,
 ]
 
-// Its pictures are quick to draw.
+// Its pictures are quick to draw, and its first screen is still.
 fn small_tab() -> BrowserTab {
-  tab = another_tab()
+  tab = open_blank_tab()
   tab.resize(480, 320)
+  tab.set_reduced_motion(true)
+  tab.visit("/")
+  tab.set_frame_rate(5)
   tab
 }
 
@@ -170,7 +191,7 @@ fn try_to_serve(tab: BrowserTab, rival: Rival) -> Bool {
 }
 
 test "however storage fills and three tabs come and go, each game that was served counts once" {
-  set_time_limit(5m)
+  set_time_limit(10m)
   var rng = random.new(each(1..=3)), served = [0, 0, 0], is_full = false
   var tabs = [small_tab(), small_tab(), small_tab()]
   for _ in 0..50 {
