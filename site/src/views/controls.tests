@@ -1,10 +1,11 @@
 import test_tabs { BrowserTab, css, wait }
 import ../kept { kept_game, open_game }
 import ../playing {
-  click_court, is_your_turn, new_game, throw_rally, wait_for_best_reply, wait_for_pause,
+  click_court, is_your_turn, new_game, shown_heat, throw_rally, wait_for_best_reply, wait_for_pause,
 }
 import ../rules/game { Game }
 import ../rules/repertoire
+import ../rules/rivals { Rival }
 import ../rules/samples { drive, game_with_habit, give_up_rally }
 
 with test_tabs
@@ -155,4 +156,32 @@ test "it's said as you return her serve, and forgotten in a new game" {
   for button in ["Leave the game", "Leave", "Noor", "Play Noor", "Hit"] { tab.click(button) }
   wait_for_pause(tab)
   expect expectation(tab) == []
+}
+
+test "in a game of kills against each rival, every one is hard and warms the ball" {
+  set_time_limit(5m)
+  tab = new_game(rival: each(Rival.all).first_name)
+  var kills = 0
+  while tab.count(css(".final")) == 0 {
+    if not is_your_turn(tab) {
+      tab.click("Next rally")
+    } else if tab.is_visible("Your serve") {
+      tab.click("Hit")
+    } else {
+      tab.click("Kill")
+      expect tab.value("Strength").to_int() is some(60..=100)
+      before = tenths_of_a_degree(tab)
+      tab.click("Hit")
+      expect tenths_of_a_degree(tab) >= min(before + 12, 450)
+      kills += 1
+    }
+
+    wait_for_pause(tab)
+  }
+
+  expect kills >= 5
+}
+
+fn tenths_of_a_degree(tab: BrowserTab) -> Int {
+  shown_heat(tab).replace(".", "").replace(" °C", "").to_int() else panic("the heat is a number")
 }
