@@ -69,6 +69,8 @@ fn heights(kind: Kind, turn: Turn) -> (Int, Int) {
 }
 
 fn candidates(kind: Kind, turn: Turn) -> List<Shot> {
+  claim every tried in result { recipe(kind).strengths.has(tried.strength) }
+
   (wall, from, to) = stretch_of_wall(kind, turn)
   (low, high) = heights(kind, turn)
   var shots = List<Shot>()
@@ -104,6 +106,13 @@ fn total_miss(turn: Turn, candidate: Shot, corner: Place) -> F64 {
 }
 
 pub fn find(kind: Kind, turn: Turn) -> Shot {
+  // A kill is hard from anywhere, however risky, and so warms the ball by 1.2 °C or up to its
+  // limit.
+  claim if kind == :kill {
+    result.strength >= 60
+      and heat.after_shot(turn.heat, result.strength) >= min(turn.heat + 12, 450)
+  }
+
   half = goal_half(kind, turn.ball.place().half())
   corner = Place { across: if half == :left { 0 } else { court.width }, depth: recipe(kind).goal }
   usual = recipe(kind).strengths[0]

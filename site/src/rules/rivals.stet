@@ -54,6 +54,9 @@ fn worth(stroke: Stroke) -> F64 {
 }
 
 pub fn Rival.choose(self, turn: Turn, edit rng: Rng) -> Shot {
+  // Her named shots are the same as yours, so her kill is as hard.
+  claim any kind in repertoire.kinds_for(turn) { result == repertoire.find(kind, turn) }
+
   var rated = List<(Shot, F64)>()
   for kind in repertoire.kinds_for(turn) {
     candidate = repertoire.find(kind, turn)
