@@ -66,6 +66,7 @@ These are **proved**, for any flight of the ball. A flight is a list of where th
 - **The odds are honest.** Each is its outcome's share of the shot's 20 strokes, and they add up to 100%. Hit plays the shot that was forecast, and picks its stroke by one draw among all 20. The rival's shots get the same draw, and no other code hits the ball, except to play a kept rally again.
 - **A mark is at least 0.5 m from every wall, and Hit plays the one that was forecast.** Picking a named shot leaves it alone.
 - **She reads only shots that you've already struck.** A game begins with nothing in her memory. Each good shot of yours but a serve adds its pattern, nothing else does, and she keeps the last four across rallies. She expects a pattern just when three or more are the same. She sets off for your shot from where she already stood, once she has reacted, and your mark makes no difference to that run.
+- **Kill always has a strength of 60 or more,** from anywhere, so it warms the ball by at least 1.2 °C, up to 45 °C. A rival chooses among the same named shots as you, and so does her best reply. That the button sets that strength is only tested.
 - **Her best reply is the best of her six named shots, with just those odds,** and the earlier button wins a tie. Odds that were worked out for one position are never given for another. That the page asks about the position after a true hit, and draws you both there, is only tested.
 - **A game that's made again from its bookmark is the very same game,** at any moment of it: the same points, heat, places, breath, marks, memory, new ball and rally, with the same luck for a shot that's in the air. The bookmark is what the browser keeps. Storing it and reading it back are only tested.
 - **A result adds one win or one loss against its own rival,** unless that count is at its largest, and adds nothing if it's for the game that was counted last, or for one that was ever counted as shared between tabs. That each game's result gets there, with the right winner, is marked as shared if it had to wait or its game was taken over, and is saved, is only tested.
@@ -84,7 +85,7 @@ These are **proved**, for any flight of the ball. A flight is a list of where th
 ### What's only tested
 
 - The physics that makes a flight: a true hit strikes its spot from anywhere, the other ways spread round it by the striker's aim and strain, the ball stays in the court and gains no speed, and a warm one bounces higher.
-- Where the players choose to run, what that costs in breath, the named shots and the rivals' choices. Noor wins at least 20 of 40 games in which you only press Hit.
+- Where the players choose to run, what that costs in breath, where the named shots go, and which one a rival chooses. Noor wins at least 20 of 40 games in which you only press Hit.
 - All that the page shows and saves, including which odds it prints, the words for each fault, and that the painted lines and the players' runs agree with the rules. The tests play whole games in Chromium, and read back the scores, the forecast and some of the pictures' pixels, including the smudges. They measure the layout on screens from 480 by 320 up, and on upright phones from 375 by 553 and 320 by 568.
 - That each game counts exactly once and gets no second new ball, through reloads, several tabs and full storage. Two tests open a game that was kept before rivals could read you or the ball could be changed.
 - Which tones are played, and when. The tests listen through a fake speaker, so none hears what Web Audio makes of them.
@@ -97,6 +98,7 @@ These are **proved**, for any flight of the ball. A flight is a list of where th
 - The tin only counts the first time that a shot meets the front wall.
 - A shot is judged by its whole flight, so one that's going out can't be played.
 - There are no lets or strokes. The ball and the players pass through each other.
+- Kill stays hard where that's risky, and the odds show the risk. It may be aimed well above the tin, and a Boast from close to a side wall may stay on that side.
 - A ball within 1.3 m of a player comes back, however soon it arrives.
 - Players run to the ball by themselves. Running costs breath, which slows them until the rally ends.
 - The ball starts a game at 20 °C, and loses two thirds of its extra warmth between rallies. One that comes down in the nick, where a wall meets the floor, hardly bounces.

@@ -152,4 +152,7 @@ test "resting the pointer on a named shot says what it is" {
   tab.hover("Lob serve")
   wait(1s)
   expect tab.is_visible("High, and gentle on the ball")
+  tab.click("Hit")
+  expect ["Boast", "Kill"].map(name => tab.attribute(name, "data-tip") else "")
+    == ["Off the nearer side wall", "Hard, even when that's risky"]
 }

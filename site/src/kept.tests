@@ -466,6 +466,7 @@ test "what she expects from two rallies outlasts a reload, with the places and t
 }
 
 // The page wrote this before rivals could read you, at your turn after four drives against Noor.
+// Her shot of strength 25 is a Kill, from when one could be soft.
 const older_game = concat([
   `{"id":"824d7f46-fe6b-416a-9e18-b63c7efae6c3","tab":"6a3bb0b6-8104-4b93-a81b-70cc762ab8d1",`,
   `"bookmark":{"length":"short","rival":"noor","points":[],"heat":200,"hits":[`,

@@ -11,8 +11,8 @@ pub table Kind | label: Str   | meaning: Str {
   cross        | "Cross"      | "Across the court, to the far back corner"
   lob          | "Lob"        | "High and soft, over her head"
   drop         | "Drop"       | "Softly, into the near front corner"
-  boast        | "Boast"      | "Off the side wall, to the far front corner"
-  kill         | "Kill"       | "Hard, and just above the tin"
+  boast        | "Boast"      | "Off the nearer side wall"
+  kill         | "Kill"       | "Hard, even when that's risky"
   hard_serve   | "Hard serve" | "Flat, and quick to warm the ball"
   lob_serve    | "Lob serve"  | "High, and gentle on the ball"
 }
@@ -32,7 +32,7 @@ table recipe(kind: Kind) -> Recipe {
   :lob             => Recipe { goal: 9600, strengths: [22, 10, 16, 34, 48], low: 2200, high: 4300 }
   :drop            => Recipe { goal: 200, strengths: [3, 10], low: 560, high: 1500 }
   :boast           => Recipe { goal: 200, strengths: [40, 20, 65], low: 500, high: 2100 }
-  :kill            => Recipe { goal: 2000, strengths: [95, 60, 25], low: 560, high: 1500 }
+  :kill            => Recipe { goal: 2000, strengths: [95, 60], low: 560, high: 1500 }
   :hard_serve      => Recipe { goal: 9600, strengths: [75, 55], low: 1900, high: 2900 }
   :lob_serve       => Recipe { goal: 9600, strengths: [22, 15, 30], low: 2400, high: 4300 }
 }

@@ -17,7 +17,7 @@ test "from the left, each shot dies where its name says" {
   (drop, boast, kill) = (dies_at(:drop, turn), dies_at(:boast, turn), dies_at(:kill, turn))
   expect drop.across < 1000 and drop.depth < 2500
   expect boast.across > 3200 and boast.depth < 3000
-  expect kill.across < 1500 and kill.depth < 8000
+  expect kill == Place { across: 1602, depth: 8574 } and find(:kill, turn).strength == 95
   expect find(:boast, turn).aim.wall == :left
 }
 
