@@ -1,11 +1,23 @@
 // Steps that the page's tests share.
-import test_tabs { BrowserTab, becomes_true, css, open_tab, wait }
+import test_tabs { BrowserTab, becomes_true, css, open_blank_tab, open_tab, wait }
 
 pub fn new_game(rival: Str = "Mabel") -> BrowserTab {
   tab = open_tab("/")
   tab.set_frame_rate(5)
   if rival != "Mabel" { tab.click(rival) }
   tab.click("Play {rival}")
+  tab
+}
+
+// A game against Mabel on a touch screen of this size, at your serve.
+pub fn new_game_by_touch(width: Int, height: Int) -> BrowserTab {
+  tab = open_blank_tab()
+  tab.add_touch_screen()
+  tab.resize(width, height)
+  tab.visit("/")
+  tab.set_frame_rate(5)
+  tab.tap("Play Mabel")
+  wait(1s)
   tab
 }
 

@@ -1,7 +1,8 @@
 import test_tabs { BrowserTab, css, wait }
 import ../kept { kept_game, open_game }
 import ../playing {
-  click_court, is_your_turn, new_game, shown_heat, throw_rally, wait_for_best_reply, wait_for_pause,
+  click_court, is_your_turn, new_game, new_game_by_touch, shown_heat, throw_rally,
+  wait_for_best_reply, wait_for_pause,
 }
 import ../rules/game { Game }
 import ../rules/repertoire
@@ -184,4 +185,34 @@ test "in a game of kills against each rival, every one is hard and warms the bal
 
 fn tenths_of_a_degree(tab: BrowserTab) -> Int {
   shown_heat(tab).replace(".", "").replace(" °C", "").to_int() else panic("the heat is a number")
+}
+
+// The slider's thumb, the number beside it, the shot that's lit and the odds of a fault.
+fn strength_and_shot(tab: BrowserTab) -> List<Text> {
+  [tab.value("Strength")] + tab.texts(css("[aria-pressed='true'], .number, .odds .fault"))
+}
+
+// Returns true if that scrolled the page, which moves the slider from under the finger.
+fn swipe_slider(tab: BrowserTab, right: F64, down: F64) -> Bool {
+  before = tab.bounding_box("Strength")
+  tab.finger_down("Strength", 20.0, before.height / 2.0)
+  tab.finger_move("Strength", 20.0 + right, before.height / 2.0 + down)
+  tab.finger_up()
+  tab.bounding_box("Strength") != before
+}
+
+test "a scroll from the slider leaves the shot alone, and a sideways drag or a tap sets it" {
+  tab = new_game_by_touch(375, 553)
+  expect swipe_slider(tab, 0.0, -100.0)
+  expect strength_and_shot(tab) == ["55", "Hard serve", "55", "Fault 0%"]
+
+  expect not swipe_slider(tab, tab.bounding_box("Strength").width - 20.0, 0.0)
+  dragged = strength_and_shot(tab)
+  expect dragged[..2] == ["100", "100"]
+  expect swipe_slider(tab, 0.0, -100.0) and strength_and_shot(tab) == dragged
+
+  tab.scroll_by(css(".panel"), 0.0, -500.0)
+  tab.tap("Hard serve")
+  expect not swipe_slider(tab, 0.0, 0.0)
+  expect strength_and_shot(tab) == ["7", "7", "Fault 100%"]
 }

@@ -1,6 +1,6 @@
 import test_tabs { BoundingBox, BrowserTab, css, open_blank_tab, wait }
 import ../kept { open_game }
-import ../playing { ball_changed, is_your_turn, wait_for_best_reply, wait_for_pause }
+import ../playing { ball_changed, is_your_turn, new_game_by_touch, wait_for_best_reply, wait_for_pause }
 import ../rules/game { Game }
 import ../rules/repertoire
 import ../rules/samples { at_front, drive, game_with_habit, give_up_rally }
@@ -9,13 +9,7 @@ with test_tabs
 
 // A game on a touch screen of this size, at your first turn after the serve.
 fn rally_on_screen(width: Int, height: Int) -> BrowserTab {
-  tab = open_blank_tab()
-  tab.add_touch_screen()
-  tab.resize(width, height)
-  tab.visit("/")
-  tab.set_frame_rate(5)
-  tab.tap("Play Mabel")
-  wait(1s)
+  tab = new_game_by_touch(width, height)
   tab.press("space")
   wait_for_pause(tab)
   expect is_your_turn(tab)
