@@ -216,3 +216,36 @@ test "a scroll from the slider leaves the shot alone, and a sideways drag or a t
   expect not swipe_slider(tab, 0.0, 0.0)
   expect strength_and_shot(tab) == ["7", "7", "Fault 100%"]
 }
+
+// A finger lands on the part and slides. If it's late, another has already begun to scroll.
+fn swipe(tab: BrowserTab, part: Str, right: F64, down: F64, is_late: Bool) {
+  if is_late {
+    tab.finger_down(css(".prospect"), 300.0, 5.0, finger: 2)
+    tab.finger_move(css(".prospect"), 300.0, 5.0 + down / 2.0, finger: 2)
+  }
+
+  y = min(tab.bounding_box(part).height / 2.0, 100.0)
+  x = if part == css("#plan") { 110.0 } else { 20.0 }
+  tab.finger_down(part, x, y)
+  tab.finger_move(part, x + right, y + down)
+  tab.finger_up()
+  if is_late { tab.finger_up(finger: 2) }
+}
+
+test "no touch that scrolls the page changes the shot, wherever it lands and however it slants" {
+  set_time_limit(5m)
+  part: Text = each("Strength", "Hard serve", "Clear mark", "Hit", css("#plan"))
+  tab = new_game_by_touch(375, 553)
+  for key in ["2", "i", each("shift", "w")] { tab.press(key) }
+  wait_for_best_reply()
+  lined_up = tab.screen()
+
+  for (right, is_late) in [(0.0, false), (40.0, false), (0.0, true), (100.0, true)] {
+    for down in [-64.0, 64.0] {
+      before = tab.bounding_box("Hit")
+      swipe(tab, part, right, down, is_late)
+      wait_for_best_reply()
+      expect tab.bounding_box("Hit") != before and tab.screen() == lined_up
+    }
+  }
+}
