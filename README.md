@@ -103,7 +103,7 @@ These are **proved**, for any flight of the ball. A flight is a list of where th
 - Players run to the ball by themselves. Running costs breath, which slows them until the rally ends.
 - The ball starts a game at 20 °C, and loses two thirds of its extra warmth between rallies. One that comes down in the nick, where a wall meets the floor, hardly bounces.
 - Play waits while the help or the question about leaving is open.
-- A drag moves only what it began with, the aim or the mark, and ends with the turn. A touch that turns out to be a scroll leaves both as they were, with the named shot still lit.
+- A drag moves only what it began with, the aim or the mark, and ends with the turn. A touch that turns out to be a scroll leaves both as they were, and the strength too if it began on the slider, with the named shot still lit. A tap or a sideways drag there sets the strength.
 - Whenever the screen is wider than it's tall, the court stands beside the controls.
 - A drag follows one finger, and a second one on the same picture is ignored.
 - If her shot is a winner or a fault, so that you never meet it, she moves as if you'd meet it where it ends.

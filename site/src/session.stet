@@ -237,8 +237,17 @@ pub fn lineup() -> Lineup {
 // A strength or a named shot that has been chosen since then stays.
 pub fn take_back_aim(earlier: Lineup) {
   @has_aimed = earlier.has_aimed
+  go_back_to(Shot { ..@draft, aim: earlier.draft.aim }, earlier)
+}
+
+// So does an aim or a named shot here.
+pub fn take_back_strength(earlier: Lineup) {
+  go_back_to(Shot { ..@draft, strength: earlier.draft.strength }, earlier)
+}
+
+fn go_back_to(restored: Shot, earlier: Lineup) {
   if @draft_kind is not none { return }
-  adjust(Shot { ..@draft, aim: earlier.draft.aim })
+  adjust(restored)
   if @draft == earlier.draft { @draft_kind = earlier.kind }
 }
 

@@ -4,7 +4,7 @@ import ../commentary
 import ../rules/forecast { Forecast }
 import ../rules/heat
 import ../rules/repertoire { Kind }
-import ../session
+import ../session { Lineup }
 
 pub view Thermometer() {
   live ball_heat = session.game.heat()
@@ -49,15 +49,7 @@ pub view Controls() {
     </div>
     <label class="strength">
       <span>"Strength"</span>
-      <input
-        type="range"
-        aria-label="Strength"
-        min="1"
-        max="100"
-        value={session.draft.strength}
-        on.input={session.set_strength(value)}
-        on.keydown={if event.key.starts_with("Arrow") { event.stop_propagation() }}
-      />
+      <Slider/>
       <span class="number">"{session.draft.strength}"</span>
     </label>
     <div class="forecast">
@@ -70,6 +62,41 @@ pub view Controls() {
       <button class="primary hit" on.click={session.hit()}>"Hit"</button>
     </div>
   </fieldset>
+}
+
+// The browser moves a slider as soon as it's touched, and may go on doing so while that touch
+// scrolls.
+view Slider() {
+  // The shot as it was before the pointer that's down, until the browser takes that one to scroll.
+  var before: Lineup? = none
+  var is_touched = false
+
+  // A finger that lands during a scroll never counts as a pointer at all.
+  live is_scrolling = @is_touched and @before is none
+
+  // A slider that has been disabled may never hear the finger lift.
+  task end_touch {
+    restart on session.your_turn
+
+    @before = none
+    @is_touched = false
+  }
+
+  <input
+    type="range"
+    aria-label="Strength"
+    min="1"
+    max="100"
+    value={session.draft.strength}
+    on.input={if not @is_scrolling { session.set_strength(value) }}
+    on.keydown={if event.key.starts_with("Arrow") { event.stop_propagation() }}
+    on.pointerdown={if not @is_touched { @before = session.lineup() }}
+    on.pointerup={@before = none}
+    on.pointercancel={if @before.take() is some(earlier) { session.take_back_strength(earlier) }}
+    on.touchstart={@is_touched = true}
+    on.touchend={@is_touched = false}
+    on.touchcancel={@is_touched = false}
+  />
 }
 
 view KindButton(kind: Kind) {
