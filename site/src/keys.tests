@@ -2,7 +2,7 @@ import test_tabs { BrowserTab, css, open_tab, wait }
 import ./kept { kept_game }
 import ./playing {
   aim, ball_changed, click_court, is_your_turn, new_game, no_mark, score, shown_heat, shown_mark,
-  throw_ball, throw_rally, wait_for_pause,
+  shown_record, throw_ball, throw_rallies, throw_rally, wait_for_pause,
 }
 import ./rules/mark { Mark }
 
@@ -182,4 +182,60 @@ test "the help explains the new ball, and lists its key" {
     "Once in each game, between rallies, you may change the ball",
   )
   expect tab.texts(css(".help dl > *")).join(": ").contains(": N: Call for a new ball")
+}
+
+fn tab_to(tab: BrowserTab, button: Str) {
+  for _ in 0..20 {
+    tab.press("tab")
+    if tab.is_focused(button) { return }
+  }
+
+  panic("Tab doesn't reach {button}")
+}
+
+fn is_still_to_serve(tab: BrowserTab) -> Bool {
+  tab.is_visible("Your serve") and shown_heat(tab) == "20.0 °C" and score(tab) == ["0", "0"]
+}
+
+test "Space presses a named shot or Clear mark that's tabbed to, and hits after a click" {
+  tab = new_game()
+  tab_to(tab, "Lob serve")
+  tab.press("space")
+  expect tab.attribute("Lob serve", "aria-pressed") == "true" and is_still_to_serve(tab)
+
+  tab.press("i")
+  tab_to(tab, "Clear mark")
+  tab.press("space")
+  expect shown_mark(tab) == no_mark and is_still_to_serve(tab)
+
+  tab.click("Hard serve")
+  tab.press("space")
+  expect tab.is_visible("The ball is in play")
+}
+
+test "Space presses Replay that's tabbed to, and each of a finished game's buttons" {
+  set_time_limit(3m)
+  tab = new_game()
+  throw_rally(tab)
+  tab_to(tab, "Replay")
+  tab.press("space")
+  expect tab.texts(css(".caption")) == ["Replay"]
+  expect score(tab) == ["0", "1"] and tab.is_enabled("New ball")
+
+  tab.click("Next rally")
+  throw_rallies(tab, 4)
+  over = tab.screen()
+  tab.press("space")
+  expect tab.screen() == over and score(tab) == ["0", "5"]
+  tab_to(tab, "Replay")
+  tab.press("space")
+  expect tab.texts(css(".caption")) == ["Replay"]
+  tab_to(tab, "Play again")
+  tab.press("space")
+  expect is_still_to_serve(tab) and shown_record(open_tab("/")) == ["You've won 0 and lost 1."]
+
+  throw_rallies(tab, 5)
+  tab_to(tab, "Choose a rival")
+  tab.press("space")
+  expect shown_record(tab) == ["You've won 0 and lost 2."]
 }
