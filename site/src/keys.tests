@@ -1,10 +1,12 @@
-import test_tabs { BrowserTab, css, open_tab, wait }
-import ./kept { kept_game }
+import test_tabs { BrowserTab, css, open_tab, role, wait }
+import ./kept { kept_game, open_game }
 import ./playing {
   aim, ball_changed, click_court, is_your_turn, new_game, no_mark, score, shown_heat, shown_mark,
   shown_record, throw_ball, throw_rallies, throw_rally, wait_for_pause,
 }
+import ./rules/game { Game }
 import ./rules/mark { Mark }
+import ./rules/samples { at_front, drive, give_up_rally }
 
 with test_tabs
 
@@ -187,7 +189,7 @@ test "the help explains the new ball, and lists its key" {
 fn tab_to(tab: BrowserTab, button: Str) {
   for _ in 0..20 {
     tab.press("tab")
-    if tab.is_focused(button) { return }
+    if tab.is_focused(role(:button, button)) { return }
   }
 
   panic("Tab doesn't reach {button}")
@@ -238,4 +240,95 @@ test "Space presses Replay that's tabbed to, and each of a finished game's butto
   tab_to(tab, "Choose a rival")
   tab.press("space")
   expect shown_record(tab) == ["You've won 0 and lost 2."]
+}
+
+type Pause = serve | return_shot | between_rallies | game_over
+
+// Opens the page afresh at that pause, with a mark if it's your turn.
+fn open_at(tab: BrowserTab, pause: Pause) {
+  var game = Game(:short, :mabel)
+  if pause == :return_shot { drive(edit game, 2) }
+  if pause == :game_over {
+    for _ in 0..4 {
+      give_up_rally(edit game)
+      drive(edit game, 1)
+    }
+  }
+
+  if pause is :between_rallies | :game_over { game.hit(at_front(3000, 200, 100), 0) }
+  for key in ["record", "is_muted"] { tab.store(:local, key, none) }
+  open_game(tab, game)
+  wait_for_pause(tab)
+  tab.press("i")
+}
+
+test "held or not, Space does just what Enter does on every button that Tab reaches" {
+  set_time_limit(10m)
+  (tab, pause) = (new_game(), each(Pause.all))
+  tab.resize(568, 320)
+  open_at(tab, pause)
+  names = tab.texts(css(".panel button:enabled:not(.icon)"))
+    + ["Turn sound off", "How to play", "Leave the game"]
+  expect names.size == tab.count(css(".panel button:enabled"))
+  for i, name in names {
+    open_at(tab, pause)
+    tab_to(tab, name)
+    tab.press("enter")
+    entered = tab.screen()
+
+    open_at(tab, pause)
+    tab_to(tab, name)
+    tab.key_down("space")
+    for _ in 0..i % 2 { tab.key_repeat("space") }
+    tab.key_up("space")
+    expect tab.screen() == entered
+  }
+}
+
+test "after a click or a tap, Space goes on with the game, until Tab comes back to that button" {
+  set_time_limit(5m)
+  (pause, button, next) = each(
+    (Pause.serve, "Lob serve", "The ball is in play"),
+    (Pause.serve, "Clear mark", "The ball is in play"),
+    (Pause.between_rallies, "Replay", "Mabel's serve"),
+  )
+  tab = new_game()
+  for is_tapped in [false, true] {
+    open_at(tab, pause)
+    tab_to(tab, "Leave the game")
+    if is_tapped { tab.tap(button) } else { tab.click(button) }
+    if is_tapped {
+      for tool in ["How to play", "Back to the court"] { tab.tap(tool) }
+    }
+
+    tab.press("space")
+    expect tab.is_visible(next)
+  }
+
+  open_at(tab, pause)
+  tab.click(button)
+  tab.press("i")
+  tab.press("shift+tab")
+  tab_to(tab, if button == "Replay" { "Stop" } else { button })
+  tab.press("space")
+  expect not tab.is_visible(next)
+}
+
+test "Space that's still held from a shot presses nothing that has the focus by then" {
+  set_time_limit(5m)
+  (lost, button) = each((0, "Next rally"), (0, "New ball"), (0, "Replay"), (4, "Play again"))
+  tab = new_game()
+  throw_rallies(tab, lost)
+  if lost > 0 { tab.click("Next rally") }
+  wait_for_pause(tab)
+  click_court(tab, 500.0, 475.0)
+  tab.type("Strength", "100")
+  tab.key_down("space")
+  wait_for_pause(tab)
+  called = tab.screen()
+
+  tab.focus(button)
+  tab.key_repeat("space")
+  tab.key_up("space")
+  expect tab.screen() == called
 }
