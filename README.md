@@ -10,7 +10,7 @@ It's written in Stet, whose pages are experimental. It has only been tried in Ch
 
 ## How to play
 
-Pick one of three rivals. Click or drag on a wall to aim, or start from a named shot, then set the strength and press Hit. The small plan has the walls folded out, and is where you point at the back wall. The arrow keys aim, W and S or the wheel set the strength, 1 to 6 pick a shot, and Space hits.
+Pick one of three rivals. Click or drag on a wall to aim, or start from a named shot, then set the strength and press Hit. The small plan has the walls folded out, and is where you point at the back wall. The arrow keys aim, W and S or the wheel set the strength, 1 to 6 pick a shot, and Space hits. If you've reached a button by Tab, Space presses that instead.
 
 Click or drag on either picture's floor to mark where you'll wait for her reply. The blue cross is the mark, and the blue ring is how far you'd get. I, J, K and L place and move it, starting from the T, and C or Clear mark clears it. Vary your shots, since she waits for any that you make a habit of.
 
@@ -102,6 +102,7 @@ These are **proved**, for any flight of the ball. A flight is a list of where th
 - A ball within 1.3 m of a player comes back, however soon it arrives.
 - Players run to the ball by themselves. Running costs breath, which slows them until the rally ends.
 - The ball starts a game at 20 °C, and loses two thirds of its extra warmth between rallies. One that comes down in the nick, where a wall meets the floor, hardly bounces.
+- One press of Space does one thing at most. After a click or a tap on a button, it still hits or starts the next rally, and one that's held or pressed as a game ends doesn't begin another.
 - Play waits while the help or the question about leaving is open.
 - A drag moves only what it began with, the aim or the mark, and ends with the turn. A touch that turns out to be a scroll leaves both as they were, and the strength too if it began on the slider, with the named shot still lit. A tap or a sideways drag there sets the strength.
 - Whenever the screen is wider than it's tall, the court stands beside the controls.

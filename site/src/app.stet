@@ -83,7 +83,7 @@ view Page() {
   <main id="game" class="game dark" on.keydown={keys.press(event)}>
     <Stage/>
     // The key gives each screen a panel of its own, which hasn't been scrolled.
-    <aside class="panel" key={session.is_demo}>
+    <aside class="panel" key={session.is_demo} on.mousedown={keys.note_click(event)}>
       if session.is_demo {
         <Lobby on.help={@shows_help = true}/>
       } else if kept.has_moved {
@@ -132,16 +132,14 @@ view GamePanel() {
   }
 }
 
-// Space presses a tool that was reached by the keyboard. After a click, it goes on hitting the
-// ball.
+// A click on a tool leaves the focus where it was, so Space goes on doing what it did.
 view Tool(label: Str, on.press, children: view()) {
   <button
     class="ghost icon"
     aria-label={label}
     data-tip={label}
     on.click={on.press()}
-    on.mousedown={event.prevent_default()}
-    on.keydown.space={event.stop_propagation()}
+    on.mousedown.prevent={event.stop_propagation()}
   >
     children()
   </button>

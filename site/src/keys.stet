@@ -1,4 +1,5 @@
 // The whole game can be played from the keyboard.
+import browser
 import widgets/shortcuts { Command, Keys }
 import ./kept
 import ./rules/repertoire { Kind }
@@ -54,8 +55,30 @@ fn aiming_commands(kinds: [Kind]) -> List<Command<Order>> {
   commands
 }
 
+// A click or a tap gives a button the focus too, but doesn't take Space from the game.
+var clicked: Element? = none
+
+pub fn note_click(event: PointerEvent) {
+  target = browser.event_of(event.handle)?.target?.as<Element>() else return
+  if target.closest("button") is some(button) { @clicked = button }
+}
+
+// Next rally takes the focus by itself, and is the game's own use of Space.
+fn is_on_tabbed_button() -> Bool {
+  document.query_selector("button:focus:enabled:not(#next-rally)") is some(button)
+    and @clicked != button
+}
+
 pub fn press(event: KeyEvent) {
   if session.is_demo or kept.has_moved { return }
+  match shortcuts.keys_of(event) else "" {
+    "tab" | "shift+tab" => @clicked = none
+
+    // The browser presses the button. It's given no repeats, since Space may already have hit.
+    "space" if not event.repeat and is_on_tabbed_button() => return
+    else => {}
+  }
+
   var commands: List<Command<Order>> = [command("space", :hit, "Hit, or start the next rally")]
   if session.your_turn is some(turn) { commands += aiming_commands(repertoire.kinds_for(turn)) }
   if session.game.can_change_ball() { commands.push(command("n", :new_ball, "New ball")) }

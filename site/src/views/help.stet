@@ -71,7 +71,7 @@ pub view Help(on.close) {
       <dt><KeyCaps keys="n"/></dt>
       <dd>"Call for a new ball, between rallies"</dd>
       <dt><KeyCaps keys="space"/></dt>
-      <dd>"Hit, or start the next rally"</dd>
+      <dd>"Hit, or start the next rally. If you've tabbed to a button, press that instead"</dd>
     </dl>
     <button class="primary" on.click={on.close()}>"Back to the court"</button>
   </dialog.Dialog>

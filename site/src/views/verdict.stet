@@ -50,11 +50,9 @@ view WhatNext() {
       if session.is_replaying { "Stop" } else { "Replay" }
     </button>
     if session.game.winner() is none {
-      // Space presses this while it has the focus, or it would start the rally with the old ball.
       <button
         disabled={not session.game.can_change_ball()}
         on.click={session.call_for_new_ball()}
-        on.keydown.space={event.stop_propagation()}
       >
         "New ball"
       </button>
