@@ -1,6 +1,8 @@
 import test_tabs { BoundingBox, BrowserTab, css, open_blank_tab, wait }
 import ../kept { open_game }
-import ../playing { ball_changed, is_your_turn, new_game_by_touch, wait_for_best_reply, wait_for_pause }
+import ../playing {
+  ball_changed, is_your_turn, new_game_by_touch, wait_for_best_reply, wait_for_pause,
+}
 import ../rules/game { Game }
 import ../rules/repertoire
 import ../rules/samples { at_front, drive, game_with_habit, give_up_rally }
@@ -169,4 +171,38 @@ test "so they are under the longest call, on small screens and large" {
     tab.resize(width, height)
     expect_verdict_in_sight(tab, width, height)
   }
+}
+
+// Each button is wholly on the screen and clear of the court, with room for its words.
+fn expect_buttons_in_sight(tab: BrowserTab, width: Int, height: Int) {
+  screen = BoundingBox { x: 0.0, y: 0.0, width: F64(width), height: F64(height) }
+  (court, panel) = (tab.bounding_box(css("#court")), tab.bounding_box(css(".panel")))
+  for box in tab.bounding_boxes(css(".next button")) {
+    expect is_inside(box, screen) and is_inside(box, panel) and not box.overlaps(court)
+  }
+
+  expect not tab.overflows_horizontally(css("html, .panel, .next button"))
+}
+
+test "a game that's lost on a small phone has all three buttons in sight" {
+  set_time_limit(5m)
+  (width, height) = each((320, 568), (375, 553), (480, 320))
+  tab = new_game_by_touch(width, height)
+  for lost in 1..=5 {
+    while is_your_turn(tab) {
+      // This is the foot of the tin.
+      court = tab.bounding_box(css("#court"))
+      tab.finger_down(css("#court"), 0.5 * court.width, 0.47 * court.width)
+      tab.finger_up()
+      tab.tap("Hit")
+      wait_for_pause(tab)
+    }
+
+    if lost < 5 { tab.tap("Next rally") }
+    wait_for_pause(tab)
+  }
+
+  wait(1s)
+  expect tab.texts(css(".next button")) == ["Replay", "Choose a rival", "Play again"]
+  expect_buttons_in_sight(tab, width, height)
 }
