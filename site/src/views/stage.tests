@@ -3,9 +3,12 @@ import ../kept { open_game }
 import ../playing {
   ball_changed, is_your_turn, new_game_by_touch, wait_for_best_reply, wait_for_pause,
 }
-import ../rules/game { Game }
+import ../rules/court as lines { Spot }
+import ../rules/game { Bookmark, Game }
 import ../rules/repertoire
 import ../rules/samples { at_front, drive, game_with_habit, give_up_rally }
+import ../rules/score { Point }
+import ../rules/stroke { Side }
 
 with test_tabs
 
@@ -121,19 +124,28 @@ fn love_four() -> Game {
   game
 }
 
-// Drives until a shot of yours can die in a corner. That has the longest call and reason.
-fn won_in_corner() -> Game {
-  var game = Game(:short, :mabel)
+// Drives until whoever has the ball now can make it die in a corner, and leaves that shot in the
+// air. It has the longest call and reason.
+fn struck_into_corner(take game: Game) -> Game {
   loop {
     drive(edit game, 2)
     :choosing(turn) = copy game.phase else panic("the rally is going")
     for kind in repertoire.rally_kinds {
-      var tried = copy game
-      tried.hit(repertoire.find(kind, turn), 0)
-      tried.land()
-      if tried.points.any(point => commentary.call(point) == "Died in the corner") { return tried }
+      var struck = copy game
+      struck.hit(repertoire.find(kind, turn), 0)
+      var landed = copy struck
+      landed.land()
+      if landed.points[game.points.size..].any(it => commentary.call(it) == "Died in the corner") {
+        return struck
+      }
     }
   }
+}
+
+fn won_in_corner() -> Game {
+  var game = struck_into_corner(Game(:short, :mabel))
+  game.land()
+  game
 }
 
 fn expect_verdict_in_sight(tab: BrowserTab, width: Int, height: Int) {
@@ -205,4 +217,41 @@ test "a game that's lost on a small phone has all three buttons in sight" {
   wait(1s)
   expect tab.texts(css(".next button")) == ["Replay", "Choose a rival", "Play again"]
   expect_buttons_in_sight(tab, width, height)
+}
+
+// This side is 11–10 up against Mabel, whose name is the longest, and is about to serve.
+fn game_ball_for(side: Side) -> Game {
+  spot = Spot { across: 0, depth: 0, height: 0 }
+  points = List.filled_by(21, i => Point {
+    winner: if i % 2 == 0 { side } else { side.other() },
+    reason: :bounced_twice,
+    spot,
+    shots: 9,
+  })
+
+  Game.resume(Bookmark { ..Game(:full, :mabel).bookmark(), points }) else panic("it isn't over")
+}
+
+test "so it has under the longest words, whoever wins, on any screen from the smallest up" {
+  set_time_limit(10m)
+  tab = game_on_screen(struck_into_corner(game_ball_for(each(Side.all))), 1280, 800)
+  wait_for_pause(tab)
+  wait(1s)
+  expect tab.has_text(css(".final"), "12–10")
+
+  var screens: List<(Int, Int)> = [
+    (320, 568), (340, 568), (353, 568), (375, 553), (360, 609), (390, 640), (414, 700), (768, 1024),
+  ]
+  for width in [480, 568, 640, 704, 705, 844, 1366] {
+    for height in [320, 360, 432, 433, 479, 592, 593, 768] {
+      if width > height { screens.push((width, height)) }
+    }
+  }
+
+  for (width, height) in screens {
+    tab.resize(width, height)
+    expect_buttons_in_sight(tab, width, height)
+    buttons = tab.bounding_box(css(".next"))
+    expect not tab.bounding_box(css(".verdict")).overlaps(buttons)
+  }
 }
