@@ -86,7 +86,7 @@ These are **proved**, for any flight of the ball. A flight is a list of where th
 
 - The physics that makes a flight: a true hit strikes its spot from anywhere, the other ways spread round it by the striker's aim and strain, the ball stays in the court and gains no speed, and a warm one bounces higher.
 - Where the players choose to run, what that costs in breath, where the named shots go, and which one a rival chooses. Noor wins at least 20 of 40 games in which you only press Hit.
-- All that the page shows and saves, including which odds it prints, the words for each fault, and that the painted lines and the players' runs agree with the rules. The tests play whole games in Chromium, and read back the scores, the forecast and some of the pictures' pixels, including the smudges. They measure the layout on screens from 480 by 320 up, and on upright phones from 375 by 553 and 320 by 568.
+- All that the page shows and saves, including which odds it prints, the words for each fault, and that the painted lines and the players' runs agree with the rules. The tests play whole games in Chromium, and read back the scores, the forecast and some of the pictures' pixels, including the smudges. They measure the layout, during a game and after it, on screens from 480 by 320 up, and on upright phones from 375 by 553 and 320 by 568. Their touch is Chromium's emulated one.
 - That each game counts exactly once and gets no second new ball, through reloads, several tabs and full storage. Two tests open a game that was kept before rivals could read you or the ball could be changed.
 - Which tones are played, and when. The tests listen through a fake speaker, so none hears what Web Audio makes of them.
 
@@ -108,6 +108,7 @@ These are **proved**, for any flight of the ball. A flight is a list of where th
 - Whenever the screen is wider than it's tall, the court stands beside the controls.
 - A drag follows one finger, and a second one on the same picture is ignored.
 - If her shot is a winner or a fault, so that you never meet it, she moves as if you'd meet it where it ends.
+- A finished game's three buttons are on the screen without scrolling, and on a small one the call closes up to make room. A page that you've scrolled stays where it is when a rally ends.
 - On a short upright screen, the court is a little narrower than the panel, to keep Hit in sight.
 - Where the list of points is below the buttons, "The ball has been changed." is under them too, so that it moves none of them.
 - The ball leaves a smudge where it touches the front or a side wall, until the next game.

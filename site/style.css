@@ -182,7 +182,7 @@ canvas.aiming { cursor: crosshair; touch-action: none }
 }
 .next { display: flex; gap: 0.4rem }
 .next button { min-height: 2.9rem }
-.next .primary { flex: 1 }
+.next .primary { flex: 1; padding-inline: 0.25rem }
 
 /* The line about a new ball takes its room from the list of points, so that no button moves. */
 .interval { display: flex; flex-direction: column }
@@ -267,10 +267,10 @@ dialog { background: var(--raised) }
   .interval .next { flex-wrap: wrap }
 }
 
-/* Where the panel is narrow, New ball and its neighbors close up to stay in one row. */
+/* Where the panel is narrow, the three buttons after a rally close up to stay in one row. */
 @media (orientation: landscape) and (max-width: 44rem), (max-width: 22rem), (max-aspect-ratio: 1) and (max-height: 34rem) {
-  .next:has(#next-rally) { gap: 0.25rem }
-  .next:has(#next-rally) button {
+  .interval .next { gap: 0.25rem }
+  .interval .next button {
     flex: 1 1 0;
     min-width: min-content;
     padding: 0 0.25rem;
@@ -278,7 +278,7 @@ dialog { background: var(--raised) }
     line-height: 1.1;
     white-space: normal;
   }
-  #next-rally { flex-grow: 1.5; font-size: 1rem }
+  .interval .next button.primary { flex-grow: 1.5; font-size: 1rem }
 }
 
 /* On a short upright screen, the court gives up a little room, and still covers what scrolls under it. */
@@ -295,6 +295,13 @@ dialog { background: var(--raised) }
   .forecast { gap: 0; min-height: 5.5rem }
   .odds-bar { height: 0.4rem }
   .controls .next button { min-height: 2.75rem }
+}
+
+/* The call closes up too, to make room for the final score above the buttons. */
+@media (max-height: 30rem), (max-aspect-ratio: 1) and (max-height: 44rem) {
+  .verdict:has(.final) { gap: 0.2rem; padding: 0.6rem 0.8rem; line-height: 1.25 }
+  .verdict:has(.final) h2 { font-size: 1.3rem }
+  .verdict p.final { margin-top: 0.2rem; padding-top: 0.4rem; font-size: 1.1rem }
 }
 
 /* In a window that's narrower still, most of these lines wrap. */

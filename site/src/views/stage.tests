@@ -5,6 +5,7 @@ import ../playing {
 }
 import ../rules/court as lines { Spot }
 import ../rules/game { Bookmark, Game }
+import ../rules/mark { Mark }
 import ../rules/repertoire
 import ../rules/samples { at_front, drive, game_with_habit, give_up_rally }
 import ../rules/score { Point }
@@ -128,7 +129,14 @@ fn love_four() -> Game {
 // air. It has the longest call and reason.
 fn struck_into_corner(take game: Game) -> Game {
   loop {
-    drive(edit game, 2)
+    drive(edit game, 1)
+
+    // She needs you to wait at the back.
+    :choosing(reply) = copy game.phase else panic("the rally is going")
+    mark: Mark? = if reply.side == :you { Mark { across: 3200, depth: 9250 } } else { none }
+    game.hit(repertoire.find(:drive, reply), 0, mark)
+    game.land()
+
     :choosing(turn) = copy game.phase else panic("the rally is going")
     for kind in repertoire.rally_kinds {
       var struck = copy game
