@@ -62,3 +62,7 @@ The code is the same as in the review above, so its three bugs and its questions
 - **Should Kill always be hard?** Its tip says "Hard, and just above the tin", but pressing it set the strength to 25 on 14 of 30 turns against Mabel. Three of those were easy balls, and on four it was softer than Lob. Through the rules, it was 25 at 62% of 4,156 turns, and was aimed a meter or more up at 32%. Such a Kill warms the ball by 0.4 °C, where one at 95 gives 2.5 °C. Neither README.md nor the help says that it may be soft.
 - **Should the call come back into sight when a rally ends?** At 320 by 568, aim at the back wall on the plan, scroll back just far enough to see Hit, and press it. The rally ends with the thermometer and the panel's call hidden under the court, and at 568 by 320 they're off the top. The reason, the buttons and the court's own caption are in sight. The ticket's case 7 wants them all on the screen, but doesn't speak of scrolling.
 - **May a ball be a winner if it could be reached between two points of its flight?** README.md says that reach is judged every 10 ms. Judged every 1 ms, 18 of 1,554 winning strokes in 12 games' forecasts could have been reached before the second bounce. The rule is the same for both players, and the odds agree with it.
+
+## 2027-01-09, what came of those
+
+The four bugs above are fixed. The owner decided that Space presses a button that's been tabbed to, that a result is saved if there's room by the time its tab closes, and that Kill is always hard. The other three questions need no change.
