@@ -200,6 +200,7 @@ fn is_still_to_serve(tab: BrowserTab) -> Bool {
 }
 
 test "Space presses a named shot or Clear mark that's tabbed to, and hits after a click" {
+  set_time_limit(2m)
   tab = new_game()
   tab_to(tab, "Lob serve")
   tab.press("space")

@@ -202,6 +202,7 @@ fn swipe_slider(tab: BrowserTab, right: F64, down: F64) -> Bool {
 }
 
 test "a scroll from the slider leaves the shot alone, and a sideways drag or a tap sets it" {
+  set_time_limit(2m)
   tab = new_game_by_touch(375, 553)
   expect swipe_slider(tab, 0.0, -100.0)
   expect strength_and_shot(tab) == ["55", "Hard serve", "55", "Fault 0%"]

@@ -50,10 +50,7 @@ view WhatNext() {
       if session.is_replaying { "Stop" } else { "Replay" }
     </button>
     if session.game.winner() is none {
-      <button
-        disabled={not session.game.can_change_ball()}
-        on.click={session.call_for_new_ball()}
-      >
+      <button disabled={not session.game.can_change_ball()} on.click={session.call_for_new_ball()}>
         "New ball"
       </button>
       <button id="next-rally" class="primary hit" autofocus on.click={session.next_rally()}>
