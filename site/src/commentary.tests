@@ -67,9 +67,7 @@ test "each fault is foretold in its own words" {
 test "the stakes follow a game in which every serve is a fault" {
   var game = Game(:short, :mabel), said = List<Text>()
   for _ in 0..10 {
-    game.hit(samples.at_front(3000, 200, 100), 0)
-    game.land()
-    game.next_rally()
+    samples.give_up_rally(edit game)
     said.push("{game.score(:you)}–{game.score(:rival)} {stakes(game)}")
   }
 

@@ -7,8 +7,7 @@ import ./playing {
 }
 import ./rules/court { Place, Spot }
 import ./rules/habit { Memory }
-import ./rules/samples { drive, keep_rally_going }
-import ./rules/score as scoring { Point }
+import ./rules/samples { drive, keep_rally_going, see_saw_game }
 import ./rules/vector { Vector }
 
 with test_tabs
@@ -521,16 +520,7 @@ test "a game from before there were new balls has its own to use" {
 
 test "a game that's 500–500, and 200 shots into a rally, opens and plays on" {
   set_time_limit(2m)
-  spot = Spot { across: 0, depth: 0, height: 0 }
-  points = List.filled_by(1000, i => Point {
-    winner: Side.all[i % 2],
-    reason: :bounced_twice,
-    spot,
-    shots: 9,
-  })
-
-  var game =
-    Game.resume(Bookmark { ..Game(:full, :ines).bookmark(), points }) else panic("it's level")
+  var game = see_saw_game(:ines, 1000, :you)
   for _ in 0..200 { keep_rally_going(edit game) }
 
   tab = another_tab()

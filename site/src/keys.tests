@@ -6,7 +6,7 @@ import ./playing {
 }
 import ./rules/game { Game }
 import ./rules/mark { Mark }
-import ./rules/samples { at_front, drive, give_up_rally }
+import ./rules/samples { about_to_trail_by, drive }
 
 with test_tabs
 
@@ -248,15 +248,13 @@ type Pause = serve | return_shot | between_rallies | game_over
 // Opens the page afresh at that pause, with a mark if it's your turn.
 fn open_at(tab: BrowserTab, pause: Pause) {
   var game = Game(:short, :mabel)
-  if pause == :return_shot { drive(edit game, 2) }
-  if pause == :game_over {
-    for _ in 0..4 {
-      give_up_rally(edit game)
-      drive(edit game, 1)
-    }
+  match pause {
+    :serve => {}
+    :return_shot => drive(edit game, 2)
+    :between_rallies => game = about_to_trail_by(1)
+    :game_over => game = about_to_trail_by(5)
   }
 
-  if pause is :between_rallies | :game_over { game.hit(at_front(3000, 200, 100), 0) }
   for key in ["record", "is_muted"] { tab.store(:local, key, none) }
   open_game(tab, game)
   wait_for_pause(tab)

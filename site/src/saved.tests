@@ -3,7 +3,7 @@ import test_tabs { BrowserTab, css, open_blank_tab }
 import ./kept { another_tab, has_stopped, is_playing, leave_if_playing, open_game }
 import ./playing { new_game, shown_record, throw_rallies, wait_for_pause }
 import ./rules/game { Game }
-import ./rules/samples { at_front, drive, give_up_rally }
+import ./rules/samples { drive, give_up_rally, into_tin }
 
 with test_tabs
 
@@ -88,7 +88,7 @@ fn about_to_win() -> Game {
   }
 
   drive(edit game, 1)
-  game.hit(at_front(3000, 200, 100), 0)
+  game.hit(into_tin, 0)
   game
 }
 

@@ -1,32 +1,27 @@
 import random
 import ./habit { Pattern }
 import ./repertoire
-import ./samples { at_front, drive }
+import ./samples { at_front, drive, hit_tin, into_tin }
 
 fn new_game() -> Game { Game(:short, :mabel) }
 
-fn serve_into_tin(edit game: Game) {
-  game.hit(at_front(3000, 200, 100), 0)
-  game.land()
-}
-
 test "a fault gives the other side one point, however often the ball is said to land" {
   var game = new_game()
-  serve_into_tin(edit game)
+  hit_tin(edit game)
   game.land()
-  serve_into_tin(edit game)
+  hit_tin(edit game)
   expect game.points.map(it => (it.winner, it.reason, it.shots)) == [(:rival, :fault(:tin), 1)]
 }
 
 test "a point is marked where the rally ended, and not where the ball stopped" {
   var game = new_game()
-  serve_into_tin(edit game)
+  hit_tin(edit game)
   expect game.points[0].spot == Spot { across: 3000, depth: 0, height: 200 }
 }
 
 test "the next rally is served by the winner, with a ball that has cooled" {
   var game = new_game()
-  serve_into_tin(edit game)
+  hit_tin(edit game)
   expect game.heat() == 228
   game.next_rally()
   expect game.phase is :choosing(turn) and turn.side == :rival and turn.heat == 209
@@ -34,13 +29,13 @@ test "the next rally is served by the winner, with a ball that has cooled" {
 
 test "a new ball is cold at once, is served cold, and then warms and cools like any other" {
   var game = new_game()
-  serve_into_tin(edit game)
+  hit_tin(edit game)
   game.change_ball()
   expect game.heat() == 200
   game.next_rally()
   expect game.phase is :choosing(turn) and turn.side == :rival and turn.heat == 200
 
-  serve_into_tin(edit game)
+  hit_tin(edit game)
   game.change_ball()
   expect game.heat() == 228
   game.next_rally()
@@ -54,7 +49,7 @@ test "a call for a new ball does nothing during a rally, or once the game is ove
     game.change_ball()
     if not game.points.is_empty() { drive(edit game, 1) }
     game.change_ball()
-    game.hit(at_front(3000, 200, 100), 0)
+    game.hit(into_tin, 0)
     game.change_ball()
     game.land()
     if game.winner() is not none { game.change_ball() }
@@ -77,7 +72,7 @@ test "a game to 11 goes on past 5, and past 11 until someone is two clear" {
 
   // While every serve is a fault, the points go to each side in turn.
   for _ in 0..21 {
-    serve_into_tin(edit game)
+    hit_tin(edit game)
     expect game.winner() is none
     game.next_rally()
   }
@@ -85,7 +80,7 @@ test "a game to 11 goes on past 5, and past 11 until someone is two clear" {
   expect (game.score(:you), game.score(:rival)) == (10, 11)
   game.hit(at_front(3000, 2300, 80), 0)
   game.land()
-  serve_into_tin(edit game)
+  hit_tin(edit game)
   expect game.winner() == :rival and game.score(:rival) == 12
 }
 
@@ -172,7 +167,7 @@ test "a game comes back whole from its bookmark, at every moment" (
 
 test "a bookmark that plays on after a fault, or after the game is won, is refused" {
   var game = new_game()
-  serve_into_tin(edit game)
+  hit_tin(edit game)
   bookmark = game.bookmark()
   expect Game.resume(Bookmark { ..bookmark, hits: bookmark.hits + bookmark.hits }) is none
   expect Game.resume(Bookmark { ..bookmark, points: List.filled(5, game.points[0]) }) is none
@@ -180,7 +175,7 @@ test "a bookmark that plays on after a fault, or after the game is won, is refus
 
 test "so is one that has a fresh ball during a rally, or after the last" {
   var game = new_game()
-  serve_into_tin(edit game)
+  hit_tin(edit game)
   game.change_ball()
   bookmark = game.bookmark()
   expect Game.resume(bookmark) == game

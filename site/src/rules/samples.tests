@@ -1,13 +1,14 @@
 // Positions and shots that several files' tests share.
 import ./chase { Legs }
 import ./court { Place, Spot }
-import ./game { Game }
+import ./game { Bookmark, Game }
 import ./heat { Heat }
 import ./player { Athlete, Player }
 import ./repertoire
 import ./rivals { Rival }
+import ./score { Point }
 import ./shot { Aim, Shot }
-import ./stroke { Turn }
+import ./stroke { Side, Turn }
 
 pub fn player_at(across: Int, depth: Int) -> Player {
   legs = Legs { speed: 4200, reaction: 260 }
@@ -28,6 +29,9 @@ pub fn easy_ball(heat: Heat) -> Turn {
 pub fn at_front(along: Int, height: Int, strength: Int) -> Shot {
   Shot { aim: Aim { wall: :front, along, height }, strength }
 }
+
+// As hard as can be, into the middle of the tin.
+pub const into_tin = at_front(3000, 200, 100)
 
 pub fn first_serve(rival: Rival) -> Turn {
   :choosing(turn) = Game(:short, rival).phase else panic("a game begins with a serve")
@@ -56,11 +60,41 @@ pub fn keep_rally_going(edit game: Game) {
   }
 }
 
+// Whoever has the ball hits the tin, and the point is called.
+pub fn hit_tin(edit game: Game) {
+  game.hit(into_tin, 0)
+  game.land()
+}
+
 // Whoever has the ball hits the tin, and the other steps up to serve.
 pub fn give_up_rally(edit game: Game) {
-  game.hit(at_front(3000, 200, 100), 0)
-  game.land()
+  hit_tin(edit game)
   game.next_rally()
+}
+
+// You've won no point from Mabel, and your shot into the tin is about to bring her to this score.
+pub fn about_to_trail_by(points: Int) -> Game {
+  var game = Game(:short, :mabel)
+  for _ in 1..points {
+    give_up_rally(edit game)
+    drive(edit game, 1)
+  }
+
+  game.hit(into_tin, 0)
+  game
+}
+
+// A game to 11 in which this many points have gone to each side in turn, beginning with `first`.
+pub fn see_saw_game(rival: Rival, count: Int, first: Side) -> Game {
+  points = List.filled_by(count, i => Point {
+    winner: if i % 2 == 0 { first } else { first.other() },
+    reason: :bounced_twice,
+    spot: Spot { across: 0, depth: 0, height: 0 },
+    shots: 9,
+  })
+
+  Game.resume(Bookmark { ..Game(:full, rival).bookmark(), points })
+    else panic("nobody is two clear")
 }
 
 // It's your turn against Noor, who has seen three drives in two rallies.

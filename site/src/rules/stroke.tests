@@ -3,7 +3,7 @@ import ./flight { bounce_height }
 import ./habit { across_long, across_short, habit_of, straight_long }
 import ./player { Athlete }
 import ./repertoire
-import ./samples { at_front, easy_ball, first_serve }
+import ./samples { at_front, easy_ball, first_serve, into_tin }
 import ./shot { Aim }
 import ./vector { Vector, distance }
 import ./rivals { Rival }
@@ -166,7 +166,7 @@ test "a serve, a fault and a shot of hers have no pattern, and push none out of 
   (serve, rally) = (Turn { ..first_serve(:noor), memory }, Turn { ..easy_ball(300), memory })
   strokes = [
     serve.play(repertoire.find(:hard_serve, serve), 0),
-    rally.play(at_front(3000, 200, 100), 0),
+    rally.play(into_tin, 0),
     Turn { ..rally, side: :rival }.play(at_front(700, 1700, 75), 0),
   ]
 

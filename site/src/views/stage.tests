@@ -3,12 +3,10 @@ import ../kept { open_game }
 import ../playing {
   ball_changed, is_your_turn, new_game_by_touch, wait_for_best_reply, wait_for_pause,
 }
-import ../rules/court as lines { Spot }
-import ../rules/game { Bookmark, Game }
+import ../rules/game { Game }
 import ../rules/mark { Mark }
 import ../rules/repertoire
-import ../rules/samples { at_front, drive, game_with_habit, give_up_rally }
-import ../rules/score { Point }
+import ../rules/samples { about_to_trail_by, drive, game_with_habit, see_saw_game }
 import ../rules/stroke { Side }
 
 with test_tabs
@@ -113,18 +111,6 @@ test "neither the plan nor Hit moves as the mark and her best reply come and go"
   }
 }
 
-fn love_four() -> Game {
-  var game = Game(:short, :mabel)
-  for _ in 0..3 {
-    give_up_rally(edit game)
-    drive(edit game, 1)
-  }
-
-  game.hit(at_front(3000, 200, 100), 0)
-  game.land()
-  game
-}
-
 // Drives until whoever has the ball now can make it die in a corner, and leaves that shot in the
 // air. It has the longest call and reason.
 fn struck_into_corner(take game: Game) -> Game {
@@ -170,7 +156,9 @@ fn expect_verdict_in_sight(tab: BrowserTab, width: Int, height: Int) {
 test "at 0–4, a new ball moves no button, and all three are in sight with the call and the heat" {
   set_time_limit(2m)
   (width, height) = each((568, 320), (320, 568), (375, 553), (1280, 700))
-  tab = game_on_screen(love_four(), width, height)
+  var game = about_to_trail_by(4)
+  game.land()
+  tab = game_on_screen(game, width, height)
   wait(1s)
   expect tab.texts(css(".tally strong")) == ["0", "4"]
   before = tab.bounding_boxes(css(".next button"))
@@ -227,22 +215,12 @@ test "a game that's lost on a small phone has all three buttons in sight" {
   expect_buttons_in_sight(tab, width, height)
 }
 
-// This side is 11–10 up against Mabel, whose name is the longest, and is about to serve.
-fn game_ball_for(side: Side) -> Game {
-  spot = Spot { across: 0, depth: 0, height: 0 }
-  points = List.filled_by(21, i => Point {
-    winner: if i % 2 == 0 { side } else { side.other() },
-    reason: :bounced_twice,
-    spot,
-    shots: 9,
-  })
-
-  Game.resume(Bookmark { ..Game(:full, :mabel).bookmark(), points }) else panic("it isn't over")
-}
-
 test "so it has under the longest words, whoever wins, on any screen from the smallest up" {
   set_time_limit(10m)
-  tab = game_on_screen(struck_into_corner(game_ball_for(each(Side.all))), 1280, 800)
+
+  // One side is 11–10 up, and is about to serve. Mabel's name is the longest.
+  game_ball = see_saw_game(:mabel, 21, each(Side.all))
+  tab = game_on_screen(struck_into_corner(game_ball), 1280, 800)
   wait_for_pause(tab)
   wait(1s)
   expect tab.has_text(css(".final"), "12–10")

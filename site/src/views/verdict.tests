@@ -5,7 +5,7 @@ import ../playing {
   wait_for_pause,
 }
 import ../rules/game { Game }
-import ../rules/samples { at_front, game_with_habit, give_up_rally, keep_rally_going }
+import ../rules/samples { game_with_habit, give_up_rally, hit_tin, keep_rally_going }
 
 with test_tabs
 
@@ -76,8 +76,7 @@ fn hot_rally_won() -> Game {
   var game = Game(:short, :noor)
   give_up_rally(edit game)
   for _ in 0..30 { keep_rally_going(edit game) }
-  game.hit(at_front(3000, 200, 100), 0)
-  game.land()
+  hit_tin(edit game)
   game
 }
 
