@@ -1,11 +1,13 @@
-import test_tabs { BrowserTab, becomes_true, css, open_blank_tab, open_tab, wait }
-import ./playing { aim, new_game, shown_record, throw_ball, throw_rally, wait_for_pause }
+import test_tabs { BrowserTab, becomes_true, css, wait }
+import ./playing {
+  aim, leave_game, new_game, new_tab, shown_heat, shown_record, tallies, throw_ball, throw_rally,
+  touch_screen, wait_for_pause,
+}
 
 with test_tabs
 
 test "the rival and the length that are chosen are the ones played" {
-  tab = open_tab("/")
-  tab.set_frame_rate(5)
+  tab = new_tab()
   wait(8s)
   tab.click("Ines")
   tab.click("First to 11")
@@ -14,7 +16,7 @@ test "the rival and the length that are chosen are the ones played" {
     and tab.texts(css(".stakes")) == ["First to 11"]
 
   // The rally on the first screen has left nothing behind.
-  expect tab.is_visible("Your serve") and tab.texts(css(".degrees")) == ["20.0 °C"]
+  expect tab.is_visible("Your serve") and shown_heat(tab) == "20.0 °C"
 }
 
 test "a game against Ines is called, recorded and played again in her name" {
@@ -30,14 +32,12 @@ test "a game against Ines is called, recorded and played again in her name" {
   tab.click("Play again")
   expect tab.texts(css(".tally .name")) == ["You", "Ines"]
   tab.click("Leave the game")
-  expect tab.texts(css(".results")) == ["You've won 0 and lost 1."]
-  expect tab.texts(css(".choice:has(.results) strong")) == ["Ines"]
+  expect shown_record(tab) == ["You've won 0 and lost 1."] and tallies(tab) == ["Ines 0–1"]
 }
 
 test "the first screen plays on by itself, and records nothing" {
   set_time_limit(2m)
-  tab = open_tab("/")
-  tab.set_frame_rate(4)
+  tab = new_tab()
   wait(90s)
   expect tab.is_visible("Play Mabel") and tab.stored(:local, "record") is none
 }
@@ -56,11 +56,10 @@ test "leaving is free before the first serve, and after it asks first and is one
   tab.click("Keep playing")
   expect tab.screen() == before and tab.stored(:local, "record") is none
 
-  for button in ["Leave the game", "Leave"] { tab.click(button) }
+  leave_game(tab)
   expect shown_record(tab) == ["You've won 0 and lost 1."]
   tab.reload()
-  expect shown_record(tab) == ["You've won 0 and lost 1."]
-  expect tab.texts(css(".choice:has(.results) strong")) == ["Ines"]
+  expect shown_record(tab) == ["You've won 0 and lost 1."] and tallies(tab) == ["Ines 0–1"]
 }
 
 test "a game that's left while its last ball is in the air is one loss" {
@@ -106,12 +105,12 @@ test "whatever is moving waits while a dialog covers it, and goes on afterward" 
 }
 
 test "a saved record that can't be read counts as none" {
-  tab = open_tab("/")
+  tab = new_tab()
   tab.store(:local, "record", `{"results":{"noor":{"won":3,"lost":1}}}`)
-  expect tab.texts(css(".results")) == ["You've won 3 and lost 1."]
+  expect shown_record(tab) == ["You've won 3 and lost 1."]
   tab.store(:local, "record", "rubbish")
   tab.reload()
-  expect tab.count(css(".results")) == 0 and tab.is_visible("Play Mabel")
+  expect shown_record(tab) == [] and tab.is_visible("Play Mabel")
 }
 
 test "turning the sound off is remembered, and doesn't take Space from the game" {
@@ -124,10 +123,7 @@ test "turning the sound off is remembered, and doesn't take Space from the game"
 }
 
 test "on a phone, the court and Hit fit on one screen, and a finger aims" {
-  tab = open_blank_tab()
-  tab.add_touch_screen()
-  tab.resize(390, 664)
-  tab.visit("/")
+  tab = new_tab(device: touch_screen(390, 664))
   expect not tab.overflows_horizontally(css("html"))
   tab.tap("Play Mabel")
   wait(1s)

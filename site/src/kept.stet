@@ -10,7 +10,7 @@ import ./saved { Ending }
 const storage_key = "game"
 
 // `tab` is the id of the tab that's playing it.
-data KeptGame { id: Text, tab: Text, bookmark: Bookmark }
+pub data KeptGame { id: Text, tab: Text, bookmark: Bookmark }
 KeptGame is Json { is_saved = true }
 
 // What this tab has. A game is its own for as long as the browser holds just what it last wrote. No

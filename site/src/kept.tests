@@ -1,9 +1,10 @@
 import random
-import test_tabs { BrowserTab, TestColor, becomes_true, css, open_tab, wait }
+import test_tabs { BrowserTab, TestColor, becomes_true, css, wait }
 import ./picture/camera
 import ./playing {
-  ball_changed, is_your_turn, new_game, score, shown_heat, shown_record, throw_ball, throw_rallies,
-  throw_rally, wait_for_best_reply, wait_for_pause,
+  ball_changed, breaths, has_stopped, is_playing, is_your_turn, leave_game, leave_if_playing,
+  new_game, new_tab, open_game, score, shown_heat, shown_record, stored_entry, stored_game,
+  throw_ball, throw_rallies, throw_rally, wait_for_best_reply, wait_for_pause,
 }
 import ./rules/court { Place, Spot }
 import ./rules/habit { Memory }
@@ -14,18 +15,6 @@ with test_tabs
 
 const one_loss: List<Text> = ["You've won 0 and lost 1."]
 
-pub fn kept_game(tab: BrowserTab) -> Game {
-  kept = json.decode<KeptGame>(tab.stored(:local, "game") else panic("a game is kept"))
-  Game.resume(kept.bookmark) else panic("the kept game can be read")
-}
-
-// Opens the page on this game, as if it had been kept.
-pub fn open_game(tab: BrowserTab, game: Game) {
-  kept = KeptGame { id: "given", tab: "gone", bookmark: game.bookmark() }
-  tab.store(:local, "game", json.encode(kept))
-  tab.reload()
-}
-
 // The plan is laid out 400 wide, and its floor starts at (120, 82), at 25 pixels to the meter.
 fn color_on_plan(tab: BrowserTab, place: Place) -> TestColor {
   scale = tab.bounding_box(css("#plan")).width / 400.0
@@ -35,13 +24,12 @@ fn color_on_plan(tab: BrowserTab, place: Place) -> TestColor {
 
 test "a reload comes back to the same turn, and later to the same points and replay" {
   set_time_limit(2m)
-  tab = open_tab("/")
-  tab.set_frame_rate(5)
+  tab = new_tab()
   for button in ["Noor", "First to 11", "Play Noor"] { tab.click(button) }
   throw_rally(tab)
   tab.click("Next rally")
   wait_for_pause(tab)
-  :choosing(turn) = kept_game(tab).phase else panic("it's your turn")
+  :choosing(turn) = stored_game(tab).phase else panic("it's your turn")
   places = [turn.striker.place, turn.receiver.place, turn.ball.place()]
   before = (tab.screen(), breaths(tab), places.map(place => color_on_plan(tab, place)))
 
@@ -66,17 +54,13 @@ test "a reload comes back to the same turn, and later to the same points and rep
   expect tab.screen() == called
 }
 
-fn breaths(tab: BrowserTab) -> List<Text?> {
-  ["you", "rival"].map(side => tab.attribute(css(".tally.{side} meter"), "value"))
-}
-
 test "a serve that's reloaded in the air isn't offered again, and loses one point" {
   tab = new_game()
   throw_ball(tab)
-  struck = tab.texts(css(".degrees"))
+  struck = shown_heat(tab)
   tab.reload()
   expect tab.is_visible("The ball is in play") and tab.is_disabled("Hit")
-  expect score(tab) == ["0", "0"] and tab.texts(css(".degrees")) == struck
+  expect score(tab) == ["0", "0"] and shown_heat(tab) == struck
   wait_for_pause(tab)
   expect score(tab) == ["0", "1"]
   tab.reload()
@@ -146,16 +130,6 @@ test "a kept game that can't be read opens the first screen, and leaves the reco
   expect tab.is_visible("The ball is in play")
 }
 
-pub fn has_stopped(tab: BrowserTab) -> Bool {
-  tab.is_visible("The game has moved") and tab.texts(css("button")) == ["Play here"]
-}
-
-pub fn another_tab() -> BrowserTab {
-  tab = open_tab("/")
-  tab.set_frame_rate(5)
-  tab
-}
-
 test "a second tab takes over at 0–4, the first stops, and the loss counts once" {
   set_time_limit(2m)
   first = new_game()
@@ -163,7 +137,7 @@ test "a second tab takes over at 0–4, the first stops, and the loss counts onc
   first.click("Next rally")
   wait_for_pause(first)
 
-  second = another_tab()
+  second = new_tab()
   expect score(second) == ["0", "4"] and has_stopped(first)
   first.press("space")
   wait(2s)
@@ -182,7 +156,7 @@ test "a second tab takes over at 0–4, the first stops, and the loss counts onc
 
 test "Play takes over a game that's under way, even from behind the question about leaving" {
   set_time_limit(2m)
-  waiting = another_tab()
+  waiting = new_tab()
   playing = new_game(rival: "Ines")
   throw_rally(playing)
   playing.click("Leave the game")
@@ -191,7 +165,7 @@ test "Play takes over a game that's under way, even from behind the question abo
 
   playing.click("Play here")
   expect playing.is_visible("Ines's point") and has_stopped(waiting)
-  for button in ["Leave the game", "Leave"] { playing.click(button) }
+  leave_game(playing)
   waiting.click("Play here")
   expect shown_record(waiting) == one_loss
 }
@@ -200,7 +174,7 @@ test "a new ball goes with its game from tab to tab" {
   set_time_limit(2m)
   first = new_game()
   throw_rally(first)
-  second = another_tab()
+  second = new_tab()
   second.click("New ball")
   first.click("Play here")
   expect first.is_visible(ball_changed) and first.is_disabled("New ball")
@@ -212,7 +186,7 @@ test "of two tabs that are waiting to serve, the one that serves has the game" {
   (slow, quick) = (new_game(), new_game(rival: "Noor"))
   expect is_your_turn(slow) and is_your_turn(quick)
   quick.click("Hit")
-  expect has_stopped(slow) and kept_game(slow).rival == :noor
+  expect has_stopped(slow) and stored_game(slow).rival == :noor
 }
 
 type Move = hit | land | new_ball | next_rally | leave
@@ -224,7 +198,7 @@ test "a tab that slept while its game was taken, or ended, can't change it or co
   if move == :hit { tab.click("Hit") } else { throw_ball(tab) }
   if move != :land { wait_for_pause(tab) }
 
-  mine = json.decode<KeptGame>(tab.stored(:local, "game") else panic("a game is kept"))
+  mine = stored_entry(tab)
   theirs: Text? = each(some(json.encode(KeptGame { ..mine, tab: "another" })), none)
   tab.store(:local, "game", theirs, is_heard: false)
   match move {
@@ -232,7 +206,7 @@ test "a tab that slept while its game was taken, or ended, can't change it or co
     :land => wait(2s)
     :new_ball => tab.click("New ball")
     :next_rally => tab.click("Next rally")
-    :leave => for button in ["Leave the game", "Leave"] { tab.click(button) }
+    :leave => leave_game(tab)
   }
 
   expect has_stopped(tab)
@@ -243,7 +217,7 @@ test "a game that's put back just after it was counted isn't played again" {
   tab = new_game()
   tab.click("Hit")
   ended = tab.stored(:local, "game")
-  for button in ["Leave the game", "Leave"] { tab.click(button) }
+  leave_game(tab)
   tab.store(:local, "game", ended)
   tab.reload()
   expect shown_record(tab) == one_loss
@@ -307,7 +281,7 @@ test "a game that couldn't be kept leaves another tab's alone, and is a loss whe
   throw_rally(unkept)
   expect score(unkept) == ["0", "2"] and other.is_visible("Ines's point")
   unkept.reload()
-  for button in ["Leave the game", "Leave"] { unkept.click(button) }
+  leave_game(unkept)
   expect shown_record(unkept) == one_loss + one_loss
 }
 
@@ -316,7 +290,7 @@ test "a result that the browser had no room for isn't lost, or counted twice" {
   tab = new_game()
   throw_rally(tab)
   tab.set_storage_full(true)
-  for button in ["Leave the game", "Leave"] { tab.click(button) }
+  leave_game(tab)
 
   // Given room, a reload or the next game saves the result. Without it, a reload brings back the
   // game.
@@ -334,16 +308,9 @@ test "a result that the browser had no room for isn't lost, or counted twice" {
   expect shown_record(tab) == (if plays_again { one_loss + one_loss } else { one_loss })
 }
 
-fn score_and_heat(tab: BrowserTab) -> List<Text> { tab.texts(css(".tally strong, .degrees")) }
-
-// Unless a new one is called for, the ball is 20.0 °C only until the first serve.
-pub fn is_playing(tab: BrowserTab) -> Bool {
-  tab.texts(css(".degrees")).any(it => it != "20.0 °C") and tab.count(css(".final")) == 0
-}
-
 // Presses the main button, and returns true if that struck a game's first serve.
 fn press_on(tab: BrowserTab) -> Bool {
-  is_first_serve = tab.texts(css(".degrees")) == ["20.0 °C"]
+  is_first_serve = shown_heat(tab) == "20.0 °C"
   if is_your_turn(tab) {
     if is_first_serve { tab.click("Hit") } else { throw_ball(tab) }
   } else if tab.is_enabled(css(".hit")) {
@@ -353,15 +320,10 @@ fn press_on(tab: BrowserTab) -> Bool {
   is_first_serve
 }
 
-pub fn leave_if_playing(tab: BrowserTab) {
-  if not is_playing(tab) { return }
-  for button in ["Leave the game", "Leave"] { tab.click(button) }
-}
-
 test "however three tabs are played, left and reloaded, each game that was served counts once" {
   set_time_limit(5m)
   var rng = random.new(each(1, 2)), served = 0
-  tabs = [another_tab(), another_tab(), another_tab()]
+  tabs = [new_tab(), new_tab(), new_tab()]
   for _ in 0..80 {
     tab = tabs[rng.below(3)]
     players = tabs.filter(is_playing)
@@ -370,9 +332,9 @@ test "however three tabs are played, left and reloaded, each game that was serve
     match rng.below(10) {
       0 => leave_if_playing(player)
       1 | 2 => {
-        before = players.flat_map(score_and_heat)
+        before = players.first().map(it => (score(it), shown_heat(it))) else ([], "")
         tab.reload()
-        expect score_and_heat(tab) == before
+        expect (score(tab), shown_heat(tab)) == before
       }
       3 | 4 => wait(2s)
       5 | 6 => if press_on(tab) { served += 1 }
@@ -397,18 +359,18 @@ test "a shot, yours or hers, ends as it was going to however often it's reloaded
   tab = new_game()
   tab.click("Hit")
   for shots in 1..=2 {
-    var expected = kept_game(tab)
+    var expected = stored_game(tab)
     expect expected.phase is :flying(_) and expected.rally.size == shots
     for _ in 0..3 {
       tab.reload()
       wait(600ms)
     }
 
-    expect kept_game(tab) == expected
-    expect becomes_true(10s, () => kept_game(tab) != expected)
+    expect stored_game(tab) == expected
+    expect becomes_true(10s, () => stored_game(tab) != expected)
     expected.land()
-    expect kept_game(tab).rally[..shots] == expected.rally
-    if shots == 2 { expect is_your_turn(tab) and kept_game(tab) == expected }
+    expect stored_game(tab).rally[..shots] == expected.rally
+    if shots == 2 { expect is_your_turn(tab) and stored_game(tab) == expected }
   }
 }
 
@@ -424,7 +386,7 @@ test "after a reload in the air, and in a replay, you run to the same place for 
   set_time_limit(2m)
   tab = new_game()
   for key in ["2", "shift+i", "shift+i", "shift+i", "shift+l", "space"] { tab.press(key) }
-  run = kept_game(tab).rally[0].striker_run()
+  run = stored_game(tab).rally[0].striker_run()
   expect run.to.depth < 4000 and run.end == 1294
   wait(600ms)
   tab.reload()
@@ -434,7 +396,7 @@ test "after a reload in the air, and in a replay, you run to the same place for 
   wait(2500ms)
   expect are_you_at(tab, run.to)
   throw_rally(tab)
-  expect kept_game(tab).rally[1].turn.receiver.place == run.to
+  expect stored_game(tab).rally[1].turn.receiver.place == run.to
 
   tab.reload()
   tab.click("Replay")
@@ -447,7 +409,7 @@ test "what she expects from two rallies outlasts a reload, with the places and t
   set_time_limit(2m)
   var game = Game(:short, :noor)
   drive(edit game, 8)
-  tab = another_tab()
+  tab = new_tab()
   open_game(tab, game)
   throw_rally(tab)
   tab.click("Next rally")
@@ -455,7 +417,7 @@ test "what she expects from two rallies outlasts a reload, with the places and t
   tab.click("Hit")
   wait_for_pause(tab)
 
-  :choosing(turn) = kept_game(tab).phase else panic("it's your turn")
+  :choosing(turn) = stored_game(tab).phase else panic("it's your turn")
   places = [turn.striker.place, turn.receiver.place, turn.ball.place()]
   before = (tab.screen(), breaths(tab), places.map(place => color_on_plan(tab, place)))
   tab.reload()
@@ -484,33 +446,33 @@ const older_game = concat([
 
 test "a game from before she could read you opens as it was, and she begins at its next rally" {
   set_time_limit(2m)
-  tab = another_tab()
+  tab = new_tab()
   tab.store(:local, "game", older_game)
 
   // The second time, it has been written again by this page.
   for _ in 0..2 {
     tab.reload()
-    :choosing(turn) = kept_game(tab).phase else panic("it's your turn")
+    :choosing(turn) = stored_game(tab).phase else panic("it's your turn")
     expect turn.striker.place == Place { across: 1561, depth: 7100 }
     expect turn.receiver.place == Place { across: 2152, depth: 6338 }
     expect turn.ball == Spot { across: 818, depth: 6803, height: 347 }
-    expect score_and_heat(tab) == ["0", "0", "35.4 °C"] and breaths(tab) == ["68", "71"]
+    expect score(tab) == ["0", "0"] and shown_heat(tab) == "35.4 °C" and breaths(tab) == [68, 71]
     expect tab.texts(css(".odds li")) == ["Winner 0%", "Returned 100%", "Fault 0%"]
     expect tab.count(css(".expectation")) == 0
   }
 
-  var game = kept_game(tab)
+  var game = stored_game(tab)
   drive(edit game, 6)
   open_game(tab, game)
   expect is_your_turn(tab) and tab.count(css(".expectation")) == 0
   throw_rally(tab)
   tab.click("Next rally")
-  expect kept_game(tab).bookmark().memory == Memory {}
+  expect stored_game(tab).bookmark().memory == Memory {}
 }
 
 test "a game from before there were new balls has its own to use" {
   set_time_limit(2m)
-  tab = another_tab()
+  tab = new_tab()
   tab.store(:local, "game", older_game)
   tab.reload()
   throw_rally(tab)
@@ -523,9 +485,9 @@ test "a game that's 500–500, and 200 shots into a rally, opens and plays on" {
   var game = see_saw_game(:ines, 1000, :you)
   for _ in 0..200 { keep_rally_going(edit game) }
 
-  tab = another_tab()
+  tab = new_tab()
   open_game(tab, game)
-  expect score(tab) == ["500", "500"] and tab.texts(css(".degrees")) == ["45.0 °C"]
+  expect score(tab) == ["500", "500"] and shown_heat(tab) == "45.0 °C"
 
   // Ines served, so the next shot is hers, and the one after it is yours.
   throw_rally(tab)

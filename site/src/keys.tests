@@ -1,8 +1,8 @@
-import test_tabs { BrowserTab, css, open_tab, role, wait }
-import ./kept { kept_game, open_game }
+import test_tabs { BrowserTab, css, role, wait }
 import ./playing {
-  aim, ball_changed, click_court, is_your_turn, new_game, no_mark, score, shown_heat, shown_mark,
-  shown_record, throw_ball, throw_rallies, throw_rally, wait_for_pause,
+  aim, ball_changed, click_court, is_your_turn, new_game, new_tab, no_mark, open_game, score,
+  shown_heat, shown_mark, shown_record, stored_game, throw_ball, throw_rallies, throw_rally,
+  wait_for_pause,
 }
 import ./rules/game { Game }
 import ./rules/mark { Mark }
@@ -38,7 +38,7 @@ test "a mark can be placed, moved, cleared and played by the keyboard alone" {
   for _ in 0..4 { tab.press("shift+k") }
   expect aim(tab) == served and tab.attribute("Hard serve", "aria-pressed") == "true"
   tab.press("space")
-  expect kept_game(tab).rally[0].mark == Mark { across: 3200, depth: 9250 }
+  expect stored_game(tab).rally[0].mark == Mark { across: 3200, depth: 9250 }
 }
 
 test "a mark outlasts a change of shot but not its turn, and one press clears it" {
@@ -60,7 +60,7 @@ test "Space that's held or hammered plays one ball" {
   tab = new_game()
   tab.press("space")
   tab.key_down("space")
-  expect tab.texts(css(".degrees")) == ["21.0 °C"]
+  expect shown_heat(tab) == "21.0 °C"
   wait_for_pause(tab)
   tab.key_repeat("space")
   expect is_your_turn(tab)
@@ -105,8 +105,7 @@ fn expect_n_to_do_nothing(tab: BrowserTab) {
 
 test "N does nothing on the first screen, during a rally or behind a dialog, and uses nothing up" {
   set_time_limit(2m)
-  tab = open_tab("/")
-  tab.set_frame_rate(5)
+  tab = new_tab()
   for _ in 0..20 {
     expect_n_to_do_nothing(tab)
     wait(1s)
@@ -235,7 +234,7 @@ test "Space presses Replay that's tabbed to, and each of a finished game's butto
   expect tab.texts(css(".caption")) == ["Replay"]
   tab_to(tab, "Play again")
   tab.press("space")
-  expect is_still_to_serve(tab) and shown_record(open_tab("/")) == ["You've won 0 and lost 1."]
+  expect is_still_to_serve(tab) and shown_record(new_tab()) == ["You've won 0 and lost 1."]
 
   throw_rallies(tab, 5)
   tab_to(tab, "Choose a rival")

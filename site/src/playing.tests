@@ -1,29 +1,107 @@
-// Steps that the page's tests share.
+// All the steps and questions that the page's tests share.
+import json
 import test_tabs { BrowserTab, becomes_true, css, open_blank_tab, open_tab, wait }
+import ./kept { KeptGame }
+import ./rules/game { Game }
 
-pub fn new_game(rival: Str = "Mabel") -> BrowserTab {
-  tab = open_tab("/")
+pub data Device {
+  width: Int = 1280,
+  height: Int = 800,
+  has_touch: Bool = false,
+  reduces_motion: Bool = false,
+}
+
+pub fn touch_screen(width: Int, height: Int) -> Device { Device { width, height, has_touch: true } }
+
+// Opens the page with five frames a second, so that a whole game is quick to play.
+pub fn new_tab(device: Device = Device {}) -> BrowserTab {
+  tab = if device == Device {} { open_tab("/") } else { open_on(device) }
   tab.set_frame_rate(5)
-  if rival != "Mabel" { tab.click(rival) }
-  tab.click("Play {rival}")
   tab
 }
 
-// A game against Mabel on a touch screen of this size, at your serve.
-pub fn new_game_by_touch(width: Int, height: Int) -> BrowserTab {
+fn open_on(device: Device) -> BrowserTab {
   tab = open_blank_tab()
-  tab.add_touch_screen()
-  tab.resize(width, height)
+  if device.has_touch { tab.add_touch_screen() }
+  tab.resize(device.width, device.height)
+  if device.reduces_motion { tab.set_reduced_motion(true) }
   tab.visit("/")
-  tab.set_frame_rate(5)
-  tab.tap("Play Mabel")
-  wait(1s)
   tab
+}
+
+// A new tab, at your first serve.
+pub fn new_game(rival: Str = "Mabel", device: Device = Device {}) -> BrowserTab {
+  tab = new_tab(device: device)
+  if rival != "Mabel" { tab.click(rival) }
+  if device.has_touch {
+    tab.tap("Play {rival}")
+    wait(1s)
+  } else {
+    tab.click("Play {rival}")
+  }
+
+  tab
+}
+
+// Opens the page on this game, as if it had been kept.
+pub fn open_game(tab: BrowserTab, game: Game) {
+  kept = KeptGame { id: "given", tab: "gone", bookmark: game.bookmark() }
+  tab.store(:local, "game", json.encode(kept))
+  tab.reload()
+}
+
+pub fn stored_entry(tab: BrowserTab) -> KeptGame {
+  json.decode<KeptGame>(tab.stored(:local, "game") else panic("a game is kept"))
+}
+
+pub fn stored_game(tab: BrowserTab) -> Game {
+  Game.resume(stored_entry(tab).bookmark) else panic("the kept game can be read")
+}
+
+// Leaves a game that's under way, and says yes to the question.
+pub fn leave_game(tab: BrowserTab) {
+  for button in ["Leave the game", "Leave"] { tab.click(button) }
+}
+
+pub fn leave_if_playing(tab: BrowserTab) {
+  if is_playing(tab) { leave_game(tab) }
+}
+
+// Unless a new one is called for, the ball is 20.0 °C only until the first serve.
+pub fn is_playing(tab: BrowserTab) -> Bool {
+  shown_heat(tab) is not "" | "20.0 °C" and tab.count(css(".final")) == 0
+}
+
+pub fn has_stopped(tab: BrowserTab) -> Bool {
+  tab.is_visible("The game has moved") and tab.texts(css("button")) == ["Play here"]
 }
 
 pub fn score(tab: BrowserTab) -> List<Text> { tab.texts(css(".tally strong")) }
 
+// This is empty on the first screen.
 pub fn shown_heat(tab: BrowserTab) -> Text { tab.texts(css(".degrees")).join("") }
+
+// Yours comes first. Each meter is found both by its place and by its label.
+pub fn breaths(tab: BrowserTab) -> List<Int> {
+  [("you", "You"), ("rival", tab.texts(css(".tally.rival .name")).join(""))].map(((side, name)) => {
+    meter = css(".tally.{side} meter[aria-label='Breath: {name}']")
+    tab.attribute(meter, "value")?.to_int() else panic("breath is a number")
+  })
+}
+
+pub fn shown_record(tab: BrowserTab) -> List<Text> { tab.texts(css(".results")) }
+
+// The first screen's record, as in "Mabel 0–1", with the wins first.
+pub fn tallies(tab: BrowserTab) -> List<Text> {
+  names = tab.texts(css(".choice:has(.results) strong"))
+  var found = List<Text>()
+  for i, words in shown_record(tab) {
+    counts = words.replace("You've won ", "").replace(" and lost ", "–").replace(".", "")
+    found.push("{names[i]} {counts}")
+  }
+
+  found
+}
 
 pub const ball_changed = "The ball has been changed."
 
@@ -78,5 +156,3 @@ pub fn throw_rallies(tab: BrowserTab, count: Int) {
     if lost < count { tab.click("Next rally") }
   }
 }
-
-pub fn shown_record(tab: BrowserTab) -> List<Text> { tab.texts(css(".results")) }

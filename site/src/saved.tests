@@ -1,7 +1,9 @@
 import random
-import test_tabs { BrowserTab, css, open_blank_tab }
-import ./kept { another_tab, has_stopped, is_playing, leave_if_playing, open_game }
-import ./playing { new_game, shown_record, throw_rallies, wait_for_pause }
+import test_tabs { BrowserTab, css }
+import ./playing {
+  Device, has_stopped, is_playing, leave_game, leave_if_playing, new_game, new_tab, open_game,
+  shown_record, tallies, throw_rallies, wait_for_pause,
+}
 import ./rules/game { Game }
 import ./rules/samples { drive, give_up_rally, into_tin }
 
@@ -21,36 +23,24 @@ fn says_unsaved(tab: BrowserTab) -> Bool {
   tab.has_text(css("body"), "Your changes couldn't be saved on this device.")
 }
 
-// The first screen's record, as in "Mabel 0–1", with the wins first.
-fn tallies(tab: BrowserTab) -> List<Text> {
-  names = tab.texts(css(".choice:has(.results) strong"))
-  var found = List<Text>()
-  for i, words in shown_record(tab) {
-    counts = words.replace("You've won ", "").replace(" and lost ", "–").replace(".", "")
-    found.push("{names[i]} {counts}")
-  }
-
-  found
-}
-
 fn serve_to(tab: BrowserTab, rival: Str) {
   for button in [rival, "Play {rival}", "Hit"] { tab.click(button) }
 }
 
 fn serve_and_leave(tab: BrowserTab, rival: Str) {
   serve_to(tab, rival)
-  for button in ["Leave the game", "Leave"] { tab.click(button) }
+  leave_game(tab)
 }
 
 test "once there's room, results are saved beside another tab's, and the notice goes" {
   set_time_limit(2m)
-  first = another_tab()
+  first = new_tab()
   first.set_storage_full(true)
   serve_and_leave(first, "Mabel")
   expect says_unsaved(first) and tallies(first) == ["Mabel 0–1"]
   first.set_storage_full(false)
 
-  second = another_tab()
+  second = new_tab()
   serve_and_leave(second, "Noor")
   second.close()
   expect tallies(first) == ["Mabel 0–1", "Noor 0–1"]
@@ -63,14 +53,14 @@ test "once there's room, results are saved beside another tab's, and the notice 
 
 test "a result that's waiting is saved once, as its tab reloads or closes" {
   set_time_limit(2m)
-  var tab = another_tab()
+  var tab = new_tab()
   tab.set_storage_full(true)
   serve_and_leave(tab, "Mabel")
   tab.set_storage_full(false)
   closes = each(false, true)
   if closes {
     tab.close()
-    tab = another_tab()
+    tab = new_tab()
   }
 
   for _ in 0..2 {
@@ -94,14 +84,14 @@ fn about_to_win() -> Game {
 
 test "a win that's waiting counts once, though another tab has finished that game and one more" {
   set_time_limit(2m)
-  first = another_tab()
+  first = new_tab()
   open_game(first, about_to_win())
   first.set_storage_full(true)
   wait_for_pause(first)
   expect says_unsaved(first)
   first.set_storage_full(false)
 
-  second = another_tab()
+  second = new_tab()
   wait_for_pause(second)
   for (tab, rival) in [(second, "Noor"), (first, "Ines")] {
     tab.click("Choose a rival")
@@ -116,14 +106,14 @@ test "a win that's waiting counts once, though another tab has finished that gam
 
 test "a later rally's serve saves a result too, in a game that can't be kept" {
   set_time_limit(2m)
-  tab = another_tab()
+  tab = new_tab()
   tab.set_storage_full(true)
   serve_and_leave(tab, "Mabel")
   tab.click("Play Mabel")
   throw_rallies(tab, 1)
   expect says_unsaved(tab)
   tab.set_storage_full(false)
-  other = another_tab()
+  other = new_tab()
   serve_to(other, "Noor")
 
   tab.click("Next rally")
@@ -143,24 +133,24 @@ fn fill_storage(tab: BrowserTab) {
 
 test "a result still waits after a reload that comes before there's room" {
   set_time_limit(2m)
-  tab = another_tab()
+  tab = new_tab()
   fill_storage(tab)
   serve_and_leave(tab, "Mabel")
   tab.reload()
   expect says_unsaved(tab) and tallies(tab) == ["Mabel 0–1"]
   tab.store(:local, "filler", none)
   tab.close()
-  expect tallies(another_tab()) == ["Mabel 0–1"]
+  expect tallies(new_tab()) == ["Mabel 0–1"]
 }
 
 test "a result that only changes a digit needs no more room" {
   set_time_limit(2m)
-  tab = another_tab()
+  tab = new_tab()
   latest = `"latest_game":"824d7f46-fe6b-416a-9e18-b63c7efae6c3"`
   tab.store(:local, "record", `{"results":{"mabel":{"won":0,"lost":1}},` + latest + `}`)
   fill_storage(tab)
   serve_and_leave(tab, "Mabel")
-  expect not says_unsaved(tab) and tallies(another_tab()) == ["Mabel 0–2"]
+  expect not says_unsaved(tab) and tallies(new_tab()) == ["Mabel 0–2"]
 }
 
 // No game is played out, so each is a loss.
@@ -171,14 +161,7 @@ const steps: List<Step> = [
 ]
 
 // Its pictures are quick to draw, and its first screen is still.
-fn small_tab() -> BrowserTab {
-  tab = open_blank_tab()
-  tab.resize(480, 320)
-  tab.set_reduced_motion(true)
-  tab.visit("/")
-  tab.set_frame_rate(5)
-  tab
-}
+const small = Device { width: 480, height: 320, reduces_motion: true }
 
 // Returns true if it began a game. Play may take over another tab's instead.
 fn try_to_serve(tab: BrowserTab, rival: Rival) -> Bool {
@@ -193,7 +176,7 @@ fn try_to_serve(tab: BrowserTab, rival: Rival) -> Bool {
 test "however storage fills and three tabs come and go, each game that was served counts once" {
   set_time_limit(10m)
   var rng = random.new(each(1..=3)), served = [0, 0, 0], is_full = false
-  var tabs = [small_tab(), small_tab(), small_tab()]
+  var tabs = List.filled_by(3, _ => new_tab(device: small))
   for _ in 0..50 {
     (at, step) = (rng.below(3), steps[rng.below(steps.size)])
 
@@ -214,7 +197,7 @@ test "however storage fills and three tabs come and go, each game that was serve
       :reload => tabs[at].reload()
       :close => {
         tabs[at].close()
-        tabs[at] = small_tab()
+        tabs[at] = new_tab(device: small)
       }
       :fill | :make_room => {}
     }
@@ -222,7 +205,7 @@ test "however storage fills and three tabs come and go, each game that was serve
 
   for tab in tabs { tab.set_storage_full(false) }
   for tab in tabs { tab.close() }
-  last = another_tab()
+  last = new_tab()
   leave_if_playing(last)
   var expected = List<Text>()
   for i, count in served {

@@ -1,6 +1,8 @@
-import test_tabs { BrowserTab, TestColor, css, open_tab, wait }
-import ./kept { kept_game, open_game }
-import ./playing { is_your_turn, new_game, score, shown_heat, throw_rally, wait_for_pause }
+import test_tabs { BrowserTab, TestColor, css, wait }
+import ./playing {
+  breaths, is_your_turn, leave_game, new_game, new_tab, open_game, score, shown_heat, shown_record,
+  stored_game, tallies, throw_rallies, throw_rally, wait_for_pause,
+}
 import ./rules/samples { drive }
 
 with test_tabs
@@ -8,12 +10,12 @@ with test_tabs
 test "the game waits for your serve, plays on, and freezes when you reach the ball" {
   tab = new_game()
   wait(10s)
-  expect tab.is_visible("Your serve") and tab.texts(css(".degrees")) == ["20.0 °C"]
+  expect tab.is_visible("Your serve") and shown_heat(tab) == "20.0 °C"
 
   // A shot at strength 55 adds 0.3 degrees, and 55² / 4000 more.
   expect tab.value("Strength") == "55"
   tab.click("Hit")
-  expect tab.is_disabled("Hit") and tab.texts(css(".degrees")) == ["21.0 °C"]
+  expect tab.is_disabled("Hit") and shown_heat(tab) == "21.0 °C"
   wait_for_pause(tab)
   expect is_your_turn(tab) and score(tab) == ["0", "0"]
 
@@ -57,7 +59,8 @@ test "a serve that's just above the line is sometimes good, and sometimes a faul
       good += 1
     }
 
-    for button in ["Leave the game", "Leave", "Play Mabel"] { tab.click(button) }
+    leave_game(tab)
+    tab.click("Play Mabel")
   }
 }
 
@@ -75,22 +78,17 @@ test "a game ends at five points, and goes on the record just once" {
   expect tab.texts(css(".points strong")) == ["0–5", "0–4", "0–3", "0–2", "0–1"]
   wait(5s)
   tab.click("Play again")
-  expect score(tab) == ["0", "0"] and tab.texts(css(".degrees")) == ["20.0 °C"]
+  expect score(tab) == ["0", "0"] and shown_heat(tab) == "20.0 °C"
 
   tab.reload()
-  expect tab.texts(css(".results")) == ["You've won 0 and lost 1."]
+  expect shown_record(tab) == ["You've won 0 and lost 1."]
 }
 
 test "a game to 11 is played to 11, and so is the one after it" {
   set_time_limit(3m)
-  tab = open_tab("/")
-  tab.set_frame_rate(5)
+  tab = new_tab()
   for button in ["First to 11", "Play Mabel"] { tab.click(button) }
-  for lost in 1..=11 {
-    throw_rally(tab)
-    if lost < 11 { tab.click("Next rally") }
-  }
-
+  throw_rallies(tab, 11)
   expect tab.is_visible("Mabel wins the game, 11–0")
   tab.click("Play again")
   expect tab.texts(css(".stakes")) == ["First to 11"]
@@ -145,13 +143,13 @@ test "a long rally's replay is the same with a new ball, whether it's called bef
   tab = new_game()
   open_game(tab, long_rally)
   throw_rally(tab)
-  (played, called) = (kept_game(tab).rally, tab.texts(css(".verdict > *")))
+  (played, called) = (stored_game(tab).rally, tab.texts(css(".verdict > *")))
   as_played = watch_replay(tab)
   expect as_played.size > 8 and as_played[3] != as_played[4]
 
   expect watch_replay(tab, new_ball_at: 4) == as_played and shown_heat(tab) == "20.0 °C"
   expect watch_replay(tab) == as_played and shown_heat(tab) == "20.0 °C"
-  expect kept_game(tab).rally == played and tab.texts(css(".verdict > *")) == called
+  expect stored_game(tab).rally == played and tab.texts(css(".verdict > *")) == called
 }
 
 test "the next rally can be started in the middle of a replay" {
@@ -167,8 +165,7 @@ test "a game that's left during a replay doesn't haunt the next" {
   tab = new_game()
   throw_rally(tab)
   tab.click("Replay")
-  tab.click("Leave the game")
-  tab.click("Leave")
+  leave_game(tab)
   tab.click("Play Mabel")
   wait(2s)
   expect is_your_turn(tab) and score(tab) == ["0", "0"] and tab.count(css(".caption p")) == 0
@@ -187,10 +184,6 @@ fn play_well(tab: BrowserTab) -> Int {
   tab.press("space")
   wait_for_pause(tab)
   chance
-}
-
-fn breath(tab: BrowserTab, name: Str) -> Int {
-  tab.attribute(css("meter[aria-label='Breath: {name}']"), "value")?.to_int() else panic("no meter")
 }
 
 test "a game can be won by following the odds, and a sure winner never comes back" {
@@ -217,7 +210,8 @@ test "a game can be won by following the odds, and a sure winner never comes bac
 
   expect tab.texts(css(".final")) == ["You win the game, {score(tab).join("–")}"]
   tab.click("Choose a rival")
-  expect tab.texts(css(".choice:has(:checked) .results")) == ["You've won 1 and lost 0."]
+  expect shown_record(tab) == ["You've won 1 and lost 0."] and tallies(tab) == ["Mabel 1–0"]
+  expect tab.is_checked("Mabel")
 }
 
 test "each player's own running costs her breath, and a new rally restores it" {
@@ -226,8 +220,8 @@ test "each player's own running costs her breath, and a new rally restores it" {
   wait_for_pause(tab)
 
   // Mabel has only stepped in and back, while you've been to the T and then run for her reply.
-  expect breath(tab, "You") < breath(tab, "Mabel") < 100
+  expect breaths(tab) is [yours, hers] and yours < hers < 100
   throw_rally(tab)
   tab.click("Next rally")
-  expect breath(tab, "You") == 100 and breath(tab, "Mabel") == 100
+  expect breaths(tab) == [100, 100]
 }

@@ -1,8 +1,7 @@
 import test_tabs { BrowserTab, css, wait }
-import ../kept { kept_game, open_game }
 import ../playing {
-  click_court, is_your_turn, new_game, new_game_by_touch, shown_heat, throw_rally,
-  wait_for_best_reply, wait_for_pause,
+  click_court, is_your_turn, leave_game, new_game, open_game, shown_heat, stored_game, throw_rally,
+  touch_screen, wait_for_best_reply, wait_for_pause,
 }
 import ../rules/game { Game }
 import ../rules/repertoire
@@ -105,7 +104,7 @@ test "in a rally, the reply that's named has just those odds after a true hit" {
     wait_for_best_reply()
     words = threat(tab)
     tab.click("Hit")
-    expect words == threat_by_hand(kept_game(tab))
+    expect words == threat_by_hand(stored_game(tab))
     _ = said.add(words)
   }
 
@@ -154,7 +153,8 @@ test "it's said as you return her serve, and forgotten in a new game" {
   wait_for_pause(tab)
   expect expectation(tab) == straight_and_long
 
-  for button in ["Leave the game", "Leave", "Noor", "Play Noor", "Hit"] { tab.click(button) }
+  leave_game(tab)
+  for button in ["Noor", "Play Noor", "Hit"] { tab.click(button) }
   wait_for_pause(tab)
   expect expectation(tab) == []
 }
@@ -203,7 +203,7 @@ fn swipe_slider(tab: BrowserTab, right: F64, down: F64) -> Bool {
 
 test "a scroll from the slider leaves the shot alone, and a sideways drag or a tap sets it" {
   set_time_limit(2m)
-  tab = new_game_by_touch(375, 553)
+  tab = new_game(device: touch_screen(375, 553))
   expect swipe_slider(tab, 0.0, -100.0)
   expect strength_and_shot(tab) == ["55", "Hard serve", "55", "Fault 0%"]
 
@@ -236,7 +236,7 @@ fn swipe(tab: BrowserTab, part: Str, right: F64, down: F64, is_late: Bool) {
 test "no touch that scrolls the page changes the shot, wherever it lands and however it slants" {
   set_time_limit(5m)
   part: Text = each("Strength", "Hard serve", "Clear mark", "Hit", css("#plan"))
-  tab = new_game_by_touch(375, 553)
+  tab = new_game(device: touch_screen(375, 553))
   for key in ["2", "i", each("shift", "w")] { tab.press(key) }
   wait_for_best_reply()
   lined_up = tab.screen()

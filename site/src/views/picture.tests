@@ -1,9 +1,8 @@
-import test_tabs { BrowserTab, TestColor, css, open_tab, wait }
+import test_tabs { BrowserTab, TestColor, css, wait }
 import ../playing {
-  aim, click_court, new_game, no_mark, point_at_court, score, shown_mark, throw_rally,
-  wait_for_best_reply, wait_for_pause,
+  Device, aim, click_court, leave_game, new_game, no_mark, point_at_court, score, shown_mark,
+  stored_game, throw_rally, wait_for_best_reply, wait_for_pause,
 }
-import ../kept { kept_game }
 import ../rules/court { Sample }
 import ../rules/vector { Vector }
 
@@ -231,8 +230,9 @@ test "a fault is marked in red, on the wall where it was called" {
   for _ in 0..10 {
     click_court(tab, 500.0, 465.0)
     tab.click("Hit")
-    if kept_game(tab).rally[0].outcome != :fault(:down) { break }
-    for button in ["Leave the game", "Leave", "Play Mabel"] { tab.click(button) }
+    if stored_game(tab).rally[0].outcome != :fault(:down) { break }
+    leave_game(tab)
+    tab.click("Play Mabel")
   }
 
   wait_for_pause(tab)
@@ -261,14 +261,15 @@ test "the ball smudges the front and side walls where it strikes them, until the
   throw_rally(tab)
   wait(3s)
 
-  rally = kept_game(tab).rally
+  rally = stored_game(tab).rally
   touches = [0, 2].filter_map(i => rally[i].flight.first_where(it => it.touch is not none))
   expect touches.map(it => it.touch) is [some(:wall(:front)), some(:wall(:left | :right))]
   for touch in touches { expect is_smudged(tab, touch) }
   tab.click("New ball")
   for touch in touches { expect is_smudged(tab, touch) }
 
-  for button in ["Leave the game", "Leave", "Play Mabel"] { tab.click(button) }
+  leave_game(tab)
+  tab.click("Play Mabel")
   throw_rally(tab)
   wait(3s)
   for touch in touches { expect not is_smudged(tab, touch) }
@@ -352,9 +353,7 @@ test "both pictures show the mark, and how far you'd get if she returned a true 
 }
 
 test "the plan is whole when it's 300 pixels wide, as a new canvas is" {
-  tab = open_tab("/")
-  tab.resize(1280, 699)
-  tab.click("Play Mabel")
+  tab = new_game(device: Device { height: 699 })
   expect tab.bounding_box(css("#plan")).width.round() == 300.0
   expect plan_color(tab, 145.0, 355.0) == back_wall_blue
 }

@@ -1,7 +1,7 @@
-import test_tabs { BoundingBox, BrowserTab, css, open_blank_tab, wait }
-import ../kept { open_game }
+import test_tabs { BoundingBox, BrowserTab, css, wait }
 import ../playing {
-  ball_changed, is_your_turn, new_game_by_touch, wait_for_best_reply, wait_for_pause,
+  ball_changed, is_your_turn, new_game, new_tab, open_game, score, touch_screen,
+  wait_for_best_reply, wait_for_pause,
 }
 import ../rules/game { Game }
 import ../rules/mark { Mark }
@@ -13,25 +13,17 @@ with test_tabs
 
 // A game on a touch screen of this size, at your first turn after the serve.
 fn rally_on_screen(width: Int, height: Int) -> BrowserTab {
-  tab = new_game_by_touch(width, height)
+  tab = new_game(device: touch_screen(width, height))
   tab.press("space")
   wait_for_pause(tab)
   expect is_your_turn(tab)
   tab
 }
 
-fn game_on_screen(game: Game, width: Int, height: Int) -> BrowserTab {
-  tab = open_blank_tab()
-  tab.add_touch_screen()
-  tab.resize(width, height)
-  tab.visit("/")
-  open_game(tab, game)
-  tab
-}
-
 // It's a turn when Noor expects something and has a winning reply.
 fn habit_on_screen(width: Int, height: Int) -> BrowserTab {
-  tab = game_on_screen(game_with_habit(), width, height)
+  tab = new_tab(device: touch_screen(width, height))
+  open_game(tab, game_with_habit())
   for _ in 0..6 { tab.press("shift+i") }
   wait_for_best_reply()
   expect tab.is_visible("Noor expects it straight and long.")
@@ -158,9 +150,10 @@ test "at 0–4, a new ball moves no button, and all three are in sight with the 
   (width, height) = each((568, 320), (320, 568), (375, 553), (1280, 700))
   var game = about_to_trail_by(4)
   game.land()
-  tab = game_on_screen(game, width, height)
+  tab = new_tab(device: touch_screen(width, height))
+  open_game(tab, game)
   wait(1s)
-  expect tab.texts(css(".tally strong")) == ["0", "4"]
+  expect score(tab) == ["0", "4"]
   before = tab.bounding_boxes(css(".next button"))
   tab.tap("New ball")
   expect tab.bounding_boxes(css(".next button")) == before
@@ -169,7 +162,8 @@ test "at 0–4, a new ball moves no button, and all three are in sight with the 
 
 test "so they are under the longest call, on small screens and large" {
   set_time_limit(3m)
-  tab = game_on_screen(won_in_corner(), 1280, 800)
+  tab = new_tab(device: touch_screen(1280, 800))
+  open_game(tab, won_in_corner())
   wait(1s)
   tab.tap("New ball")
   for (width, height) in [
@@ -195,7 +189,7 @@ fn expect_buttons_in_sight(tab: BrowserTab, width: Int, height: Int) {
 test "a game that's lost on a small phone has all three buttons in sight" {
   set_time_limit(5m)
   (width, height) = each((320, 568), (375, 553), (480, 320))
-  tab = new_game_by_touch(width, height)
+  tab = new_game(device: touch_screen(width, height))
   for lost in 1..=5 {
     while is_your_turn(tab) {
       // This is the foot of the tin.
@@ -220,7 +214,8 @@ test "so it has under the longest words, whoever wins, on any screen from the sm
 
   // One side is 11–10 up, and is about to serve. Mabel's name is the longest.
   game_ball = see_saw_game(:mabel, 21, each(Side.all))
-  tab = game_on_screen(struck_into_corner(game_ball), 1280, 800)
+  tab = new_tab(device: touch_screen(1280, 800))
+  open_game(tab, struck_into_corner(game_ball))
   wait_for_pause(tab)
   wait(1s)
   expect tab.has_text(css(".final"), "12–10")

@@ -1,8 +1,7 @@
 import test_tabs { BrowserTab, css, wait }
-import ../kept { kept_game, open_game }
 import ../playing {
-  ball_changed, is_your_turn, new_game, score, shown_heat, throw_rally, wait_for_best_reply,
-  wait_for_pause,
+  ball_changed, is_your_turn, new_game, open_game, score, shown_heat, stored_game, throw_rally,
+  wait_for_best_reply, wait_for_pause,
 }
 import ../rules/game { Game }
 import ../rules/samples { game_with_habit, give_up_rally, hit_tin, keep_rally_going }
@@ -34,7 +33,7 @@ test "she steps up with a ball that has partly cooled, or with a new one at 20.0
   tab.press("space")
   expect tab.is_visible("Mabel's serve") and not tab.is_visible(ball_changed)
   expect shown_heat(tab) == (if is_changed { "20.0 °C" } else { "20.9 °C" })
-  expect kept_game(tab).phase is :choosing(turn) and turn.service_box == :right
+  expect stored_game(tab).phase is :choosing(turn) and turn.service_box == :right
   expect buttons(tab) == ["Clear mark", "Hit"]
 }
 
