@@ -2,24 +2,25 @@ import random
 import test_tabs { BrowserTab, TestColor, becomes_true, css, wait }
 import ./picture/camera
 import ./playing {
-  ball_changed, breaths, has_stopped, is_playing, is_your_turn, leave_game, leave_if_playing,
-  new_game, new_tab, open_game, score, shown_heat, shown_record, stored_entry, stored_game,
-  throw_ball, throw_rallies, throw_rally, wait_for_best_reply, wait_for_pause,
+  ball_changed, breaths, color_at, colors_at, has_stopped, is_playing, is_your_turn, leave_game,
+  leave_if_playing, new_game, new_tab, open_game, score, shown_heat, shown_record, stored_entry,
+  stored_game, throw_ball, throw_rallies, throw_rally, wait_for_best_reply, wait_for_pause,
 }
 import ./rules/court { Place, Spot }
 import ./rules/habit { Memory }
 import ./rules/samples { drive, keep_rally_going, see_saw_game }
+import ./rules/stroke { Turn }
 import ./rules/vector { Vector }
 
 with test_tabs
 
 const one_loss: List<Text> = ["You've won 0 and lost 1."]
 
-// The plan is laid out 400 wide, and its floor starts at (120, 82), at 25 pixels to the meter.
-fn color_on_plan(tab: BrowserTab, place: Place) -> TestColor {
-  scale = tab.bounding_box(css("#plan")).width / 400.0
-  (x, y) = (120.0 + F64(place.across) / 40.0, 82.0 + F64(place.depth) / 40.0)
-  tab.color_at(css("#plan"), x * scale, y * scale)
+// The page's words, both players' breath, and the plan's colors where they and the ball should be.
+fn seen_of(tab: BrowserTab, turn: Turn) -> (Text, List<Int>, List<TestColor>) {
+  places = [turn.striker.place, turn.receiver.place, turn.ball.place()]
+  pixels = places.map(it => (120.0 + F64(it.across) / 40.0, 82.0 + F64(it.depth) / 40.0))
+  (tab.screen(), breaths(tab), colors_at(tab, :plan, pixels))
 }
 
 test "a reload comes back to the same turn, and later to the same points and replay" {
@@ -30,12 +31,11 @@ test "a reload comes back to the same turn, and later to the same points and rep
   tab.click("Next rally")
   wait_for_pause(tab)
   :choosing(turn) = stored_game(tab).phase else panic("it's your turn")
-  places = [turn.striker.place, turn.receiver.place, turn.ball.place()]
-  before = (tab.screen(), breaths(tab), places.map(place => color_on_plan(tab, place)))
+  before = seen_of(tab, turn)
 
   tab.reload()
   wait_for_best_reply()
-  expect (tab.screen(), breaths(tab), places.map(place => color_on_plan(tab, place))) == before
+  expect seen_of(tab, turn) == before
   expect is_your_turn(tab) and score(tab) == ["0", "1"]
   expect tab.texts(css(".tally .name, .stakes")) == ["You", "First to 11", "Noor"]
   expect tab.attribute("Drive", "aria-pressed") == "true"
@@ -376,9 +376,8 @@ test "a shot, yours or hers, ends as it was going to however often it's reloaded
 
 // Whether the main picture has your blue shirt above this place.
 fn are_you_at(tab: BrowserTab, place: Place) -> Bool {
-  scale = tab.bounding_box(css("#court")).width / 1000.0
   chest = camera.project(Vector { ..Vector.on_floor(place), z: 1.15 })
-  color = tab.color_at(css("#court"), chest.x * scale, chest.y * scale)
+  color = color_at(tab, :court, chest.x, chest.y)
   color.r < 40 and color.b > 150
 }
 
@@ -418,11 +417,10 @@ test "what she expects from two rallies outlasts a reload, with the places and t
   wait_for_pause(tab)
 
   :choosing(turn) = stored_game(tab).phase else panic("it's your turn")
-  places = [turn.striker.place, turn.receiver.place, turn.ball.place()]
-  before = (tab.screen(), breaths(tab), places.map(place => color_on_plan(tab, place)))
+  before = seen_of(tab, turn)
   tab.reload()
   wait_for_best_reply()
-  expect (tab.screen(), breaths(tab), places.map(place => color_on_plan(tab, place))) == before
+  expect seen_of(tab, turn) == before
   expect tab.is_visible("Noor expects it straight and long.") and tab.texts(css(".threat")) != [""]
 }
 

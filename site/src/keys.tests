@@ -1,7 +1,7 @@
 import test_tabs { BrowserTab, css, role, wait }
 import ./playing {
-  aim, ball_changed, click_court, is_your_turn, new_game, new_tab, no_mark, open_game, score,
-  shown_heat, shown_mark, shown_record, stored_game, throw_ball, throw_rallies, throw_rally,
+  aim, ball_changed, click_on, is_your_turn, line_up_fault, new_game, new_tab, no_mark, open_game,
+  score, shown_heat, shown_mark, shown_record, stored_game, throw_ball, throw_rallies, throw_rally,
   wait_for_pause,
 }
 import ./rules/game { Game }
@@ -12,7 +12,7 @@ with test_tabs
 
 test "a shot can be aimed, weighed and played by the keyboard alone" {
   tab = new_game()
-  click_court(tab, 343.0, 333.0)
+  click_on(tab, :court, 343.0, 333.0)
   for key in ["right", "shift+right", "shift+up", "shift+up", "w", "w", "s"] { tab.press(key) }
   expect aim(tab) == "Aim: front wall, 2.3 m up, 1.6 m from the left"
     and tab.value("Strength") == "58"
@@ -69,7 +69,7 @@ test "Space that's held or hammered plays one ball" {
 test "Space hits after a named shot is clicked, and then starts one rally" {
   tab = new_game()
   tab.click("Lob serve")
-  click_court(tab, 500.0, 469.0)
+  click_on(tab, :court, 500.0, 469.0)
   tab.focus("Lob serve")
   tab.press("space")
   wait_for_pause(tab)
@@ -319,8 +319,7 @@ test "Space that's still held from a shot presses nothing that has the focus by 
   throw_rallies(tab, lost)
   if lost > 0 { tab.click("Next rally") }
   wait_for_pause(tab)
-  click_court(tab, 500.0, 475.0)
-  tab.type("Strength", "100")
+  line_up_fault(tab)
   tab.key_down("space")
   wait_for_pause(tab)
   called = tab.screen()

@@ -1,6 +1,6 @@
 // All the steps and questions that the page's tests share.
 import json
-import test_tabs { BrowserTab, becomes_true, css, open_blank_tab, open_tab, wait }
+import test_tabs { BrowserTab, TestColor, becomes_true, css, open_blank_tab, open_tab, wait }
 import ./kept { KeptGame }
 import ./rules/game { Game }
 
@@ -115,17 +115,43 @@ pub fn wait_for_pause(tab: BrowserTab) {
   wait_for_best_reply()
 }
 
-// Points at a pixel of the main picture, which is laid out 1,000 wide. There, the front wall runs
-// from x = 271 to 729 and up from y = 476, at 71.5 pixels to the meter.
-pub fn point_at_court(tab: BrowserTab, x: F64, y: F64) {
-  scale = tab.bounding_box(css("#court")).width / 1000.0
-  tab.point_at(css("#court"), x * scale, y * scale)
+// Tests name a picture's pixels as it's laid out, whatever its size on the screen.
+// - On the court, the front wall runs from x = 271 to 729 and up from y = 476, at 71.5 pixels to
+//   the meter.
+// - On the plan, the floor starts at (120, 82), at 25 pixels to the meter.
+pub table Canvas | selector: Str | width: F64 {
+  court          | "#court"      | 1000.0
+  plan           | "#plan"       | 400.0
 }
 
-pub fn click_court(tab: BrowserTab, x: F64, y: F64) {
-  point_at_court(tab, x, y)
+fn scale_of(tab: BrowserTab, canvas: Canvas) -> F64 {
+  tab.bounding_box(css(canvas.selector)).width / canvas.width
+}
+
+pub fn point_at(tab: BrowserTab, canvas: Canvas, x: F64, y: F64) {
+  scale = scale_of(tab, canvas)
+  tab.point_at(css(canvas.selector), x * scale, y * scale)
+}
+
+pub fn click_on(tab: BrowserTab, canvas: Canvas, x: F64, y: F64) {
+  point_at(tab, canvas, x, y)
   tab.pointer_down()
   tab.pointer_up()
+}
+
+pub fn tap_on(tab: BrowserTab, canvas: Canvas, x: F64, y: F64) {
+  scale = scale_of(tab, canvas)
+  tab.finger_down(css(canvas.selector), x * scale, y * scale)
+  tab.finger_up()
+}
+
+pub fn colors_at(tab: BrowserTab, canvas: Canvas, pixels: [(F64, F64)]) -> List<TestColor> {
+  scale = scale_of(tab, canvas)
+  pixels.map(((x, y)) => tab.color_at(css(canvas.selector), x * scale, y * scale))
+}
+
+pub fn color_at(tab: BrowserTab, canvas: Canvas, x: F64, y: F64) -> TestColor {
+  colors_at(tab, canvas, [(x, y)])[0]
 }
 
 pub fn aim(tab: BrowserTab) -> Text { tab.texts(css(".aim")).join("") }
@@ -134,10 +160,14 @@ pub fn shown_mark(tab: BrowserTab) -> Text { tab.texts(css(".wait")).join("") }
 
 pub const no_mark = "Wait: your usual place"
 
-// Hits the ball as hard as can be at the foot of the tin.
-pub fn throw_ball(tab: BrowserTab) {
-  click_court(tab, 500.0, 475.0)
+// As hard as can be, at the foot of the tin.
+pub fn line_up_fault(tab: BrowserTab) {
+  click_on(tab, :court, 500.0, 475.0)
   tab.type("Strength", "100")
+}
+
+pub fn throw_ball(tab: BrowserTab) {
+  line_up_fault(tab)
   tab.click("Hit")
 }
 

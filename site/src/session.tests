@@ -1,7 +1,7 @@
 import test_tabs { BrowserTab, TestColor, css, wait }
 import ./playing {
-  breaths, is_your_turn, leave_game, new_game, new_tab, open_game, score, shown_heat, shown_record,
-  stored_game, tallies, throw_rallies, throw_rally, wait_for_pause,
+  breaths, colors_at, is_your_turn, leave_game, new_game, new_tab, open_game, score, shown_heat,
+  shown_record, stored_game, tallies, throw_rallies, throw_rally, wait_for_pause,
 }
 import ./rules/samples { drive }
 
@@ -114,13 +114,8 @@ test "a replay comes back to the same call, and awards nothing" {
 
 // The caption, and the colors all over the floor where the players and the ball go.
 fn glimpse(tab: BrowserTab) -> (List<Text>, List<TestColor>) {
-  box = tab.bounding_box(css("#court"))
-  colors = List.filled_by(40, i => {
-    (x, y) = (0.2 + 0.05 * F64(i % 10), 0.6 + 0.06 * F64(i / 10))
-    tab.color_at(css("#court"), x * box.width, y * box.height)
-  })
-
-  (tab.texts(css(".caption p")), colors)
+  floor = List.filled_by(40, i => (200.0 + 50.0 * F64(i % 10), 480.0 + 48.0 * F64(i / 10)))
+  (tab.texts(css(".caption p")), colors_at(tab, :court, floor))
 }
 
 // Watches a replay to its end, and presses N once this many glimpses have been taken.

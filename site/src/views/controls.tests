@@ -1,7 +1,7 @@
 import test_tabs { BrowserTab, css, wait }
 import ../playing {
-  click_court, is_your_turn, leave_game, new_game, open_game, shown_heat, stored_game, throw_rally,
-  touch_screen, wait_for_best_reply, wait_for_pause,
+  click_on, is_your_turn, leave_game, line_up_fault, new_game, open_game, shown_heat, stored_game,
+  throw_rally, touch_screen, wait_for_best_reply, wait_for_pause,
 }
 import ../rules/game { Game }
 import ../rules/repertoire
@@ -25,7 +25,7 @@ test "her best reply follows the mark, and is never shown for an earlier one" {
   expect threat(tab) == "Her best reply: Kill, 5% winner."
   before = tab.texts(css(".aim, .odds li, [aria-pressed='true']"))
 
-  click_court(tab, 960.0, 780.0)
+  click_on(tab, :court, 960.0, 780.0)
   expect_threat_to_become(tab, "Her best reply: Drop, 100% winner.")
   expect tab.texts(css(".aim, .odds li, [aria-pressed='true']")) == before
 
@@ -36,7 +36,7 @@ test "her best reply follows the mark, and is never shown for an earlier one" {
 test "a choice that's changed while its replies are being weighed never has them shown" {
   set_time_limit(2m)
   tab = new_game(rival: "Noor")
-  click_court(tab, 960.0, 780.0)
+  click_on(tab, :court, 960.0, 780.0)
   wait(each(40ms, 83ms))
   tab.press("c")
   for _ in 0..20 {
@@ -49,7 +49,7 @@ test "a choice that's changed while its replies are being weighed never has them
 
 test "the line follows the shot too, and there's none for a fault or while the ball is in play" {
   tab = new_game()
-  click_court(tab, 280.0, 480.0)
+  click_on(tab, :court, 280.0, 480.0)
   tab.click("Lob serve")
   expect tab.is_visible("Wait: 0.5 m from the left, 0.5 m from the front")
   expect_threat_to_become(tab, "None of her replies wins.")
@@ -60,8 +60,7 @@ test "the line follows the shot too, and there's none for a fault or while the b
     expect threat(tab) != ""
   }
 
-  click_court(tab, 500.0, 475.0)
-  tab.type("Strength", "100")
+  line_up_fault(tab)
   expect_threat_to_become(tab, "")
 
   tab.click("Lob serve")
@@ -99,7 +98,7 @@ test "in a rally, the reply that's named has just those odds after a true hit" {
     ("Cross", 290.0, 485.0),
   ] {
     open_game(tab, game_with_habit())
-    click_court(tab, x, y)
+    click_on(tab, :court, x, y)
     tab.click(shot)
     wait_for_best_reply()
     words = threat(tab)

@@ -1,7 +1,7 @@
 import test_tabs { BrowserTab, TestColor, css, wait }
 import ../playing {
-  Device, aim, click_court, leave_game, new_game, no_mark, point_at_court, score, shown_mark,
-  stored_game, throw_rally, wait_for_best_reply, wait_for_pause,
+  Device, aim, click_on, color_at, colors_at, leave_game, new_game, no_mark, point_at, score,
+  shown_mark, stored_game, throw_rally, wait_for_best_reply, wait_for_pause,
 }
 import ../rules/court { Sample }
 import ../rules/vector { Vector }
@@ -10,13 +10,12 @@ with test_tabs
 
 test "the page draws a court, with a pale front wall" {
   tab = new_game()
-  box = tab.bounding_box(css("#court"))
-  expect tab.color_at(css("#court"), box.width * 0.5, box.height * 0.22).b > 240
+  expect color_at(tab, :court, 500.0, 176.0).b > 240
 }
 
 test "a click on the tin aims there, and the forecast comes true" {
   tab = new_game()
-  click_court(tab, 500.0, 469.0)
+  click_on(tab, :court, 500.0, 469.0)
   expect aim(tab) == "Aim: front wall, 0.1 m up, 3.2 m from the left"
   expect tab.texts(css(".odds li")) == ["Winner 0%", "Returned 0%", "Fault 100%"]
   expect tab.is_visible("Even a true hit finds the tin.")
@@ -37,25 +36,19 @@ test "the bar is as long as the odds that are printed under it" {
 
 test "the aim follows a drag from wall to wall, and not a hover or a click on the floor" {
   tab = new_game()
-  point_at_court(tab, 343.0, 333.0)
+  point_at(tab, :court, 343.0, 333.0)
   tab.pointer_down()
   expect aim(tab) == "Aim: front wall, 2.0 m up, 1.0 m from the left"
 
   // This is 400 pixels from the middle, where a meter is 125 pixels and the wall is 10.72 m away.
-  point_at_court(tab, 900.0, 565.0)
+  point_at(tab, :court, 900.0, 565.0)
   tab.pointer_up()
   dragged_to = "Aim: right wall, 1.0 m up, 8.0 m from the front"
   expect aim(tab) == dragged_to
 
-  point_at_court(tab, 400.0, 300.0)
-  click_court(tab, 500.0, 700.0)
+  point_at(tab, :court, 400.0, 300.0)
+  click_on(tab, :court, 500.0, 700.0)
   expect aim(tab) == dragged_to
-}
-
-// Points at a pixel of the plan, which is laid out 400 wide.
-fn point_at_plan(tab: BrowserTab, x: F64, y: F64) {
-  scale = tab.bounding_box(css("#plan")).width / 400.0
-  tab.point_at(css("#plan"), x * scale, y * scale)
 }
 
 test "a drag from the floor moves only the mark, which is held half a meter from the walls" {
@@ -63,20 +56,20 @@ test "a drag from the floor moves only the mark, which is held half a meter from
   before = tab.texts(css(".aim, .odds li"))
 
   // Here a meter is 100 pixels, so the floor is 13.4 m from the eye.
-  point_at_court(tab, 300.0, 594.0)
+  point_at(tab, :court, 300.0, 594.0)
   tab.pointer_down()
   expect shown_mark(tab) == "Wait: 1.2 m from the left, 5.5 m from the front"
-  point_at_court(tab, 100.0, 100.0)
+  point_at(tab, :court, 100.0, 100.0)
   expect shown_mark(tab) == "Wait: 0.5 m from the left, 0.5 m from the front"
-  point_at_court(tab, 990.0, 790.0)
+  point_at(tab, :court, 990.0, 790.0)
   tab.pointer_up()
-  point_at_court(tab, 500.0, 600.0)
+  point_at(tab, :court, 500.0, 600.0)
   expect shown_mark(tab) == "Wait: 5.9 m from the left, 9.3 m from the front"
 
-  point_at_plan(tab, 170.0, 157.0)
+  point_at(tab, :plan, 170.0, 157.0)
   tab.pointer_down()
   expect shown_mark(tab) == "Wait: 2.0 m from the left, 3.0 m from the front"
-  point_at_plan(tab, 70.0, 182.0)
+  point_at(tab, :plan, 70.0, 182.0)
   tab.pointer_up()
   expect shown_mark(tab) == "Wait: 0.5 m from the left, 4.0 m from the front"
   expect tab.texts(css(".aim, .odds li")) == before
@@ -85,13 +78,13 @@ test "a drag from the floor moves only the mark, which is held half a meter from
 
 test "a drag from a wall never makes a mark, and nor does a click while the ball is in play" {
   tab = new_game()
-  point_at_court(tab, 343.0, 333.0)
+  point_at(tab, :court, 343.0, 333.0)
   tab.pointer_down()
-  point_at_court(tab, 500.0, 700.0)
+  point_at(tab, :court, 500.0, 700.0)
   tab.pointer_up()
   expect shown_mark(tab) == no_mark
   tab.click("Hit")
-  click_court(tab, 500.0, 700.0)
+  click_on(tab, :court, 500.0, 700.0)
   expect shown_mark(tab) == no_mark
 }
 
@@ -144,7 +137,7 @@ test "the aim can't be moved once the ball is struck" {
   tab = new_game()
   before = aim(tab)
   tab.click("Hit")
-  click_court(tab, 500.0, 469.0)
+  click_on(tab, :court, 500.0, 469.0)
   expect aim(tab) == before
 }
 
@@ -203,32 +196,24 @@ test "on a phone, scrolling the page by one of the plan's walls doesn't spoil th
 test "the back wall is aimed at on the plan, which marks the spot" {
   tab = new_game()
 
-  // The plan is laid out 400 wide. Its back wall starts at (120, 325.75), and a meter there is 25
-  // pixels across and 30 up.
-  scale = tab.bounding_box(css("#plan")).width / 400.0
-  (x, y) = (145.0 * scale, 355.75 * scale)
-  expect tab.color_at(css("#plan"), x, y).b > 220
-  tab.point_at(css("#plan"), x, y)
-  tab.pointer_down()
-  tab.pointer_up()
+  // The back wall starts at (120, 325.75), and a meter there is 25 pixels across and 30 up.
+  (x, y) = (145.0, 355.75)
+  expect color_at(tab, :plan, x, y).b > 220
+  click_on(tab, :plan, x, y)
   expect aim(tab) == "Aim: back wall, 1.0 m up, 1.0 m from the left"
-  expect tab.color_at(css("#plan"), x, y).b < 160
+  expect color_at(tab, :plan, x, y).b < 160
 }
 
 test "a fault is marked in red, on the wall where it was called" {
   tab = new_game()
-  scale = tab.bounding_box(css("#court")).width / 1000.0
 
   // These pixels are the stretch of the tin that the shot's spread covers.
-  tin = List.filled_by(
-    45,
-    i => ((476.0 + 6.0 * F64(i % 9)) * scale, (452.0 + 6.0 * F64(i / 9)) * scale),
-  )
-  expect not tin.any(((x, y)) => is_red(tab.color_at(css("#court"), x, y)))
+  tin = List.filled_by(45, i => (476.0 + 6.0 * F64(i % 9), 452.0 + 6.0 * F64(i / 9)))
+  expect not colors_at(tab, :court, tin).any(is_red)
 
   // The spread is taller than the tin, so some draws meet the floor first. Those are served again.
   for _ in 0..10 {
-    click_court(tab, 500.0, 465.0)
+    click_on(tab, :court, 500.0, 465.0)
     tab.click("Hit")
     if stored_game(tab).rally[0].outcome != :fault(:down) { break }
     leave_game(tab)
@@ -238,15 +223,14 @@ test "a fault is marked in red, on the wall where it was called" {
   wait_for_pause(tab)
   wait(3s)
   expect tab.texts(css(".verdict h2")) == ["Tin"]
-  expect tin.any(((x, y)) => is_red(tab.color_at(css("#court"), x, y)))
+  expect colors_at(tab, :court, tin).any(is_red)
 }
 
 // Whether the wall is darker where the ball touched it than it is 15 cm above and below.
 fn is_smudged(tab: BrowserTab, touch: Sample) -> Bool {
-  scale = tab.bounding_box(css("#court")).width / 1000.0
   reds = [0.0, 0.15, -0.15].map(z => {
     pixel = camera.project(Vector.at(touch.spot) + Vector { z })
-    tab.color_at(css("#court"), pixel.x * scale, pixel.y * scale).r
+    color_at(tab, :court, pixel.x, pixel.y).r
   })
 
   reds[0] + 20 < min(reds[1], reds[2])
@@ -281,10 +265,9 @@ fn is_green(color: TestColor) -> Bool { color.r < 60 and color.g > 130 and color
 
 fn is_purple(color: TestColor) -> Bool { color.r > 120 and color.g < 100 and color.b > 180 }
 
-// The colors down a column of the main picture, in its own pixels.
+// The colors down a column of the main picture.
 fn column(tab: BrowserTab, x: F64, top: F64) -> List<TestColor> {
-  scale = tab.bounding_box(css("#court")).width / 1000.0
-  List.filled_by(30, i => tab.color_at(css("#court"), x * scale, (top + 2.0 * F64(i)) * scale))
+  colors_at(tab, :court, List.filled_by(30, i => (x, top + 2.0 * F64(i))))
 }
 
 test "a serve's path is green as it leaves the front wall, and purple once it's near her" {
@@ -299,33 +282,25 @@ test "the plan shows you in blue in the right box, and her in purple on the left
   tab = new_game()
 
   // You stand 5.2 m across and 6.2 m back, and she stands 1.7 m across and 7.4 m back.
-  scale = tab.bounding_box(css("#plan")).width / 400.0
-  expect tab.color_at(css("#plan"), 250.0 * scale, 237.0 * scale).r < 30
-  expect is_purple(tab.color_at(css("#plan"), 162.5 * scale, 267.0 * scale))
-}
-
-// The color of a point of the plan, which is laid out 400 wide.
-fn plan_color(tab: BrowserTab, x: F64, y: F64) -> TestColor {
-  scale = tab.bounding_box(css("#plan")).width / 400.0
-  tab.color_at(css("#plan"), x * scale, y * scale)
+  expect color_at(tab, :plan, 250.0, 237.0).r < 30
+  expect is_purple(color_at(tab, :plan, 162.5, 267.0))
 }
 
 test "the quarter that's tinted green for your serve is the one across from your box" {
   tab = new_game()
 
   // These are 2.9 m and 3.5 m across, and 7 m back. The front left corner is bare floor.
-  (left, right) = (plan_color(tab, 192.0, 257.0), plan_color(tab, 208.0, 257.0))
-  expect right == plan_color(tab, 130.0, 100.0) and Int(left.r) + 20 < Int(right.r)
+  (left, right) = (color_at(tab, :plan, 192.0, 257.0), color_at(tab, :plan, 208.0, 257.0))
+  expect right == color_at(tab, :plan, 130.0, 100.0) and Int(left.r) + 20 < Int(right.r)
 }
 
 fn is_blue(color: TestColor) -> Bool { color.r < 110 and color.b > 170 }
 
 // Whether both pictures are blue at a place on the floor, or neither is.
 fn is_blue_at(tab: BrowserTab, place: Vector) -> Bool {
-  scale = tab.bounding_box(css("#court")).width / 1000.0
   (seen, flat) = (camera.project(place), unfold.from_above(place))
-  on_court = is_blue(tab.color_at(css("#court"), seen.x * scale, seen.y * scale))
-  expect is_blue(plan_color(tab, flat.x, flat.y)) == on_court
+  on_court = is_blue(color_at(tab, :court, seen.x, seen.y))
+  expect is_blue(color_at(tab, :plan, flat.x, flat.y)) == on_court
   on_court
 }
 
@@ -348,14 +323,14 @@ test "both pictures show the mark, and how far you'd get if she returned a true 
 
   expect has_ring(tab, short_of_mark) and not has_ring(tab, usual) and is_blue_at(tab, mark)
 
-  click_court(tab, 500.0, 469.0)
+  click_on(tab, :court, 500.0, 469.0)
   expect is_blue_at(tab, mark) and not has_ring(tab, short_of_mark)
 }
 
 test "the plan is whole when it's 300 pixels wide, as a new canvas is" {
   tab = new_game(device: Device { height: 699 })
   expect tab.bounding_box(css("#plan")).width.round() == 300.0
-  expect plan_color(tab, 145.0, 355.0) == back_wall_blue
+  expect color_at(tab, :plan, 145.0, 355.0) == back_wall_blue
 }
 
 const back_wall_blue = TestColor { r: 196, g: 221, b: 232, a: 255 }

@@ -1,6 +1,6 @@
 import test_tabs { BoundingBox, BrowserTab, css, wait }
 import ../playing {
-  ball_changed, is_your_turn, new_game, new_tab, open_game, score, touch_screen,
+  ball_changed, is_your_turn, new_game, new_tab, open_game, score, tap_on, touch_screen,
   wait_for_best_reply, wait_for_pause,
 }
 import ../rules/game { Game }
@@ -39,22 +39,37 @@ fn is_inside(inner: BoundingBox, outer: BoundingBox) -> Bool {
     and inner.y + inner.height <= outer.y + outer.height + 0.5
 }
 
+// The court is wholly on the screen, with the score on it. Each of these parts is wholly on the
+// screen too, in the panel and clear of the court, and every button has room for its words.
+fn expect_in_sight(tab: BrowserTab, parts: [Str], width: Int, height: Int) {
+  screen = BoundingBox { x: 0.0, y: 0.0, width: F64(width), height: F64(height) }
+  (court, panel) = (tab.bounding_box(css("#court")), tab.bounding_box(css(".panel")))
+  expect is_inside(court, screen)
+  for box in tab.bounding_boxes(css(".tally > *")) { expect is_inside(box, court) }
+  for box in parts.flat_map(part => tab.bounding_boxes(css(part))) {
+    expect is_inside(box, screen) and is_inside(box, panel) and not box.overlaps(court)
+  }
+
+  expect not tab.overflows_horizontally(css("html, .panel, .kinds button, .next button"))
+}
+
+// A selector that matches nothing fails the test, so these ask for a sixth shot and a third button.
+const turn_parts: List<Str> = [
+  ".kinds button",
+  ".kinds button:nth-child(6):last-child",
+  ".strength",
+  ".odds li",
+  ".forecast p",
+  ".next button",
+]
+
+const three_buttons: List<Str> = [".next button", ".next button:nth-child(3):last-child"]
+const call_parts: List<Str> = [".verdict", ".thermometer", ".interval p"] + three_buttons
+
 fn expect_court_beside_controls(tab: BrowserTab, width: Int, height: Int) {
   court = tab.bounding_box(css("#court"))
   expect court.x + court.width <= tab.bounding_box(css(".controls")).x
-  expect_all_in_sight(tab, width, height)
-}
-
-fn expect_all_in_sight(tab: BrowserTab, width: Int, height: Int) {
-  screen = BoundingBox { x: 0.0, y: 0.0, width: F64(width), height: F64(height) }
-  court = tab.bounding_box(css("#court"))
-  expect tab.count(css(".kinds button")) == 6
-  for part in ["#court", ".kinds button", ".strength", ".odds li", ".forecast p", ".next button"] {
-    for box in tab.bounding_boxes(css(part)) { expect is_inside(box, screen) }
-  }
-
-  for box in tab.bounding_boxes(css(".tally > *")) { expect is_inside(box, court) }
-  expect not tab.overflows_horizontally(css("html, .panel, .kinds button"))
+  expect_in_sight(tab, turn_parts, width, height)
 }
 
 test "on a small phone on its side, a large court and the controls are all in sight" {
@@ -83,7 +98,7 @@ test "what she expects and her best reply are in sight with the rest, on small p
   phones = [(375, 553), (568, 320), (640, 360), (320, 568), (360, 609), (390, 640), (414, 700)]
   for (width, height) in phones {
     tab.resize(width, height)
-    expect_all_in_sight(tab, width, height)
+    expect_in_sight(tab, turn_parts, width, height)
     expect not tab.bounding_box(css("#court")).overlaps(tab.bounding_box(css(".controls")))
   }
 }
@@ -134,17 +149,6 @@ fn won_in_corner() -> Game {
   game
 }
 
-fn expect_verdict_in_sight(tab: BrowserTab, width: Int, height: Int) {
-  screen = BoundingBox { x: 0.0, y: 0.0, width: F64(width), height: F64(height) }
-  court = tab.bounding_box(css("#court"))
-  expect tab.is_visible(ball_changed) and tab.count(css(".next button")) == 3
-  for box in tab.bounding_boxes(css(".verdict, .thermometer, .interval p, .next button")) {
-    expect is_inside(box, screen) and not box.overlaps(court)
-  }
-
-  expect not tab.overflows_horizontally(css("html, .panel, .next button"))
-}
-
 test "at 0–4, a new ball moves no button, and all three are in sight with the call and the heat" {
   set_time_limit(2m)
   (width, height) = each((568, 320), (320, 568), (375, 553), (1280, 700))
@@ -157,7 +161,8 @@ test "at 0–4, a new ball moves no button, and all three are in sight with the 
   before = tab.bounding_boxes(css(".next button"))
   tab.tap("New ball")
   expect tab.bounding_boxes(css(".next button")) == before
-  expect_verdict_in_sight(tab, width, height)
+  expect tab.is_visible(ball_changed)
+  expect_in_sight(tab, call_parts, width, height)
 }
 
 test "so they are under the longest call, on small screens and large" {
@@ -171,19 +176,9 @@ test "so they are under the longest call, on small screens and large" {
     (360, 609), (414, 700),
   ] {
     tab.resize(width, height)
-    expect_verdict_in_sight(tab, width, height)
+    expect tab.is_visible(ball_changed)
+    expect_in_sight(tab, call_parts, width, height)
   }
-}
-
-// Each button is wholly on the screen and clear of the court, with room for its words.
-fn expect_buttons_in_sight(tab: BrowserTab, width: Int, height: Int) {
-  screen = BoundingBox { x: 0.0, y: 0.0, width: F64(width), height: F64(height) }
-  (court, panel) = (tab.bounding_box(css("#court")), tab.bounding_box(css(".panel")))
-  for box in tab.bounding_boxes(css(".next button")) {
-    expect is_inside(box, screen) and is_inside(box, panel) and not box.overlaps(court)
-  }
-
-  expect not tab.overflows_horizontally(css("html, .panel, .next button"))
 }
 
 test "a game that's lost on a small phone has all three buttons in sight" {
@@ -193,9 +188,7 @@ test "a game that's lost on a small phone has all three buttons in sight" {
   for lost in 1..=5 {
     while is_your_turn(tab) {
       // This is the foot of the tin.
-      court = tab.bounding_box(css("#court"))
-      tab.finger_down(css("#court"), 0.5 * court.width, 0.47 * court.width)
-      tab.finger_up()
+      tap_on(tab, :court, 500.0, 470.0)
       tab.tap("Hit")
       wait_for_pause(tab)
     }
@@ -206,7 +199,7 @@ test "a game that's lost on a small phone has all three buttons in sight" {
 
   wait(1s)
   expect tab.texts(css(".next button")) == ["Replay", "Choose a rival", "Play again"]
-  expect_buttons_in_sight(tab, width, height)
+  expect_in_sight(tab, three_buttons, width, height)
 }
 
 test "so it has under the longest words, whoever wins, on any screen from the smallest up" {
@@ -231,7 +224,7 @@ test "so it has under the longest words, whoever wins, on any screen from the sm
 
   for (width, height) in screens {
     tab.resize(width, height)
-    expect_buttons_in_sight(tab, width, height)
+    expect_in_sight(tab, three_buttons, width, height)
     buttons = tab.bounding_box(css(".next"))
     expect not tab.bounding_box(css(".verdict")).overlaps(buttons)
   }
