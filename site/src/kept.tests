@@ -255,7 +255,7 @@ test "a reload never goes back to before a shot that couldn't be kept" {
   expect tab.is_visible(if has_room_again { "Mabel's point" } else { "Play Mabel" })
 }
 
-test "nor to before a new ball that couldn't be kept" {
+test "a reload never goes back to before a new ball that couldn't be kept" {
   set_time_limit(2m)
   has_room_again = each(false, true)
   tab = new_game()

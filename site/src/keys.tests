@@ -161,7 +161,7 @@ test "Space starts the next rally after a new ball, whichever button had the foc
   expect tab.is_visible("Mabel's serve") and shown_heat(tab) == "20.0 °C"
 }
 
-test "it does after a click on New ball that's disabled, too" {
+test "Space starts the next rally after a click on New ball while it's disabled" {
   set_time_limit(2m)
   tab = new_game()
   throw_rally(tab)

@@ -32,7 +32,7 @@ fn serve_and_leave(tab: BrowserTab, rival: Str) {
   leave_game(tab)
 }
 
-test "once there's room, results are saved beside another tab's, and the notice goes" {
+test "once there's room, waiting results are saved beside another tab's, and the notice goes" {
   set_time_limit(2m)
   first = new_tab()
   first.set_storage_full(true)
@@ -104,7 +104,7 @@ test "a win that's waiting counts once, though another tab has finished that gam
   }
 }
 
-test "a later rally's serve saves a result too, in a game that can't be kept" {
+test "a result that's waiting is saved at a later rally's serve, in a game that can't be kept" {
   set_time_limit(2m)
   tab = new_tab()
   tab.set_storage_full(true)

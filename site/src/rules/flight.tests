@@ -28,7 +28,7 @@ test "a ball that finds the nick hardly bounces" {
   expect not is_in_nick(touches(missed)[0]) and bounce_height(missed) > 400
 }
 
-test "the back wall has a nick too, which a rising ball doesn't find" {
+test "the back wall has a nick, which a rising ball doesn't find" {
   nicked = fly(Vector { x: 3.0, y: 8.75, z: 0.6 }, Vector { y: 10.0, z: -5.0 }, heat.hottest)
   expect is_in_nick(touches(nicked)[0]) and bounce_height(nicked) < 100
 
@@ -95,7 +95,7 @@ test "a ball never leaves the court on its way to the next surface" (
   }
 }
 
-test "a warm ball comes off a wall faster too" {
+test "a warm ball comes off a wall faster than a cold one" {
   // A hot ball keeps three fifths of its speed, so 105 ms after the wall it has come 1.26 m.
   flight = fly(Vector { x: 3.0, y: 4.0, z: 2.0 }, Vector { y: -20.0 }, heat.hottest)
   expect position_at(flight, 305.0).y.is_near(1.26, 0.002)

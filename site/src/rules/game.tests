@@ -173,7 +173,7 @@ test "a bookmark that plays on after a fault, or after the game is won, is refus
   expect Game.resume(Bookmark { ..bookmark, points: List.filled(5, game.points[0]) }) is none
 }
 
-test "so is one that has a fresh ball during a rally, or after the last" {
+test "a bookmark that has a fresh ball during a rally, or after the last, is refused" {
   var game = new_game()
   hit_tin(edit game)
   game.change_ball()

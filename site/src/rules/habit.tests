@@ -25,7 +25,7 @@ test "she expects a pattern after the third like it, and until the second that i
   expect expected == [none, none, straight_long, straight_long, none]
 }
 
-test "the three needn't be in a row, but have to be among the last four" {
+test "three like patterns make a habit if they're among the last four, in a row or not" {
   memory = Memory { patterns: [across_short, straight_long, across_short] }
   expect memory.adding(across_short).expected() == across_short
   expect memory.adding(across_long).adding(across_short).expected() is none

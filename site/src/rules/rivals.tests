@@ -19,7 +19,11 @@ fn play(rival: Rival, coach: Rival) -> Game {
   game
 }
 
-test "the best choices beat Mabel, and her choices lose to Ines" {
+// This guards the order of the rivals: Ines's choices and legs have to be better than Mabel's. Each
+// is one game from fixed draws, and today both end 5–0. A change to the physics, the named shots or
+// the draws plays other games, and could fairly turn one by bad luck. So try more seeds before you
+// change it, and suspect the change if most of them fail.
+test "you beat Mabel by choosing as Ines would, and lose to Ines by choosing as Mabel would" {
   set_time_limit(120s)
   expect play(:mabel, :ines).winner() == :you
   expect play(:ines, :mabel).winner() == :rival
@@ -64,6 +68,10 @@ test "Noor wins at least 20 of 40 games in which you only press Hit" {
   expect won >= 20
 }
 
+// This guards the first screen's play against being read. The figures are a recording of one rally
+// from fixed draws, and the code from before rivals could read you gave the same. With reading on,
+// that rally has 49 shots. Record them again after a change to the physics, the named shots, Noor's
+// choices or the draws, but never after one to her memory, the mark or the new ball.
 test "the first screen's rally is played just as it would be if rivals couldn't read you" {
   var rng = random.new(3)
   var game = Game(:short, :noor, reads_you: false)
@@ -72,5 +80,6 @@ test "the first screen's rally is played just as it would be if rivals couldn't 
     game.land()
   }
 
-  expect game.points.map(it => (it.shots, it.spot.across, it.spot.depth)) == [(11, 6293, 9256)]
+  expect game.points is [point]
+    and (point.shots, point.spot.across, point.spot.depth) == (11, 6293, 9256)
 }

@@ -16,11 +16,11 @@ test "a true shot hits its spot on any wall, at any strength" (
   expect touch.touch == some(:wall(wall)) and touch.spot == shot.aim.spot()
 }
 
-test "no way strays further than the spread" (shot: Shot, luck: Luck) {
+test "none of a shot's ways strays further than its spread" (shot: Shot, luck: Luck) {
   expect (shot.target(0.4, luck) - Vector.at(shot.aim.spot())).length() <= 0.400001
 }
 
-test "on any wall, the ways lie flat on it, apart from each other and all round the aim" (
+test "a shot's ways lie flat on any wall, apart from each other and all round the aim" (
   shot: Shot,
 ) {
   normal = flight.inward(:wall(shot.aim.wall))

@@ -210,7 +210,7 @@ test "she waits off her usual place, toward the corner where the shot that she e
   expect distance(yours.receiver.place, Place { across, depth }) <= 0.01
 }
 
-test "it's the half in which you meet her serve that counts, and not the one that it comes from" {
+test "after her serve, she leans by the half in which you meet it, and not the one that it's from" {
   mine = first_serve(:noor)
   hers = Turn {
     ..mine,

@@ -33,7 +33,7 @@ test "her best reply follows the mark, and is never shown for an earlier one" {
   expect_threat_to_become(tab, "Her best reply: Kill, 5% winner.")
 }
 
-test "a choice that's changed while its replies are being weighed never has them shown" {
+test "her best reply is never shown for a mark that was cleared while it was being worked out" {
   set_time_limit(2m)
   tab = new_game(rival: "Noor")
   click_on(tab, :court, 960.0, 780.0)
@@ -47,7 +47,7 @@ test "a choice that's changed while its replies are being weighed never has them
   expect threat(tab) == "Her best reply: Kill, 5% winner."
 }
 
-test "the line follows the shot too, and there's none for a fault or while the ball is in play" {
+test "her best reply follows the shot, and there's none for a fault or while the ball is in play" {
   tab = new_game()
   click_on(tab, :court, 280.0, 480.0)
   tab.click("Lob serve")
@@ -89,7 +89,7 @@ fn threat_by_hand(struck: Game) -> Text {
   words
 }
 
-test "in a rally, the reply that's named has just those odds after a true hit" {
+test "in a rally, her best reply has just the odds that were shown, after a true hit" {
   set_time_limit(2m)
   tab = new_game()
   var said = Set<Text>()
@@ -131,7 +131,7 @@ test "she's said to expect a drive after the third, and not while it's only line
   expect expectation(tab) == straight_and_long
 }
 
-test "nothing is said at your serve, but it is on your turn after that" {
+test "what she expects isn't said at your serve, but is on your turn after that" {
   tab = new_game()
   var game = game_with_habit()
   drive(edit game, 1)
@@ -143,7 +143,7 @@ test "nothing is said at your serve, but it is on your turn after that" {
   expect expectation(tab) == straight_and_long
 }
 
-test "it's said as you return her serve, and forgotten in a new game" {
+test "what she expects is said as you return her serve, and is forgotten in a new game" {
   set_time_limit(2m)
   tab = new_game()
   open_game(tab, game_with_habit())
@@ -236,7 +236,9 @@ test "no touch that scrolls the page changes the shot, wherever it lands and how
   set_time_limit(5m)
   part: Text = each("Strength", "Hard serve", "Clear mark", "Hit", css("#plan"))
   tab = new_game(device: touch_screen(375, 553))
-  for key in ["2", "i", each("shift", "w")] { tab.press(key) }
+  for key in ["2", "i"] { tab.press(key) }
+  is_set_by_hand = each(false, true)
+  if is_set_by_hand { tab.press("w") }
   wait_for_best_reply()
   lined_up = tab.screen()
 

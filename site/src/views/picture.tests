@@ -25,7 +25,7 @@ test "a click on the tin aims there, and the forecast comes true" {
   expect score(tab) == ["0", "1"]
 }
 
-test "the bar is as long as the odds that are printed under it" {
+test "each part of the odds bar is as long as the odds that are printed under it" {
   tab = new_game()
   for key in ["shift+down", "shift+down"] { tab.press(key) }
   expect tab.texts(css(".odds li")) == ["Winner 0%", "Returned 65%", "Fault 35%"]
@@ -103,22 +103,6 @@ test "a second finger neither takes over a drag nor ends it" {
   expect shown_mark(tab) == no_mark and aim(tab) == before
 }
 
-test "a canceled touch takes back only what it moved" {
-  set_time_limit(2m)
-  (y, first, meanwhile) =
-    each((600.0, "shift", "up"), (600.0, "k", "2"), (600.0, "k", "c"), (300.0, "shift", "k"))
-
-  (tab, untouched) = (new_game(), new_game())
-  for key in [first, meanwhile] { untouched.press(key) }
-
-  tab.press(first)
-  tab.finger_down(css("#court"), 400.0, y)
-  tab.press(meanwhile)
-  tab.cancel_touch()
-  wait_for_best_reply()
-  expect tab.screen() == untouched.screen()
-}
-
 test "on a phone, a tap on the plan's floor marks it, and a scroll from there doesn't" {
   tab = new_game()
   tab.resize(390, 664)
@@ -155,19 +139,43 @@ test "a touch that's canceled takes back its aim on either picture, and stops ai
   expect touched != before and aim(tab) == before
 }
 
-test "a canceled touch leaves the page as if it had never been, whatever is pressed meanwhile" {
-  set_time_limit(2m)
-  (canvas, x, y) = each(("#court", 400.0, 300.0), ("#plan", 70.0, 150.0))
-  (first, meanwhile) = each(("2", "shift"), ("up", "shift"), ("1", "w"), ("1", "2"))
-  (tab, untouched) = (new_game(), new_game())
-  for key in [first, meanwhile] { untouched.press(key) }
+// The keys that are pressed before a touch, and while it's down.
+data Presses { before: List<Text> = [], during: List<Text> = [] }
 
-  tab.press(first)
+// The page ends up the same as one that had the keys and no touch.
+fn expect_canceled_touch_to_leave_no_trace(canvas: Str, x: F64, y: F64, presses: Presses) {
+  (tab, untouched) = (new_game(), new_game())
+  for key in presses.before + presses.during { untouched.press(key) }
+
+  for key in presses.before { tab.press(key) }
   tab.finger_down(css(canvas), x, y)
-  tab.press(meanwhile)
+  for key in presses.during { tab.press(key) }
   tab.cancel_touch()
   wait_for_best_reply()
   expect tab.screen() == untouched.screen()
+}
+
+test "a canceled touch on the floor takes back its mark, and leaves what keys did meanwhile" {
+  set_time_limit(2m)
+  presses = each(
+    Presses { during: ["up"] },
+    Presses { before: ["k"], during: ["2"] },
+    Presses { before: ["k"], during: ["c"] },
+  )
+  expect_canceled_touch_to_leave_no_trace("#court", 400.0, 600.0, presses)
+}
+
+test "a canceled touch on a wall takes back its aim, and leaves what keys did meanwhile" {
+  set_time_limit(2m)
+  (canvas, x, y) = each(("#court", 400.0, 300.0), ("#plan", 70.0, 150.0))
+  presses = each(
+    Presses { before: ["2"] },
+    Presses { before: ["up"] },
+    Presses { before: ["1"], during: ["w"] },
+    Presses { before: ["1"], during: ["2"] },
+    Presses { during: ["k"] },
+  )
+  expect_canceled_touch_to_leave_no_trace(canvas, x, y, presses)
 }
 
 test "a touch that outlasts its turn does nothing to the next one's shot" {

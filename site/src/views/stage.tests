@@ -80,7 +80,7 @@ test "on a small phone on its side, a large court and the controls are all in si
   expect tab.bounding_box(css("#court")).width >= F64(width) / 2.0
 }
 
-test "so they are on any screen that's wider than it's tall, from the smallest phone's up" {
+test "the court and the controls are in sight, side by side, on any screen that's wider than tall" {
   set_time_limit(3m)
   tab = habit_on_screen(1280, 800)
   for width in [480, 568, 600, 640, 641, 740, 844, 1024, 1366] {
@@ -92,7 +92,7 @@ test "so they are on any screen that's wider than it's tall, from the smallest p
   }
 }
 
-test "what she expects and her best reply are in sight with the rest, on small phones either way up" {
+test "what she expects and her best reply are in sight with Hit, on small phones either way up" {
   set_time_limit(3m)
   tab = habit_on_screen(375, 553)
   phones = [(375, 553), (568, 320), (640, 360), (320, 568), (360, 609), (390, 640), (414, 700)]
@@ -149,7 +149,7 @@ fn won_in_corner() -> Game {
   game
 }
 
-test "at 0–4, a new ball moves no button, and all three are in sight with the call and the heat" {
+test "at 0–4, a new ball moves no button, and the buttons, the call and the heat are in sight" {
   set_time_limit(2m)
   (width, height) = each((568, 320), (320, 568), (375, 553), (1280, 700))
   var game = about_to_trail_by(4)
@@ -165,7 +165,7 @@ test "at 0–4, a new ball moves no button, and all three are in sight with the 
   expect_in_sight(tab, call_parts, width, height)
 }
 
-test "so they are under the longest call, on small screens and large" {
+test "between rallies, the longest call, the heat and the buttons are in sight on any screen" {
   set_time_limit(3m)
   tab = new_tab(device: touch_screen(1280, 800))
   open_game(tab, won_in_corner())
@@ -202,7 +202,7 @@ test "a game that's lost on a small phone has all three buttons in sight" {
   expect_in_sight(tab, three_buttons, width, height)
 }
 
-test "so it has under the longest words, whoever wins, on any screen from the smallest up" {
+test "a finished game's buttons are in sight under the longest call and score, on any screen" {
   set_time_limit(10m)
 
   // One side is 11–10 up, and is about to serve. Mabel's name is the longest.
