@@ -1,7 +1,7 @@
 import test_tabs { BrowserTab, becomes_true, css, wait }
 import ./playing {
-  aim, leave_game, new_game, new_tab, shown_heat, shown_record, tallies, throw_ball, throw_rally,
-  touch_screen, wait_for_pause,
+  aim, new_game, new_tab, one_loss, shown_heat, shown_record, tallies, throw_ball, throw_rally,
+  touch_screen,
 }
 
 with test_tabs
@@ -32,52 +32,7 @@ test "a game against Ines is called, recorded and played again in her name" {
   tab.click("Play again")
   expect tab.texts(css(".tally .name")) == ["You", "Ines"]
   tab.click("Leave the game")
-  expect shown_record(tab) == ["You've won 0 and lost 1."] and tallies(tab) == ["Ines 0–1"]
-}
-
-test "the first screen plays on by itself, and records nothing" {
-  set_time_limit(2m)
-  tab = new_tab()
-  wait(90s)
-  expect tab.is_visible("Play Mabel") and tab.stored(:local, "record") is none
-}
-
-test "leaving is free before the first serve, and after it asks first and is one loss" {
-  tab = new_game(rival: "Ines")
-  tab.click("Leave the game")
-  expect tab.is_visible("Play Ines") and tab.stored_keys(:local) == []
-
-  tab.click("Play Ines")
-  tab.click("Hit")
-  wait_for_pause(tab)
-  before = tab.screen()
-  tab.click("Leave the game")
-  expect tab.is_visible("It counts as a loss to Ines.")
-  tab.click("Keep playing")
-  expect tab.screen() == before and tab.stored(:local, "record") is none
-
-  leave_game(tab)
-  expect shown_record(tab) == ["You've won 0 and lost 1."]
-  tab.reload()
-  expect shown_record(tab) == ["You've won 0 and lost 1."] and tallies(tab) == ["Ines 0–1"]
-}
-
-test "a game that's left while its last ball is in the air is one loss" {
-  set_time_limit(2m)
-  tab = new_game()
-  for _ in 0..4 {
-    throw_rally(tab)
-    tab.click("Next rally")
-  }
-
-  wait_for_pause(tab)
-  throw_ball(tab)
-  tab.click("Leave the game")
-  wait(5s)
-  expect tab.is_visible("It counts as a loss to Mabel.")
-  tab.click("Leave")
-  wait(5s)
-  expect shown_record(tab) == ["You've won 0 and lost 1."]
+  expect shown_record(tab) == one_loss and tallies(tab) == ["Ines 0–1"]
 }
 
 type Motion = ball_in_air | rival_about_to_serve | replay
@@ -102,15 +57,6 @@ test "whatever is moving waits while a dialog covers it, and goes on afterward" 
   expect tab.texts(css(".stage, .panel")) == covered
   tab.press("escape")
   expect becomes_true(5s, () => tab.texts(css(".stage, .panel")) != covered)
-}
-
-test "a saved record that can't be read counts as none" {
-  tab = new_tab()
-  tab.store(:local, "record", `{"results":{"noor":{"won":3,"lost":1}}}`)
-  expect shown_record(tab) == ["You've won 3 and lost 1."]
-  tab.store(:local, "record", "rubbish")
-  tab.reload()
-  expect shown_record(tab) == [] and tab.is_visible("Play Mabel")
 }
 
 test "turning the sound off is remembered, and doesn't take Space from the game" {

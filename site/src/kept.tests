@@ -1,10 +1,9 @@
-import random
 import test_tabs { BrowserTab, TestColor, becomes_true, css, wait }
 import ./picture/camera
 import ./playing {
-  ball_changed, breaths, color_at, colors_at, has_stopped, is_playing, is_your_turn, leave_game,
-  leave_if_playing, new_game, new_tab, open_game, score, shown_heat, shown_record, stored_entry,
-  stored_game, throw_ball, throw_rallies, throw_rally, wait_for_best_reply, wait_for_pause,
+  ball_changed, breaths, color_at, colors_at, has_stopped, is_your_turn, leave_game, new_game,
+  new_tab, one_loss, open_game, score, shown_heat, shown_record, stored_entry, stored_game,
+  throw_ball, throw_rallies, throw_rally, wait_for_best_reply, wait_for_pause,
 }
 import ./rules/court { Place, Spot }
 import ./rules/habit { Memory }
@@ -13,8 +12,6 @@ import ./rules/stroke { Turn }
 import ./rules/vector { Vector }
 
 with test_tabs
-
-const one_loss: List<Text> = ["You've won 0 and lost 1."]
 
 // The page's words, both players' breath, and the plan's colors where they and the ball should be.
 fn seen_of(tab: BrowserTab, turn: Turn) -> (Text, List<Int>, List<TestColor>) {
@@ -85,20 +82,6 @@ test "a reload neither takes back a new ball nor gives another" {
   tab.reload()
   expect tab.is_disabled("New ball") and not tab.is_visible(ball_changed)
   expect shown_heat(tab) == warmed and warmed != "20.0 °C"
-}
-
-test "once a game is over, the page opens on the first screen, with it on the record once" {
-  set_time_limit(2m)
-  tab = new_game()
-  throw_rallies(tab, 4)
-  tab.click("Next rally")
-  wait_for_pause(tab)
-  throw_ball(tab)
-  tab.reload()
-  wait_for_pause(tab)
-  expect tab.is_visible("Mabel wins the game, 5–0")
-  for _ in 0..2 { tab.reload() }
-  expect shown_record(tab) == one_loss
 }
 
 test "a kept game that can't be read opens the first screen, and leaves the record alone" {
@@ -213,16 +196,6 @@ test "a tab that slept while its game was taken, or ended, can't change it or co
   expect tab.stored(:local, "game") == theirs and tab.stored(:local, "record") is none
 }
 
-test "a game that's put back just after it was counted isn't played again" {
-  tab = new_game()
-  tab.click("Hit")
-  ended = tab.stored(:local, "game")
-  leave_game(tab)
-  tab.store(:local, "game", ended)
-  tab.reload()
-  expect shown_record(tab) == one_loss
-}
-
 test "play goes on when the game can't be kept, and the browser asks only for as long as that" {
   set_time_limit(2m)
   tab = new_game()
@@ -283,75 +256,6 @@ test "a game that couldn't be kept leaves another tab's alone, and is a loss whe
   unkept.reload()
   leave_game(unkept)
   expect shown_record(unkept) == one_loss + one_loss
-}
-
-test "a result that the browser had no room for isn't lost, or counted twice" {
-  set_time_limit(2m)
-  tab = new_game()
-  throw_rally(tab)
-  tab.set_storage_full(true)
-  leave_game(tab)
-
-  // Given room, a reload or the next game saves the result. Without it, a reload brings back the
-  // game.
-  (has_room, plays_again) = each((false, false), (true, false), (true, true))
-  tab.set_storage_full(not has_room)
-  if plays_again {
-    for button in ["Noor", "Play Noor", "Hit"] { tab.click(button) }
-  }
-
-  tab.reload()
-  tab.set_storage_full(false)
-  expect is_playing(tab) == (plays_again or not has_room)
-  leave_if_playing(tab)
-  tab.reload()
-  expect shown_record(tab) == (if plays_again { one_loss + one_loss } else { one_loss })
-}
-
-// Presses the main button, and returns true if that struck a game's first serve.
-fn press_on(tab: BrowserTab) -> Bool {
-  is_first_serve = shown_heat(tab) == "20.0 °C"
-  if is_your_turn(tab) {
-    if is_first_serve { tab.click("Hit") } else { throw_ball(tab) }
-  } else if tab.is_enabled(css(".hit")) {
-    tab.click(css(".hit"))
-  }
-
-  is_first_serve
-}
-
-test "however three tabs are played, left and reloaded, each game that was served counts once" {
-  set_time_limit(5m)
-  var rng = random.new(each(1, 2)), served = 0
-  tabs = [new_tab(), new_tab(), new_tab()]
-  for _ in 0..80 {
-    tab = tabs[rng.below(3)]
-    players = tabs.filter(is_playing)
-    expect players.size <= 1
-    player = players.first() else tab
-    match rng.below(10) {
-      0 => leave_if_playing(player)
-      1 | 2 => {
-        before = players.first().map(it => (score(it), shown_heat(it))) else ([], "")
-        tab.reload()
-        expect (score(tab), shown_heat(tab)) == before
-      }
-      3 | 4 => wait(2s)
-      5 | 6 => if press_on(tab) { served += 1 }
-      else => if press_on(player) { served += 1 }
-    }
-
-    wait(600ms)
-  }
-
-  for tab in tabs { leave_if_playing(tab) }
-  expect served >= 3
-  for tab in tabs {
-    tab.reload()
-    expect any won in 0..=served {
-      shown_record(tab) == ["You've won {won} and lost {served - won}."]
-    }
-  }
 }
 
 test "a shot, yours or hers, ends as it was going to however often it's reloaded" {
@@ -487,7 +391,8 @@ test "a game that's 500–500, and 200 shots into a rally, opens and plays on" {
   open_game(tab, game)
   expect score(tab) == ["500", "500"] and shown_heat(tab) == "45.0 °C"
 
-  // Ines served, so the next shot is hers, and the one after it is yours.
+  // Ines served, so the next shot is hers, and the one after it is yours. That's a fault with the
+  // test's fixed draws, though with others it could stray over the tin.
   throw_rally(tab)
   expect tab.texts(css(".points li:first-child :is(strong, small)")) == ["500–501", "202 shots"]
 }

@@ -1,8 +1,8 @@
 import test_tabs { BrowserTab, css, role, wait }
 import ./playing {
-  aim, ball_changed, click_on, is_your_turn, line_up_fault, new_game, new_tab, no_mark, open_game,
-  score, shown_heat, shown_mark, shown_record, stored_game, throw_ball, throw_rallies, throw_rally,
-  wait_for_pause,
+  aim, ball_changed, click_on, is_your_turn, line_up_fault, new_game, new_tab, no_mark, one_loss,
+  open_game, score, shown_heat, shown_mark, shown_record, stored_game, throw_ball, throw_rallies,
+  throw_rally, wait_for_pause,
 }
 import ./rules/game { Game }
 import ./rules/mark { Mark }
@@ -234,7 +234,7 @@ test "Space presses Replay that's tabbed to, and each of a finished game's butto
   expect tab.texts(css(".caption")) == ["Replay"]
   tab_to(tab, "Play again")
   tab.press("space")
-  expect is_still_to_serve(tab) and shown_record(new_tab()) == ["You've won 0 and lost 1."]
+  expect is_still_to_serve(tab) and shown_record(new_tab()) == one_loss
 
   throw_rallies(tab, 5)
   tab_to(tab, "Choose a rival")

@@ -91,6 +91,8 @@ pub fn breaths(tab: BrowserTab) -> List<Int> {
 
 pub fn shown_record(tab: BrowserTab) -> List<Text> { tab.texts(css(".results")) }
 
+pub const one_loss: List<Text> = ["You've won 0 and lost 1."]
+
 // The first screen's record, as in "Mabel 0–1", with the wins first.
 pub fn tallies(tab: BrowserTab) -> List<Text> {
   names = tab.texts(css(".choice:has(.results) strong"))

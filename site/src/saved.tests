@@ -1,13 +1,113 @@
+// The tests of the record: what counts as a result, and that each is saved exactly once.
 import random
-import test_tabs { BrowserTab, css }
+import test_tabs { BrowserTab, css, wait }
 import ./playing {
-  Device, has_stopped, is_playing, leave_game, leave_if_playing, new_game, new_tab, open_game,
-  shown_record, tallies, throw_rallies, wait_for_pause,
+  Device, has_stopped, is_playing, is_your_turn, leave_game, leave_if_playing, new_game, new_tab,
+  one_loss, open_game, score, shown_heat, shown_record, tallies, throw_ball, throw_rallies,
+  throw_rally, wait_for_pause,
 }
 import ./rules/game { Game }
 import ./rules/samples { drive, give_up_rally, into_tin }
 
 with test_tabs
+
+test "the first screen plays on by itself, and records nothing" {
+  set_time_limit(2m)
+  tab = new_tab()
+  wait(90s)
+  expect tab.is_visible("Play Mabel") and tab.stored(:local, "record") is none
+}
+
+test "leaving is free before the first serve, and after it asks first and is one loss" {
+  tab = new_game(rival: "Ines")
+  tab.click("Leave the game")
+  expect tab.is_visible("Play Ines") and tab.stored_keys(:local) == []
+
+  tab.click("Play Ines")
+  tab.click("Hit")
+  wait_for_pause(tab)
+  before = tab.screen()
+  tab.click("Leave the game")
+  expect tab.is_visible("It counts as a loss to Ines.")
+  tab.click("Keep playing")
+  expect tab.screen() == before and tab.stored(:local, "record") is none
+
+  leave_game(tab)
+  expect shown_record(tab) == one_loss
+  tab.reload()
+  expect shown_record(tab) == one_loss and tallies(tab) == ["Ines 0–1"]
+}
+
+test "a game that's left while its last ball is in the air is one loss" {
+  set_time_limit(2m)
+  tab = new_game()
+  for _ in 0..4 {
+    throw_rally(tab)
+    tab.click("Next rally")
+  }
+
+  wait_for_pause(tab)
+  throw_ball(tab)
+  tab.click("Leave the game")
+  wait(5s)
+  expect tab.is_visible("It counts as a loss to Mabel.")
+  tab.click("Leave")
+  wait(5s)
+  expect shown_record(tab) == one_loss
+}
+
+test "a game ends at five points, and goes on the record just once" {
+  set_time_limit(120s)
+  tab = new_game()
+  for lost in 1..=5 {
+    throw_rally(tab)
+    expect score(tab) == ["0", "{lost}"] and tab.count(css(".points li")) == lost
+    expect tab.is_visible("Game ball") == (lost == 4)
+    if lost < 5 { tab.click("Next rally") }
+  }
+
+  expect tab.is_visible("Mabel wins the game, 5–0") and not tab.is_visible("Next rally")
+  expect tab.texts(css(".points strong")) == ["0–5", "0–4", "0–3", "0–2", "0–1"]
+  wait(5s)
+  tab.click("Play again")
+  expect score(tab) == ["0", "0"] and shown_heat(tab) == "20.0 °C"
+
+  tab.reload()
+  expect shown_record(tab) == one_loss
+}
+
+test "once a game is over, the page opens on the first screen, with it on the record once" {
+  set_time_limit(2m)
+  tab = new_game()
+  throw_rallies(tab, 4)
+  tab.click("Next rally")
+  wait_for_pause(tab)
+  throw_ball(tab)
+  tab.reload()
+  wait_for_pause(tab)
+  expect tab.is_visible("Mabel wins the game, 5–0")
+  for _ in 0..2 { tab.reload() }
+  expect shown_record(tab) == one_loss
+}
+
+test "a game that's put back just after it was counted isn't played again" {
+  tab = new_game()
+  tab.click("Hit")
+  ended = tab.stored(:local, "game")
+  leave_game(tab)
+  tab.store(:local, "game", ended)
+  tab.reload()
+  expect shown_record(tab) == one_loss
+}
+
+test "a saved record that can't be read counts as none" {
+  tab = new_tab()
+  tab.store(:local, "record", `{"results":{"noor":{"won":3,"lost":1}}}`)
+  expect shown_record(tab) == ["You've won 3 and lost 1."]
+  tab.store(:local, "record", "rubbish")
+  tab.reload()
+  expect shown_record(tab) == [] and tab.is_visible("Play Mabel")
+}
 
 test "a game ends as usual when the record has no room for another loss" {
   set_time_limit(2m)
@@ -17,6 +117,75 @@ test "a game ends as usual when the record has no room for another loss" {
   expect tab.is_visible("Mabel wins the game, 5–0")
   for _ in 0..2 { tab.reload() }
   expect shown_record(tab) == ["You've won 2 and lost 72057594037927936."]
+}
+
+// Presses the main button, and returns true if that struck a game's first serve.
+fn press_on(tab: BrowserTab) -> Bool {
+  is_first_serve = shown_heat(tab) == "20.0 °C"
+  if is_your_turn(tab) {
+    if is_first_serve { tab.click("Hit") } else { throw_ball(tab) }
+  } else if tab.is_enabled(css(".hit")) {
+    tab.click(css(".hit"))
+  }
+
+  is_first_serve
+}
+
+test "however three tabs are played, left and reloaded, each game that was served counts once" {
+  set_time_limit(5m)
+  var rng = random.new(each(1, 2)), served = 0
+  tabs = [new_tab(), new_tab(), new_tab()]
+  for _ in 0..80 {
+    tab = tabs[rng.below(3)]
+    players = tabs.filter(is_playing)
+    expect players.size <= 1
+    player = players.first() else tab
+    match rng.below(10) {
+      0 => leave_if_playing(player)
+      1 | 2 => {
+        before = players.first().map(it => (score(it), shown_heat(it))) else ([], "")
+        tab.reload()
+        expect (score(tab), shown_heat(tab)) == before
+      }
+      3 | 4 => wait(2s)
+      5 | 6 => if press_on(tab) { served += 1 }
+      else => if press_on(player) { served += 1 }
+    }
+
+    wait(600ms)
+  }
+
+  for tab in tabs { leave_if_playing(tab) }
+  expect served >= 3
+  for tab in tabs {
+    tab.reload()
+    expect any won in 0..=served {
+      shown_record(tab) == ["You've won {won} and lost {served - won}."]
+    }
+  }
+}
+
+test "a result that the browser had no room for isn't lost, or counted twice" {
+  set_time_limit(2m)
+  tab = new_game()
+  throw_rally(tab)
+  tab.set_storage_full(true)
+  leave_game(tab)
+
+  // Given room, a reload or the next game saves the result. Without it, a reload brings back the
+  // game.
+  (has_room, plays_again) = each((false, false), (true, false), (true, true))
+  tab.set_storage_full(not has_room)
+  if plays_again {
+    for button in ["Noor", "Play Noor", "Hit"] { tab.click(button) }
+  }
+
+  tab.reload()
+  tab.set_storage_full(false)
+  expect is_playing(tab) == (plays_again or not has_room)
+  leave_if_playing(tab)
+  tab.reload()
+  expect shown_record(tab) == (if plays_again { one_loss + one_loss } else { one_loss })
 }
 
 fn says_unsaved(tab: BrowserTab) -> Bool {

@@ -64,26 +64,6 @@ test "a serve that's just above the line is sometimes good, and sometimes a faul
   }
 }
 
-test "a game ends at five points, and goes on the record just once" {
-  set_time_limit(120s)
-  tab = new_game()
-  for lost in 1..=5 {
-    throw_rally(tab)
-    expect score(tab) == ["0", "{lost}"] and tab.count(css(".points li")) == lost
-    expect tab.is_visible("Game ball") == (lost == 4)
-    if lost < 5 { tab.click("Next rally") }
-  }
-
-  expect tab.is_visible("Mabel wins the game, 5–0") and not tab.is_visible("Next rally")
-  expect tab.texts(css(".points strong")) == ["0–5", "0–4", "0–3", "0–2", "0–1"]
-  wait(5s)
-  tab.click("Play again")
-  expect score(tab) == ["0", "0"] and shown_heat(tab) == "20.0 °C"
-
-  tab.reload()
-  expect shown_record(tab) == ["You've won 0 and lost 1."]
-}
-
 test "a game to 11 is played to 11, and so is the one after it" {
   set_time_limit(3m)
   tab = new_tab()
