@@ -28,6 +28,22 @@ test "a fault is blamed on whoever lost the point" {
 
 expect degrees(205) == "20.5 °C"
 
+test warmth {
+  249 => "Cold ball"
+  250 => "Warm ball"
+  319 => "Warm ball"
+  320 => "Lively ball"
+  399 => "Lively ball"
+  400 => "Hot ball"
+}
+
+test difficulty {
+  24 => "an easy ball"
+  25 => "an awkward ball"
+  59 => "an awkward ball"
+  60 => "a desperate ball"
+}
+
 test "the forecast tells a cold drop from a hot one" {
   drop = samples.at_front(500, 700, 8)
   early = samples.easy_ball(heat.cold).play(drop, 0)

@@ -1,8 +1,8 @@
 import test_tabs { BrowserTab, css, role, wait }
 import ./playing {
-  aim, ball_changed, click_on, is_your_turn, line_up_fault, new_game, new_tab, no_mark, one_loss,
-  open_game, score, shown_heat, shown_mark, shown_record, stored_game, throw_ball, throw_rallies,
-  throw_rally, wait_for_pause,
+  aim, ball_changed, click_on, is_your_turn, line_up_fault, lit, new_game, new_tab, no_mark,
+  one_loss, open_game, score, shown_heat, shown_mark, shown_record, stored_game, throw_ball,
+  throw_rallies, throw_rally, wait_for_best_reply, wait_for_pause,
 }
 import ./rules/game { Game }
 import ./rules/mark { Mark }
@@ -21,6 +21,27 @@ test "a shot can be aimed, weighed and played by the keyboard alone" {
   expect tab.attribute("Lob serve", "aria-pressed") == "true"
   tab.press("space")
   expect tab.is_visible("The ball is in play")
+}
+
+test "at a serve, 3 to 6 pick nothing, and W and S stop at strengths 100 and 1" {
+  set_time_limit(2m)
+  tab = new_game()
+  wait_for_best_reply()
+  before = tab.screen()
+  for key in ["3", "4", "5", "6"] {
+    tab.press(key)
+    expect tab.screen() == before
+  }
+
+  expect lit(tab) == ["Hard serve"] and tab.value("Strength") == "55"
+  for (key, presses, short, limit) in [("w", 15, "97", "100"), ("s", 33, "4", "1")] {
+    for _ in 1..presses { tab.press(key) }
+    expect tab.value("Strength") == short
+    for _ in 0..2 {
+      tab.press(key)
+      expect tab.value("Strength") == limit and lit(tab) == []
+    }
+  }
 }
 
 test "a mark can be placed, moved, cleared and played by the keyboard alone" {
@@ -213,6 +234,15 @@ test "Space presses a named shot or Clear mark that's tabbed to, and hits after 
   tab.click("Hard serve")
   tab.press("space")
   expect tab.is_visible("The ball is in play")
+}
+
+test "Space hits after a click on the court, though a named shot had been tabbed to" {
+  tab = new_game()
+  tab_to(tab, "Lob serve")
+  click_on(tab, :court, 500.0, 320.0)
+  tab.press("space")
+  expect tab.is_visible("The ball is in play") and shown_heat(tab) == "21.0 °C"
+  expect stored_game(tab).rally.map(it => it.shot.strength) == [55]
 }
 
 test "Space presses Replay that's tabbed to, and each of a finished game's buttons" {

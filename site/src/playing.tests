@@ -156,6 +156,9 @@ pub fn color_at(tab: BrowserTab, canvas: Canvas, x: F64, y: F64) -> TestColor {
   colors_at(tab, canvas, [(x, y)])[0]
 }
 
+// The named shot that's lit, or on the first screen the length of the game.
+pub fn lit(tab: BrowserTab) -> List<Text> { tab.texts(css("[aria-pressed='true']")) }
+
 pub fn aim(tab: BrowserTab) -> Text { tab.texts(css(".aim")).join("") }
 
 pub fn shown_mark(tab: BrowserTab) -> Text { tab.texts(css(".wait")).join("") }

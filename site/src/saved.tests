@@ -238,6 +238,19 @@ test "a result that's waiting is saved once, as its tab reloads or closes" {
   }
 }
 
+test "a stored record and a waiting result open as their sum, after any reload and in any tab" {
+  set_time_limit(2m)
+  tab = new_tab()
+  tab.store(:local, "record", `{"results":{"noor":{"won":2,"lost":1}},"latest_game":"b"}`)
+  tab.store(:session, "waiting", `[{"game_id":"a","rival":"ines","winner":"you","is_shared":true}]`)
+  for _ in 0..2 {
+    tab.reload()
+    expect tallies(tab) == ["Noor 2–1", "Ines 1–0"]
+  }
+
+  expect tallies(new_tab()) == ["Noor 2–1", "Ines 1–0"]
+}
+
 // It's 4–0, and Mabel's return is on its way to the tin.
 fn about_to_win() -> Game {
   var game = Game(:short, :mabel)

@@ -1,7 +1,7 @@
 import test_tabs { BrowserTab, TestColor, css, wait }
 import ./playing {
-  breaths, colors_at, is_your_turn, leave_game, new_game, new_tab, open_game, score, shown_heat,
-  shown_record, stored_game, tallies, throw_rallies, throw_rally, wait_for_pause,
+  Device, breaths, colors_at, is_your_turn, leave_game, new_game, new_tab, open_game, score,
+  shown_heat, shown_record, stored_game, tallies, throw_rallies, throw_rally, wait_for_pause,
 }
 import ./rules/samples { drive }
 
@@ -96,6 +96,20 @@ test "a replay comes back to the same call, and awards nothing" {
 fn glimpse(tab: BrowserTab) -> (List<Text>, List<TestColor>) {
   floor = List.filled_by(40, i => (200.0 + 50.0 * F64(i % 10), 480.0 + 48.0 * F64(i / 10)))
   (tab.texts(css(".caption p")), colors_at(tab, :court, floor))
+}
+
+test "with reduced motion the first screen's picture is still, but a game plays as usual" {
+  set_time_limit(2m)
+  reduces_motion = each(false, true)
+  tab = new_tab(device: Device { reduces_motion })
+  opened = glimpse(tab)
+  wait(5s)
+  expect (glimpse(tab) == opened) == reduces_motion
+
+  for button in ["Play Mabel", "Hit"] { tab.click(button) }
+  expect tab.is_visible("The ball is in play")
+  wait_for_pause(tab)
+  expect is_your_turn(tab) and stored_game(tab).rally.size == 2
 }
 
 // Watches a replay to its end, and presses N once this many glimpses have been taken.

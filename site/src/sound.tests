@@ -1,5 +1,5 @@
 import test_tabs { wait }
-import ./playing { new_game, throw_rally, wait_for_pause }
+import ./playing { click_on, leave_game, new_game, stored_game, throw_rally, wait_for_pause }
 
 // A browser would drop a tone that came before it was woken, so here that fails the test.
 shared type FakeSpeaker { is_awake: Bool = false }
@@ -34,6 +34,31 @@ test "the racket and the wall sound, and nothing does while the sound is off" {
   tab.click("Next rally")
   wait(2s)
   expect heard()[2] == racket_pitch
+}
+
+test "a serve into the tin is the racket, a knock and three ringing tones, and then two that fall" {
+  set_time_limit(2m)
+  tab = new_game()
+
+  // The spread is taller than the tin, so a serve that's drawn to miss it is taken again.
+  for _ in 0..10 {
+    click_on(tab, :court, 500.0, 459.0)
+    tab.click("Hit")
+    if stored_game(tab).rally[0].outcome == :fault(:tin) { break }
+    leave_game(tab)
+    tab.click("Play Mabel")
+  }
+
+  before = heard().size
+  wait_for_pause(tab)
+  wait(3s)
+  expect tab.is_visible("Your serve hit the tin.")
+  expect heard()[before..before + 2] == [racket_pitch, wall_pitch]
+  begun_at = Speaker.play.calls[before + 2..].map(call => call.args.tone.from)
+  expect begun_at == [620.0, 913.0, 1370.0, 329.6, 261.6]
+
+  delays = Speaker.play.calls[before + 5..].map(call => call.args.tone.delay)
+  expect delays[0] < delays[1]
 }
 
 test "the sound stays off across a reload, and comes back when it's turned on" {

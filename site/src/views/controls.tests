@@ -1,14 +1,27 @@
 import test_tabs { BrowserTab, css, wait }
 import ../playing {
-  click_on, is_your_turn, leave_game, line_up_fault, new_game, open_game, shown_heat, stored_game,
-  throw_rally, touch_screen, wait_for_best_reply, wait_for_pause,
+  click_on, is_your_turn, leave_game, line_up_fault, new_game, new_tab, open_game, shown_heat,
+  stored_game, throw_rally, touch_screen, wait_for_best_reply, wait_for_pause,
 }
-import ../rules/game { Game }
+import ../rules/game { Bookmark, Game }
 import ../rules/repertoire
 import ../rules/rivals { Rival }
 import ../rules/samples { drive, game_with_habit, give_up_rally }
 
 with test_tabs
+
+test "the thermometer names the ball by the heat that it shows" {
+  set_time_limit(2m)
+  tab = new_tab()
+  for (heat, words) in [
+    (249, "Cold ball 24.9 °C"), (250, "Warm ball 25.0 °C"), (319, "Warm ball 31.9 °C"),
+    (320, "Lively ball 32.0 °C"), (399, "Lively ball 39.9 °C"), (400, "Hot ball 40.0 °C"),
+  ] {
+    bookmark = Bookmark { ..Game(:short, :mabel).bookmark(), heat }
+    open_game(tab, Game.resume(bookmark) else panic("a serve may be at any heat"))
+    expect tab.texts(css(".thermometer span")).join(" ") == words
+  }
+}
 
 fn threat(tab: BrowserTab) -> Text { tab.texts(css(".threat")).join("") }
 

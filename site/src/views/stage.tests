@@ -11,6 +11,24 @@ import ../rules/stroke { Side }
 
 with test_tabs
 
+test "the court says how to aim until you first do, and again only after a reload" {
+  hint = "Click or drag on a wall to aim"
+  tab = new_game()
+  expect tab.is_visible(hint)
+  for key in ["i", "w", "2"] {
+    tab.press(key)
+    expect tab.is_visible(hint)
+  }
+
+  tab.press("up")
+  expect not tab.is_visible(hint)
+  for button in ["Leave the game", "Play Mabel"] { tab.click(button) }
+  expect tab.is_visible("Your serve") and not tab.is_visible(hint)
+  tab.reload()
+  tab.click("Play Mabel")
+  expect tab.is_visible(hint)
+}
+
 // A game on a touch screen of this size, at your first turn after the serve.
 fn rally_on_screen(width: Int, height: Int) -> BrowserTab {
   tab = new_game(device: touch_screen(width, height))
