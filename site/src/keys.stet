@@ -2,18 +2,12 @@
 import browser
 import widgets/shortcuts { Command, Keys }
 import ./kept
+import ./lineup { Change }
 import ./rules/repertoire { Kind }
 import ./session
 import ./sound
 
-type Order =
-  | hit
-  | choose(Kind)
-  | nudge(clockwise: Int, up: Int)
-  | strengthen(Int)
-  | nudge_mark(right: Int, back: Int)
-  | clear_mark
-  | new_ball
+type Order = hit | new_ball | line_up(Change)
 
 var listener = shortcuts.Listener()
 
@@ -35,21 +29,30 @@ const mark_keys: List<(Text, Int, Int)> = [
 
 fn command(keys: Keys, id: Order, label: Str) -> Command<Order> { Command { id, label, keys } }
 
+fn lining_up(keys: Keys, change: Change, label: Str) -> Command<Order> {
+  command(keys, :line_up(change), label)
+}
+
 fn aiming_commands(kinds: [Kind]) -> List<Command<Order>> {
   var commands: List<Command<Order>> = [
-    command("w", :strengthen(3), "Harder"),
-    command("s", :strengthen(-3), "Softer"),
-    command("c", :clear_mark, "Clear the mark"),
+    lining_up("w", :strengthen(3), "Harder"),
+    lining_up("s", :strengthen(-3), "Softer"),
+    lining_up("c", :set_mark(none), "Clear the mark"),
   ]
-  for i, kind in kinds { commands.push(command("{i + 1}", :choose(kind), kind.label)) }
+  for i, kind in kinds {
+    commands.push(lining_up("{i + 1}", :choose(kind), kind.label))
+  }
+
   for (key, clockwise, up) in arrows {
-    commands.push(command(key, :nudge(clockwise, up), "Aim {key}"))
-    commands.push(command("shift+{key}", :nudge(5 * clockwise, 5 * up), "Aim further {key}"))
+    commands.push(lining_up(key, :nudge_aim(clockwise, up), "Aim {key}"))
+    commands.push(lining_up("shift+{key}", :nudge_aim(5 * clockwise, 5 * up), "Aim further {key}"))
   }
 
   for (key, right, back) in mark_keys {
-    commands.push(command(key, :nudge_mark(right, back), "Move the mark"))
-    commands.push(command("shift+{key}", :nudge_mark(5 * right, 5 * back), "Move the mark further"))
+    commands.push(lining_up(key, :nudge_mark(right, back), "Move the mark"))
+    commands.push(
+      lining_up("shift+{key}", :nudge_mark(5 * right, 5 * back), "Move the mark further")
+    )
   }
 
   commands
@@ -89,11 +92,7 @@ pub fn press(event: KeyEvent) {
     // A key that's held down mustn't play the next ball, or change it, before it has been seen.
     :hit | :new_ball if event.repeat => return
     :hit => if session.last_point is none { session.hit() } else { session.next_rally() }
-    :choose(kind) => session.choose(kind)
-    :nudge(clockwise, up) => session.set_aim(session.draft.aim.nudged(clockwise, up))
-    :strengthen(amount) => session.strengthen(amount)
-    :nudge_mark(right, back) => session.nudge_mark(right, back)
-    :clear_mark => session.set_mark(none)
+    :line_up(change) => session.line_up(change)
     :new_ball => session.call_for_new_ball()
   }
 }

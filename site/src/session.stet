@@ -1,19 +1,18 @@
 // The game that's being played, and the clock that plays it out between your turns.
 import random
 import ./kept
+import ./lineup { Change, Lineup }
 import ./picture/frame { Frame }
 import ./picture/scene { Scene }
 import ./rules/court { Sample }
-import ./rules/footwork
 import ./rules/forecast { Forecast }
 import ./rules/game { Game }
-import ./rules/heat { Strength }
 import ./rules/mark { Mark }
-import ./rules/repertoire { Kind }
+import ./rules/repertoire
 import ./rules/replies { Replies, Reply }
 import ./rules/rivals { Rival }
 import ./rules/score { GameLength, Point }
-import ./rules/shot { Aim, Luck, Shot }
+import ./rules/shot { Luck, Shot }
 import ./rules/stroke { Stroke, Turn }
 import ./saved
 import ./sound
@@ -27,13 +26,7 @@ pub var is_demo = true
 pub var game = Game(:short, :noor, reads_you: false)
 pub live rival = @game.rival
 
-// The shot that you're lining up, and its name until you change it.
-pub var draft = Shot { aim: Aim { wall: :front, along: 3200, height: 2300 }, strength: 75 }
-pub var draft_kind: Kind? = none
-pub var has_aimed = false
-
-// Where you mean to wait after that shot. None is your usual place.
-pub var draft_mark: Mark? = none
+pub var lined_up = Lineup {}
 
 // The milliseconds of play since the ball was struck, or since the server stepped up.
 var clock = 0.0
@@ -58,7 +51,7 @@ pub live is_under_way = not @is_demo
   and not (@game.points.is_empty() and @game.rally.is_empty())
 
 pub live is_rival_serving = @game.phase is :choosing(turn) and turn.side == :rival
-pub live forecast = @your_turn.map(turn => Forecast(turn, @draft, @draft_mark))
+pub live forecast = @your_turn.map(turn => Forecast(turn, @lined_up.shot, @lined_up.mark))
 
 // The turn that a true hit would give her, if she'd return it.
 live her_turn: Turn? = @forecast?.true_hit().reply()
@@ -184,76 +177,25 @@ fn begin_rally() {
   begin_turn()
 }
 
-// Lining up a shot leaves the game alone, and the game is all that she goes by.
-pub fn choose(kind: Kind) {
-  claim @game == old @game and @draft_mark == old @draft_mark
+fn begin_turn() {
+  @lined_up.mark = none
+  if @your_turn is some(turn) { line_up(:choose(repertoire.kinds_for(turn)[0])) }
+}
+
+pub fn line_up(change: Change) {
+  // Lining up a shot leaves the game alone, and the game is all that she goes by.
+  claim @game == old @game
+  claim if old @your_turn is some(turn) {
+    @lined_up == (old @lined_up).after(change, turn)
+  } else {
+    @lined_up == old @lined_up
+  }
 
   turn = @your_turn else return
-  @draft = repertoire.find(kind, turn)
-  @draft_kind = kind
-}
+  changed = @lined_up.after(change, turn)
 
-fn begin_turn() {
-  @draft_mark = none
-  if @your_turn is some(turn) { choose(repertoire.kinds_for(turn)[0]) }
-}
-
-fn adjust(changed: Shot) {
-  claim @game == old @game and @draft_mark == old @draft_mark
-
-  if @your_turn is none or changed == @draft { return }
-  @draft = changed
-  @draft_kind = none
-}
-
-pub fn set_aim(aim: Aim) {
-  if @your_turn is not none { @has_aimed = true }
-  adjust(Shot { ..@draft, aim })
-}
-
-pub fn set_strength(strength: Strength) { adjust(Shot { ..@draft, strength }) }
-
-pub fn strengthen(amount: Int) { set_strength((@draft.strength + amount).clamp(1, 100)) }
-
-pub fn set_mark(mark: Mark?) {
-  claim @game == old @game and @draft == old @draft and @draft_kind == old @draft_kind
-
-  if @your_turn is not none { @draft_mark = mark }
-}
-
-// If there's no mark, this makes one, starting from the T.
-pub fn nudge_mark(right: Int, back: Int) {
-  from = @draft_mark?.place() else footwork.tee
-  set_mark(Mark.near(from.across + right, from.depth + back))
-}
-
-// All that a drag changes, so that it can be taken back.
-pub type Lineup { draft: Shot, kind: Kind?, has_aimed: Bool, mark: Mark? }
-
-pub fn lineup() -> Lineup {
-  Lineup { draft: @draft, kind: @draft_kind, has_aimed: @has_aimed, mark: @draft_mark }
-}
-
-// A strength or a named shot that has been chosen since then stays.
-pub fn take_back_aim(earlier: Lineup) {
-  @has_aimed = earlier.has_aimed
-  go_back_to(Shot { ..@draft, aim: earlier.draft.aim }, earlier)
-}
-
-// So does an aim or a named shot here.
-pub fn take_back_strength(earlier: Lineup) {
-  go_back_to(Shot { ..@draft, strength: earlier.draft.strength }, earlier)
-}
-
-fn go_back_to(restored: Shot, earlier: Lineup) {
-  if @draft_kind is not none { return }
-  adjust(restored)
-  if @draft == earlier.draft { @draft_kind = earlier.kind }
-}
-
-// A mark that has been cleared since then stays cleared.
-pub fn take_back_mark(earlier: Lineup) {
-  if @draft_mark is not none { set_mark(earlier.mark) }
+  // Each write has the forecast worked out again.
+  if changed != @lined_up { @lined_up = changed }
 }
 
 // The odds are honest, since Hit plays the shot that was forecast, from the same turn.
@@ -262,7 +204,7 @@ pub fn hit() {
   spec is_played_here = not old @is_demo and not old kept.has_moved
   spec is_your_ball = is_played_here and old @game.phase is :choosing(turn) and turn.side == :you
   claim strike.calls.size == (if is_your_ball { 1 } else { 0 })
-  claim before strike(chosen, mark) { chosen == old @draft and mark == old @draft_mark }
+  claim before strike(chosen, mark) { chosen == old @lined_up.shot and mark == old @lined_up.mark }
   claim before strike(chosen, mark) {
     if old @forecast is some(offered) {
       old @game.phase is :choosing(turn)
@@ -272,7 +214,7 @@ pub fn hit() {
     }
   }
 
-  if @your_turn is not none { strike(@draft, @draft_mark) }
+  if @your_turn is not none { strike(@lined_up.shot, @lined_up.mark) }
 }
 
 // One even draw picks among all 20 ways. The rival's luck is drawn here too, and is no better.

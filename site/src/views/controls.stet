@@ -1,10 +1,11 @@
 // The panel beside the court, where a shot is chosen.
+import ./drag { undoable_drag }
 import ./picture { Picture }
 import ../commentary
 import ../rules/forecast { Forecast }
 import ../rules/heat
 import ../rules/repertoire { Kind }
-import ../session { Lineup }
+import ../session
 
 pub view Thermometer() {
   live ball_heat = session.game.heat()
@@ -40,9 +41,9 @@ pub view Controls() {
         {session.your_turn.map(commentary.situation) else "The ball is in play"}
       }
     </h2>
-    <p class="aim">"Aim: {commentary.aim_words(session.draft.aim)}"</p>
+    <p class="aim">"Aim: {commentary.aim_words(session.lined_up.shot.aim)}"</p>
     <p class="wait sr-only">
-      "Wait: {session.draft_mark.map(commentary.mark_words) else "your usual place"}"
+      "Wait: {session.lined_up.mark.map(commentary.mark_words) else "your usual place"}"
     </p>
     <div class="kinds">
       for kind in @kinds { <KindButton kind={kind}/> }
@@ -50,13 +51,13 @@ pub view Controls() {
     <label class="strength">
       <span>"Strength"</span>
       <Slider/>
-      <span class="number">"{session.draft.strength}"</span>
+      <span class="number">"{session.lined_up.shot.strength}"</span>
     </label>
     <div class="forecast">
       if session.forecast is some(forecast) { <Prospects forecast={forecast}/> }
     </div>
     <div class="next">
-      <button disabled={session.draft_mark is none} on.click={session.set_mark(none)}>
+      <button disabled={session.lined_up.mark is none} on.click={session.line_up(:set_mark(none))}>
         "Clear mark"
       </button>
       <button class="primary hit" on.click={session.hit()}>"Hit"</button>
@@ -67,18 +68,17 @@ pub view Controls() {
 // The browser moves a slider as soon as it's touched, and may go on doing so while that touch
 // scrolls.
 view Slider() {
-  // The shot as it was before the pointer that's down, until the browser takes that one to scroll.
-  var before: Lineup? = none
+  live drag = undoable_drag()
   var is_touched = false
 
-  // A finger that lands during a scroll never counts as a pointer at all.
-  live is_scrolling = @is_touched and @before is none
+  // A finger that's down with no drag is scrolling. Its drag was canceled, or it landed during a
+  // scroll and never counted as a pointer at all.
+  live is_scrolling = @is_touched and @drag.held is none
 
   // A slider that has been disabled may never hear the finger lift.
   task end_touch {
     restart on session.your_turn
 
-    @before = none
     @is_touched = false
   }
 
@@ -87,12 +87,12 @@ view Slider() {
     aria-label="Strength"
     min="1"
     max="100"
-    value={session.draft.strength}
-    on.input={if not @is_scrolling { session.set_strength(value) }}
+    value={session.lined_up.shot.strength}
+    on.input={if not @is_scrolling { session.line_up(:set_strength(value)) }}
     on.keydown={if event.key.starts_with("Arrow") { event.stop_propagation() }}
-    on.pointerdown={if not @is_touched { @before = session.lineup() }}
-    on.pointerup={@before = none}
-    on.pointercancel={if @before.take() is some(earlier) { session.take_back_strength(earlier) }}
+    on.pointerdown={if not @is_touched { @drag.begin(event.id, :strength) }}
+    on.pointerup={@drag.end()}
+    on.pointercancel={@drag.undo()}
     on.touchstart={@is_touched = true}
     on.touchend={@is_touched = false}
     on.touchcancel={@is_touched = false}
@@ -102,8 +102,8 @@ view Slider() {
 view KindButton(kind: Kind) {
   <button
     data-tip={kind.meaning}
-    aria-pressed={session.draft_kind == kind}
-    on.click={session.choose(kind)}
+    aria-pressed={session.lined_up.kind == kind}
+    on.click={session.line_up(:choose(kind))}
   >
     {kind.label}
   </button>

@@ -1,12 +1,14 @@
 // A canvas that shows the game, and on which a shot can be aimed and a place to wait marked.
 import browser
+import ./drag { undoable_drag }
+import ../lineup { Part }
 import ../picture/camera { Pixel }
 import ../picture/gallery
 import ../picture/plan
 import ../picture/unfold
 import ../rules/mark { Mark }
 import ../rules/shot { Aim }
-import ../session { Lineup }
+import ../session
 
 const wheel_pixels_per_step = 25.0
 
@@ -21,6 +23,12 @@ fn Viewpoint.is_on_wall(self, pixel: Pixel) -> Bool {
 
 fn Viewpoint.is_on_floor(self, pixel: Pixel) -> Bool {
   if self == :court { camera.is_on_floor(pixel) } else { unfold.is_on_floor(pixel) }
+}
+
+// A drag that begins on a wall moves the aim, and one that begins on the floor moves the mark.
+fn Viewpoint.part_at(self, pixel: Pixel) -> Part? {
+  if @is_on_wall(pixel) { return :aim }
+  if @is_on_floor(pixel) { :mark } else { none }
 }
 
 fn Viewpoint.aim_near(self, pixel: Pixel) -> Aim {
@@ -39,12 +47,8 @@ fn Viewpoint.paint(self) {
   }
 }
 
-// A drag that begins on a wall moves the aim, and one that begins on the floor moves the mark.
-data Drag { pointer: Int, is_aiming: Bool, before: Lineup }
-
 pub view Picture(viewpoint: Viewpoint) {
-  // A drag follows one pointer, and ends with the turn.
-  var drag: Drag? = none
+  live drag = undoable_drag()
 
   // A trackpad sends many small turns, so they're saved up until they make a step of strength.
   var turned = 0.0
@@ -59,48 +63,29 @@ pub view Picture(viewpoint: Viewpoint) {
     }
   }
 
-  task end_drag {
-    restart on session.your_turn
-
-    @drag = none
-  }
-
-  fn follow(event: PointerEvent) {
-    held = @drag else return
-    if held.pointer != event.id { return }
-    pixel = Pixel.under(event, viewpoint.width)
-    if held.is_aiming {
-      session.set_aim(viewpoint.aim_near(pixel))
-    } else {
-      session.set_mark(viewpoint.mark_near(pixel))
-    }
+  // A drag follows one pointer, and a second finger is ignored.
+  fn is_second_finger(event: PointerEvent) -> Bool {
+    @drag.held is some(held) and held.pointer != event.id
   }
 
   fn begin_drag(event: PointerEvent) {
-    if @drag is some(held) and held.pointer != event.id { return }
-    pixel = Pixel.under(event, viewpoint.width)
-    is_aiming = viewpoint.is_on_wall(pixel)
-    is_drag = event.button == 0 and (is_aiming or viewpoint.is_on_floor(pixel))
-    @drag = if is_drag {
-      Drag { pointer: event.id, is_aiming, before: session.lineup() }
+    if is_second_finger(event) { return }
+    if event.button == 0 and viewpoint.part_at(Pixel.under(event, viewpoint.width)) is some(part) {
+      @drag.begin(event.id, part)
+      follow(event)
     } else {
-      none
+      @drag.end()
     }
-
-    follow(event)
   }
 
-  fn let_go(event: PointerEvent) {
-    if @drag?.pointer == event.id { @drag = none }
-  }
-
-  // The browser cancels a touch when it turns out to be a scroll, which was never meant as a drag.
-  fn undo_drag() {
-    held = @drag.take() else return
-    if held.is_aiming {
-      session.take_back_aim(held.before)
+  fn follow(event: PointerEvent) {
+    held = @drag.held else return
+    if is_second_finger(event) { return }
+    pixel = Pixel.under(event, viewpoint.width)
+    if held.part == :aim {
+      session.line_up(:set_aim(viewpoint.aim_near(pixel)))
     } else {
-      session.take_back_mark(held.before)
+      session.line_up(:set_mark(viewpoint.mark_near(pixel)))
     }
   }
 
@@ -108,7 +93,7 @@ pub view Picture(viewpoint: Viewpoint) {
     if session.your_turn is none or event.ctrl { return }
     event.prevent_default()
     @turned -= event.dy / wheel_pixels_per_step
-    session.strengthen(@turned.trunc().to_int_clamped(-100, 100))
+    session.line_up(:strengthen(@turned.trunc().to_int_clamped(-100, 100)))
     @turned -= @turned.trunc()
   }
 
@@ -120,7 +105,7 @@ pub view Picture(viewpoint: Viewpoint) {
     on.pointerdown={begin_drag(event)}
     on.pointermove={follow(event)}
     on.wheel={turn_wheel(event)}
-    on.pointerup={let_go(event)}
-    on.pointercancel={undo_drag()}
+    on.pointerup={if not is_second_finger(event) { @drag.end() }}
+    on.pointercancel={@drag.undo()}
   ></canvas>
 }

@@ -46,7 +46,7 @@ view Caption() {
       <p class={point.winner.name}>"{commentary.call(point)} · {winner}"</p>
     } else if session.your_turn is not none
         and session.game.points.is_empty()
-        and not session.has_aimed {
+        and not session.lined_up.has_aimed {
       <p>"Click or drag on a wall to aim"</p>
     }
   </div>
