@@ -4,6 +4,7 @@ import icons { Icon }
 import router
 import widgets/dialog
 import widgets/tooltips
+import ./clock
 import ./kept
 import ./keys
 import ./rules/game { Game }
@@ -35,10 +36,10 @@ var shows_help = false
 // Play waits behind a dialog, so that no point is given unseen, and no game ends while you're being
 // asked about leaving it.
 task play {
-  run while session.is_moving and not (@shows_help or ask_to_leave.running or kept.has_moved)
+  run while clock.is_needed and not (@shows_help or ask_to_leave.running or kept.has_moved)
   restart on session.is_demo
 
-  await session.play_out()
+  await clock.run()
 }
 
 task open { session.open() }

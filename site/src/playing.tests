@@ -156,6 +156,12 @@ pub fn color_at(tab: BrowserTab, canvas: Canvas, x: F64, y: F64) -> TestColor {
   colors_at(tab, canvas, [(x, y)])[0]
 }
 
+// The caption, and the colors all over the floor where the players and the ball go.
+pub fn glimpse(tab: BrowserTab) -> (List<Text>, List<TestColor>) {
+  floor = List.filled_by(40, i => (200.0 + 50.0 * F64(i % 10), 480.0 + 48.0 * F64(i / 10)))
+  (tab.texts(css(".caption p")), colors_at(tab, :court, floor))
+}
+
 // The named shot that's lit, or on the first screen the length of the game.
 pub fn lit(tab: BrowserTab) -> List<Text> { tab.texts(css("[aria-pressed='true']")) }
 

@@ -1,28 +1,10 @@
-import test_tabs { BrowserTab, TestColor, css, wait }
+import test_tabs { BrowserTab, css, wait }
 import ./playing {
-  Device, breaths, colors_at, is_your_turn, leave_game, new_game, new_tab, open_game, score,
-  shown_heat, shown_record, stored_game, tallies, throw_rallies, throw_rally, wait_for_pause,
+  breaths, is_your_turn, leave_game, new_game, new_tab, score, shown_record, tallies, throw_rallies,
+  throw_rally, wait_for_pause,
 }
-import ./rules/samples { drive }
 
 with test_tabs
-
-test "the game waits for your serve, plays on, and freezes when you reach the ball" {
-  tab = new_game()
-  wait(10s)
-  expect tab.is_visible("Your serve") and shown_heat(tab) == "20.0 °C"
-
-  // A shot at strength 55 adds 0.3 degrees, and 55² / 4000 more.
-  expect tab.value("Strength") == "55"
-  tab.click("Hit")
-  expect tab.is_disabled("Hit") and shown_heat(tab) == "21.0 °C"
-  wait_for_pause(tab)
-  expect is_your_turn(tab) and score(tab) == ["0", "0"]
-
-  frozen = tab.screen()
-  wait(10s)
-  expect tab.screen() == frozen
-}
 
 test "a feeble serve loses one point, with its reason, and then the rival serves" {
   tab = new_game()
@@ -72,92 +54,6 @@ test "a game to 11 is played to 11, and so is the one after it" {
   expect tab.is_visible("Mabel wins the game, 11–0")
   tab.click("Play again")
   expect tab.texts(css(".stakes")) == ["First to 11"]
-}
-
-test "a replay comes back to the same call, and awards nothing" {
-  tab = new_game()
-  tab.click("Hit")
-  throw_rally(tab)
-  called = tab.screen()
-  expect tab.texts(css(".points small")) == ["3 shots"]
-
-  tab.click("Replay")
-  wait(1s)
-  expect tab.texts(css(".caption")) == ["Replay"]
-  wait(8s)
-  expect tab.screen() == called
-
-  tab.click("Replay")
-  tab.click("Stop")
-  expect tab.screen() == called
-}
-
-// The caption, and the colors all over the floor where the players and the ball go.
-fn glimpse(tab: BrowserTab) -> (List<Text>, List<TestColor>) {
-  floor = List.filled_by(40, i => (200.0 + 50.0 * F64(i % 10), 480.0 + 48.0 * F64(i / 10)))
-  (tab.texts(css(".caption p")), colors_at(tab, :court, floor))
-}
-
-test "with reduced motion the first screen's picture is still, but a game plays as usual" {
-  set_time_limit(2m)
-  reduces_motion = each(false, true)
-  tab = new_tab(device: Device { reduces_motion })
-  opened = glimpse(tab)
-  wait(5s)
-  expect (glimpse(tab) == opened) == reduces_motion
-
-  for button in ["Play Mabel", "Hit"] { tab.click(button) }
-  expect tab.is_visible("The ball is in play")
-  wait_for_pause(tab)
-  expect is_your_turn(tab) and stored_game(tab).rally.size == 2
-}
-
-// Watches a replay to its end, and presses N once this many glimpses have been taken.
-fn watch_replay(tab: BrowserTab, new_ball_at: Int? = none) -> List<(List<Text>, List<TestColor>)> {
-  tab.click("Replay")
-  var glimpses = List<(List<Text>, List<TestColor>)>()
-  while tab.is_visible("Stop") {
-    if glimpses.size == new_ball_at { tab.press("n") }
-    wait(1s)
-    glimpses.push(glimpse(tab))
-  }
-
-  glimpses
-}
-
-test "a long rally's replay is the same with a new ball, whether it's called before or during it" {
-  set_time_limit(3m)
-  var long_rally = Game(:short, :noor)
-  drive(edit long_rally, 10)
-  tab = new_game()
-  open_game(tab, long_rally)
-  throw_rally(tab)
-  (played, called) = (stored_game(tab).rally, tab.texts(css(".verdict > *")))
-  as_played = watch_replay(tab)
-  expect as_played.size > 8 and as_played[3] != as_played[4]
-
-  expect watch_replay(tab, new_ball_at: 4) == as_played and shown_heat(tab) == "20.0 °C"
-  expect watch_replay(tab) == as_played and shown_heat(tab) == "20.0 °C"
-  expect stored_game(tab).rally == played and tab.texts(css(".verdict > *")) == called
-}
-
-test "the next rally can be started in the middle of a replay" {
-  tab = new_game()
-  throw_rally(tab)
-  tab.click("Replay")
-  tab.click("Next rally")
-  wait_for_pause(tab)
-  expect is_your_turn(tab) and score(tab) == ["0", "1"] and tab.count(css(".caption p")) == 0
-}
-
-test "a game that's left during a replay doesn't haunt the next" {
-  tab = new_game()
-  throw_rally(tab)
-  tab.click("Replay")
-  leave_game(tab)
-  tab.click("Play Mabel")
-  wait(2s)
-  expect is_your_turn(tab) and score(tab) == ["0", "0"] and tab.count(css(".caption p")) == 0
 }
 
 fn winner_percent(tab: BrowserTab) -> Int {

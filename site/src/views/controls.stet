@@ -2,6 +2,7 @@
 import ./drag { undoable_drag }
 import ./picture { Picture }
 import ../commentary
+import ../her_reply
 import ../rules/forecast { Forecast }
 import ../rules/heat
 import ../rules/repertoire { Kind }
@@ -129,5 +130,5 @@ view Prospects(forecast: Forecast) {
   if commentary.expectation(forecast.true_hit().turn, session.rival.first_name) is some(words) {
     <p class="expectation" role="status">{words}</p>
   }
-  <p class="threat" role="status">{session.best_reply.map(commentary.threat) else ""}</p>
+  <p class="threat" role="status">{her_reply.best.map(commentary.threat) else ""}</p>
 }

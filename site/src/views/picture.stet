@@ -3,14 +3,35 @@ import browser
 import ./drag { undoable_drag }
 import ../lineup { Part }
 import ../picture/camera { Pixel }
+import ../picture/frame { Frame }
 import ../picture/gallery
 import ../picture/plan
+import ../picture/scene { Scene }
 import ../picture/unfold
+import ../playhead
 import ../rules/mark { Mark }
 import ../rules/shot { Aim }
+import ../rules/stroke { Stroke }
 import ../session
 
 const wheel_pixels_per_step = 25.0
+
+live shown: Stroke? = playhead.shown_stroke(session.game)
+
+live scene = if session.game.phase is :choosing(turn) and session.game.rally.is_empty() {
+  Scene.before(turn)
+} else {
+  Scene.during(@shown else panic("a rally that's under way has a stroke"), playhead.time)
+}
+
+// What both pictures show.
+live frame = Frame {
+  scene: @scene,
+  rival: session.rival,
+  smudges: session.smudges,
+  forecast: session.forecast,
+  ending: if session.last_point is none or playhead.is_replaying { none } else { @shown },
+}
 
 pub table Viewpoint | width: F64   | description: Str {
   court             | camera.width | "The court, seen from behind"
@@ -42,8 +63,8 @@ fn Viewpoint.mark_near(self, pixel: Pixel) -> Mark {
 
 fn Viewpoint.paint(self) {
   match self {
-    :court => gallery.draw(document.element("canvas#court"), session.frame)
-    :plan => plan.draw(document.element("canvas#plan"), session.frame)
+    :court => gallery.draw(document.element("canvas#court"), picture.frame)
+    :plan => plan.draw(document.element("canvas#plan"), picture.frame)
   }
 }
 
@@ -54,7 +75,7 @@ pub view Picture(viewpoint: Viewpoint) {
   var turned = 0.0
 
   task paint {
-    restart on session.frame
+    restart on @frame
 
     await next_draw()
     loop {

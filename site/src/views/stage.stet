@@ -1,6 +1,7 @@
 // The court, with the score above it and a caption on top of it.
 import ./picture { Picture }
 import ../commentary
+import ../playhead
 import ../rules/stroke { Side }
 import ../session
 
@@ -39,7 +40,7 @@ view Tally(side: Side, name: Str) {
 
 view Caption() {
   <div class="caption" role="status">
-    if session.is_replaying {
+    if playhead.is_replaying {
       <p>"Replay"</p>
     } else if session.last_point is some(point) {
       winner = commentary.point_to(point.winner, session.rival.first_name)

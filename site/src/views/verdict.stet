@@ -1,5 +1,6 @@
 // The panel between rallies: the point that was just given, and all those before it.
 import ../commentary
+import ../playhead
 import ../rules/score { Point, score_of }
 import ../session
 
@@ -46,8 +47,8 @@ view WhatNext() {
   }
 
   <div class="next">
-    <button on.click={session.toggle_replay()}>
-      if session.is_replaying { "Stop" } else { "Replay" }
+    <button on.click={playhead.toggle_replay(session.game)}>
+      if playhead.is_replaying { "Stop" } else { "Replay" }
     </button>
     if session.game.winner() is none {
       <button disabled={not session.game.can_change_ball()} on.click={session.call_for_new_ball()}>
