@@ -5,7 +5,7 @@ import router
 import widgets/dialog
 import widgets/tooltips
 import ./clock
-import ./kept
+import ./kept_game
 import ./keys
 import ./rules/game { Game }
 import ./session
@@ -22,7 +22,7 @@ with Speaker = WebAudio {}
 // No handler plays a ball without drawing its luck, whichever is added later. A kept game's shots
 // are only played again, with the luck that they had.
 claim never uses Game.hit except [session.strike, Game.resume]
-claim never uses Game.resume except [kept.take_over]
+claim never uses Game.resume except [kept_game.take_over]
 claim never uses session.strike except [session.hit, session.strike_for_computer]
 
 // Nor does any change the ball without keeping the game.
@@ -36,7 +36,7 @@ var shows_help = false
 // Play waits behind a dialog, so that no point is given unseen, and no game ends while you're being
 // asked about leaving it.
 task play {
-  run while clock.is_needed and not (@shows_help or ask_to_leave.running or kept.has_moved)
+  run while clock.is_needed and not (@shows_help or ask_to_leave.running or kept_game.has_moved)
   restart on session.is_demo
 
   await clock.run()
@@ -45,13 +45,13 @@ task play {
 task open { session.open() }
 
 task ask_before_reload {
-  run while kept.has_failed
+  run while kept_game.has_failed
 
   await router.ask_before_leaving("Leave this game?")
 }
 
 task close {
-  run while kept.has_failed
+  run while kept_game.has_failed
 
   await Window.wait_for(["pagehide"])
   session.close()
@@ -59,7 +59,7 @@ task close {
 
 // A game that has moved can't be left from here.
 task withdraw_question {
-  run while kept.has_moved
+  run while kept_game.has_moved
 
   ask_to_leave.stop()
 }
@@ -87,7 +87,7 @@ view Page() {
     <aside class="panel" key={session.is_demo} on.mousedown={keys.note_click(event)}>
       if session.is_demo {
         <Lobby on.help={@shows_help = true}/>
-      } else if kept.has_moved {
+      } else if kept_game.has_moved {
         <Moved/>
       } else {
         <GamePanel/>

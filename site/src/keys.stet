@@ -1,7 +1,7 @@
 // The whole game can be played from the keyboard.
 import browser
 import widgets/shortcuts { Command, Keys }
-import ./kept
+import ./kept_game
 import ./lineup { Change }
 import ./rules/repertoire { Kind }
 import ./session
@@ -73,7 +73,7 @@ fn is_on_tabbed_button() -> Bool {
 }
 
 pub fn press(event: KeyEvent) {
-  if session.is_demo or kept.has_moved { return }
+  if session.is_demo or kept_game.has_moved { return }
   match shortcuts.keys_of(event) else "" {
     "tab" | "shift+tab" => @clicked = none
 

@@ -1,7 +1,7 @@
 // All the steps and questions that the page's tests share.
 import json
 import test_tabs { BrowserTab, TestColor, becomes_true, css, open_blank_tab, open_tab, wait }
-import ./kept { KeptGame }
+import ./kept_game { KeptGame }
 import ./rules/game { Game }
 
 pub data Device {

@@ -1,7 +1,7 @@
 // The game that's being played: how it starts and ends, and each move in it. clock.stet calls for
 // the moves that aren't yours.
 import random
-import ./kept
+import ./kept_game
 import ./lineup { Change, Lineup }
 import ./playhead
 import ./rules/court { Sample }
@@ -13,7 +13,6 @@ import ./rules/rivals { Rival }
 import ./rules/score { GameLength, Point }
 import ./rules/shot { Luck, Shot }
 import ./rules/stroke { Stroke, Turn }
-import ./saved
 import ./sound
 
 // Until you start a game, the computer plays both sides of one rally after another.
@@ -26,7 +25,9 @@ pub var lined_up = Lineup {}
 // The ball leaves a smudge wherever it touches a wall, until the next game.
 pub var smudges: List<Sample> = []
 
-pub live your_turn = if @game.phase is :choosing(turn) and is_yours(turn) and not kept.has_moved {
+pub live your_turn = if @game.phase is :choosing(turn)
+    and is_yours(turn)
+    and not kept_game.has_moved {
   some(turn)
 } else {
   none
@@ -57,7 +58,7 @@ pub fn play(opponent: Rival, length: GameLength) {
 fn start(opponent: Rival, length: GameLength) {
   claim @game.rival == opponent and @game.length == length and @game.points.is_empty()
 
-  kept.begin()
+  kept_game.begin()
   @is_demo = false
   put_on_court(Game(length, opponent))
 }
@@ -68,7 +69,7 @@ pub fn open() {
 
 // Takes over the game that's under way, and returns false if there's none.
 fn resume() -> Bool {
-  resumed = kept.take_over() else return false
+  resumed = kept_game.take_over() else return false
   @is_demo = false
   put_on_court(resumed)
 
@@ -81,14 +82,14 @@ fn resume() -> Bool {
 }
 
 pub fn leave() {
-  kept.finish(@rival, :rival)
-  if not kept.has_moved { begin_demo() }
+  kept_game.finish(@rival, :rival)
+  if not kept_game.has_moved { begin_demo() }
 }
 
 // A game that still can't be kept as the page closes has been left.
 pub fn close() {
-  kept.keep(@game)
-  if kept.has_failed { leave() }
+  kept_game.keep(@game)
+  if kept_game.has_failed { leave() }
 }
 
 fn demo_game() -> Game { Game(:short, :noor, reads_you: false) }
@@ -142,7 +143,7 @@ pub fn line_up(change: Change) {
 // The odds are honest, since Hit plays the shot that was forecast, from the same turn.
 pub fn hit() {
   // It plays every ball that you've reached, and none of hers.
-  spec is_played_here = not old @is_demo and not old kept.has_moved
+  spec is_played_here = not old @is_demo and not old kept_game.has_moved
   spec is_your_ball = is_played_here and old @game.phase is :choosing(turn) and turn.side == :you
   claim strike.calls.size == (if is_your_ball { 1 } else { 0 })
   claim before strike(chosen, mark) { chosen == old @lined_up.shot and mark == old @lined_up.mark }
@@ -170,10 +171,10 @@ fn strike(chosen: Shot, mark: Mark?) {
   }
 
   // The draw is handed over to be kept before anything is seen of it.
-  claim after Game.hit(_, _, _, _) returned _ { kept.keep called }
+  claim after Game.hit(_, _, _, _) returned _ { kept_game.keep called }
 
   @game.hit(chosen, Random.below(shot.ways), mark)
-  kept.keep(@game)
+  kept_game.keep(@game)
   playhead.rewind()
 }
 
@@ -191,28 +192,33 @@ pub fn strike_for_computer(turn: Turn) {
 }
 
 pub fn call_for_new_ball() {
-  claim if old @is_demo or old kept.has_moved { @game == old @game }
+  claim if old @is_demo or old kept_game.has_moved { @game == old @game }
 
   // The call is handed over to be kept, so that a reload can't give the game another.
-  claim after Game.change_ball(_) returned _ { kept.keep called }
+  claim after Game.change_ball(_) returned _ { kept_game.keep called }
 
-  if @is_demo or kept.has_moved or not @game.can_change_ball() { return }
+  if @is_demo or kept_game.has_moved or not @game.can_change_ball() { return }
   @game.change_ball()
-  kept.keep(@game)
+  kept_game.keep(@game)
 }
 
 pub fn next_rally() {
   if @last_point is none or @game.winner() is not none { return }
   @game.next_rally()
-  kept.keep(@game)
+  kept_game.keep(@game)
   begin_rally()
 }
 
 pub fn land(stroke: Stroke) {
   @smudges += stroke.flight[..=stroke.at].filter(sample => sample.touch is some(:wall(_)))
   @game.land()
-  if @game.winner() is some(winner) { kept.finish(@rival, winner) } else { kept.keep(@game) }
-  if kept.has_moved { return }
+  if @game.winner() is some(winner) {
+    kept_game.finish(@rival, winner)
+  } else {
+    kept_game.keep(@game)
+  }
+
+  if kept_game.has_moved { return }
   if @last_point is some(point) and not @is_demo { sound.point(point.winner == :you) }
   :choosing(turn) = copy @game.phase else return
   if is_yours(turn) { begin_turn() } else { strike_for_computer(turn) }

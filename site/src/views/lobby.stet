@@ -1,7 +1,7 @@
 // The first screen's panel, where a game is set up.
 import ../rules/rivals { Rival }
 import ../rules/score { GameLength }
-import ../saved
+import ../record
 import ../session
 
 // These outlast the view, so that the choices are still made after a game.
@@ -36,7 +36,7 @@ pub view Lobby(on.help) {
 }
 
 view RivalChoice(rival: Rival) {
-  live results = saved.results_against(rival)
+  live results = record.results_against(rival)
 
   <label class="choice">
     <input
@@ -48,7 +48,7 @@ view RivalChoice(rival: Rival) {
     />
     <span><strong>{rival.first_name}</strong>" · {rival.title}"</span>
     <small>{rival.style}</small>
-    if @results != saved.Results {} {
+    if @results != record.Results {} {
       <small class="results">"You've won {@results.won} and lost {@results.lost}."</small>
     }
   </label>

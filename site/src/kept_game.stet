@@ -5,7 +5,7 @@ import page
 import ./rules/game { Bookmark, Game }
 import ./rules/rivals { Rival }
 import ./rules/stroke { Side }
-import ./saved { Ending }
+import ./record { Ending }
 
 const storage_key = "game"
 
@@ -39,7 +39,7 @@ var serves = 0
 // A game that has been counted is over, even if a tab that opened at that instant put it back.
 fn stored() -> KeptGame? {
   found = try json.try_decode<KeptGame>(try Storage.get(:local, storage_key))
-  if saved.has_counted(found.id) { none } else { found }
+  if record.has_counted(found.id) { none } else { found }
 }
 
 // A tab that's asleep misses the others' news, so this also comes before each write.
@@ -104,19 +104,19 @@ pub fn finish(rival: Rival, winner: Side) {
   check_hold()
   if @has_moved { return }
   if @hold.game_id() is some(id) {
-    saved.add_result(Ending { game_id: id, rival, winner, is_shared: @was_taken_over })
+    record.add_result(Ending { game_id: id, rival, winner, is_shared: @was_taken_over })
   }
 
   // If the result couldn't be saved, the game stays, so that a reload doesn't lose them both.
-  if @hold is :kept(_) and not saved.is_waiting { erase() }
+  if @hold is :kept(_) and not record.is_waiting { erase() }
   @hold = :nothing
 }
 
 // The next game takes the place of one whose result is still to be saved. A serve is a time to try
 // even if its game can't be kept.
 task save_result {
-  run while saved.is_waiting
+  run while record.is_waiting
   restart on @hold, @serves
 
-  saved.retry()
+  record.retry()
 }
