@@ -1,12 +1,12 @@
 // Squash, one frozen moment at a time. The rules are in rules/, the drawing is in picture/, and
 // session.stet has the game that's being played.
 import icons { Icon }
-import router
 import widgets/dialog
 import widgets/tooltips
 import ./clock
 import ./kept_game
 import ./keys
+import ./retries
 import ./rules/game { Game }
 import ./session
 import ./sound
@@ -43,19 +43,6 @@ task play {
 }
 
 task open { session.open() }
-
-task ask_before_reload {
-  run while kept_game.has_failed
-
-  await router.ask_before_leaving("Leave this game?")
-}
-
-task close {
-  run while kept_game.has_failed
-
-  await Window.wait_for(["pagehide"])
-  session.close()
-}
 
 // A game that has moved can't be left from here.
 task withdraw_question {

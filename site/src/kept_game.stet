@@ -13,28 +13,31 @@ const storage_key = "game"
 pub data KeptGame { id: Text, tab: Text, bookmark: Bookmark }
 KeptGame is Json { is_saved = true }
 
+// A game that has been served. It's shared if it was opened from storage, by a takeover or a plain
+// reload, since the page that had it before may still have a result to save for it.
+pub data Served { id: Text, is_shared: Bool }
+
 // What this tab has. A game is its own for as long as the browser holds just what it last wrote. No
 // other tab can take one that's unkept, which means that the browser wouldn't store it.
-type Hold = nothing | unserved | kept(KeptGame) | unkept(id: Text) | moved
+pub type Hold =
+  | nothing
+  | unserved
+  | kept(served: Served, written: KeptGame)
+  | unkept(Served)
+  | moved
 
-fn Hold.game_id(self) -> Text? {
+fn Hold.served(self) -> Served? {
   match self {
-    :kept(written) => written.id
-    :unkept(id) => id
+    :kept(served, _) | :unkept(served) => served
     else => none
   }
 }
 
-var hold = Hold.nothing
+pub var hold = Hold.nothing
 pub live has_moved = @hold is :moved
 pub live has_failed = @hold is :unkept(_)
 
 var this_tab = page.uuid()
-
-// The tab that a game was taken from may still have its result to save.
-var was_taken_over = false
-
-var serves = 0
 
 // A game that has been counted is over, even if a tab that opened at that instant put it back.
 fn stored() -> KeptGame? {
@@ -46,7 +49,7 @@ fn stored() -> KeptGame? {
 fn check_hold() {
   is_elsewhere = match @hold {
     :unserved => stored() is not none
-    :kept(written) => stored() != written
+    :kept(_, written) => stored() != written
     :nothing | :unkept(_) | :moved => false
   }
 
@@ -64,36 +67,36 @@ task watch_other_tabs {
 pub fn take_over() -> Game? {
   @hold = :nothing
   found = try stored()
-  @was_taken_over = true
   game = Game.resume(found.bookmark)
-  if game is some(resumed) { write(found.id, resumed) } else { erase() }
+  if game is some(resumed) {
+    write(Served { id: found.id, is_shared: true }, resumed)
+  } else {
+    erase()
+  }
+
   game
 }
 
-pub fn begin() {
-  @hold = :unserved
-  @was_taken_over = false
-}
+pub fn begin() { @hold = :unserved }
 
 // Call this at each change to the game, so that nothing is seen which a reload would undo.
 pub fn keep(game: Game) {
-  if game.rally.size == 1 and game.phase is :flying(_) { @serves += 1 }
   check_hold()
   if @hold is :nothing | :moved { return }
 
   // Another tab may have begun a game while this one wasn't kept, and that one mustn't be lost.
   if @has_failed and stored() is not none { return }
-  write(@hold.game_id() else page.uuid(), game)
+  write(@hold.served() else Served { id: page.uuid(), is_shared: false }, game)
 }
 
-fn write(id: Str, game: Game) {
-  written = KeptGame { id, tab: @this_tab, bookmark: game.bookmark() }
+fn write(served: Served, game: Game) {
+  written = KeptGame { id: served.id, tab: @this_tab, bookmark: game.bookmark() }
   if Storage.set(:local, storage_key, json.encode(written)) {
-    @hold = :kept(written)
+    @hold = :kept(served, written)
   } else {
     // What's there is out of date, and would let a reload take back a shot.
     erase()
-    @hold = :unkept(id)
+    @hold = :unkept(served)
   }
 }
 
@@ -103,20 +106,11 @@ fn erase() { _ = Storage.set(:local, storage_key, none) }
 pub fn finish(rival: Rival, winner: Side) {
   check_hold()
   if @has_moved { return }
-  if @hold.game_id() is some(id) {
-    record.add_result(Ending { game_id: id, rival, winner, is_shared: @was_taken_over })
+  if @hold.served() is some(served) {
+    record.add_result(Ending { game_id: served.id, rival, winner, is_shared: served.is_shared })
   }
 
   // If the result couldn't be saved, the game stays, so that a reload doesn't lose them both.
-  if @hold is :kept(_) and not record.is_waiting { erase() }
+  if @hold is :kept(_, _) and not record.is_waiting { erase() }
   @hold = :nothing
-}
-
-// The next game takes the place of one whose result is still to be saved. A serve is a time to try
-// even if its game can't be kept.
-task save_result {
-  run while record.is_waiting
-  restart on @hold, @serves
-
-  record.retry()
 }

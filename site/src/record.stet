@@ -1,4 +1,7 @@
-// What the browser remembers between visits.
+// Your wins and losses. A result takes this way to get here:
+// 1. session.stet ends a game, and `kept_game.finish` hands its result to `add_result`.
+// 2. That adds it to the newest record in local storage, or has it wait if there's no room.
+// 3. retries.stet says when a result that's waiting is tried again.
 import json { Json }
 import storage
 import ./rules/rivals { Rival }
@@ -100,11 +103,4 @@ fn save(endings: [Ending]) {
   @waiting.set(
     if @writer.has_failed { endings.map(it => Ending { ..it, is_shared: true }) } else { [] }
   )
-}
-
-task retry_on_closing {
-  loop {
-    await Window.wait_for(["pagehide"])
-    retry()
-  }
 }

@@ -86,12 +86,6 @@ pub fn leave() {
   if not kept_game.has_moved { begin_demo() }
 }
 
-// A game that still can't be kept as the page closes has been left.
-pub fn close() {
-  kept_game.keep(@game)
-  if kept_game.has_failed { leave() }
-}
-
 fn demo_game() -> Game { Game(:short, :noor, reads_you: false) }
 
 // Shows the first screen, with a new rally on its court.
