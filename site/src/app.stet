@@ -10,6 +10,7 @@ import ./retries
 import ./rules/game { Game }
 import ./session
 import ./sound
+import ./space
 import ./speaker { Speaker, WebAudio }
 import ./views/controls { Controls, Plan, Thermometer }
 import ./views/help { Help }
@@ -71,7 +72,7 @@ view Page() {
   <main id="game" class="game dark" on.keydown={keys.press(event)}>
     <Stage/>
     // The key gives each screen a panel of its own, which hasn't been scrolled.
-    <aside class="panel" key={session.is_demo} on.mousedown={keys.note_click(event)}>
+    <aside class="panel" key={session.is_demo} on.mousedown={space.note_click(event)}>
       if session.is_demo {
         <Lobby on.help={@shows_help = true}/>
       } else if kept_game.has_moved {
@@ -120,14 +121,13 @@ view GamePanel() {
   }
 }
 
-// A click on a tool leaves the focus where it was, so Space goes on doing what it did.
 view Tool(label: Str, on.press, children: view()) {
   <button
     class="ghost icon"
     aria-label={label}
     data-tip={label}
     on.click={on.press()}
-    on.mousedown.prevent={event.stop_propagation()}
+    on.mousedown={space.ignore_click(event)}
   >
     children()
   </button>

@@ -1,13 +1,13 @@
 // The whole game can be played from the keyboard.
-import browser
 import widgets/shortcuts { Command, Keys }
 import ./kept_game
 import ./lineup { Change }
 import ./rules/repertoire { Kind }
 import ./session
 import ./sound
+import ./space
 
-type Order = hit | new_ball | line_up(Change)
+type Order = hit | new_ball | line_up(Change) | nothing
 
 var listener = shortcuts.Listener()
 
@@ -58,41 +58,35 @@ fn aiming_commands(kinds: [Kind]) -> List<Command<Order>> {
   commands
 }
 
-// A click or a tap gives a button the focus too, but doesn't take Space from the game.
-var clicked: Element? = none
-
-pub fn note_click(event: PointerEvent) {
-  target = browser.event_of(event.handle)?.target?.as<Element>() else return
-  if target.closest("button") is some(button) { @clicked = button }
+fn commands_now() -> List<Command<Order>> {
+  var commands: List<Command<Order>> = [command("space", :hit, "Hit, or start the next rally")]
+  if session.your_turn is some(turn) { commands += aiming_commands(repertoire.kinds_for(turn)) }
+  if session.game.can_change_ball() { commands.push(command("n", :new_ball, "New ball")) }
+  commands
 }
 
-// Next rally takes the focus by itself, and is the game's own use of Space.
-fn is_on_tabbed_button() -> Bool {
-  document.query_selector("button:focus:enabled:not(#next-rally)") is some(button)
-    and @clicked != button
+// A key that's held down mustn't play the next ball, or change it, before it has been seen. It's
+// still taken from the browser, or Space would press whichever button has the focus by then.
+fn when_held(take usual: Command<Order>) -> Command<Order> {
+  if usual.id is :hit | :new_ball { Command { ..usual, id: :nothing } } else { usual }
 }
 
 pub fn press(event: KeyEvent) {
   if session.is_demo or kept_game.has_moved { return }
-  match shortcuts.keys_of(event) else "" {
-    "tab" | "shift+tab" => @clicked = none
-
-    // The browser presses the button. It's given no repeats, since Space may already have hit.
-    "space" if not event.repeat and is_on_tabbed_button() => return
-    else => {}
+  space.note_key(event)
+  var commands = commands_now()
+  if event.repeat {
+    commands = commands.map(when_held)
+  } else if space.goes_to_button(event) {
+    return
   }
-
-  var commands: List<Command<Order>> = [command("space", :hit, "Hit, or start the next rally")]
-  if session.your_turn is some(turn) { commands += aiming_commands(repertoire.kinds_for(turn)) }
-  if session.game.can_change_ball() { commands.push(command("n", :new_ball, "New ball")) }
 
   order = @listener.press(event, commands) else return
   sound.wake()
   match order {
-    // A key that's held down mustn't play the next ball, or change it, before it has been seen.
-    :hit | :new_ball if event.repeat => return
     :hit => if session.last_point is none { session.hit() } else { session.next_rally() }
-    :line_up(change) => session.line_up(change)
     :new_ball => session.call_for_new_ball()
+    :line_up(change) => session.line_up(change)
+    :nothing => {}
   }
 }

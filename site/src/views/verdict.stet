@@ -3,6 +3,7 @@ import ../commentary
 import ../playhead
 import ../rules/score { Point, score_of }
 import ../session
+import ../space
 
 pub view Verdict(point: Point) {
   live rival = session.rival.first_name
@@ -43,7 +44,7 @@ view WhatNext() {
   task focus_next_rally {
     run while session.game.new_ball == :fresh
 
-    Window.focus("next-rally")
+    Window.focus(space.next_rally_id)
   }
 
   <div class="next">
@@ -54,7 +55,12 @@ view WhatNext() {
       <button disabled={not session.game.can_change_ball()} on.click={session.call_for_new_ball()}>
         "New ball"
       </button>
-      <button id="next-rally" class="primary hit" autofocus on.click={session.next_rally()}>
+      <button
+        id={space.next_rally_id}
+        class="primary hit"
+        autofocus
+        on.click={session.next_rally()}
+      >
         "Next rally"
       </button>
     } else {
