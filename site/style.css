@@ -8,6 +8,7 @@
   --raised: #1d212c;
   --edge: #313746;
   --yellow: #ffd23f;
+  --rival-purple: #c58bf5;
   --panel-width: 21.5rem;
   --gutters: 2.5rem;
 }
@@ -15,7 +16,7 @@
 html, body { background: var(--night) }
 
 .you { --side: #4db5f5 }
-.rival { --side: #c58bf5 }
+.rival { --side: var(--rival-purple) }
 
 /* The court is as large as the window allows, with the panel beside it. */
 .game {
@@ -147,13 +148,13 @@ canvas.aiming { cursor: crosshair; touch-action: none }
 /* The forecast keeps its room while the ball is in play, so that Hit doesn't move. */
 .forecast { display: grid; align-content: start; gap: 0.1rem; min-height: calc(6.25em + 1rem) }
 
-.expectation, .threat { color: #c58bf5; font-size: 0.875rem }
+.expectation, .threat { color: var(--rival-purple); font-size: 0.875rem }
 
 /* Her best reply comes late, so its line is held open, or the plan would move during a drag. */
 .threat::after { content: "\200b" }
 
 .winner { --tone: #34d08c }
-.returned { --tone: #c58bf5 }
+.returned { --tone: var(--rival-purple) }
 .fault { --tone: #ff6f61 }
 .odds-bar { display: flex; height: 0.6rem; overflow: hidden; border-radius: 1rem }
 .odds-bar i { background: var(--tone); transition: width 120ms }
@@ -236,38 +237,92 @@ dialog { background: var(--raised) }
 .help dt { display: flex; align-items: center; gap: 0.25rem }
 .help :is(li, dt, dd) { margin: 0 }
 
-/* On an upright screen, the panel goes under the court, which stays in sight. */
+/*
+  Smaller screens. Everything above is for a laptop, or a tablet on its side. What follows keeps the
+  court and the main button in sight on the rest, in three stages: where the panel goes, what goes
+  below the main button, and what closes up. Sizes in comments are in pixels, at 16 to the rem, and
+  src/views/stage.tests measures the result.
+*/
+
+/* 1. Where the panel goes. */
+
+/* On any upright screen, the panel goes under the court, which stays in sight. */
 @media (max-aspect-ratio: 1) {
   .game { display: block; max-width: 65dvh; margin-inline: auto }
   .stage { position: sticky; top: 0; z-index: 1 }
   .panel { height: auto; padding: 0.3rem 0.9rem 1rem }
   .panel, .controls { gap: 0.3rem }
+  .plan { height: 22rem }
+
+  /* On a short phone, such as 375 by 553 or 320 by 568, the court gives up a little room, and still
+     covers what scrolls under it. */
+  @media (max-height: 38rem) {
+    .stage { padding-inline: max(0px, 50% - 28.5dvh); background: var(--night) }
+  }
+}
+
+@media (orientation: landscape) {
+  /* On any phone on its side, such as 844 by 390, the panel stays beside the court and scrolls. */
+  @media (max-height: 37rem), (max-width: 44rem) {
+    .panel { overflow-y: auto; padding-block: 0.4rem }
+    .plan { height: 18rem }
+  }
+
+  /* On a narrow one, from 480 by 320 to 667 by 375, the panel leaves the court half of the width,
+     and its own words shrink or wrap to fit. */
+  @media (max-width: 44rem) {
+    .game { --panel-width: 48vw; --gutters: 0.25rem; gap: 0 }
+    .panel > header h1 { font-size: 1rem }
+    .kinds button, .odds, .expectation, .threat, .controls .next button:not(.hit) { font-size: 0.8rem }
+    .plan figcaption { flex-wrap: wrap; column-gap: 0.5rem }
+    .interval .next { flex-wrap: wrap }
+  }
+}
+
+/* 2. What goes below the main button. */
+
+/* The tools go there on any upright screen, and on a phone on its side that's up to 432 tall. */
+@media (max-aspect-ratio: 1), (max-height: 27rem) {
   .panel > header { order: 1 }
-  .points { flex: none; order: 2 }
-  .interval { flex-direction: column-reverse }
-  .plan { flex: none; order: 2; height: 22rem }
-  #plan { touch-action: pan-y }
 }
 
-/* On a phone that's on its side, the panel scrolls, and the plan goes below Hit. */
-@media (orientation: landscape) and (max-height: 37rem), (orientation: landscape) and (max-width: 44rem) {
-  .panel { overflow-y: auto; padding-block: 0.4rem }
-  .plan { flex: none; order: 2; height: 18rem }
-  .points { flex: none; order: 2 }
+/* The plan, the list of points and the line about a new ball go there on every screen of stage 1.
+   The page or the panel scrolls on those, so the plan lets a finger scroll it. */
+@media (max-aspect-ratio: 1), (max-height: 37rem), (max-width: 44rem) {
+  .plan, .points { flex: none; order: 2 }
   .interval { flex-direction: column-reverse }
   #plan { touch-action: pan-y }
 }
 
-/* On a narrow one, the court still gets half of the width. */
-@media (orientation: landscape) and (max-width: 44rem) {
-  .game { --panel-width: 48vw; --gutters: 0.25rem; gap: 0 }
-  .panel > header h1 { font-size: 1rem }
-  .kinds button, .odds, .expectation, .threat, .controls .next button:not(.hit) { font-size: 0.8rem }
-  .plan figcaption { flex-wrap: wrap; column-gap: 0.5rem }
-  .interval .next { flex-wrap: wrap }
+/* 3. What closes up. */
+
+/* The controls close up on a short phone either way up, such as 568 by 320 or 375 by 553. */
+@media (max-height: 27rem), (max-aspect-ratio: 1) and (max-height: 38rem) {
+  .panel, .controls { gap: 0.25rem }
+  .thermometer, .controls { line-height: 1.15 }
+  .aim, .forecast, .forecast p { font-size: 0.78rem }
+  .forecast { gap: 0; min-height: 5.5rem }
+  .odds-bar { height: 0.4rem }
+  .controls .next button { min-height: 2.75rem }
 }
 
-/* Where the panel is narrow, the three buttons after a rally close up to stay in one row. */
+/* The aim and the forecast shrink again in a window that's smaller than any phone on its side, such
+   as 440 by 320, where most of their lines wrap. */
+@media (orientation: landscape) and (max-width: 29rem) {
+  .aim, .forecast p { font-size: 0.7rem }
+}
+
+/* A finished game's call closes up on most phones, such as 844 by 390 or 414 by 700, to make room
+   for the final score above the buttons. */
+@media (max-height: 30rem), (max-aspect-ratio: 1) and (max-height: 44rem) {
+  .verdict:has(.final) { gap: 0.2rem; padding: 0.6rem 0.8rem; line-height: 1.25 }
+  .verdict:has(.final) h2 { font-size: 1.3rem }
+  .verdict p.final { margin-top: 0.2rem; padding-top: 0.4rem; font-size: 1.1rem }
+}
+
+/* The three buttons after a rally close up wherever the panel is narrow, to stay in one row. That's
+   on a narrow phone on its side, on an upright one up to 352 wide, such as 320 by 568, and on one so
+   short that its page, at 65% of its height, is as narrow. */
 @media (orientation: landscape) and (max-width: 44rem), (max-width: 22rem), (max-aspect-ratio: 1) and (max-height: 34rem) {
   .interval .next { gap: 0.25rem }
   .interval .next button {
@@ -279,32 +334,4 @@ dialog { background: var(--raised) }
     white-space: normal;
   }
   .interval .next button.primary { flex-grow: 1.5; font-size: 1rem }
-}
-
-/* On a short upright screen, the court gives up a little room, and still covers what scrolls under it. */
-@media (max-aspect-ratio: 1) and (max-height: 38rem) {
-  .stage { padding-inline: max(0px, 50% - 28.5dvh); background: var(--night) }
-}
-
-/* On any short screen, the tools go below Hit too, and the controls close up. */
-@media (max-height: 27rem), (max-aspect-ratio: 1) and (max-height: 38rem) {
-  .panel > header { order: 1 }
-  .panel, .controls { gap: 0.25rem }
-  .thermometer, .controls { line-height: 1.15 }
-  .aim, .forecast, .forecast p { font-size: 0.78rem }
-  .forecast { gap: 0; min-height: 5.5rem }
-  .odds-bar { height: 0.4rem }
-  .controls .next button { min-height: 2.75rem }
-}
-
-/* The call closes up too, to make room for the final score above the buttons. */
-@media (max-height: 30rem), (max-aspect-ratio: 1) and (max-height: 44rem) {
-  .verdict:has(.final) { gap: 0.2rem; padding: 0.6rem 0.8rem; line-height: 1.25 }
-  .verdict:has(.final) h2 { font-size: 1.3rem }
-  .verdict p.final { margin-top: 0.2rem; padding-top: 0.4rem; font-size: 1.1rem }
-}
-
-/* In a window that's narrower still, most of these lines wrap. */
-@media (orientation: landscape) and (max-width: 29rem) {
-  .aim, .forecast p { font-size: 0.7rem }
 }
