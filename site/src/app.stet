@@ -6,7 +6,7 @@ import widgets/tooltips
 import ./clock
 import ./kept_game
 import ./keys
-import ./retries
+import ./retries  // This is here for its tasks.
 import ./rules/game { Game }
 import ./session
 import ./sound

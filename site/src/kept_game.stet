@@ -2,10 +2,10 @@
 // plays it at a time.
 import json { Json }
 import page
+import ./record { Ending }
 import ./rules/game { Bookmark, Game }
 import ./rules/rivals { Rival }
 import ./rules/stroke { Side }
-import ./record { Ending }
 
 const storage_key = "game"
 

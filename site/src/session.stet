@@ -97,7 +97,7 @@ pub fn begin_demo() {
 // The first screen's game starts over after each rally, so it's never won and put on your record.
 tested claim if @is_demo { @game.rallies_begun == 1 }
 
-// Nobody is read in it.
+// Nobody is read in the first screen's game.
 tested claim if @is_demo { @game.rally.all(stroke => stroke.turn.memory is none) }
 
 fn put_on_court(take next: Game) {
