@@ -1,10 +1,34 @@
 import test_tabs { BrowserTab, becomes_true, css, wait }
 import ./playing {
-  aim, new_game, new_tab, one_loss, shown_heat, shown_record, tallies, throw_ball, throw_rally,
-  touch_screen,
+  aim, is_your_turn, lit, new_game, new_tab, one_loss, shown_heat, shown_record, tallies,
+  throw_ball, throw_rally, touch_screen, wait_for_pause,
 }
 
 with test_tabs
+
+test "README.md's first rally goes as it says" {
+  set_time_limit(2m)
+  tab = new_game()
+  expect lit(tab) == ["Hard serve"]
+    and tab.value("Strength") == "55"
+    and shown_heat(tab) == "20.0 °C"
+  expect tab.texts(css(".odds li")) == ["Winner 0%", "Returned 100%", "Fault 0%"]
+  for _ in 0..2 { tab.press("shift+down") }
+  expect tab.is_visible("Fault 35%")
+  for key in ["1", "space"] { tab.press(key) }
+  expect shown_heat(tab) == "21.0 °C"
+
+  wait_for_pause(tab)
+  expect lit(tab) == ["Drive"]
+  while is_your_turn(tab) {
+    for key in ["4", "space"] { tab.press(key) }
+    wait_for_pause(tab)
+  }
+
+  expect tab.count(css(".points li")) == 1
+    and tab.is_visible("Replay")
+    and tab.is_visible("Next rally")
+}
 
 test "the rival and the length that are chosen are the ones played" {
   tab = new_tab()
